@@ -1,0 +1,70 @@
+// Replacements in a text. Every conversion is a list of these, so one proof shows that all of them
+// can be undone.
+
+// Keeps the next `skip` bytes, and then writes `now` in place of `was`. It counts from the end of
+// the previous change, so the same number serves in both directions.
+pub data Change { skip: Size, was: Text, now: Text }
+
+fn Change.fits(self, text: [u8]) -> Bool { @skip <= text.size and text[@skip..].starts_with(@was) }
+
+spec fn all_fit(text: [u8], changes: [Change]) -> Bool {
+  change = changes.first() else return true
+  end = change.skip + change.was.size
+  end <= text.size
+    and text[change.skip..end] == change.was.bytes
+    and all_fit(text[end..], changes[1..])
+}
+
+spec fn changed(text: [u8], changes: [Change]) -> [u8] {
+  change = changes.first() else return text
+  end = change.skip + change.was.size
+  if end > text.size { return text }
+  text[..change.skip] + change.now.bytes + changed(text[end..], changes[1..])
+}
+
+// Returns none unless the text has each change's `was` where the change expects it.
+pub fn apply(text: [u8], changes: [Change]) -> List<u8>? {
+  claim (result is not none) == all_fit(text, changes)
+  claim if result is some(output) { output == changed(text, changes) }
+
+  var output = List<u8>(), at = 0
+  for index, change in changes {
+    invariant 0 <= at <= text.size
+    invariant all_fit(text, changes) == all_fit(text[at..], changes[index..])
+    invariant changed(text, changes) == output + changed(text[at..], changes[index..])
+
+    if not change.fits(text[at..]) { return none }
+    output.extend(text[at..at + change.skip])
+    output.extend(change.now)
+    at += change.skip + change.was.size
+  }
+
+  output.extend(text[at..])
+  output
+}
+
+pub fn undoing(changes: [Change]) -> List<Change> {
+  changes.map(change => Change { skip: change.skip, was: change.now, now: change.was })
+}
+
+pub proof fn undoing_restores_the_text(text: [u8], changes: [Change]) {
+  claim if apply(text, changes) is some(output) { apply(output, undoing(changes)) == text }
+
+  if all_fit(text, changes) { opposites_cancel(text, changes, undoing(changes)) }
+}
+
+proof fn opposites_cancel(text: [u8], forward: [Change], backward: [Change]) {
+  require all_fit(text, forward) and forward.size == backward.size
+  require every i in 0..forward.size {
+    backward[i].skip == forward[i].skip
+      and backward[i].was == forward[i].now
+      and backward[i].now == forward[i].was
+  }
+
+  claim all_fit(changed(text, forward), backward)
+  claim changed(changed(text, forward), backward) == text
+
+  if forward.first() is some(change) {
+    opposites_cancel(text[change.skip + change.was.size..], forward[1..], backward[1..])
+  }
+}
