@@ -68,3 +68,59 @@ proof fn opposites_cancel(text: [u8], forward: [Change], backward: [Change]) {
     opposites_cancel(text[change.skip + change.was.size..], forward[1..], backward[1..])
   }
 }
+
+// The change that wrote the output's byte at `offset`, or none if that byte was kept.
+spec fn writer(changes: [Change], offset: Int) -> Change? {
+  change = changes.first() else return none
+  if offset < change.skip { return none }
+  if offset < change.skip + change.now.size { return change }
+  writer(changes[1..], offset - change.skip - change.now.size)
+}
+
+spec fn origin(changes: [Change], offset: Int) -> Int {
+  change = changes.first() else return offset
+  if offset < change.skip + change.now.size { return min(offset, change.skip) }
+  change.skip + change.was.size + origin(changes[1..], offset - change.skip - change.now.size)
+}
+
+// Where the output's byte at `offset` came from. Any byte of a new word leads to the old word's
+// start.
+pub fn original_offset(changes: [Change], offset: Size) -> Int {
+  claim result == origin(changes, offset)
+
+  var passed = 0, left = offset
+  for index, change in changes {
+    invariant origin(changes, offset) == passed + origin(changes[index..], left)
+
+    if left < change.skip + change.now.size { return passed + min(left, change.skip) }
+    passed += change.skip + change.was.size
+    left -= change.skip + change.now.size
+  }
+
+  passed + left
+}
+
+spec fn is_traced(text: [u8], changes: [Change], offset: Int) -> Bool {
+  at = origin(changes, offset)
+  output = changed(text, changes)
+  match writer(changes, offset) {
+    some(change) =>
+      0 <= at <= text.size - change.was.size and text[at..at + change.was.size] == change.was.bytes
+    none => 0 <= at < text.size and 0 <= offset < output.size and text[at] == output[offset]
+  }
+}
+
+// A kept byte leads back to the same byte, and a new one to the word that was replaced.
+pub proof fn offsets_lead_back(text: [u8], changes: [Change], offset: Int) {
+  require all_fit(text, changes) and 0 <= offset < changed(text, changes).size
+
+  claim is_traced(text, changes, offset)
+
+  if changes.first() is some(change) and offset >= change.skip + change.now.size {
+    offsets_lead_back(
+      text[change.skip + change.was.size..],
+      changes[1..],
+      offset - change.skip - change.now.size,
+    )
+  }
+}

@@ -12,3 +12,8 @@ test "changes don't apply to another text" {
   expect apply("kîspin xy: ᒪᓯᓇᐦᐊ(x)", sample) is none
   expect apply("kîspin", sample) is none
 }
+
+test "offsets in the output lead back to the original" {
+  offsets = [0, 1, 2, 3, 6, 10, 11, 14].map(offset => original_offset(sample, offset))
+  expect offsets == [0, 0, 7, 8, 11, 11, 26, 29]
+}
