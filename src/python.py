@@ -1,0 +1,145 @@
+"""The Python side of python.stet."""
+
+import ast
+import io
+import itertools
+import re
+import tokenize
+import warnings
+
+from stet import Kind, SyntaxProblem, Token, Tokens
+
+BYTE_ORDER_MARK = "\ufeff"
+NOT_ASCII = re.compile(r"[^\x00-\x7f]")
+LONE_CARRIAGE_RETURN = re.compile(r"\r(?!\n)")
+KINDS = {"NAME": Kind.word, "STRING": Kind.string, "COMMENT": Kind.comment, "NEWLINE": Kind.line_end}
+LAYOUT = {"NL", "INDENT", "DEDENT", "ENDMARKER"}
+
+# The compiler would print its warnings with positions that the student never wrote.
+warnings.simplefilter("ignore")
+
+
+class Source:
+    """A program as Python reads it, and the byte offsets of its lines."""
+
+    def __init__(self, source):
+        body = source.removeprefix(BYTE_ORDER_MARK)
+        self.start = size_of(source) - size_of(body)
+        self.text = LONE_CARRIAGE_RETURN.sub("\n", body)
+        self.lines = self.text.split("\n")
+        self.starts = list(itertools.accumulate((size_of(line) + 1 for line in self.lines), initial=self.start))
+        self.encoded = source.encode()
+
+    def offset(self, row, byte_column):
+        """Python puts some tokens and errors just past the end of a line, or of the file."""
+        if row > len(self.lines):
+            return len(self.encoded)
+        return min(self.starts[row - 1] + byte_column, self.starts[row] - 1)
+
+    def offset_of_character(self, row, column):
+        line = self.lines[row - 1] if row <= len(self.lines) else ""
+        return self.offset(row, size_of(line.removesuffix("\r")[:column]))
+
+    def is_inside_character(self, offset):
+        return self.encoded[offset] & 0xC0 == 0x80
+
+
+def size_of(text):
+    return len(text.encode())
+
+
+def in_ascii(text, width):
+    """Returns text with the same tokens, in which `width` ASCII characters stand for each other one."""
+
+    def stand_in(match):
+        return ("z" if ("z" + match[0]).isidentifier() else "~") * width(match[0])
+
+    return NOT_ASCII.sub(stand_in, text)
+
+
+def tokens(source):
+    # Before Python 3.12, tokenize ends a name at a combining accent, though the compiler doesn't.
+    # One ASCII letter for each byte mends that, and makes its columns count bytes.
+    program = Source(source)
+    reader = io.StringIO(in_ascii(program.text, size_of), newline="\n")
+    items, open_strings = [], []
+    try:
+        for token in tokenize.generate_tokens(reader.readline):
+            name = tokenize.tok_name[token.type]
+            start, end = program.offset(*token.start), program.offset(*token.end)
+
+            # From Python 3.12, an f-string comes in pieces.
+            if name.endswith("STRING_START"):
+                open_strings.append(start)
+            elif name.endswith("STRING_END"):
+                name, start = "STRING", open_strings.pop()
+            if open_strings or name in LAYOUT:
+                continue
+
+            # A symbol of several bytes became several tokens, so join them again.
+            if start < end and program.is_inside_character(start):
+                start = items.pop().start
+            items.append(Token(KINDS.get(name, Kind.other), start, end))
+    except (tokenize.TokenError, SyntaxError) as error:
+        return Tokens(items, SyntaxProblem(items[-1].end if items else program.start, error.args[0]))
+    return Tokens(items, None)
+
+
+def first_problem(source):
+    program = Source(source)
+    if "\0" in source:
+        return SyntaxProblem(program.encoded.index(0), "a program can't contain a zero byte")
+    if not declares_utf8(program):
+        return SyntaxProblem(program.start, "the coding comment has to name UTF-8")
+
+    try:
+        try:
+            tree = ast.parse(program.text)
+        except SyntaxError as error:
+            return SyntaxProblem(parse_error_offset(source, program, error), error.msg)
+
+        # The parser lets some mistakes through, such as a `return` that's outside any function.
+        compile(tree, "<program>", "exec", dont_inherit=True)
+    except SyntaxError as error:
+        return SyntaxProblem(program.offset(*place_of(error)), error.msg)
+    except (RecursionError, MemoryError):
+        return SyntaxProblem(program.start, "the program is too complex for Python to read")
+    return None
+
+
+def declares_utf8(program):
+    """ast ignores a coding comment in text, but Python obeys it when it runs the file."""
+    try:
+        encoding, _ = tokenize.detect_encoding(io.BytesIO(program.text.encode()).readline)
+        return program.text.encode().decode(encoding) == program.text
+    except (SyntaxError, LookupError, UnicodeError):
+        return False
+
+
+def place_of(error):
+    return max(error.lineno or 1, 1), max((error.offset or 1) - 1, 0)
+
+
+def parse_error(text):
+    try:
+        ast.parse(text)
+    except SyntaxError as error:
+        return error
+    return None
+
+
+def parse_error_offset(source, program, error):
+    row, column = place_of(error)
+
+    # Before Python 3.12, this column counts from the f-string's brace, so point at the string.
+    if error.msg.startswith("f-string"):
+        for kind, start, end in tokens(source).items:
+            if kind == Kind.string and end > program.offset(row, 0):
+                if parse_error(program.encoded[start:end].decode()):
+                    return start
+
+    # Some of the parser's columns count bytes and some count characters. In ASCII they agree.
+    twin = parse_error(in_ascii(program.text, len))
+    if twin and (twin.msg, twin.lineno) == (error.msg, error.lineno):
+        row, column = place_of(twin)
+    return program.offset_of_character(row, column)

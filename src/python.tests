@@ -1,0 +1,76 @@
+fn texts_of(source: Str, kind: Kind) -> List<Text> {
+  tokens = Python.tokens(source).items.filter(token => token.kind == kind)
+  tokens.map(token => "{source[token.start..token.end]}")
+}
+
+// The source from its first problem on.
+fn from_problem(source: Str) -> Text? {
+  problem = try Python.first_problem(source)
+  "{source[problem.offset..]}"
+}
+
+test "words are whole, in syllabics and with combining accents" {
+  expect texts_of("\u{feff}ᑮᐢᐱᐣ ki\u{302}spin2:\r  ᒫᑲ\u{202f}x\r\n", :word)
+    == ["ᑮᐢᐱᐣ", "ki\u{302}spin2", "ᒫᑲ", "x"]
+}
+
+test "strings and comments are single tokens" {
+  source = "ᐊ = f'\{ᐃ} x' + '''ᐅ\n#'''  # ᐁ 'y'\n"
+  expect texts_of(source, :word) == ["ᐊ"]
+  expect texts_of(source, :string) == ["f'\{ᐃ} x'", "'''ᐅ\n#'''"]
+  expect texts_of(source, :comment) == ["# ᐁ 'y'"]
+}
+
+test "a symbol of several bytes is one token" {
+  expect texts_of("a\u{202f}b᙮", :other) == ["\u{202f}", "᙮"]
+}
+
+test "tokenize says when it gave up" {
+  expect Python.tokens("x = 1\n").problem is none
+  expect Python.tokens(each("x = '''", "x = (", "if x:\n    a\n  b\n")).problem is not none
+}
+
+test "a problem's offset counts bytes, however Python counted" {
+  expect from_problem("ᐊᐊ = 1 +* 2") == "* 2"
+  expect from_problem("ᐊᐊ = 0777") == "0777"
+  expect from_problem("ᐊᐊ = 1; return 3") == "return 3"
+  expect from_problem("ᐊᐊ = “a”") == "“a”"
+  expect from_problem("ᐊᐊ = '''ᐊ\nᐊᐊᐊ''' + $") == "$"
+  expect from_problem("\u{feff}ᐊ = 1\rᐊ ᐃ\r") == "ᐃ\r"
+  expect from_problem("if ᐊ\r\n  x\r\n") == "\r\n  x\r\n"
+  expect from_problem("ᐊ = 1\u{0}") == "\u{0}"
+}
+
+test "a problem in an f-string is placed in that string" {
+  rest = from_problem("ᐊᐊ = f'\{a}', f'\{a b}'") else panic("no problem was found")
+  expect "f'\{a b}'".ends_with(rest) and rest.contains("a b")
+}
+
+test "a coding comment mustn't change how the text is read" {
+  expect from_problem("# coding: utf-8\nᐊ = 1\n") is none
+  expect from_problem("# coding: latin-1\na = 1\n") is none
+  expect from_problem("# coding: {each("latin-1", "ascii", "hex", "nonsense")}\nᐊ = 1\n")
+    is not none
+}
+
+test "a program that's too deep for Python is a problem, and not a crash" {
+  expect from_problem(each("-", "1+").repeat(100_000) + "1") is not none
+}
+
+// The pieces of awkward programs, with bars between them.
+const fragments =
+  "ᐊ|a\u{302}|if|f'|'|'''|\{|}|(|)|#|\\|\n|\r|\r\n| |\t|\u{c}|\u{202f}|\u{feff}|\u{0}|0|:|=|᙮"
+
+test "tokens and problems lie on whole characters of any text" (picks: List<u8>) {
+  pieces = fragments.split('|').list()
+  source = picks.map(pick => pieces[Int(pick) % pieces.size]).join("")
+  var at = 0
+  for token in Python.tokens(source).items {
+    expect at <= token.start and source.slice(token.start, token.end) is not none
+    at = token.end
+  }
+
+  if Python.first_problem(source) is some(problem) {
+    expect source.slice(0, problem.offset) is not none
+  }
+}
