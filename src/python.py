@@ -1,6 +1,7 @@
 """The Python side of python.stet."""
 
 import ast
+import builtins
 import io
 import itertools
 import re
@@ -42,6 +43,14 @@ class Source:
 
     def is_inside_character(self, offset):
         return self.encoded[offset] & 0xC0 == 0x80
+
+
+def is_name(word):
+    return word.isidentifier()
+
+
+def builtin_names():
+    return dir(builtins)
 
 
 def size_of(text):

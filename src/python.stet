@@ -9,6 +9,9 @@ pub data SyntaxProblem { offset: Size, message: Text }
 pub data Tokens { items: List<Token>, problem: SyntaxProblem? }
 
 pub port Python {
+  is_name(word: Str) readonly -> Bool
+  builtin_names() readonly -> List<Text>
+
   // An f-string is one token. A line end is one that ends a statement.
   tokens(source: Str) readonly -> Tokens
   first_problem(source: Str) readonly -> SyntaxProblem?

@@ -1,0 +1,74 @@
+// A community's words for Python's. This is the only source of the Cree that the command writes.
+import unicode
+
+pub type Script = syllabics | roman
+
+pub data Entry {
+  spelling: Text,  // as the teachers wrote it
+  key: Text,       // see `key_of`
+  python: Text,
+  line: Int,
+}
+
+pub fn Entry.script(self) -> Script {
+  if @key.char_list().any(is_syllabic) { :syllabics } else { :roman }
+}
+
+fn is_syllabic(c: Char) -> Bool {
+  c is '\u{1400}'..='\u{167f}' | '\u{18b0}'..='\u{18ff}' | '\u{11ab0}'..='\u{11abf}'
+}
+
+// Two spellings are the same if their keys are. A key's words are in NFKC, as Python compares
+// names, and have one space or one hyphen between them.
+pub fn key_of(spelling: Str) -> Text {
+  unicode.words(spelling).map(word => unicode.nfkc(word)).join(" ")
+}
+
+pub const joiners = ascii_set(" -")
+
+pub type Glossary {
+  pub readonly by_key: Map<Text, Entry> = Map(),
+  by_python: Map<Text, List<Entry>> = Map(),
+}
+  // Whatever is written for a Python word is an entry, and is read as that same word.
+  claim every python, entries in @by_python {
+    every entry in entries { entry.python == python and @by_key.get(entry.key) == entry }
+  }
+
+pub type Conflict = two_meanings(Entry) | two_words(Entry)
+
+pub fn Glossary.new() -> Glossary {
+  claim result.by_key.is_empty()
+
+  Glossary {}
+}
+
+// Fails with the earlier entry if the new one is spelled like it, or is a second word in the same
+// script for the same Python word.
+pub fn Glossary.add(edit self, entry: Entry) {
+  claim fails == old (@by_key.has(entry.key) or @rival_of(entry) is not none)
+  claim if fails { identical(self, old self) } else { @by_key.get(entry.key) == entry }
+  claim every key: Text {
+    if key != entry.key { @by_key.get(key) == old @by_key.get(key) }
+  }
+
+  if @by_key.get(entry.key) is some(earlier) { fail Conflict.two_meanings(earlier) }
+  if @rival_of(entry) is some(earlier) { fail Conflict.two_words(earlier) }
+  @by_key[entry.key] = entry
+  @by_python.get_or_insert(entry.python, []).push(entry)
+}
+
+fn Glossary.rival_of(self, entry: Entry) -> read Entry? {
+  entries = try @by_python.get(entry.python)
+  entries.first_where(other => other.script() == entry.script())
+}
+
+// The entry in the preferred script if there is one, and otherwise the first that's listed.
+pub fn Glossary.entry_for(self, python: Str, preferred: Script?) -> read Entry? {
+  claim if result is some(entry) { entry.python == python and @by_key.get(entry.key) == entry }
+
+  entries = try @by_python.get(python)
+  entries.first_where(entry => entry.script() == preferred) else entries.first()
+}
+
+pub fn Glossary.translates(self, python: Str) -> Bool { @by_python.has(python) }

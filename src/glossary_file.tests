@@ -1,0 +1,50 @@
+// Each problem's line number and message.
+fn problems(text: Str) -> List<Text> {
+  _ = read(text) catch refusal {
+    return refusal.remarks.map(each => "{text[..each.offset].count("\n") + 1}: {each.message}")
+  }
+
+  []
+}
+
+test "a glossary has words, phrases, comments and both scripts" {
+  words = read("\u{feff}# Ours\r\nkîspin = if  # note\n\nᑮᐢᐱᐣ=if\n mâka \t kîspin = elif")
+  expect words.by_key.keys() == ["kîspin", "ᑮᐢᐱᐣ", "mâka kîspin"]
+  expect words.entry_for("if", none)?.spelling == "kîspin"
+  expect words.entry_for("if", :syllabics)?.spelling == "ᑮᐢᐱᐣ"
+  expect words.entry_for("elif", :syllabics)?.spelling == "mâka \t kîspin"
+  expect words.entry_for("else", none) is none
+}
+
+test "one word can't have two meanings, however its accents were typed" {
+  expect problems("kîspin = if\nki\u{302}spin = while")
+    == ["2: `ki\u{302}spin` already stands for `if`, on line 1"]
+  expect problems("kîspin = if\nki\u{302}spin = if") == []
+}
+
+test "a Python word has one word in each script" {
+  expect problems("aa = if\nᐊ = if\nbb = if\nᐃ = if") == [
+    "3: `if` already has the word `aa`, on line 1",
+    "4: `if` already has the word `ᐊ`, on line 2",
+  ]
+}
+
+test "a Cree word can't also be a Python word" {
+  word = each("in", "match", "min", "forward")
+  expect problems("{each("", "aa ", "aa-")}{word} = if\nbb = forward")
+    == ["1: `{word}` is also a Python word"]
+}
+
+test "every malformed line is reported" {
+  expect problems("aa\n= if\naa =\naa = not in\nt'a = if\naa- = if\nᐊ᙮ = if\n2a = if") == [
+    "1: expected a Cree word or phrase, then =, then a Python word",
+    "2: expected a Cree word or phrase before =",
+    "3: expected one Python keyword or name after =",
+    "4: expected one Python keyword or name after =",
+    "5: Python can't have an apostrophe in a word, but allows ʼ (U+02BC)",
+    "6: a hyphen has to join two words",
+    "7: Python can't read `ᐊ᙮` as one word",
+    "8: Python can't read `2a` as one word",
+  ]
+  expect problems("tʼa = if") == []
+}
