@@ -2,6 +2,7 @@
 import unicode
 import ./glossary { Conflict, Entry, Glossary }
 import ./grammar
+import ./phrases
 import ./python { Python }
 import ./remarks { Refusal, Remark }
 
@@ -90,5 +91,7 @@ fn ambiguity_of(entry: Entry, words: Glossary, builtins: Set<Text>) -> Text? {
     }
   }
 
-  none
+  reading = try phrases.other_reading(entry, words)
+  parts = reading.map(part => "`{part.spelling}` (`{part.python}`, line {part.line})")
+  "`{entry.spelling}` could also be read as {parts.join(" and then ")}"
 }

@@ -48,3 +48,24 @@ test "every malformed line is reported" {
   ]
   expect problems("tʼa = if") == []
 }
+
+test "a phrase that's also two entries side by side is refused" {
+  expect problems("namôya = not\ntâpwê = True\nnamôya tâpwê = False") == [
+    "3: `namôya tâpwê` could also be read as `namôya` (`not`, line 1) and then `tâpwê` (`True`, line 2)",
+  ]
+}
+
+test "a phrase that overlaps the next phrase, or is three entries, is refused" {
+  expect problems("aa = not\naa bb = False\nbb cc = None").size == 1
+  expect problems("aa = is\nbb = not\ncc = None\naa bb cc = pass").size == 1
+}
+
+test "a hyphenated word that's also a subtraction is refused" {
+  expect problems("aa = abs\nbb = len\naa-bb = print").size == 1
+  expect problems("aa = abs\nbb = while\naa-bb = print") == []
+}
+
+test "a phrase may be made of entries that Python never puts side by side" {
+  expect problems("aa = else\nbb = if\naa bb = elif") == []
+  expect problems("aa = not\naa bb = None\ncc bb = pass") == []
+}
