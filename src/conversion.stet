@@ -1,0 +1,73 @@
+// A program beside its converted text, and the checks that Python makes of the two.
+import ./changes { Change }
+import ./python { Python, Tokens }
+import ./remarks { Remark }
+
+pub data Replacement { start: Size, end: Size, text: Text }
+
+pub type Conversion {
+  pub readonly original: Text,
+  pub readonly converted: Text,
+  pub readonly changes: List<Change>,
+}
+  // The changes account for every difference, so a map that holds them can undo it.
+  claim changes.apply(@original, @changes) == @converted.bytes
+
+// The replacements have to be in order, and apart.
+pub fn Conversion.of(original: Str, replacements: [Replacement]) -> Conversion {
+  claim result.original == original
+
+  var list = List<Change>(), at = 0
+  for each in replacements {
+    list.push(Change { skip: each.start - at, was: original[each.start..each.end], now: each.text })
+    at = each.end
+  }
+
+  bytes = changes.apply(original, list) else panic("the changes were cut from this text")
+  converted = bytes.into_text() else panic("whole words were replaced by whole words")
+  Conversion { original, converted, changes: list }
+}
+
+// Moves a remark about the converted text to the original, and gives any word that Python quoted
+// in the original's spelling.
+pub fn Conversion.trace_back(self, remark: Remark) -> Remark {
+  var parts = remark.message.split('\'').map(part => "{part}")
+  for index in 1..parts.size by 2 {
+    if @changes.first_where(change => change.now == parts[index]) is some(change) {
+      parts[index] = change.was
+    }
+  }
+
+  offset = changes.original_offset(@changes, remark.offset)
+  Remark { severity: remark.severity, offset, message: parts.join("'") }
+}
+
+// The first syntax error in the converted text, placed in the original.
+pub fn Conversion.syntax_error(self) -> Remark? {
+  problem = try Python.first_problem(@converted)
+  @trace_back(remarks.error(problem.offset, problem.message))
+}
+
+// Reads the converted text afresh, and fails unless it has the original's strings and comments. A
+// word that touches a quote could otherwise become the string's prefix.
+pub fn Conversion.check_literals(self, original_tokens: Tokens) {
+  if original_tokens.problem is some(problem) {
+    fail remarks.refusal(problem.offset, problem.message)
+  }
+
+  before = literals_of(@original, original_tokens)
+  after = literals_of(@converted, Python.tokens(@converted))
+  for index in 0..max(before.size, after.size) {
+    if before.get(index)?.text != after.get(index)?.text {
+      offset = before.get(index)?.start else @original.size
+      fail remarks.refusal(offset, "converting would change this string, so put a space before it")
+    }
+  }
+}
+
+data Literal { start: Size, text: Str }
+
+fn literals_of(source: Str, tokens: Tokens) -> List<Literal> {
+  literals = tokens.items.filter(token => token.kind is :string | :comment)
+  literals.map(token => Literal { start: token.start, text: source[token.start..token.end] })
+}
