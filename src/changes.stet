@@ -1,9 +1,12 @@
 // Replacements in a text. Every conversion is a list of these, so one proof shows that all of them
 // can be undone.
+import json { Json }
 
 // Keeps the next `skip` bytes, and then writes `now` in place of `was`. It counts from the end of
 // the previous change, so the same number serves in both directions.
 pub data Change { skip: Size, was: Text, now: Text }
+
+pub Change is Json
 
 fn Change.fits(self, text: [u8]) -> Bool { @skip <= text.size and text[@skip..].starts_with(@was) }
 

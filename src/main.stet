@@ -4,16 +4,23 @@ import io
 import ./glossary { Glossary }
 import ./glossary_file
 import ./remarks { Refusal, Remark }
+import ./saved_map
 import ./to_python
 
 // Converts classroom programs between a community's Cree vocabulary and ordinary Python.
 type Command =
   | to_python(program: cli.File, Convert)  // write a Cree program in Python
-  | check(program: cli.File?, Check)       // check the glossary, and a Cree program if one is named
+  | restore(converted: cli.File, map: cli.File, Restore)  // undo a conversion exactly
+  | check(program: cli.File?, Check)  // check the glossary, and a Cree program if one is named
 
 data Convert {
-  glossary: cli.File,  // the community's words
-  out: cli.File?,      // where to write, in place of standard output
+  glossary: cli.File,   // the community's words
+  out: cli.File?,       // where to write, in place of standard output
+  save_map: cli.File?,  // where to save the map that `restore` needs
+}
+
+data Restore {
+  out: cli.File?,  // where to write, in place of standard output
 }
 
 data Check {
@@ -22,6 +29,7 @@ data Check {
 
 Command is cli.Cli
 Convert is cli.Cli { glossary as "-g --glossary", out as "-o --out" }
+Restore is cli.Cli { out as "-o --out" }
 Check is cli.Cli { glossary as "-g --glossary" }
 
 // A file's contents were refused, and the reasons have been printed.
@@ -70,10 +78,27 @@ fn check_apart(output: cli.File?, others: [cli.File?]) {
 
 fn convert(program: cli.File, options: Convert) {
   check_apart(options.out, [program, options.glossary])
+  check_apart(options.save_map, [program, options.glossary, options.out])
   words = read_glossary(options.glossary)
   input = read_input(program)
   python = to_python.convert(input.text, words) catch refusal { fail input.refuse(refusal) }
+
+  // The map goes first, so that a converted file is never left without one.
+  if options.save_map is some(file) {
+    io.save_or_print(file.path(), add => add(saved_map.encode(python)))
+  }
+
   io.save_or_print(options.out?.path(), add => add(python.converted))
+}
+
+fn restore(converted: cli.File, map: cli.File, options: Restore) {
+  check_apart(options.out, [converted, map])
+  map_text = io.read_text(map.path()) catch io.Error { reason: :not_utf8, .. } {
+    fail saved_map.RestoreError.damaged
+  }
+
+  original = saved_map.restore(io.read(converted.path()), map_text)
+  io.save_or_print(options.out?.path(), add => add(original))
 }
 
 fn check(program: cli.File?, options: Check) {
@@ -85,6 +110,7 @@ fn check(program: cli.File?, options: Check) {
 fn run(command: Command) {
   match command {
     :to_python(program, options) => convert(program, options)
+    :restore(converted, map, options) => restore(converted, map, options)
     :check(program, options) => check(program, options)
   }
 }
@@ -94,6 +120,10 @@ fn main() -> u8 {
   run(command) catch failure {
     return match failure {
       Refused(_) => 1
+      saved_map.RestoreError(:damaged) =>
+        io.report(1, "cree-bridge: that isn't a map, or it's damaged")
+      saved_map.RestoreError(:other_text) =>
+        io.report(1, "cree-bridge: the file has been edited, or that's another file's map")
       WouldOverwrite(e) => io.report(2, "cree-bridge: {e.output} would replace {e.other}")
       io.Error(e) => io.report(2, "cree-bridge: {e}")
     }

@@ -1,5 +1,5 @@
 // These tests run the real main on a simulated machine.
-import server/scenarios { CommandResult, read_file, run_command, write_file }
+import server/scenarios { CommandResult, check_concurrent, read_file, run_command, write_file }
 import ./helpers { sample_text }
 
 const cree = "ᑮᐢᐱᐣ x:  # ᑮᐢᐱᐣ\r\n\tmasinaha('ᑖᐻ', namôya  kîkway)"
@@ -57,4 +57,38 @@ test "an input is never written over" with scenarios {
 
     expect read_file("lesson") == cree and read_file("words") == sample_text
   })
+}
+
+const save = "to-python lesson -g words -o out --save-map map"
+
+test "a saved map restores the exact text, until the file is edited" with scenarios {
+  with_tool(() => {
+    expect run_command(save) == CommandResult {}
+    expect run_command("restore out map") == CommandResult { stdout: cree }
+    expect run_command("restore out words")
+      == CommandResult { exit_code: 1, stderr: "cree-bridge: that isn't a map, or it's damaged\n" }
+
+    write_file("out", python + "\n")
+    stderr = "cree-bridge: the file has been edited, or that's another file's map\n"
+    expect run_command("restore out map") == CommandResult { exit_code: 1, stderr }
+  })
+}
+
+test "a map never replaces another file of the same run, nor is it replaced" with scenarios {
+  command = each(
+    "to-python lesson -g words --save-map lesson",
+    "to-python lesson -g words --save-map words",
+    "to-python lesson -g words -o new --save-map ./new",
+    "restore out map -o map",
+    "restore out map -o out",
+  )
+  with_tool(() => {
+    expect run_command(save) == CommandResult {}
+    result = run_command(command)
+    expect result.exit_code == 2 and result.stderr.contains("would replace")
+  })
+}
+
+test "two conversions of one program can run at once" with scenarios {
+  with_tool(() => check_concurrent(save, save, reads: ["restore out map"]))
 }

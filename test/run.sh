@@ -20,8 +20,10 @@ expect_text() {
 
 printf 'kîspin = if\nᒪᓯᓇᐦᐊ = print\n' > words
 printf 'kîspin 1: ᒪᓯᓇᐦᐊ("kîspin")\n' > lesson
-expect_exit 0 "$PROGRAM" to-python lesson -g words -o lesson.py
+expect_exit 0 "$PROGRAM" to-python lesson -g words -o lesson.py --save-map map
 test "$(python3 lesson.py)" = kîspin
+expect_exit 0 "$PROGRAM" restore lesson.py map
+cmp out lesson
 
 ln -s lesson link
 expect_exit 2 "$PROGRAM" to-python lesson -g words -o link
