@@ -1,1 +1,2 @@
 # The Python side uses only the standard library.
+# files: src/outline.py

@@ -8,6 +8,7 @@ import re
 import tokenize
 import warnings
 
+from outline import outline_of
 from stet import Kind, SyntaxProblem, Token, Tokens
 
 BYTE_ORDER_MARK = "\ufeff"
@@ -114,6 +115,15 @@ def first_problem(source):
     except (RecursionError, MemoryError):
         return SyntaxProblem(program.start, "the program is too complex for Python to read")
     return None
+
+
+def outline(source):
+    program = Source(source)
+    try:
+        tree = ast.parse(program.text)
+    except (SyntaxError, ValueError, RecursionError, MemoryError):
+        return None
+    return outline_of(tree, program)
 
 
 def declares_utf8(program):

@@ -8,6 +8,24 @@ pub data SyntaxProblem { offset: Size, message: Text }
 // If tokenize gave up, `items` has the tokens before that, and `problem` says why.
 pub data Tokens { items: List<Token>, problem: SyntaxProblem? }
 
+// A label is the name in `f(name=1)`. An imported name is a module's, or one that it exports.
+pub type Role = variable | parameter | attribute | label | imported
+
+pub data Mention {
+  name: Text,    // in NFKC
+  offset: Size,  // of the name, or of the f-string that it's in
+  role: Role,
+  binds: Bool,  // whether this gives the name a value
+  scope: Size,
+  in_string: Bool,
+  callee: Text?,  // for a label, the last name of what's called
+}
+
+pub data Scope { parent: Size?, is_class: Bool }
+
+// The mentions are in the text's order. The first scope is the module's.
+pub data Outline { mentions: List<Mention>, scopes: List<Scope> }
+
 pub port Python {
   is_name(word: Str) readonly -> Bool
   builtin_names() readonly -> List<Text>
@@ -15,4 +33,7 @@ pub port Python {
   // An f-string is one token. A line end is one that ends a statement.
   tokens(source: Str) readonly -> Tokens
   first_problem(source: Str) readonly -> SyntaxProblem?
+
+  // Returns none if the source doesn't parse.
+  outline(source: Str) readonly -> Outline?
 }

@@ -74,3 +74,41 @@ test "tokens and problems lie on whole characters of any text" (picks: List<u8>)
     expect source.slice(0, problem.offset) is not none
   }
 }
+
+// Each mention as its name, `=` if it binds, and its scope's depth.
+fn mentions_of(source: Str) -> Text {
+  outline = Python.outline(source) else panic("the source doesn't parse")
+  shown = outline.mentions.map(mention => {
+    expect mention.in_string or source[mention.offset..].starts_with(mention.name)
+    var depth = 0, scope = mention.scope
+    while outline.scopes[scope].parent is some(parent) {
+      depth += 1
+      scope = parent
+    }
+
+    "{mention.name}{if mention.binds { "=" } else { "" }}{depth}"
+  })
+
+  shown.join(" ")
+}
+
+test "every kind of name is found at its place" {
+  expect mentions_of("\u{feff}ᐊ.b = (c  # d\r).e(f=1)") == "ᐊ0 b=0 c0 e0 f0"
+  expect mentions_of("import a.b, c as d\nfrom .e.f import g") == "a=0 b0 c0 d=0 e0 f0 g=0"
+  expect mentions_of("try: a\nexcept (b) as c: del d") == "a0 b0 c=0 d0"
+  expect mentions_of("match a:\n case b(c, d=[*e], f=\{1: g, **h}) as i: pass")
+    == "a0 b0 c=0 d0 e=0 f0 g=0 h=0 i=0"
+}
+
+test "each name has the scope that Python gives it" {
+  expect mentions_of("@a\nasync def b(c: d = e) -> f: g") == "a0 b=0 c=1 d0 e0 f0 g1"
+  expect mentions_of("class a(b, c=d): e = lambda f: g") == "a=0 b0 c0 d0 e=1 f=2 g2"
+  expect mentions_of("[(a := b) for c in d if e]") == "a=0 b1 c=1 d0 e1"
+  expect mentions_of("def a():\n global b\n b = c = 1") == "a=0 b0 b=0 c=1"
+}
+
+test "a name in an f-string has the string's place" {
+  outline = Python.outline("a = f'b \{c:\{d}}'") else panic("the source doesn't parse")
+  expect outline.mentions.filter(each => each.in_string).map(each => each.offset) == [4, 4]
+  expect Python.outline("a b") is none
+}
