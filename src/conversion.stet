@@ -1,6 +1,7 @@
 // A program beside its converted text, and the checks that Python makes of the two.
 import ./changes { Change }
 import ./python { Python, Tokens }
+import ./reading { Item }
 import ./remarks { Remark }
 
 pub data Replacement { start: Size, end: Size, text: Text }
@@ -12,6 +13,9 @@ pub type Conversion {
 }
   // The changes account for every difference, so a map that holds them can undo it.
   claim changes.apply(@original, @changes) == @converted.bytes
+
+// A finished conversion, with a note for each name that had to change.
+pub data Outcome { conversion: Conversion, notes: List<Remark> }
 
 // The replacements have to be in order, and apart.
 pub fn Conversion.of(original: Str, replacements: [Replacement]) -> Conversion {
@@ -26,6 +30,36 @@ pub fn Conversion.of(original: Str, replacements: [Replacement]) -> Conversion {
   bytes = changes.apply(original, list) else panic("the changes were cut from this text")
   converted = bytes.into_text() else panic("whole words were replaced by whole words")
   Conversion { original, converted, changes: list }
+}
+
+// Replaces each item whose spelling isn't none.
+pub fn Conversion.respelling(original: Str, items: [Item], spellings: [Text?]) -> Conversion {
+  claim result.original == original
+
+  var replacements = List<Replacement>()
+  for index, item in items {
+    if spellings[index] is some(text) {
+      replacements.push(Replacement { start: item.start, end: item.end, text })
+    }
+  }
+
+  Conversion.of(original, replacements)
+}
+
+// Where these places of the original end up. They have to be in order, and inside no change.
+pub fn Conversion.converted_offsets(self, offsets: [Size]) -> List<Int> {
+  var moved = List<Int>(), next = 0, passed = 0, growth = 0
+  for offset in offsets {
+    while @changes.get(next) is some(change) and passed + change.skip < offset {
+      passed += change.skip + change.was.size
+      growth += change.now.size - change.was.size
+      next += 1
+    }
+
+    moved.push(offset + growth)
+  }
+
+  moved
 }
 
 // Moves a remark about the converted text to the original, and gives any word that Python quoted

@@ -81,14 +81,15 @@ fn convert(program: cli.File, options: Convert) {
   check_apart(options.save_map, [program, options.glossary, options.out])
   words = read_glossary(options.glossary)
   input = read_input(program)
-  python = to_python.convert(input.text, words) catch refusal { fail input.refuse(refusal) }
+  outcome = to_python.convert(input.text, words) catch refusal { fail input.refuse(refusal) }
+  input.print(outcome.notes)
 
   // The map goes first, so that a converted file is never left without one.
   if options.save_map is some(file) {
-    io.save_or_print(file.path(), add => add(saved_map.encode(python)))
+    io.save_or_print(file.path(), add => add(saved_map.encode(outcome.conversion)))
   }
 
-  io.save_or_print(options.out?.path(), add => add(python.converted))
+  io.save_or_print(options.out?.path(), add => add(outcome.conversion.converted))
 }
 
 fn restore(converted: cli.File, map: cli.File, options: Restore) {
@@ -104,7 +105,8 @@ fn restore(converted: cli.File, map: cli.File, options: Restore) {
 fn check(program: cli.File?, options: Check) {
   words = read_glossary(options.glossary)
   input = read_input(program else return)
-  _ = to_python.convert(input.text, words) catch refusal { fail input.refuse(refusal) }
+  outcome = to_python.convert(input.text, words) catch refusal { fail input.refuse(refusal) }
+  input.print(outcome.notes)
 }
 
 fn run(command: Command) {

@@ -3,11 +3,11 @@ import ./helpers { headlines, sample_glossary }
 
 // The Python, or else why it was refused.
 fn python_of(source: Str) -> Text {
-  python = convert(source, sample_glossary()) catch refusal {
+  outcome = convert(source, sample_glossary()) catch refusal {
     return headlines(source, refusal.remarks)
   }
 
-  python.converted
+  outcome.conversion.converted
 }
 
 test "words in either script are translated, and Python's own may be mixed in" {
@@ -56,4 +56,50 @@ test "an error quotes the student's word" {
 
 test "a word can't become a string's prefix" {
   expect convert("x = ᐊ'a'", glossary_file.read("ᐊ = f")) fails Refusal { .. }
+}
+
+test "a student's name that would hide a translated word is renamed, with a note" {
+  source = "len = akihta(x)\nmasinaha(len, akihta(y), 'len')"
+  expect python_of(source) == "len_1 = len(x)\nprint(len_1, len(y), 'len')"
+  expect headlines(source, convert(source, sample_glossary()).notes)
+    == "1:1: note: your name `len` is written as `len_1`, since the program also uses the "
+      + "glossary's word for it"
+}
+
+test "a new name differs from every other, even in an f-string" {
+  expect python_of("len = len_1 = akihta(f'\{len_2}')") == "len_3 = len_1 = len(f'\{len_2}')"
+}
+
+test "Python's word is Python's, unless the student gave it a value" {
+  expect python_of("len(akihta(x))") == "len(len(x))"
+  expect python_of("from x import len\nakihta(y)") == "from x import len\nlen(y)"
+  expect python_of("def f(len): akihta(len)\nlen(x.len)") == "def f(len_1): len(len_1)\nlen(x.len)"
+}
+
+test "a name that hides nothing is left alone" {
+  expect python_of("def f(len): return len\nakihta(x)") == "def f(len): return len\nlen(x)"
+  expect python_of("count = x.xcount()") == "count = x.count()"
+  expect python_of("class A:\n def len(s): akihta(s)") == "class A:\n def len(s): len(s)"
+}
+
+test "a parameter's labels are renamed with it, but not those of other people's functions" {
+  expect python_of("def f(len): akihta(len)\nf(len=1), g(len=1)")
+    == "def f(len_1): len(len_1)\nf(len_1=1), g(len=1)"
+}
+
+test "one class's two members stay apart, and two classes may share a method" {
+  expect python_of("class A:\n def f(s, count): s.count, s.xcount = count, 0\nA().f(count=a.count)")
+    == "class A:\n def f(s, count_1): s.count_1, s.count = count_1, 0\nA().f(count_1=a.count_1)"
+  expect python_of("class A: count = 1\nclass B: xcount = 2")
+    == "class A: count = 1\nclass B: count = 2"
+}
+
+test "a name that can't be renamed is refused" {
+  expect python_of("len = akihta(x)\ny = f'\{len}'")
+    .starts_with("2:5: error: your name `len` has to")
+  expect python_of("import len\nlen = akihta(x)").starts_with("1:8: error: `len` is both imported")
+}
+
+test "an error after a renamed word still has its place" {
+  expect python_of("len = akihta(x); break") == "1:18: error: 'break' outside loop"
 }
