@@ -85,10 +85,6 @@ pub fn Conversion.syntax_error(self) -> Remark? {
 // Reads the converted text afresh, and fails unless it has the original's strings and comments. A
 // word that touches a quote could otherwise become the string's prefix.
 pub fn Conversion.check_literals(self, original_tokens: Tokens) {
-  if original_tokens.problem is some(problem) {
-    fail remarks.refusal(problem.offset, problem.message)
-  }
-
   before = literals_of(@original, original_tokens)
   after = literals_of(@converted, Python.tokens(@converted))
   for index in 0..max(before.size, after.size) {

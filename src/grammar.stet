@@ -39,3 +39,15 @@ pub fn can_follow(first: Str, second: Str) -> Bool {
 pub fn can_follow_minus(first: Str, second: Str) -> Bool {
   (is_operand(first) or takes_operand(first)) and (is_operand(second) or second == "await")
 }
+
+const simple_statements =
+  set_of("assert await break continue del from global import nonlocal pass raise return yield")
+
+const block_statements = set_of("class def elif except for if while with")
+
+// A simple statement has no block, so it may follow a colon on the same line.
+pub fn begins_simple_statement(word: Str) -> Bool { simple_statements.has(word) }
+
+pub fn begins_statement_with_operand(word: Str) -> Bool {
+  takes_operand(word) and (simple_statements.has(word) or block_statements.has(word))
+}

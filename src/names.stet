@@ -1,7 +1,8 @@
 // Tells a student's own names from those that mean something outside the program.
 import ./conversion { Conversion }
-import ./python { Mention, Python, Scope }
+import ./python { Mention, Python, Scope, Tokens }
 import ./reading { Item }
+import ./remarks { Refusal }
 
 // One appearance of a name. `item` is the index of its word, or of the f-string that it's in.
 pub data Use { mention: Mention, item: Int, is_translated: Bool }
@@ -17,10 +18,15 @@ pub type Names {
   defined: Set<Text> = Set(),                // bound by either spelling
 }
 
-// `draft` is the items' program in Python, with one change for each item that differs. Returns none
-// if it doesn't parse.
-pub fn Names.of(draft: Conversion, items: [Item]) -> Names? {
-  outline = try Python.outline(draft.converted)
+// `draft` is the items' program in Python, with one change for each item that differs. Fails with
+// its syntax error if it doesn't parse.
+pub fn Names.of(draft: Conversion, tokens: Tokens, items: [Item]) -> Names {
+  outline = Python.outline(draft.converted)
+    else fail Refusal { remarks: [draft.syntax_error() else panic("it didn't parse")] }
+
+  // The parser's messages are the better ones, so tokenize's is used only if the two disagree.
+  if tokens.problem is some(problem) { fail remarks.refusal(problem.offset, problem.message) }
+
   starts = draft.converted_offsets(items.map(item => item.start))
   var names = Names { scopes: outline.scopes }
   for mention in outline.mentions {

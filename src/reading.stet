@@ -9,7 +9,12 @@ pub data Item {
   start: Size,
   end: Size,
   text: Str,
+  tokens: Int,
   meaning: Text? = none,  // the Python word, if this is the glossary's word for one
+}
+
+pub fn Item.python(self) -> Str {
+  if @meaning is some(word) { word } else { @text }
 }
 
 // Takes the longest entry at each word, and leaves out comments.
@@ -25,7 +30,7 @@ pub fn items_of(source: Str, tokens: [Token], words: Glossary) -> List<Item> {
     index += count
     if first.kind == :comment { continue }
     text = source[first.start..end]
-    items.push(Item { kind: first.kind, start: first.start, end, text, meaning })
+    items.push(Item { kind: first.kind, start: first.start, end, text, tokens: count, meaning })
   }
 
   items

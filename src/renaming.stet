@@ -3,11 +3,7 @@ import unicode
 import ./glossary { Glossary }
 import ./remarks { Remark }
 
-pub type Renamer {
-  taken: Set<Text>,
-  chosen: Map<Text, Text> = Map(),
-  pub readonly notes: List<Remark> = [],
-}
+pub type Renamer { taken: Set<Text>, chosen: Map<Text, Text> = Map() }
 
 // Words in strings are taken too, since an f-string may have names in it.
 pub fn Renamer.new(source: Str, words: Glossary) -> Renamer {
@@ -29,7 +25,13 @@ fn is_separator(c: Char) -> Bool {
 }
 
 // Always gives a name the same replacement, and notes it the first time.
-pub fn Renamer.rename(edit self, name: Str, offset: Int, reason: Str) -> Text {
+pub fn Renamer.rename(
+  edit self,
+  name: Str,
+  offset: Int,
+  reason: Str,
+  edit notes: List<Remark>,
+) -> Text {
   if @chosen.get(name) is some(earlier) { return earlier }
 
   var number = 1
@@ -37,7 +39,7 @@ pub fn Renamer.rename(edit self, name: Str, offset: Int, reason: Str) -> Text {
   fresh = numbered(name, number)
   @taken.add(fresh)
   @chosen[name] = fresh
-  @notes.push(remarks.note(offset, "your name `{name}` is written as `{fresh}`, since {reason}"))
+  notes.push(remarks.note(offset, "your name `{name}` is written as `{fresh}`, since {reason}"))
   fresh
 }
 

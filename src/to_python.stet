@@ -1,10 +1,12 @@
 // Turns a student's program into ordinary Python.
+import unicode
 import ./conversion { Conversion, Outcome }
 import ./glossary { Glossary }
+import ./keyword_names
 import ./names { Names }
-import ./python { Python }
+import ./python { Python, Tokens }
 import ./reading { Item }
-import ./remarks { Refusal }
+import ./remarks { Refusal, Remark }
 import ./renaming { Renamer }
 
 pub fn convert(source: Str, words: Glossary) -> Outcome {
@@ -12,27 +14,78 @@ pub fn convert(source: Str, words: Glossary) -> Outcome {
 
   tokens = Python.tokens(source)
   items = reading.items_of(source, tokens.items, words)
-  var spellings = items.map(item => item.meaning), renamer = Renamer(source, words)
+  var own_keywords = keyword_names.find(items)
+  var draft = Draft.of(source, tokens, items, own_keywords, words)
 
-  // Which names are the student's own can only be told once the program parses.
-  draft = Conversion.respelling(source, items, spellings)
-  names = Names.of(draft, items)
-    else fail Refusal { remarks: [draft.syntax_error() else panic("it didn't parse")] }
+  // A keyword that's never given a value was only misplaced, and Python can say so.
+  bound = draft.bound_spellings()
+  if own_keywords.any(index => not bound.has(unicode.nfkc(items[index].text))) {
+    own_keywords.retain(index => bound.has(unicode.nfkc(items[index].text)))
+    draft = Draft.of(source, tokens, items, own_keywords, words)
+  }
 
-  rename_clashes(names, items, edit spellings, edit renamer)
-  python = Conversion.respelling(source, items, spellings)
-  if python.syntax_error() is some(error) { fail Refusal { remarks: [error] } }
+  draft.rename_clashes()
+  python = Conversion.respelling(source, draft.items, draft.spellings)
+  if python.syntax_error() is some(error) { fail Refusal { remarks: [error] + draft.notes } }
   python.check_literals(tokens)
-  Outcome { conversion: python, notes: renamer.notes }
+  Outcome { conversion: python, notes: draft.notes.sorted_by(note => note.offset) }
 }
 
-fn rename_clashes(names: Names, items: [Item], edit spellings: [Text?], edit renamer: Renamer) {
+// A translation that parses, which it has to before the student's own names can be told apart.
+type Draft {
+  items: List<Item>,
+  spellings: List<Text?>,  // for each item, what's written in its place
+  names: Names,
+  renamer: Renamer,
+  notes: List<Remark>,
+}
+
+// `own_keywords` has the index of each keyword that's to be read as a name.
+fn Draft.of(
+  source: Str,
+  tokens: Tokens,
+  take items: List<Item>,
+  own_keywords: [Int],
+  words: Glossary,
+) -> Draft {
+  from items
+
+  var spellings = items.map(item => item.meaning), renamer = Renamer(source, words)
+  var notes = List<Remark>(), noted = Set<Text>()
+  for index in own_keywords {
+    edit item = items[index]
+    if item.meaning.take() is some(keyword) {
+      spellings[index] = none
+      if noted.has(item.text) { continue }
+      noted.add(item.text)
+      message = "`{item.text}` is read as your own name here, and not as `{keyword}`"
+      notes.push(remarks.note(item.start, message))
+    } else {
+      spellings[index] =
+        renamer.rename(item.text, item.start, "it's a keyword in Python", edit notes)
+    }
+  }
+
+  python = Conversion.respelling(source, items, spellings)
+  names = Names.of(python, tokens, items) catch refusal {
+    fail Refusal { remarks: refusal.remarks + notes }
+  }
+
+  Draft { items, spellings, names, renamer, notes }
+}
+
+fn Draft.bound_spellings(self) -> Set<Text> {
+  bindings = @names.all.filter(use => use.mention.binds)
+  Set.of(bindings.map(use => unicode.nfkc(@items[use.item].text)))
+}
+
+fn Draft.rename_clashes(edit self) {
   reason = "the program also uses the glossary's word for it"
 
   var renamed = Set<Text>()
-  for use in names.clashing() {
+  for use in @names.clashing() {
     name = use.mention.name
-    start = items[use.item].start
+    start = @items[use.item].start
     if use.mention.in_string {
       fail remarks.refusal(
         start,
@@ -41,15 +94,15 @@ fn rename_clashes(names: Names, items: [Item], edit spellings: [Text?], edit ren
       )
     }
 
-    spellings[use.item] = renamer.rename(name, start, reason)
+    @spellings[use.item] = @renamer.rename(name, start, reason, edit @notes)
     renamed.add(name)
   }
 
-  for use in names.all {
+  for use in @names.all {
     is_import = use.mention.role == :imported and use.mention.binds and not use.is_translated
     if is_import and renamed.has(use.mention.name) {
       fail remarks.refusal(
-        items[use.item].start,
+        @items[use.item].start,
         "`{use.mention.name}` is both imported and your own name. Choose another name",
       )
     }
