@@ -72,3 +72,13 @@ pub fn Glossary.entry_for(self, python: Str, preferred: Script?) -> read Entry? 
 }
 
 pub fn Glossary.translates(self, python: Str) -> Bool { @by_python.has(python) }
+
+// Every single word of every entry.
+pub fn Glossary.words(self) -> Set<Text> {
+  var words = Set<Text>()
+  for key, _ in @by_key {
+    for word in key.split_in(joiners) { words.add(word) }
+  }
+
+  words
+}

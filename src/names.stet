@@ -91,6 +91,10 @@ pub fn Names.is_own(self, use: Use) -> Bool {
   }
 }
 
+pub fn Names.own_variable_names(self) -> Set<Text> {
+  Set.of(@own_variables.map(((name, _)) => name))
+}
+
 fn Names.is_member(self, mention: Mention) -> Bool {
   mention.role == :attribute or (@home_of(mention) is some(home) and @scopes[home].is_class)
 }

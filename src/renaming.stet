@@ -7,16 +7,12 @@ pub type Renamer { taken: Set<Text>, chosen: Map<Text, Text> = Map() }
 
 // Words in strings are taken too, since an f-string may have names in it.
 pub fn Renamer.new(source: Str, words: Glossary) -> Renamer {
-  var taken = Set<Text>()
+  var taken = words.words()
   for word in unicode.split_where(unicode.nfkc(source), is_separator) {
     if word.has('_') { taken.add(word) }
   }
 
-  for key, entry in words.by_key {
-    for word in key.split_in(glossary.joiners) { taken.add(word) }
-    taken.add(entry.python)
-  }
-
+  for _, entry in words.by_key { taken.add(entry.python) }
   Renamer { taken }
 }
 

@@ -3,6 +3,7 @@ import unicode
 import ./conversion { Conversion, Outcome }
 import ./glossary { Glossary }
 import ./keyword_names
+import ./misreadings
 import ./names { Names }
 import ./python { Python, Tokens }
 import ./reading { Item }
@@ -24,6 +25,8 @@ pub fn convert(source: Str, words: Glossary) -> Outcome {
     draft = Draft.of(source, tokens, items, own_keywords, words)
   }
 
+  misreadings.check_strings(draft.names, draft.items, words)
+  misreadings.check_phrases(draft.names, draft.items, words)
   draft.rename_clashes()
   python = Conversion.respelling(source, draft.items, draft.spellings)
   if python.syntax_error() is some(error) { fail Refusal { remarks: [error] + draft.notes } }

@@ -138,3 +138,18 @@ test "an error comes with the notes that may explain it" {
     1:1: note: `êkwa` is read as your own name here, and not as `and`
     """
 }
+
+test "a glossary word between an f-string's braces is refused, unless it's the student's name" {
+  code = each("akihta(x)", "x.xcount()", "x:\{tâpwê}", "pê-kîwê")
+  expect python_of("ᐊ = f'\{{code}}'").starts_with("1:5: error: strings are never translated")
+  expect python_of("kotak = kîkway = 1\nf'\{kotak}\{kîkway}\{len(x)} akihta'")
+    == "kotak = kîkway = 1\nf'\{kotak}\{kîkway}\{len(x)} akihta'"
+}
+
+test "a phrase that may have the student's name in it is refused" {
+  expect python_of("kîkway = 1\nx = namôya kîkway")
+    == "2:5: error: `namôya kîkway` could be `None`, or could have your name `kîkway` in it. "
+      + "Choose another name"
+  expect python_of("kîkway = 1\nx = namôya (kîkway)") == "kîkway = 1\nx = not (kîkway)"
+  expect python_of("def f(kîwê): pê-kîwê kîwê") == "def f(kîwê): return kîwê"
+}
