@@ -1,15 +1,18 @@
 // The command line, and all of the reading and writing.
 import cli
 import io
-import ./glossary { Glossary }
+import ./conversion { Outcome }
+import ./glossary { Glossary, Script }
 import ./glossary_file
 import ./remarks { Refusal, Remark }
 import ./saved_map
+import ./to_cree
 import ./to_python
 
 // Converts classroom programs between a community's Cree vocabulary and ordinary Python.
 type Command =
   | to_python(program: cli.File, Convert)  // write a Cree program in Python
+  | to_cree(program: cli.File, ToCree)  // write a Python program in Cree
   | restore(converted: cli.File, map: cli.File, Restore)  // undo a conversion exactly
   | check(program: cli.File?, Check)  // check the glossary, and a Cree program if one is named
 
@@ -17,6 +20,13 @@ data Convert {
   glossary: cli.File,   // the community's words
   out: cli.File?,       // where to write, in place of standard output
   save_map: cli.File?,  // where to save the map that `restore` needs
+}
+
+data ToCree {
+  glossary: cli.File,   // the community's words
+  out: cli.File?,       // where to write, in place of standard output
+  save_map: cli.File?,  // where to save the map that `restore` needs
+  script: Script?,      // which to write, where the glossary has a word in both
 }
 
 data Restore {
@@ -29,6 +39,11 @@ data Check {
 
 Command is cli.Cli
 Convert is cli.Cli { glossary as "-g --glossary", out as "-o --out" }
+
+ToCree is cli.Cli {
+  glossary as "-g --glossary", out as "-o --out", script as "--script"
+}
+
 Restore is cli.Cli { out as "-o --out" }
 Check is cli.Cli { glossary as "-g --glossary" }
 
@@ -76,12 +91,16 @@ fn check_apart(output: cli.File?, others: [cli.File?]) {
   }
 }
 
-fn convert(program: cli.File, options: Convert) {
+fn convert(
+  program: cli.File,
+  options: Convert,
+  translate: fn(Str, Glossary) -> Outcome fails Refusal,
+) {
   check_apart(options.out, [program, options.glossary])
   check_apart(options.save_map, [program, options.glossary, options.out])
   words = read_glossary(options.glossary)
   input = read_input(program)
-  outcome = to_python.convert(input.text, words) catch refusal { fail input.refuse(refusal) }
+  outcome = translate(input.text, words) catch refusal { fail input.refuse(refusal) }
   input.print(outcome.notes)
 
   // The map goes first, so that a converted file is never left without one.
@@ -111,7 +130,11 @@ fn check(program: cli.File?, options: Check) {
 
 fn run(command: Command) {
   match command {
-    :to_python(program, options) => convert(program, options)
+    :to_python(program, options) => convert(program, options, to_python.convert)
+    :to_cree(program, options) => {
+      files = Convert { glossary: options.glossary, out: options.out, save_map: options.save_map }
+      convert(program, files, (source, words) => to_cree.convert(source, words, options.script))
+    }
     :restore(converted, map, options) => restore(converted, map, options)
     :check(program, options) => check(program, options)
   }

@@ -92,3 +92,14 @@ test "a map never replaces another file of the same run, nor is it replaced" wit
 test "two conversions of one program can run at once" with scenarios {
   with_tool(() => check_concurrent(save, save, reads: ["restore out map"]))
 }
+
+test "Python goes to Cree and back, with a note for a renamed name" with scenarios {
+  with_tool(() => {
+    write_file("in", "kotak = None\n")
+    result = run_command("to-cree in -g words --script syllabics -o out --save-map map")
+    expect result.exit_code == 0 and result.stderr.starts_with("in:1:1: note: your name `kotak`")
+    expect read_file("out") == "kotak_1 = ᓇᒨᔭ ᑮᑿᕀ\n"
+    expect run_command("restore out map") == CommandResult { stdout: "kotak = None\n" }
+    expect run_command("to-python out -g words") == CommandResult { stdout: "kotak_1 = None\n" }
+  })
+}

@@ -1,0 +1,59 @@
+import ./glossary_file
+import ./helpers { headlines, sample_glossary }
+
+// The Cree, or else why it was refused.
+fn cree_of(source: Str, script: Script? = none) -> Text {
+  outcome = convert(source, sample_glossary(), script) catch refusal {
+    return headlines(source, refusal.remarks)
+  }
+
+  outcome.conversion.converted
+}
+
+test "either script can be written" {
+  source = "if x: pass\nelif not None: print(x)"
+  expect cree_of(source) == "kîspin x: pass\nmâka kîspin namôya namôya kîkway: masinaha(x)"
+  expect cree_of(source, :syllabics) == "ᑮᐢᐱᐣ x: pass\nᒫᑲ ᑮᐢᐱᐣ ᓇᒨᔭ ᓇᒨᔭ ᑮᑿᕀ: ᒪᓯᓇᐦᐊ(x)"
+}
+
+test "no word is invented, or respelled in the other script" {
+  expect cree_of("while False: x.count()", :syllabics) == "while False: x.xcount()"
+}
+
+test "strings and comments are left alone" {
+  expect cree_of("print('if', f'\{len(x)}')  # print") == "masinaha('if', f'\{len(x)}')  # print"
+}
+
+test "a student's name that's in the glossary gets a number" {
+  source = "def f(kotak): return kotak if kotak_1 else f(kotak=1)"
+  expect cree_of(source) == "def f(kotak_2): pê-kîwê kotak_2 kîspin kotak_1 kotak f(kotak_2=1)"
+  expect headlines(source, convert(source, sample_glossary(), none).notes)
+    == "1:7: note: your name `kotak` is written as `kotak_2`, since it's in the glossary"
+}
+
+test "students' names don't run together into a phrase" {
+  expect cree_of("kîkway = 1\nx = not kîkway") == "kîkway_1 = 1\nx = namôya kîkway_1"
+  expect cree_of("pê = kîwê = 1\npê-kîwê") == "pê_1 = kîwê_1 = 1\npê_1-kîwê_1"
+}
+
+test "a name that can't be renamed is refused" {
+  start = "error: `kotak` is the glossary's word for `else`, and can't be renamed, since"
+  expect cree_of(each("import kotak", "module.kotak", "x = fn(kotak=1)"))
+    == "1:8: {start} it comes from outside the program"
+  expect cree_of("kotak = 1\nprint(f'\{kotak}')")
+    == "2:7: {start} it's in this string, and strings are never changed"
+}
+
+test "part of a phrase may stay, unless it would be misread" {
+  expect cree_of("kîkway = 1\nprint(f'\{kîkway}')") == "kîkway = 1\nmasinaha(f'\{kîkway}')"
+  expect cree_of("print(not kîkway)").starts_with("1:7: error: in Cree, this would be read as")
+  expect cree_of("kîkway = None\nf'\{kîkway}'").starts_with("1:10: error: in Cree, `namôya kîkway`")
+}
+
+test "a Python program's own errors are reported" {
+  expect cree_of("if x\n  pass") == "1:5: error: expected ':'"
+}
+
+test "a word can't become a string's prefix" {
+  expect convert("x = not'a'", glossary_file.read("b = not"), none) fails Refusal { .. }
+}
