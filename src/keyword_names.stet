@@ -52,6 +52,7 @@ fn begins_own_statement(items: [Item], index: Int) -> Bool {
     ";" => grammar.begins_simple_statement(keyword)
     ":" => keyword is "else" | "try" | "except" | "finally"
     "," | "." | ")" | "]" | "}" => false
+    "(" | "[" if items[index].end == items[index + 1].start => false  // a call or an index
     else => grammar.begins_statement_with_operand(keyword) and not is_assignment(items, index + 1)
   }
 }

@@ -1,5 +1,6 @@
 import ./glossary_file
 import ./helpers { headlines, sample_glossary }
+import ./saved_map
 
 // The Cree, or else why it was refused.
 fn cree_of(source: Str, script: Script? = none) -> Text {
@@ -56,4 +57,42 @@ test "a Python program's own errors are reported" {
 
 test "a word can't become a string's prefix" {
   expect convert("x = not'a'", glossary_file.read("b = not"), none) fails Refusal { .. }
+}
+
+fn split_at_bars(text: Str) -> List<Text> { text.split('|').map(part => "{part}") }
+
+// Each `A` and `B` is filled by a name that's likely to clash.
+const statements = split_at_bars(
+  "A = B|A = not B|A = A-B|print(A, 'B')  # A|if A: B\relse: A|def A(B): return B|"
+    + "A.B = f'\{A}'|import A|A(B=len(A))|class A: B = None|for A in B: break|A B|(A"
+)
+
+const risky_names = split_at_bars(
+  "x|len|akihta|kotak|kîkway|ki\u{302}kway|" + "pê|kîwê|ᑖᐻ|class|kotak_1|namôya kîkway"
+)
+
+test "any program is refused at a place in it, or keeps its lines and is restored by its map" (
+  picks: List<(u8, u8, u8)>,
+  is_to_cree: Bool,
+) {
+  lines = picks.first_items(4).map(((statement, a, b)) => {
+    statements[Int(statement) % statements.size]
+      .replace("A", risky_names[Int(a) % risky_names.size])
+      .replace("B", risky_names[Int(b) % risky_names.size])
+  })
+
+  source = lines.join("\r\n")
+  words = sample_glossary()
+  outcome = (if is_to_cree {
+    convert(source, words, none)
+  } else {
+    to_python.convert(source, words)
+  }) catch refusal {
+    expect refusal.remarks.all(remark => 0 <= remark.offset <= source.size)
+    return
+  }
+
+  converted = outcome.conversion.converted
+  expect converted.count("\r") == source.count("\r")
+  expect saved_map.restore(converted, saved_map.encode(outcome.conversion)) == source.bytes
 }

@@ -127,6 +127,10 @@ test "a keyword that begins its own statement stays a keyword" {
   expect python_of("def f(return): return (return)") == "def f(return_1): return (return_1)"
 }
 
+test "a student's function is called, though `del()` is a statement in Python" {
+  expect python_of("def del(): x\ndel()") == "def del_1(): x\ndel_1()"
+}
+
 test "a keyword that's only misplaced is still an error" {
   expect python_of("masinaha(x, kotak)") == "1:13: error: invalid syntax"
   expect python_of("xfor xin x: pass") == "1:6: error: invalid syntax"
