@@ -1,5 +1,6 @@
 // Turns a student's program into ordinary Python.
 import unicode
+import ./borrowed_words
 import ./conversion { Conversion, Outcome }
 import ./glossary { Glossary }
 import ./keyword_names
@@ -25,6 +26,16 @@ pub fn convert(source: Str, words: Glossary) -> Outcome {
     draft = Draft.of(source, tokens, items, own_keywords, words)
   }
 
+  // A borrowed word is kept only where it refers to the student's value, which takes a trial to
+  // see.
+  borrowed = borrowed_words.find(draft.names, draft.items)
+  if not borrowed.is_empty() {
+    trial = Draft.of(source, tokens, items, own_keywords + borrowed, words).names
+    own = Set.of(trial.all.filter(use => trial.is_own(use)).map(use => use.item))
+    kept = own_keywords + borrowed.filter(index => own.has(index))
+    draft = Draft.of(source, tokens, items, kept, words)
+  }
+
   misreadings.check_strings(draft.names, draft.items, words)
   misreadings.check_phrases(draft.names, draft.items, words)
   draft.rename_clashes()
@@ -43,25 +54,25 @@ type Draft {
   notes: List<Remark>,
 }
 
-// `own_keywords` has the index of each keyword that's to be read as a name.
+// `own_words` has the index of each keyword or glossary word that's to be read as a name.
 fn Draft.of(
   source: Str,
   tokens: Tokens,
   take items: List<Item>,
-  own_keywords: [Int],
+  own_words: [Int],
   words: Glossary,
 ) -> Draft {
   from items
 
   var spellings = items.map(item => item.meaning), renamer = Renamer(source, words)
   var notes = List<Remark>(), noted = Set<Text>()
-  for index in own_keywords {
+  for index in own_words {
     edit item = items[index]
-    if item.meaning.take() is some(keyword) {
+    if item.meaning.take() is some(meaning) {
       spellings[index] = none
       if noted.has(item.text) { continue }
       noted.add(item.text)
-      message = "`{item.text}` is read as your own name here, and not as `{keyword}`"
+      message = "`{item.text}` is read as your own name here, and not as `{meaning}`"
       notes.push(remarks.note(item.start, message))
     } else {
       spellings[index] =

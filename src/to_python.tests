@@ -157,3 +157,16 @@ test "a phrase that may have the student's name in it is refused" {
   expect python_of("kîkway = 1\nx = namôya (kîkway)") == "kîkway = 1\nx = not (kîkway)"
   expect python_of("def f(kîwê): pê-kîwê kîwê") == "def f(kîwê): return kîwê"
 }
+
+test "a glossary word that holds the student's value is kept where translating it would do harm" {
+  expect python_of("akihta = len(x)\nlen(akihta)") == "akihta = len(x)\nlen(akihta)"
+  expect python_of("import count\nxcount = count.x") == "import count\nxcount = count.x"
+  expect python_of("def f(akihta): f'\{akihta}'\nf(akihta=1), max(x, key=akihta)")
+    == "def f(akihta): f'\{akihta}'\nf(akihta=1), max(x, key=len)"
+}
+
+test "otherwise a glossary word and its Python word are one name" {
+  expect python_of("akihta = 1\nf'\{len}'") == "len = 1\nf'\{len}'"
+  expect python_of("xcount = 1\nmasinaha(count)") == "count = 1\nprint(count)"
+  expect python_of("akihta = akihta(x)\nf'\{akihta}'").starts_with("2:1: error: strings are never")
+}

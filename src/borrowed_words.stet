@@ -1,0 +1,39 @@
+// Finds glossary words that a student has taken as names for their own values. Such a word is
+// normally translated like any other, but that would spoil `akihta = len(x)`, by hiding Python's
+// `len`, and `f"{akihta}"`, whose name can't change.
+import ./glossary
+import ./names { Names }
+import ./python { Python }
+import ./reading { Item }
+
+// The items, by index, of each word that's given a value and would do harm if it were translated.
+// A word that's ever called is left out, since `akihta = akihta(x)` means Python's function too.
+pub fn find(names: Names, items: [Item]) -> List<Int> {
+  builtins = Set.of(Python.builtin_names())
+  var in_strings = Set<Text>(), used_in_python = Set<Text>()
+  for use in names.all {
+    mention = use.mention
+    if mention.in_string {
+      in_strings.add(mention.name)
+    } else if not use.is_translated and not names.is_own(use) {
+      is_builtin = mention.role == :variable and builtins.has(mention.name)
+      if is_builtin or (mention.role == :imported and mention.binds) {
+        used_in_python.add(mention.name)
+      }
+    }
+  }
+
+  candidates = names.all.filter(use => use.is_translated and items[use.item].tokens == 1)
+  var harmful = Set<Text>(), called = Set<Text>()
+  for use in candidates {
+    mention = use.mention
+    key = glossary.key_of(items[use.item].text)
+    if items.get(use.item + 1)?.text == "(" { called.add(key) }
+    if not mention.binds or mention.role == :imported { continue }
+    hides = mention.role != :attribute and used_in_python.has(mention.name)
+    if hides or in_strings.has(key) { harmful.add(key) }
+  }
+
+  borrowed = harmful.difference(called)
+  candidates.map(use => use.item).filter(index => borrowed.has(glossary.key_of(items[index].text)))
+}
