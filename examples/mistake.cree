@@ -1,0 +1,2 @@
+ᑮᐢᐱᐣ ᓇᒨᔭ ᑖᐻ
+    ᒪᓯᓇᐦᐊ(1)
