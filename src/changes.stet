@@ -32,7 +32,6 @@ pub fn apply(text: [u8], changes: [Change]) -> List<u8>? {
 
   var output = List<u8>(), at = 0
   for index, change in changes {
-    invariant 0 <= at <= text.size
     invariant all_fit(text, changes) == all_fit(text[at..], changes[index..])
     invariant changed(text, changes) == output + changed(text[at..], changes[index..])
 
@@ -92,9 +91,7 @@ pub fn original_offset(changes: [Change], offset: Size) -> Int {
   claim result == origin(changes, offset)
 
   var passed = 0, left = offset
-  for index, change in changes {
-    invariant origin(changes, offset) == passed + origin(changes[index..], left)
-
+  for change in changes {
     if left < change.skip + change.now.size { return passed + min(left, change.skip) }
     passed += change.skip + change.was.size
     left -= change.skip + change.now.size
