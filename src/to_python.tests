@@ -170,3 +170,59 @@ test "otherwise a glossary word and its Python word are one name" {
   expect python_of("xcount = 1\nmasinaha(count)") == "count = 1\nprint(count)"
   expect python_of("akihta = akihta(x)\nf'\{akihta}'").starts_with("2:1: error: strings are never")
 }
+
+// These words only stand in for a community's.
+const stand_ins = """
+  pimohtê = forward
+  niya = self
+  mihcêt = max
+  akihtâson = count
+  masinaha = print
+  """
+
+// The Python and then its notes, or else why it was refused.
+fn noted(source: Str) -> Text {
+  outcome = convert(source, glossary_file.read(stand_ins)) catch refusal {
+    return headlines(source, refusal.remarks)
+  }
+
+  outcome.conversion.converted + headlines(source, outcome.notes)
+}
+
+fn rename_note(place: Str, name: Str) -> Text {
+  "{place}: note: your name `{name}` is written as `{name}_1`, since the program also uses the "
+    + "glossary's word for it"
+}
+
+test "a glossary word with nothing else to mean is the name that the program gave a value" {
+  expect noted("def forward(n):\n    print(\"step\", n)\n\npimohtê(3)\n")
+    == "def forward(n):\n    print(\"step\", n)\n\nforward(3)\n"
+  expect noted("count = 0\nakihtâson += 1\nmasinaha(count)\n")
+    == "count = 0\ncount += 1\nprint(count)\n"
+  expect noted("""
+    class Atim:
+        def __init__(self, n):
+            niya.n = n
+        def age(niya):
+            return niya.n
+
+    masinaha(Atim(2).age())
+    """)
+    == """
+      class Atim:
+          def __init__(self, n):
+              self.n = n
+          def age(self):
+              return self.n
+
+      print(Atim(2).age())
+      """
+}
+
+test "a glossary word that has something else to mean is another name" {
+  expect noted("count = 0\nakihtâson = 5\nmax = mihcêt(count, akihtâson)\nmasinaha(max)\n")
+    == "count_1 = 0\ncount = 5\nmax_1 = max(count_1, count)\nprint(max_1)\n"
+      + "{rename_note("1:1", "count")}\n{rename_note("3:1", "max")}"
+  expect noted("from turtle import *\nforward = 10\npimohtê(forward)\n")
+    == "from turtle import *\nforward_1 = 10\nforward(forward_1)\n{rename_note("2:1", "forward")}"
+}
