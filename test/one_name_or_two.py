@@ -1,0 +1,88 @@
+#!/usr/bin/env python3
+"""Runs converted programs that mix a word's two spellings, and compares them with a plain model.
+
+A program is a few scenes that all use one word, so a rename in one scene reaches the others. In a
+scene, P, W and E are one thing: in Python, under the glossary's word, and in either spelling. C is
+the glossary's word for a second thing. The model gives the two different names, and isn't converted.
+"""
+
+import contextlib
+import io
+import os
+import pathlib
+import random
+import re
+import subprocess
+import textwrap
+
+WORDS = {"count": "akihtâson", "forward": "ᐱᒧᐦᑌ"}
+
+# One of these begins the program.
+TOP_SCENES = [
+    "pass",
+    "P = 1\nE += 1\nprint(E)",
+    "def P(n):\n    return n and E(n - 1) + 1\nprint(E(3))",
+    "from math import sqrt as P\nprint(E(4))",
+    "P = 1\ndef add():\n    global E\n    E += 1\nadd()\nprint(E)",
+    "def start():\n    global P\n    P = 1\nstart()\nprint(E)",
+    "P = 1\ndef own():\n    C = 2\n    return P + C\nprint(own(), E)",
+    "P = 1\nW = W + 1\nprint(E)",
+    "P = 0\nfor n in [2, 3, 1]:\n    if n > W:\n        W = n\nprint(E)",
+    "P = 1\nclass Top:\n    C = 2\n    def get(self):\n        return E\nprint(Top.C, Top().get())",
+]
+
+# Each of these is the body of a function. K and F stand for names that no other scene has.
+SCENES = [
+    "P = 1\nprint(E, [E + n for n in [1]], (lambda: E)())",
+    "print([E for P in [1, 2]])",
+    "P = 1\nC = 2\nprint(P, C)",
+    "C = 1\ndef F(P):\n    return P, C\nprint(F(2))",
+    "W = 1\nP += 1\nprint(E)",
+    "P = 1\nW: int\nprint(E)",
+    "P = 1\ndef F():\n    nonlocal W\n    W = 2\nF()\nprint(E)",
+    "P = 0\nwhile W < 3:\n    W = W + 1\nprint(E)",
+    "P = 1\nprint(E)\nC = 2\nprint(P, C)",
+    "def F(P):\n    return E\nprint(F(E=1))",
+    "def F(W):\n    return W\nprint(F(E=1))",
+    "class K:\n    P = 1\n    other = E + 1\nprint(K.E, K.other)",
+    "class K:\n    def __init__(self, P):\n        self.P = E\n        self.E += 1\nprint(K(E=1).E)",
+    "class K:\n    def __init__(self):\n        self.P, self.C = 1, 2\nFs = K()\nprint(Fs.P, Fs.C)",
+    "class K:\n    def P(self):\n        return 1\nFs = K()\nprint(Fs.E())",
+    "class K:\n    W = 1\nprint(K.E)",
+]
+
+
+def fill(scenes, spell):
+    top, *others = scenes
+    bodies = [textwrap.indent(re.sub(r"\b[KF]", rf"\g<0>{n}", scene), "    ") for n, scene in enumerate(others)]
+    program = top + "".join(f"\ndef scene():\n{body}\nscene()" for body in bodies)
+    return re.sub(r"\b[PWEC]\b", lambda match: spell(match[0]), program)
+
+
+def printed_by(source):
+    with contextlib.redirect_stdout(io.StringIO()) as output:
+        try:
+            exec(source, {})
+        except Exception as error:
+            print(repr(error))
+    return output.getvalue()
+
+
+def check(scenes, python_word):
+    cree = WORDS[python_word]
+    choices = {"P": [python_word], "W": [cree], "E": [python_word, cree], "C": [cree]}
+    source = fill(scenes, lambda letter: chooser.choice(choices[letter]))
+    pathlib.Path("program").write_text(source, encoding="utf-8")
+    result = subprocess.run([os.environ["PROGRAM"], "to-python", "program", "-g", "words"], capture_output=True)
+    assert result.returncode == 0, f"{source}\n{result.stderr.decode()}"
+
+    python = result.stdout.decode()
+    expected = printed_by(fill(scenes, {"P": "one", "W": "one", "E": "one", "C": "two"}.get))
+    assert "Error" not in expected and printed_by(python) == expected, f"{source}\n\n{python}\n\n{printed_by(python)}"
+
+
+pathlib.Path("words").write_text("".join(f"{cree} = {python}\n" for python, cree in WORDS.items()), encoding="utf-8")
+chooser = random.Random(1)
+for _ in range(int(os.environ.get("ROUNDS", 12))):
+    for top in TOP_SCENES:
+        check([top, *chooser.sample(SCENES, 3)], chooser.choice(list(WORDS)))
