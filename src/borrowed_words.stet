@@ -17,7 +17,8 @@ pub fn find(names: Names, items: [Item]) -> List<Int> {
       in_strings.add(mention.name)
     } else if not use.is_translated and not names.is_own(use) {
       is_builtin = mention.role == :variable and builtins.has(mention.name)
-      if is_builtin or (mention.role == :imported and mention.binds) {
+      if (is_builtin and not mention.binds() and names.sees_builtins(use))
+          or mention.action == :imports {
         used_in_python.add(mention.name)
       }
     }
@@ -29,7 +30,7 @@ pub fn find(names: Names, items: [Item]) -> List<Int> {
     mention = use.mention
     key = glossary.key_of(items[use.item].text)
     if items.get(use.item + 1)?.text == "(" { called.add(key) }
-    if not mention.binds or mention.role == :imported { continue }
+    if not use.gives_value or mention.role == :imported { continue }
     hides = mention.role != :attribute and used_in_python.has(mention.name)
     if hides or in_strings.has(key) { harmful.add(key) }
   }

@@ -1,18 +1,42 @@
-// Tells a student's own names from those that mean something outside the program.
+// Finds what each name refers to, and tells a student's own names from those that mean something
+// outside the program.
 import ./conversion { Conversion }
-import ./python { Mention, Python, Scope, Tokens }
+import ./python { Action, Mention, Python, Scope, Tokens }
 import ./reading { Item }
 import ./remarks { Refusal }
 
+const module_scope = 0
+
 // One appearance of a name. `item` is the index of its word, or of the f-string that it's in.
-pub data Use { mention: Mention, item: Int, is_translated: Bool }
+pub data Use {
+  mention: Mention,
+  item: Int,
+  is_translated: Bool,
+  gives_value: Bool = false,  // to this spelling, and not just to the name
+}
+
+// A name in one scope, either as the student spelled it or under a word from the glossary.
+data Variable { name: Text, is_translated: Bool, scope: Int }
+
+fn Variable.other_spelling(self) -> Variable {
+  Variable { ..self, is_translated: not @is_translated }
+}
+
+fn Use.variable(self) -> Variable {
+  Variable { name: @mention.name, is_translated: @is_translated, scope: @mention.scope }
+}
 
 // The `own_` fields hold only what the student bound by its own spelling, and not by a word from
 // the glossary.
 pub type Names {
   pub readonly all: List<Use> = [],
-  scopes: List<Scope>,
-  own_variables: Set<(Text, Int)> = Set(),  // each with its scope
+  pub readonly scopes: List<Scope>,
+  pub readonly has_star_import: Bool,
+  mixed: Set<Text>,               // written in both spellings
+  values: Set<Variable> = Set(),  // given a value
+  locals: Set<Variable> = Set(),  // bound in a function, or declared `nonlocal`
+  declared: Map<Variable, Action> = Map(),
+  imports: Map<(Text, Int), Use> = Map(),  // by name and scope
   own_parameters: Set<Text> = Set(),
   own_members: Map<Text, Set<Int>> = Map(),  // each with the classes that have it
   defined: Set<Text> = Set(),                // bound by either spelling
@@ -28,32 +52,87 @@ pub fn Names.of(draft: Conversion, tokens: Tokens, items: [Item]) -> Names {
   if tokens.problem is some(problem) { fail remarks.refusal(problem.offset, problem.message) }
 
   starts = draft.converted_offsets(items.map(item => item.start))
-  var names = Names { scopes: outline.scopes }
-  for mention in outline.mentions {
+  found = outline.mentions.map(mention => {
     item = starts.partition_point(start => start <= mention.offset) - 1
-    names.add(Use { mention, item, is_translated: items[item].meaning is not none })
+    Use { mention, item, is_translated: items[item].meaning is not none }
+  })
+
+  var names = Names {
+    scopes: outline.scopes,
+    has_star_import: outline.has_star_import,
+    mixed: mixed_names(found),
   }
 
+  for use in take found { names.add(use) }
   names
 }
 
-fn Names.add(edit self, use: Use) {
-  @all.push(use)
-  mention = use.mention
-  if not mention.binds or mention.role == :imported { return }
-  @defined.add(mention.name)
-  if use.is_translated { return }
+fn mixed_names(all: [Use]) -> Set<Text> {
+  var translated = Set<Text>(), plain = Set<Text>()
+  for use in all {
+    if use.is_translated { translated.add(use.mention.name) } else { plain.add(use.mention.name) }
+  }
 
-  if mention.role != :attribute { @own_variables.add((mention.name, mention.scope)) }
+  translated.intersection(plain)
+}
+
+fn Names.add(edit self, take use: Use) {
+  match use.mention.action {
+    :reads => {}
+    :declares_global | :declares_nonlocal => @declared[use.variable()] = use.mention.action
+    :assigns | :updates | :imports => {
+      use.gives_value = not @is_update(use) and (use.is_translated or use.mention.role != :imported)
+      @add_binding(use)
+    }
+  }
+
+  if use.mention.action == :declares_nonlocal { @locals.add(use.variable()) }
+  @all.push(use)
+}
+
+// Whether a binding only changes a value that may have come from the name's other spelling.
+fn Names.is_update(self, use: Use) -> Bool {
+  @mixed.has(use.mention.name)
+    and (use.mention.action == :updates or @declaration_of(use) == Action.declares_nonlocal)
+}
+
+fn Names.declaration_of(self, use: Use) -> Action? {
+  if use.mention.role == :attribute { none } else { @declared.get(use.variable()) }
+}
+
+// The variable that a binding sets.
+fn Names.target_of(self, use: Use) -> Variable {
+  is_global = @declaration_of(use) == Action.declares_global
+  Variable { ..use.variable(), scope: if is_global { module_scope } else { use.mention.scope } }
+}
+
+fn Names.add_binding(edit self, use: Use) {
+  mention = use.mention
+  target = @target_of(use)
+  if mention.action == :imports { @imports[(mention.name, target.scope)] = use }
+  if mention.role != :imported { @defined.add(mention.name) }
+  if mention.role != :attribute {
+    if target.scope != module_scope and not @scopes[target.scope].is_class { @locals.add(target) }
+    if use.gives_value { @values.add(target) }
+  }
+
+  if use.is_translated { return }
   if mention.role == :parameter { @own_parameters.add(mention.name) }
-  if @binds_member(mention) {
+  if @gives_member(use) {
     class = @class_around(mention.scope)
     @own_members.get_or_insert(mention.name, Set()).add(class)
   }
 }
 
-fn Names.binds_member(self, mention: Mention) -> Bool {
-  mention.binds and (mention.role == :attribute or @scopes[mention.scope].is_class)
+fn Names.gives_member(self, use: Use) -> Bool {
+  use.gives_value and (use.mention.role == :attribute or @scopes[@target_of(use).scope].is_class)
+}
+
+// Whether this gives a value to a member that its class also has under the student's spelling.
+pub fn Names.shares_class(self, use: Use) -> Bool {
+  @gives_member(use)
+    and @own_members.get(use.mention.name) is some(classes)
+    and classes.has(@class_around(use.mention.scope))
 }
 
 // The nearest class's scope, or else the module's.
@@ -63,17 +142,51 @@ fn Names.class_around(self, scope: Int) -> Int {
   at
 }
 
-// The scope of the student's own variable that a mention would find. As in Python, a class's
-// variables can't be seen from the functions inside it.
-fn Names.home_of(self, mention: Mention) -> Int? {
-  if mention.role is :attribute | :label { return none }
-
-  var at = mention.scope
+// The nearest scope that passes the test, of those in which the variable is looked for. As in
+// Python, a class's variables can't be seen from the functions inside it, and a function's
+// variable hides whatever is outside, even if its only value came from the other spelling.
+fn Names.look_from(self, start: Variable, is_found: fn(Variable) -> Bool) -> Int? {
+  var at = copy start, is_local = false
   loop {
-    is_visible = at == mention.scope or not @scopes[at].is_class
-    if is_visible and @own_variables.has((mention.name, at)) { return at }
-    at = try @scopes[at].parent
+    if at.scope == start.scope or not @scopes[at.scope].is_class {
+      if @declared.get(at) == Action.declares_global { at.scope = module_scope }
+      if is_found(at) { return at.scope }
+      is_local = is_local or @locals.has(at)
+      if is_local and at.scope != module_scope and @values.has(at.other_spelling()) { return none }
+    }
+
+    at.scope = try @scopes[at.scope].parent
   }
+}
+
+fn Use.is_variable(self) -> Bool {
+  @mention.role is :variable | :parameter or @mention.action == :imports
+}
+
+// The scope of the value that a use would find, of those that were given to its own spelling.
+pub fn Names.home_of(self, use: Use) -> Int? {
+  if not use.is_variable() { return none }
+  @look_from(use.variable(), at => @values.has(at))
+}
+
+// The same, of the values that were given to the student's spelling and not the glossary's.
+pub fn Names.own_home_of(self, use: Use) -> Int? {
+  if not use.is_translated or not use.is_variable() { return @home_of(use) }
+
+  own = use.variable().other_spelling()
+  if @values.has(own) { return own.scope }
+  @look_from(@target_of(use).other_spelling(), at => @values.has(at))
+}
+
+// The nearest import that a use can see, in either spelling.
+pub fn Names.import_seen_by(self, use: Use) -> Use? {
+  scope = try @look_from(use.variable(), at => @imports.has((at.name, at.scope)))
+  @imports.get((use.mention.name, scope))
+}
+
+// Whether a use that finds no value would go on to Python's built-in names.
+pub fn Names.sees_builtins(self, use: Use) -> Bool {
+  @look_from(use.variable(), at => at.scope == module_scope) is not none
 }
 
 // Whether the use refers to something that the student named, so that it's theirs to rename.
@@ -82,7 +195,7 @@ pub fn Names.is_own(self, use: Use) -> Bool {
 
   name = use.mention.name
   match use.mention.role {
-    :variable | :parameter => @home_of(use.mention) is not none
+    :variable | :parameter => @home_of(use) is not none
     :attribute => @own_members.has(name)
     :label => use.mention.callee is some(callee)
       and @defined.has(callee)
@@ -92,35 +205,5 @@ pub fn Names.is_own(self, use: Use) -> Bool {
 }
 
 pub fn Names.own_variable_names(self) -> Set<Text> {
-  Set.of(@own_variables.map(((name, _)) => name))
-}
-
-fn Names.is_member(self, mention: Mention) -> Bool {
-  mention.role == :attribute or (@home_of(mention) is some(home) and @scopes[home].is_class)
-}
-
-// The uses to rename, so that no translated word is taken for one of the student's own names.
-pub fn Names.clashing(self) -> List<Use> {
-  var clashes = Set<Text>(), reach_members = Set<Text>()
-  for use in @all {
-    mention = use.mention
-    if not use.is_translated { continue }
-    if mention.role == :imported and not mention.binds { continue }
-
-    shares_class = @binds_member(mention)
-      and @own_members.get(mention.name) is some(classes)
-      and classes.has(@class_around(mention.scope))
-    if shares_class or @home_of(mention) is not none {
-      clashes.add(mention.name)
-      if shares_class or @is_member(mention) { reach_members.add(mention.name) }
-    }
-  }
-
-  // A label may stand for a parameter or a class's field, so those have to be renamed together.
-  own = @all.filter(use => clashes.has(use.mention.name) and @is_own(use))
-  for use in own {
-    if use.mention.role == :label { reach_members.add(use.mention.name) }
-  }
-
-  own.filter(use => reach_members.has(use.mention.name) or not @is_member(use.mention))
+  Set.of(@values.filter(each => not each.is_translated).map(each => each.name))
 }

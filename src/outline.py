@@ -4,7 +4,7 @@ import ast
 import itertools
 import re
 
-from stet import Mention, Outline, Role, Scope
+from stet import Action, Mention, Outline, Role, Scope
 
 MODULE_SCOPE = 0
 COMMENT_OR_WORD = re.compile(rb"#[^\r\n]*|([\w\x80-\xff]+)")
@@ -22,13 +22,8 @@ def outline_of(tree, program):
         walk.add_names(node)
         walk.push_children(node)
 
-    mentions = [
-        mention._replace(scope=MODULE_SCOPE)
-        if mention.role == Role.variable and (mention.scope, mention.name) in walk.globals
-        else mention
-        for mention in walk.mentions
-    ]
-    return Outline(sorted(mentions, key=lambda mention: mention.offset), walk.scopes)
+    mentions = sorted(walk.mentions, key=lambda mention: mention.offset)
+    return Outline(mentions, walk.scopes, walk.has_star_import)
 
 
 class Walk:
@@ -36,7 +31,8 @@ class Walk:
         self.program = program
         self.pending, self.mentions = [], []
         self.scopes = [Scope(None, False)]
-        self.comprehensions, self.globals = set(), set()
+        self.comprehensions, self.has_star_import = set(), False
+        self.target_actions = {}  # for each target that does other than assign
         self.scope, self.string_start = MODULE_SCOPE, None
 
     def start(self, node):
@@ -45,7 +41,7 @@ class Walk:
     def end(self, node):
         return self.program.offset(node.end_lineno, node.end_col_offset)
 
-    def add(self, name, role, start, skip=0, binds=False, scope=None, callee=None):
+    def add(self, name, role, start, skip=0, action=Action.reads, scope=None, callee=None):
         """ast has no place for most names, so `name` is found `skip` words after `start`."""
         in_string = self.string_start is not None
         if in_string:
@@ -54,44 +50,50 @@ class Walk:
             words = (match for match in COMMENT_OR_WORD.finditer(self.program.encoded, start) if match[1])
             offset = next(itertools.islice(words, skip, None)).start()
         scope = self.scope if scope is None else scope
-        self.mentions.append(Mention(name, offset, role, binds, scope, in_string, callee))
+        self.mentions.append(Mention(name, offset, role, action, scope, in_string, callee))
+
+    def action_of(self, node):
+        return self.target_actions.get(node, Action.assigns) if isinstance(node.ctx, ast.Store) else Action.reads
 
     def add_names(self, node):
         match node:
-            case ast.Name(id=name, ctx=context):
-                self.add(name, Role.variable, self.start(node), binds=isinstance(context, ast.Store))
-            case ast.Attribute(attr=name, ctx=context):
-                self.add(name, Role.attribute, self.end(node.value), binds=isinstance(context, ast.Store))
+            case ast.Name(id=name):
+                self.add(name, Role.variable, self.start(node), action=self.action_of(node))
+            case ast.Attribute(attr=name):
+                self.add(name, Role.attribute, self.end(node.value), action=self.action_of(node))
+            case ast.AugAssign(target=target):
+                self.target_actions[target] = Action.updates
+            case ast.AnnAssign(target=target, value=None) if not self.scopes[self.scope].is_class:
+                self.target_actions[target] = Action.updates  # In a class, it may be a field.
             case ast.arg(arg=name):
-                self.add(name, Role.parameter, self.start(node), binds=True)
+                self.add(name, Role.parameter, self.start(node), action=Action.assigns)
             case ast.FunctionDef(name=name) | ast.ClassDef(name=name):
-                self.add(name, Role.variable, self.start(node), skip=1, binds=True)
+                self.add(name, Role.variable, self.start(node), skip=1, action=Action.assigns)
             case ast.AsyncFunctionDef(name=name):
-                self.add(name, Role.variable, self.start(node), skip=2, binds=True)
+                self.add(name, Role.variable, self.start(node), skip=2, action=Action.assigns)
             case ast.ExceptHandler(name=str(name)):
-                self.add(name, Role.variable, self.end(node.type), skip=1, binds=True)
+                self.add(name, Role.variable, self.end(node.type), skip=1, action=Action.assigns)
             case ast.NamedExpr(target=target):
                 scope = self.scope
                 while scope in self.comprehensions:
                     scope = self.scopes[scope].parent
-                self.add(target.id, Role.variable, self.start(target), binds=True, scope=scope)
+                self.add(target.id, Role.variable, self.start(target), action=Action.assigns, scope=scope)
             case ast.Global(names=names) | ast.Nonlocal(names=names):
+                action = Action.declares_global if isinstance(node, ast.Global) else Action.declares_nonlocal
                 for index, name in enumerate(names):
-                    self.add(name, Role.variable, self.start(node), skip=1 + index)
-                if isinstance(node, ast.Global):
-                    self.globals.update((self.scope, name) for name in names)
+                    self.add(name, Role.variable, self.start(node), skip=1 + index, action=action)
             case ast.Call(func=callee) | ast.MatchClass(cls=callee):
                 self.add_labels(node, getattr(callee, "id", None) or getattr(callee, "attr", None))
             case ast.Import() | ast.ImportFrom():
                 self.add_imports(node)
             case ast.MatchAs(name=str(name), pattern=ast.pattern() as pattern):
-                self.add(name, Role.variable, self.end(pattern), skip=1, binds=True)
+                self.add(name, Role.variable, self.end(pattern), skip=1, action=Action.assigns)
             case ast.MatchMapping(rest=str(name), patterns=[*_, last]):
-                self.add(name, Role.variable, self.end(last), binds=True)
+                self.add(name, Role.variable, self.end(last), action=Action.assigns)
             case ast.MatchAs(name=str(name)) | ast.MatchStar(name=str(name)) | ast.MatchMapping(rest=str(name)):
-                self.add(name, Role.variable, self.start(node), binds=True)
+                self.add(name, Role.variable, self.start(node), action=Action.assigns)
             case _ if isinstance(node, getattr(ast, "type_param", ())):  # from Python 3.12
-                self.add(node.name, Role.variable, self.start(node), binds=True)
+                self.add(node.name, Role.variable, self.start(node), action=Action.assigns)
 
         if isinstance(node, ast.ClassDef):
             self.add_labels(node, None)
@@ -113,11 +115,13 @@ class Walk:
                 self.add(name, Role.imported, self.start(node), skip=1 + index)
 
         for alias in node.names:
+            self.has_star_import |= alias.name == "*"
             path = [] if alias.name == "*" else alias.name.split(".")
             for index, name in enumerate(path):
-                self.add(name, Role.imported, self.start(alias), skip=index, binds=index == 0 and not alias.asname)
+                action = Action.imports if index == 0 and not alias.asname else Action.reads
+                self.add(name, Role.imported, self.start(alias), skip=index, action=action)
             if alias.asname:
-                self.add(alias.asname, Role.variable, self.start(alias), skip=len(path) + 1, binds=True)
+                self.add(alias.asname, Role.variable, self.start(alias), skip=len(path) + 1, action=Action.imports)
 
     def push(self, nodes, scope):
         self.pending.extend((node, scope, self.string_start) for node in nodes if node is not None)

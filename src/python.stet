@@ -11,20 +11,31 @@ pub data Tokens { items: List<Token>, problem: SyntaxProblem? }
 // A label is the name in `f(name=1)`. An imported name is a module's, or one that it exports.
 pub type Role = variable | parameter | attribute | label | imported
 
+// What a mention does with its name.
+pub type Action =
+  | reads
+  | assigns
+  | updates  // binds it with no value of its own, as `+=` and a bare annotation do
+  | imports
+  | declares_global
+  | declares_nonlocal
+
 pub data Mention {
   name: Text,    // in NFKC
   offset: Size,  // of the name, or of the f-string that it's in
   role: Role,
-  binds: Bool,  // whether this gives the name a value
-  scope: Size,
+  action: Action,
+  scope: Size,  // where it's written, whatever `global` says
   in_string: Bool,
   callee: Text?,  // for a label, the last name of what's called
 }
 
+pub fn Mention.binds(self) -> Bool { @action is :assigns | :updates | :imports }
+
 pub data Scope { parent: Size?, is_class: Bool }
 
 // The mentions are in the text's order. The first scope is the module's.
-pub data Outline { mentions: List<Mention>, scopes: List<Scope> }
+pub data Outline { mentions: List<Mention>, scopes: List<Scope>, has_star_import: Bool }
 
 pub port Python {
   is_name(word: Str) readonly -> Bool

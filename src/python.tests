@@ -86,7 +86,7 @@ fn mentions_of(source: Str) -> Text {
       scope = parent
     }
 
-    "{mention.name}{if mention.binds { "=" } else { "" }}{depth}"
+    "{mention.name}{if mention.binds() { "=" } else { "" }}{depth}"
   })
 
   shown.join(" ")
@@ -104,7 +104,7 @@ test "each name has the scope that Python gives it" {
   expect mentions_of("@a\nasync def b(c: d = e) -> f: g") == "a0 b=0 c=1 d0 e0 f0 g1"
   expect mentions_of("class a(b, c=d): e = lambda f: g") == "a=0 b0 c0 d0 e=1 f=2 g2"
   expect mentions_of("[(a := b) for c in d if e]") == "a=0 b1 c=1 d0 e1"
-  expect mentions_of("def a():\n global b\n b = c = 1") == "a=0 b0 b=0 c=1"
+  expect mentions_of("def a():\n global b\n b = c = 1") == "a=0 b1 b=1 c=1"
 }
 
 test "a name in an f-string has the string's place" {

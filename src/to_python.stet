@@ -1,6 +1,7 @@
 // Turns a student's program into ordinary Python.
 import unicode
 import ./borrowed_words
+import ./clashes
 import ./conversion { Conversion, Outcome }
 import ./glossary { Glossary }
 import ./keyword_names
@@ -89,15 +90,14 @@ fn Draft.of(
 }
 
 fn Draft.bound_spellings(self) -> Set<Text> {
-  bindings = @names.all.filter(use => use.mention.binds)
+  bindings = @names.all.filter(use => use.mention.binds())
   Set.of(bindings.map(use => unicode.nfkc(@items[use.item].text)))
 }
 
 fn Draft.rename_clashes(edit self) {
   reason = "the program also uses the glossary's word for it"
 
-  var renamed = Set<Text>()
-  for use in @names.clashing() {
+  for use in clashes.find(@names, @items) {
     name = use.mention.name
     start = @items[use.item].start
     if use.mention.in_string {
@@ -109,16 +109,5 @@ fn Draft.rename_clashes(edit self) {
     }
 
     @spellings[use.item] = @renamer.rename(name, start, reason, edit @notes)
-    renamed.add(name)
-  }
-
-  for use in @names.all {
-    is_import = use.mention.role == :imported and use.mention.binds and not use.is_translated
-    if is_import and renamed.has(use.mention.name) {
-      fail remarks.refusal(
-        @items[use.item].start,
-        "`{use.mention.name}` is both imported and your own name. Choose another name",
-      )
-    }
   }
 }

@@ -226,3 +226,56 @@ test "a glossary word that has something else to mean is another name" {
   expect noted("from turtle import *\nforward = 10\npimohtê(forward)\n")
     == "from turtle import *\nforward_1 = 10\nforward(forward_1)\n{rename_note("2:1", "forward")}"
 }
+
+// The Python without its notes.
+fn bare(source: Str) -> Text {
+  convert(source, glossary_file.read(stand_ins)).conversion.converted
+}
+
+test "only a value or an import that a word can see is something else for it to mean" {
+  for rest in ["def g(akihtâson): 0", "def g(): import count", "class A: akihtâson = 0"] {
+    expect noted("def f(count): akihtâson\n{rest}")
+      == "def f(count): count\n{rest.replace("akihtâson", "count")}"
+  }
+
+  expect bare("def f(count): akihtâson\nakihtâson = 0") == "def f(count_1): count\ncount = 0"
+  expect bare("def f(count): akihtâson\nimport akihtâson") == "def f(count_1): count\nimport count"
+  expect noted("def f(count): akihtâson\ndef g():\n global count\n import count")
+    .starts_with("4:9: error: `count` is both imported")
+}
+
+test "a name after `as` is the program's value, and an import if another hides it" {
+  expect noted("import x as count\nakihtâson") == "import x as count\ncount"
+  expect noted("import x as count\ndef f(count): akihtâson")
+    .starts_with("1:13: error: `count` is both imported")
+}
+
+test "an update gives neither spelling a value of its own" {
+  expect noted("akihtâson = 0\ncount += 1") == "count = 0\ncount += 1"
+  expect noted("count = 0\nakihtâson: int") == "count = 0\ncount: int"
+  expect noted("s.count = 0\ns.akihtâson += 1") == "s.count = 0\ns.count += 1"
+  expect noted("def f(count):\n def g(): nonlocal akihtâson; akihtâson = 1")
+    == "def f(count):\n def g(): nonlocal count; count = 1"
+  expect noted("count = 0\nakihtâson += 1\nf'\{akihtâson}'").starts_with("3:1: error: strings are")
+  expect bare("class A: count: int; akihtâson: int") == "class A: count_1: int; count: int"
+}
+
+test "a word that a function updates can't mean anything outside it" {
+  expect noted("def f(max): mihcêt += 1; max") == "def f(max): max += 1; max"
+  expect noted("akihtâson = 0\ndef f(count): akihtâson += 1")
+    == "count = 0\ndef f(count): count += 1"
+}
+
+test "`global` is about the spelling that it names" {
+  expect bare("count = 0\ndef f(): global count; akihtâson = 1\nakihtâson")
+    == "count_1 = 0\ndef f(): global count_1; count = 1\ncount_1"
+  expect bare("count = 0\ndef f(): global akihtâson; akihtâson = 1\nakihtâson")
+    == "count_1 = 0\ndef f(): global count; count = 1\ncount"
+}
+
+test "a clash in one place doesn't split the name in another" {
+  expect bare("def f(count): akihtâson\ndef g(count, akihtâson): 0")
+    == "def f(count): count\ndef g(count_1, count): 0"
+  expect noted("def f(): akihtâson\ncount = 0\ndef g(akihtâson): count")
+    == "def f(): count_1\ncount_1 = 0\ndef g(count): count_1{rename_note("2:1", "count")}"
+}
