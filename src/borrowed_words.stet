@@ -36,5 +36,8 @@ pub fn find(names: Names, items: [Item]) -> List<Int> {
   }
 
   borrowed = harmful.difference(called)
-  candidates.map(use => use.item).filter(index => borrowed.has(glossary.key_of(items[index].text)))
+  candidates
+    .filter(use => use.mention.role != :variable or names.home_of(use) is not none)
+    .map(use => use.item)
+    .filter(index => borrowed.has(glossary.key_of(items[index].text)))
 }

@@ -1,6 +1,7 @@
 // Finds what each name refers to, and tells a student's own names from those that mean something
 // outside the program.
 import ./conversion { Conversion }
+import ./order { Reads }
 import ./python { Action, Mention, Python, Scope, Tokens }
 import ./reading { Item }
 import ./remarks { Refusal }
@@ -32,9 +33,10 @@ pub type Names {
   pub readonly all: List<Use> = [],
   pub readonly scopes: List<Scope>,
   pub readonly has_star_import: Bool,
-  mixed: Set<Text>,               // written in both spellings
-  values: Set<Variable> = Set(),  // given a value
-  locals: Set<Variable> = Set(),  // bound in a function, or declared `nonlocal`
+  mixed: Set<Text>,                              // written in both spellings
+  reads: Reads,                                  // of those names
+  values: Map<Variable, List<Mention>> = Map(),  // with the bindings that give one, if it's mixed
+  locals: Set<Variable> = Set(),                 // bound in a function, or declared `nonlocal`
   declared: Map<Variable, Action> = Map(),
   imports: Map<(Text, Int), Use> = Map(),  // by name and scope
   own_parameters: Set<Text> = Set(),
@@ -57,10 +59,17 @@ pub fn Names.of(draft: Conversion, tokens: Tokens, items: [Item]) -> Names {
     Use { mention, item, is_translated: items[item].meaning is not none }
   })
 
+  mixed = mixed_names(found)
+  var reads = Reads()
+  for use in found {
+    if mixed.has(use.mention.name) { reads.add(use.mention, use.is_translated) }
+  }
+
   var names = Names {
     scopes: outline.scopes,
     has_star_import: outline.has_star_import,
-    mixed: mixed_names(found),
+    mixed,
+    reads,
   }
 
   for use in take found { names.add(use) }
@@ -80,7 +89,7 @@ fn Names.add(edit self, take use: Use) {
   match use.mention.action {
     :reads => {}
     :declares_global | :declares_nonlocal => @declared[use.variable()] = use.mention.action
-    :assigns | :updates | :imports => {
+    :assigns | :updates | :annotates | :imports => {
       use.gives_value = not @is_update(use) and (use.is_translated or use.mention.role != :imported)
       @add_binding(use)
     }
@@ -92,8 +101,32 @@ fn Names.add(edit self, take use: Use) {
 
 // Whether a binding only changes a value that may have come from the name's other spelling.
 fn Names.is_update(self, use: Use) -> Bool {
-  @mixed.has(use.mention.name)
-    and (use.mention.action == :updates or @declaration_of(use) == Action.declares_nonlocal)
+  mention = use.mention
+  if not @mixed.has(mention.name) { return false }
+  if mention.action is :updates | :annotates { return true }
+  if @declaration_of(use) == Action.declares_nonlocal { return true }
+  if mention.action != :assigns { return false }
+
+  // What a function sets outside itself is still set on its next call.
+  target = @target_of(use)
+  if mention.role == :attribute or target.scope != mention.scope {
+    return @reads.come_before(mention, use.is_translated)
+  }
+
+  // In a module or a class, `max = max(x)` may read a value from outside, and make a new one.
+  is_same_variable = @is_function(target.scope)
+    or @values.has(target.other_spelling())
+    or @imports.has((target.name, target.scope))
+  is_same_variable
+    and if mention.branch is none {
+      @reads.are_in_value(mention, use.is_translated)
+    } else {
+      @reads.come_before(mention, use.is_translated)
+    }
+}
+
+fn Names.is_function(self, scope: Int) -> Bool {
+  scope != module_scope and not @scopes[scope].is_class
 }
 
 fn Names.declaration_of(self, use: Use) -> Action? {
@@ -112,8 +145,11 @@ fn Names.add_binding(edit self, use: Use) {
   if mention.action == :imports { @imports[(mention.name, target.scope)] = use }
   if mention.role != :imported { @defined.add(mention.name) }
   if mention.role != :attribute {
-    if target.scope != module_scope and not @scopes[target.scope].is_class { @locals.add(target) }
-    if use.gives_value { @values.add(target) }
+    if @is_function(target.scope) { @locals.add(target) }
+    if use.gives_value {
+      edit bindings = @values.get_or_insert(target, [])
+      if @mixed.has(mention.name) and mention.role != :imported { bindings.push(mention) }
+    }
   }
 
   if use.is_translated { return }
@@ -166,7 +202,25 @@ fn Use.is_variable(self) -> Bool {
 // The scope of the value that a use would find, of those that were given to its own spelling.
 pub fn Names.home_of(self, use: Use) -> Int? {
   if not use.is_variable() { return none }
-  @look_from(use.variable(), at => @values.has(at))
+  skips_own_scope = @is_too_early(use)
+  @look_from(use.variable(), at => {
+    @values.has(at) and not (skips_own_scope and at.scope == use.mention.scope)
+  })
+}
+
+// Whether the use surely comes before every value that its scope gives to its spelling, so that it
+// has to mean the other spelling's, or something outside.
+fn Names.is_too_early(self, use: Use) -> Bool {
+  mention = use.mention
+  if use.gives_value or mention.action == :annotates or not @mixed.has(mention.name) {
+    return false
+  }
+
+  variable = use.variable()
+  bindings = @values.get(variable) else return false
+  not bindings.is_empty()
+    and (not @is_function(mention.scope) or @values.has(variable.other_spelling()))
+    and bindings.all(binding => order.precedes(mention, binding))
 }
 
 // The same, of the values that were given to the student's spelling and not the glossary's.
@@ -205,5 +259,5 @@ pub fn Names.is_own(self, use: Use) -> Bool {
 }
 
 pub fn Names.own_variable_names(self) -> Set<Text> {
-  Set.of(@values.filter(each => not each.is_translated).map(each => each.name))
+  Set.of(@values.keys().filter(each => not each.is_translated).map(each => each.name))
 }

@@ -4,11 +4,12 @@ import ast
 import itertools
 import re
 
-from stet import Action, Mention, Outline, Role, Scope
+from stet import Action, Branch, Mention, Outline, Role, Scope
 
 MODULE_SCOPE = 0
 COMMENT_OR_WORD = re.compile(rb"#[^\r\n]*|([\w\x80-\xff]+)")
 FUNCTIONS = (ast.FunctionDef, ast.AsyncFunctionDef, ast.Lambda)
+LOOPS = (ast.For, ast.AsyncFor, ast.While)
 COMPREHENSIONS = (ast.ListComp, ast.SetComp, ast.DictComp, ast.GeneratorExp)
 
 
@@ -18,12 +19,32 @@ def outline_of(tree, program):
 
     # This is a loop because a long chain of operators is deeper than Python can recurse.
     while walk.pending:
-        node, walk.scope, walk.string_start = walk.pending.pop()
+        node, walk.scope, walk.string_start, walk.branch, walk.statement = walk.pending.pop()
+        if isinstance(node, ast.stmt):
+            walk.statement = node
         walk.add_names(node)
         walk.push_children(node)
 
     mentions = sorted(walk.mentions, key=lambda mention: mention.offset)
     return Outline(mentions, walk.scopes, walk.has_star_import)
+
+
+def parts_to_skip(node):
+    """The runs of a node's children that don't always run when it does."""
+    match node:
+        case ast.While():
+            return [[node.test, *node.body], node.orelse]
+        case ast.If() | ast.For() | ast.AsyncFor():
+            return [node.body, node.orelse]
+        case ast.Try() | ast.TryStar():
+            return [node.body, *([handler] for handler in node.handlers), node.orelse]
+        case ast.match_case():
+            return [[node.guard, *node.body]]
+        case ast.IfExp():
+            return [[node.body], [node.orelse]]
+        case ast.BoolOp():
+            return [node.values[1:]]
+    return []
 
 
 class Walk:
@@ -34,6 +55,7 @@ class Walk:
         self.comprehensions, self.has_star_import = set(), False
         self.target_actions = {}  # for each target that does other than assign
         self.scope, self.string_start = MODULE_SCOPE, None
+        self.branch, self.statement = None, None
 
     def start(self, node):
         return self.program.offset(node.lineno, node.col_offset)
@@ -41,7 +63,7 @@ class Walk:
     def end(self, node):
         return self.program.offset(node.end_lineno, node.end_col_offset)
 
-    def add(self, name, role, start, skip=0, action=Action.reads, scope=None, callee=None):
+    def add(self, name, role, start, skip=0, action=Action.reads, scope=None, bound_at=None, owner=None, callee=None):
         """ast has no place for most names, so `name` is found `skip` words after `start`."""
         in_string = self.string_start is not None
         if in_string:
@@ -50,34 +72,44 @@ class Walk:
             words = (match for match in COMMENT_OR_WORD.finditer(self.program.encoded, start) if match[1])
             offset = next(itertools.islice(words, skip, None)).start()
         scope = self.scope if scope is None else scope
-        self.mentions.append(Mention(name, offset, role, action, scope, in_string, callee))
+        bound_at = offset if bound_at is None or in_string else bound_at
+        self.mentions.append(Mention(name, offset, role, action, scope, self.branch, bound_at, in_string, owner, callee))
 
-    def action_of(self, node):
-        return self.target_actions.get(node, Action.assigns) if isinstance(node.ctx, ast.Store) else Action.reads
+    def add_operand(self, node, name, role, start, owner=None):
+        if not isinstance(node.ctx, ast.Store):
+            return self.add(name, role, start, owner=owner)
+
+        match self.statement:
+            case _ if self.scope in self.comprehensions:
+                bound_at = 0
+            case ast.For(iter=value) | ast.AsyncFor(iter=value) | ast.Assign(value=value) | ast.AnnAssign(value=value):
+                bound_at = value and self.end(value)
+            case _:
+                bound_at = None
+        self.add(name, role, start, action=self.target_actions.get(node, Action.assigns), bound_at=bound_at, owner=owner)
 
     def add_names(self, node):
         match node:
             case ast.Name(id=name):
-                self.add(name, Role.variable, self.start(node), action=self.action_of(node))
+                self.add_operand(node, name, Role.variable, self.start(node))
             case ast.Attribute(attr=name):
-                self.add(name, Role.attribute, self.end(node.value), action=self.action_of(node))
+                self.add_operand(node, name, Role.attribute, self.end(node.value), getattr(node.value, "id", None))
             case ast.AugAssign(target=target):
                 self.target_actions[target] = Action.updates
             case ast.AnnAssign(target=target, value=None) if not self.scopes[self.scope].is_class:
-                self.target_actions[target] = Action.updates  # In a class, it may be a field.
+                self.target_actions[target] = Action.annotates  # In a class, it may be a field.
             case ast.arg(arg=name):
                 self.add(name, Role.parameter, self.start(node), action=Action.assigns)
-            case ast.FunctionDef(name=name) | ast.ClassDef(name=name):
-                self.add(name, Role.variable, self.start(node), skip=1, action=Action.assigns)
-            case ast.AsyncFunctionDef(name=name):
-                self.add(name, Role.variable, self.start(node), skip=2, action=Action.assigns)
+            case ast.FunctionDef(name=name) | ast.AsyncFunctionDef(name=name) | ast.ClassDef(name=name):
+                skip = 2 if isinstance(node, ast.AsyncFunctionDef) else 1
+                self.add(name, Role.variable, self.start(node), skip, Action.assigns, bound_at=self.end(node))
             case ast.ExceptHandler(name=str(name)):
                 self.add(name, Role.variable, self.end(node.type), skip=1, action=Action.assigns)
             case ast.NamedExpr(target=target):
                 scope = self.scope
                 while scope in self.comprehensions:
                     scope = self.scopes[scope].parent
-                self.add(target.id, Role.variable, self.start(target), action=Action.assigns, scope=scope)
+                self.add(target.id, Role.variable, self.start(target), 0, Action.assigns, scope, self.end(node))
             case ast.Global(names=names) | ast.Nonlocal(names=names):
                 action = Action.declares_global if isinstance(node, ast.Global) else Action.declares_nonlocal
                 for index, name in enumerate(names):
@@ -123,8 +155,13 @@ class Walk:
             if alias.asname:
                 self.add(alias.asname, Role.variable, self.start(alias), skip=len(path) + 1, action=Action.imports)
 
-    def push(self, nodes, scope):
-        self.pending.extend((node, scope, self.string_start) for node in nodes if node is not None)
+    def push(self, nodes, scope, branch=None):
+        self.pending.extend((node, scope, self.string_start, branch, self.statement) for node in nodes if node)
+
+    def branch_of(self, node, part):
+        # The test of `a if b else c` runs before the code on its left, as a loop's last line may.
+        loop_end = self.end(node) if isinstance(node, (*LOOPS, ast.IfExp)) else 0
+        return Branch(self.end(part[-1]), max(loop_end, self.branch.loop_end if self.branch else 0))
 
     def new_scope(self, is_class=False):
         self.scopes.append(Scope(self.scope, is_class))
@@ -154,5 +191,8 @@ class Walk:
             self.comprehensions.add(scope)
 
         inside = set(inner)
-        self.push((child for child in outer if child not in inside), self.scope)
+        for part in filter(None, parts_to_skip(node) if self.string_start is None else []):
+            self.push(part, self.scope, self.branch_of(node, part))
+            inside.update(part)
+        self.push((child for child in outer if child not in inside), self.scope, self.branch)
         self.push(inner, scope)

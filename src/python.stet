@@ -15,22 +15,30 @@ pub type Role = variable | parameter | attribute | label | imported
 pub type Action =
   | reads
   | assigns
-  | updates  // binds it with no value of its own, as `+=` and a bare annotation do
+  | updates    // as `+=` does
+  | annotates  // with no value, outside a class
   | imports
   | declares_global
   | declares_nonlocal
+
+// Code that may be skipped, up to `end`. If what follows it may run first, as in a loop, that's so
+// as far as `loop_end`, which is otherwise 0.
+pub data Branch { end: Size, loop_end: Size }
 
 pub data Mention {
   name: Text,    // in NFKC
   offset: Size,  // of the name, or of the f-string that it's in
   role: Role,
   action: Action,
-  scope: Size,  // where it's written, whatever `global` says
+  scope: Size,      // where it's written, whatever `global` says
+  branch: Branch?,  // the innermost of that scope
+  bound_at: Size,   // for a binding, the offset at which it takes effect
   in_string: Bool,
+  owner: Text?,   // for an attribute, the name before the dot
   callee: Text?,  // for a label, the last name of what's called
 }
 
-pub fn Mention.binds(self) -> Bool { @action is :assigns | :updates | :imports }
+pub fn Mention.binds(self) -> Bool { @action is :assigns | :updates | :annotates | :imports }
 
 pub data Scope { parent: Size?, is_class: Bool }
 

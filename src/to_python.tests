@@ -279,3 +279,41 @@ test "a clash in one place doesn't split the name in another" {
   expect noted("def f(): akihtâson\ncount = 0\ndef g(akihtâson): count")
     == "def f(): count_1\ncount_1 = 0\ndef g(count): count_1{rename_note("2:1", "count")}"
 }
+
+test "an assignment that needs the old value is an update too" {
+  rest = each(
+    "akihtâson = akihtâson + 1",
+    "akihtâson, x = x, akihtâson",
+    "for akihtâson in range(akihtâson): 0",
+    "while akihtâson < 3: akihtâson = x",
+    "for x in y:\n if x: akihtâson = akihtâson + 1\n else: akihtâson = akihtâson - 1",
+    "for x in y:\n akihtâson += 1\n if x: akihtâson = 0",
+    "def f(): global akihtâson; print(akihtâson); akihtâson = 0",
+    "s.count = 0; s.akihtâson = s.akihtâson + 1",
+  )
+  expect noted("count = 0\n{rest}") == "count = 0\n{rest.replace("akihtâson", "count")}"
+}
+
+test "an assignment that may come before every read gives a value of its own" {
+  rest = each(
+    "akihtâson = count + 1",
+    "for x in y:\n if x: print(akihtâson)\n akihtâson = x",
+    "while x or akihtâson: akihtâson = x = 0",
+    "akihtâson if (akihtâson := x) else 0",
+    "x = [akihtâson for akihtâson in y]",
+    "akihtâson: int\nakihtâson = 1",
+    "s.count = 0; s.akihtâson = x.akihtâson",
+  )
+  expect bare("count = 0\n{rest}")
+    == "count_1 = 0\n{rest.replace("count", "count_1").replace("akihtâson", "count")}"
+}
+
+test "a value can't be seen from before it's given" {
+  expect bare("count = 0\nprint(akihtâson)\nakihtâson = 5\nprint(akihtâson)")
+    == "count_1 = 0\nprint(count_1)\ncount = 5\nprint(count)"
+  expect bare("max = max(x)\nmihcêt(max, 1)") == "max_1 = max(x)\nmax(max_1, 1)"
+  expect bare("count = 0\nclass A: akihtâson = akihtâson")
+    == "count_1 = 0\nclass A: count = count_1"
+  expect bare("def f(count): akihtâson; akihtâson = 1; f'\{akihtâson}'")
+    == "def f(count): count; akihtâson = 1; f'\{akihtâson}'"
+}
