@@ -1,4 +1,5 @@
 // Decides where a glossary word and its Python spelling are two names, and what's renamed for that.
+import ./holders { Holder, Holders }
 import ./names { Names, Use }
 import ./python { Python }
 import ./reading { Item }
@@ -18,7 +19,18 @@ pub fn find(names: Names, items: [Item]) -> List<Use> {
     }
   }
 
-  involved.filter(use => clashes.renames(names, use)).sorted_by(use => use.is_translated)
+  if involved.is_empty() { return [] }
+  holders = Holders.of(names, involved, (name, scope) => clashes.renames(names, name, scope))
+  renamed = involved.filter(use => {
+    if use.mention.role is not :label | :attribute { return clashes.renames_variable(names, use) }
+    clashes.renames_part(names, holders, use) else fail remarks.refusal(
+      items[use.item].start,
+      "your name `{use.mention.name}` has to change in one function or class and not in another, "
+        + "and this could belong to either. Choose another name",
+    )
+  })
+
+  renamed.sorted_by(use => use.is_translated)
 }
 
 // A variable of the student's is given by its name and its scope.
@@ -38,12 +50,15 @@ fn Clashes.of(names: Names) -> Clashes {
     if use.is_translated { clashes.add_word(names, use, builtins) }
   }
 
-  // A label may stand for a parameter or a class's field, so those have to be renamed together.
+  // A label may stand for a parameter or a class's field, so those are renamed together, unless a
+  // glossary word after a dot may mean the field.
+  after_dots = names.all.filter(use => use.is_translated and use.mention.role == :attribute)
+  meant = Set.of(after_dots.map(use => use.mention.name))
   for use in names.all {
     name = use.mention.name
-    if use.mention.role == :label and clashes.names.has(name) and names.is_own(use) {
+    is_own_label = use.mention.role == :label and names.is_own(use)
+    if is_own_label and clashes.names.has(name) and not meant.has(name) {
       clashes.in_members.add(name)
-      clashes.joined.retain(((joined, _)) => joined != name)
     }
   }
 
@@ -86,11 +101,43 @@ fn Clashes.is_lost_import(self, use: Use) -> Bool {
     and (use.mention.role == :imported or @hidden_imports.has(use.item))
 }
 
-fn Clashes.renames(self, names: Names, use: Use) -> Bool {
-  name = use.mention.name
-  if not names.is_own(use) and not @joined_items.has(use.item) { return false }
+// Whether the student's variable, parameter or member of that scope gets a number.
+fn Clashes.renames(self, names: Names, name: Text, scope: Int) -> Bool {
+  if names.scopes[scope].is_class { return @in_members.has(name) }
+  @apart.has((name, scope)) or not @joined.has((name, scope))
+}
 
-  home = names.own_home_of(use) else return @in_members.has(name)
-  if names.scopes[home].is_class { return @in_members.has(name) }
-  @apart.has((name, home)) or not @joined.has((name, home))
+fn Clashes.renames_variable(self, names: Names, use: Use) -> Bool {
+  (names.is_own(use) or @joined_items.has(use.item))
+    and names.own_home_of(use) is some(home)
+    and @renames(names, use.mention.name, home)
+}
+
+// The same for a label or an attribute. It's none if that depends on what the program does.
+fn Clashes.renames_part(self, names: Names, holders: Holders, use: Use) -> Bool? {
+  is_label = use.mention.role == :label
+  may_be_own = if use.is_translated {
+    not is_label or names.calls_own(use)
+  } else {
+    names.is_own(use)
+  }
+
+  if not may_be_own { return false }
+
+  var candidates = holders.known_for(names, use)
+  if candidates.is_empty() {
+    candidates = holders.possible_for(use)
+    if candidates.is_empty() {
+      return not use.is_translated and @in_members.has(use.mention.name)
+    }
+
+    // The word may be for a member of something else altogether, such as a list's `count`.
+    if use.is_translated and not is_label {
+      candidates.push(Holder { is_parameter: false, is_renamed: false, has_word: true })
+    }
+  }
+
+  answers =
+    candidates.map(holder => holder.is_renamed and not (use.is_translated and holder.has_word))
+  if answers.has(not answers[0]) { none } else { answers[0] }
 }

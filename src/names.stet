@@ -125,7 +125,7 @@ fn Names.is_update(self, use: Use) -> Bool {
     }
 }
 
-fn Names.is_function(self, scope: Int) -> Bool {
+pub fn Names.is_function(self, scope: Int) -> Bool {
   scope != module_scope and not @scopes[scope].is_class
 }
 
@@ -172,7 +172,7 @@ pub fn Names.shares_class(self, use: Use) -> Bool {
 }
 
 // The nearest class's scope, or else the module's.
-fn Names.class_around(self, scope: Int) -> Int {
+pub fn Names.class_around(self, scope: Int) -> Int {
   var at = scope
   while not @scopes[at].is_class and @scopes[at].parent is some(parent) { at = parent }
   at
@@ -251,11 +251,14 @@ pub fn Names.is_own(self, use: Use) -> Bool {
   match use.mention.role {
     :variable | :parameter => @home_of(use) is not none
     :attribute => @own_members.has(name)
-    :label => use.mention.callee is some(callee)
-      and @defined.has(callee)
-      and (@own_parameters.has(name) or @own_members.has(name))
+    :label => @calls_own(use) and (@own_parameters.has(name) or @own_members.has(name))
     :imported => false
   }
+}
+
+// Whether a label is in a call of something that the program defines.
+pub fn Names.calls_own(self, label: Use) -> Bool {
+  label.mention.callee is some(callee) and @defined.has(callee)
 }
 
 pub fn Names.own_variable_names(self) -> Set<Text> {

@@ -29,6 +29,12 @@ def outline_of(tree, program):
     return Outline(mentions, walk.scopes, walk.has_star_import)
 
 
+def last_name(node):
+    """`b` for `b`, `a.b` or `a.b()`."""
+    named = node.func if isinstance(node, ast.Call) else node
+    return getattr(named, "id", None) or getattr(named, "attr", None)
+
+
 def parts_to_skip(node):
     """The runs of a node's children that don't always run when it does."""
     match node:
@@ -51,7 +57,7 @@ class Walk:
     def __init__(self, program):
         self.program = program
         self.pending, self.mentions = [], []
-        self.scopes = [Scope(None, False)]
+        self.scopes = [Scope(None, False, None, [])]
         self.comprehensions, self.has_star_import = set(), False
         self.target_actions = {}  # for each target that does other than assign
         self.scope, self.string_start = MODULE_SCOPE, None
@@ -79,6 +85,8 @@ class Walk:
         if not isinstance(node.ctx, ast.Store):
             return self.add(name, role, start, owner=owner)
 
+        value = getattr(self.statement, "value", None)
+        callee = last_name(value) if isinstance(value, ast.Call) and node in getattr(self.statement, "targets", ()) else None
         match self.statement:
             case _ if self.scope in self.comprehensions:
                 bound_at = 0
@@ -86,14 +94,15 @@ class Walk:
                 bound_at = value and self.end(value)
             case _:
                 bound_at = None
-        self.add(name, role, start, action=self.target_actions.get(node, Action.assigns), bound_at=bound_at, owner=owner)
+        action = self.target_actions.get(node, Action.assigns)
+        self.add(name, role, start, action=action, bound_at=bound_at, owner=owner, callee=callee)
 
     def add_names(self, node):
         match node:
             case ast.Name(id=name):
                 self.add_operand(node, name, Role.variable, self.start(node))
             case ast.Attribute(attr=name):
-                self.add_operand(node, name, Role.attribute, self.end(node.value), getattr(node.value, "id", None))
+                self.add_operand(node, name, Role.attribute, self.end(node.value), last_name(node.value))
             case ast.AugAssign(target=target):
                 self.target_actions[target] = Action.updates
             case ast.AnnAssign(target=target, value=None) if not self.scopes[self.scope].is_class:
@@ -163,8 +172,9 @@ class Walk:
         loop_end = self.end(node) if isinstance(node, (*LOOPS, ast.IfExp)) else 0
         return Branch(self.end(part[-1]), max(loop_end, self.branch.loop_end if self.branch else 0))
 
-    def new_scope(self, is_class=False):
-        self.scopes.append(Scope(self.scope, is_class))
+    def new_scope(self, node):
+        bases = [name for name in map(last_name, getattr(node, "bases", [])) if name]
+        self.scopes.append(Scope(self.scope, isinstance(node, ast.ClassDef), getattr(node, "name", None), bases))
         return len(self.scopes) - 1
 
     def push_children(self, node):
@@ -177,16 +187,16 @@ class Walk:
         elif isinstance(node, ast.NamedExpr):
             outer = [node.value]
         elif isinstance(node, ast.ClassDef):
-            scope, inner = self.new_scope(is_class=True), node.body
+            scope, inner = self.new_scope(node), node.body
         elif isinstance(node, FUNCTIONS):
             parameters = [child for child in ast.iter_child_nodes(node.args) if isinstance(child, ast.arg)]
             body = node.body if isinstance(node.body, list) else [node.body]
-            scope, inner = self.new_scope(), parameters + body
+            scope, inner = self.new_scope(node), parameters + body
             outer = [child for child in outer if child is not node.args]
             outer += node.args.defaults + node.args.kw_defaults + [each.annotation for each in parameters]
         elif isinstance(node, COMPREHENSIONS):
             first = node.generators[0]
-            scope, inner = self.new_scope(), [child for child in outer if child is not first]
+            scope, inner = self.new_scope(node), [child for child in outer if child is not first]
             outer, inner = [first.iter], inner + [first.target, *first.ifs]
             self.comprehensions.add(scope)
 

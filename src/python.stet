@@ -34,13 +34,14 @@ pub data Mention {
   branch: Branch?,  // the innermost of that scope
   bound_at: Size,   // for a binding, the offset at which it takes effect
   in_string: Bool,
-  owner: Text?,   // for an attribute, the name before the dot
-  callee: Text?,  // for a label, the last name of what's called
+  owner: Text?,   // for an attribute, the last name before the dot
+  callee: Text?,  // for a label, or a name that's set to a call, the last name called
 }
 
 pub fn Mention.binds(self) -> Bool { @action is :assigns | :updates | :annotates | :imports }
 
-pub data Scope { parent: Size?, is_class: Bool }
+// `name` is a function's or a class's, and `bases` has the last name of each base class.
+pub data Scope { parent: Size?, is_class: Bool, name: Text?, bases: List<Text> }
 
 // The mentions are in the text's order. The first scope is the module's.
 pub data Outline { mentions: List<Mention>, scopes: List<Scope>, has_star_import: Bool }

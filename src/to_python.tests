@@ -317,3 +317,34 @@ test "a value can't be seen from before it's given" {
   expect bare("def f(count): akihtâson; akihtâson = 1; f'\{akihtâson}'")
     == "def f(count): count; akihtâson = 1; f'\{akihtâson}'"
 }
+
+test "a label is spelled as its function's parameter is, whichever way the student wrote it" {
+  expect bare("def f(max): mihcêt(max, 0)\nf(mihcêt=1), g(mihcêt=1)")
+    == "def f(max_1): max(max_1, 0)\nf(max_1=1), g(max=1)"
+  expect bare(
+    "def f(count, akihtâson): 0\ndef g(akihtâson): 0\nf(akihtâson=1, count=2), g(count=1)"
+  ) == "def f(count_1, count): 0\ndef g(count): 0\nf(count=1, count_1=2), g(count=1)"
+  expect bare("class A:\n def __init__(s, max): mihcêt\nclass B(A): mihcêt = 1\nB(mihcêt=1)")
+    == "class A:\n def __init__(s, max_1): max\nclass B(A): max = 1\nB(max_1=1)"
+}
+
+test "a parameter's clash doesn't rename a member that a glossary word may mean" {
+  expect bare("class A:\n def __init__(self, max): self.max = mihcêt(max, 0)\nA(max=1), x.mihcêt")
+    == "class A:\n def __init__(self, max_1): self.max = max(max_1, 0)\nA(max_1=1), x.max"
+}
+
+test "an attribute is spelled as its class's member is, and is refused if the class isn't known" {
+  classes = "class A: count = akihtâson = 0\nclass B: count = 0\n"
+  renamed = "class A: count_1 = count = 0\nclass B: count_1 = 0\n"
+  expect bare("{classes}a = A(); b = B(); a.akihtâson, b.akihtâson, B.akihtâson, x.count")
+    == "{renamed}a = A(); b = B(); a.count, b.count_1, B.count_1, x.count_1"
+  expect bare("{classes}class C(A):\n def f(self): self.count = niya.akihtâson")
+    == "{renamed}class C(A):\n def f(self): self.count_1 = self.count"
+  expect noted(
+    "{classes}{each("x = A(); x = B()", "x = f()", "x = B(); [0 for x in y]")}\nx.akihtâson"
+  )
+    == "4:3: error: your name `count` has to change in one function or class and not in another, "
+      + "and this could belong to either. Choose another name"
+  expect bare("class A: count = akihtâson = 0\nx.count = x.akihtâson")
+    == "class A: count_1 = count = 0\nx.count_1 = x.count"
+}

@@ -1,0 +1,132 @@
+// Finds the function that a label belongs to, and the class that an attribute does. Python settles
+// that as it runs, so this goes by the names of functions and classes, and may not know.
+import ./names { Names, Use }
+
+// A function with a parameter of some name, or a class with a member of it.
+pub data Holder {
+  is_parameter: Bool,
+  is_renamed: Bool,  // it has the name in the student's spelling, which gets a number
+  has_word: Bool,    // it has the name under the glossary's word
+}
+
+pub type Holders {
+  by_scope: Map<(Text, Int), Holder> = Map(),  // without what a class inherits
+  by_name: Map<Text, Set<Holder>> = Map(),
+  scopes_named: Map<Text, List<Int>> = Map(),
+  initializers: Map<Int, Int> = Map(),    // the scope of each class's `__init__`
+  makers: Map<Text, Set<Text?>> = Map(),  // for each name, what each of its bindings calls
+}
+
+// `uses` has every use of the names that will be asked about. `renames` takes a name and a scope.
+pub fn Holders.of(names: Names, uses: [Use], renames: fn(Text, Int) -> Bool) -> Holders {
+  var holders = Holders {}
+  for index, scope in names.scopes {
+    name = scope.name else continue
+    holders.scopes_named.get_or_insert(name, []).push(index)
+    if name == "__init__" and scope.parent is some(class) { holders.initializers[class] = index }
+  }
+
+  for use in names.all {
+    mention = use.mention
+    if mention.binds() {
+      holders.makers.get_or_insert(mention.name, Set()).add(mention.callee)
+    }
+  }
+
+  for use in uses {
+    name = use.mention.name
+    for scope in holders.scopes_given(names, use) {
+      blank = Holder { is_parameter: names.is_function(scope), is_renamed: false, has_word: false }
+      edit holder = holders.by_scope.get_or_insert((name, scope), blank)
+      if use.is_translated {
+        holder.has_word = true
+      } else {
+        holder.is_renamed = renames(name, scope)
+      }
+    }
+  }
+
+  for (name, scope) in holders.by_scope.keys() {
+    holder = holders.holder_at(names, name, scope) else panic("this scope has the name")
+    holders.by_name.get_or_insert(name, Set()).add(holder)
+  }
+
+  holders
+}
+
+// The function that the use gives a parameter, or the classes that it gives a member.
+fn Holders.scopes_given(self, names: Names, use: Use) -> List<Int> {
+  mention = use.mention
+  if not use.gives_value { return [] }
+  if mention.role == :attribute { return @classes_of(names, use) }
+  if mention.role == :parameter or names.scopes[mention.scope].is_class {
+    [mention.scope]
+  } else {
+    []
+  }
+}
+
+fn Holders.classes_named(self, names: Names, name: Text?) -> List<Int> {
+  scopes = @scopes_named.get(name else return []) else return []
+  scopes.filter(scope => names.scopes[scope].is_class)
+}
+
+// The classes that an attribute's owner may have. That's known for `self.x`, `A.x` and `A().x`, and
+// for `a.x` if `a` is only ever set as in `a = A()`.
+fn Holders.classes_of(self, names: Names, attribute: Use) -> List<Int> {
+  owner = attribute.mention.owner else return []
+  if owner is "self" | "cls" {
+    class = names.class_around(attribute.mention.scope)
+    return if names.scopes[class].is_class { [class] } else { [] }
+  }
+
+  named = @classes_named(names, owner)
+  if not named.is_empty() { return named }
+  makers = @makers.get(owner) else return []
+  made = makers.map(maker => @classes_named(names, maker))
+  if made.any(classes => classes.is_empty()) { [] } else { made.flat_map(classes => classes) }
+}
+
+// A scope, and then each of the program's classes that it inherits from.
+fn Holders.lineage(self, names: Names, scope: Int) -> List<Int> {
+  var found: List<Int> = [scope], next = 0
+  while next < found.size {
+    for base in names.scopes[found[next]].bases {
+      for class in @classes_named(names, base) { found.push_unique(class) }
+    }
+
+    next += 1
+  }
+
+  found
+}
+
+fn Holders.holder_at(self, names: Names, name: Text, scope: Int) -> Holder? {
+  parts = @lineage(names, scope).filter_map(each => @by_scope.get((name, each)))
+  Holder {
+    is_parameter: (try parts.first()).is_parameter,
+    is_renamed: parts.any(part => part.is_renamed),
+    has_word: parts.any(part => part.has_word),
+  }
+}
+
+// The holders that a label or an attribute is known to be among. It's empty if that isn't known.
+pub fn Holders.known_for(self, names: Names, use: Use) -> List<Holder> {
+  name = use.mention.name
+  if use.mention.role == :attribute {
+    return @classes_of(names, use).filter_map(class => @holder_at(names, name, class))
+  }
+
+  called = @scopes_named.get(use.mention.callee else return []) else return []
+  called.filter_map(scope => {
+    initializers = @lineage(names, scope).filter_map(class => @initializers.get(class))
+    parameters = initializers.filter_map(each => @by_scope.get((name, each)))
+    parameters.first() else @holder_at(names, name, scope)
+  })
+}
+
+// Every kind of holder in the program that a label or an attribute could have.
+pub fn Holders.possible_for(self, use: Use) -> List<Holder> {
+  all = @by_name.get(use.mention.name) else return []
+  all.keys().filter(holder => use.mention.role == :label or not holder.is_parameter)
+}
