@@ -11,7 +11,7 @@ pub fn find(names: Names, items: [Item]) -> List<Use> {
   clashes = Clashes.of(names)
   involved = names.all.filter(use => clashes.names.has(use.mention.name))
   for use in involved {
-    if clashes.is_lost_import(use) {
+    if clashes.is_lost_import(names, use) {
       fail remarks.refusal(
         items[use.item].start,
         "`{use.mention.name}` is both imported and your own name. Choose another name",
@@ -36,11 +36,11 @@ pub fn find(names: Names, items: [Item]) -> List<Use> {
 // A variable of the student's is given by its name and its scope.
 type Clashes {
   names: Set<Text> = Set(),
-  in_members: Set<Text> = Set(),     // the names that are renamed in classes too
-  apart: Set<(Text, Int)> = Set(),   // seen by a glossary word that means something else
-  joined: Set<(Text, Int)> = Set(),  // meant by a glossary word
-  joined_items: Set<Int> = Set(),    // those words
-  hidden_imports: Set<Int> = Set(),  // by item, each that's meant where a variable hides it
+  in_members: Set<Text> = Set(),             // the names that are renamed in classes too
+  apart: Set<(Text, Int)> = Set(),           // seen by a glossary word that means something else
+  joined: Set<(Text, Int)> = Set(),          // meant by a glossary word
+  joined_items: Set<Int> = Set(),            // those words
+  hidden_aliases: Set<(Text, Int)> = Set(),  // meant by a word from behind another variable
 }
 
 fn Clashes.of(names: Names) -> Clashes {
@@ -77,16 +77,24 @@ fn Clashes.add_word(edit self, names: Names, word: Use, builtins: Set<Text>) {
     or names.home_of(word) is not none
     or (builtins.has(name) and names.sees_builtins(word))
   if not has_other_value {
-    // `import x as name` is the program's own value for that name, and so isn't something else.
+    // `import x as name` is the program's own value for that name, which the word may mean too.
     seen = names.import_seen_by(word)
-    if seen is none
-        or (seen is some(alias) and names.is_own(alias) and names.home_of(alias) == home) {
+    alias_home = if seen is some(alias) and names.is_own(alias) {
+      names.home_of(alias)
+    } else {
+      none
+    }
+
+    if seen is none or alias_home == home {
       @joined.add((name, home))
       @joined_items.add(word.item)
       return
     }
 
-    if seen is some(hidden) { @hidden_imports.add(hidden.item) }
+    if alias_home is some(scope) {
+      @joined.add((name, scope))
+      @hidden_aliases.add((name, scope))
+    }
   }
 
   @names.add(name)
@@ -95,10 +103,11 @@ fn Clashes.add_word(edit self, names: Names, word: Use, builtins: Set<Text>) {
 }
 
 // Whether the use imports a name that's being renamed, and that has to keep its spelling.
-fn Clashes.is_lost_import(self, use: Use) -> Bool {
-  use.mention.action == :imports
-    and not use.is_translated
-    and (use.mention.role == :imported or @hidden_imports.has(use.item))
+fn Clashes.is_lost_import(self, names: Names, use: Use) -> Bool {
+  if use.mention.action != :imports or use.is_translated { return false }
+  if use.mention.role == :imported { return true }
+  alias = (use.mention.name, names.home_of(use) else return false)
+  @hidden_aliases.has(alias) and @apart.has(alias)
 }
 
 // Whether the student's variable, parameter or member of that scope gets a number.

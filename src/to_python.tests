@@ -246,7 +246,9 @@ test "only a value or an import that a word can see is something else for it to 
 
 test "a name after `as` is the program's value, and an import if another hides it" {
   expect noted("import x as count\nakihtâson") == "import x as count\ncount"
-  expect noted("import x as count\ndef f(count): akihtâson")
+  expect bare("import x as count\ndef f(count): akihtâson")
+    == "import x as count\ndef f(count_1): count"
+  expect noted("import x as count\ndef f(count): akihtâson\ndef g(akihtâson): count")
     .starts_with("1:13: error: `count` is both imported")
 }
 

@@ -22,7 +22,6 @@ TOP_SCENES = [
     "pass",
     "P = 1\nE += 1\nprint(E)",
     "def P(n):\n    return n and E(n - 1) + 1\nprint(E(3))",
-    "from math import sqrt as P\nprint(E(4))",
     "P = 1\ndef add():\n    global E\n    E += 1\nadd()\nprint(E)",
     "def start():\n    global P\n    P = 1\nstart()\nprint(E)",
     "P = 1\ndef own():\n    C = 2\n    return P + C\nprint(own(), E)",
@@ -35,6 +34,8 @@ TOP_SCENES = [
 SCENES = [
     "P = 1\nprint(E, [E + n for n in [1]], (lambda: E)())",
     "print([E for P in [1, 2]])",
+    "from math import sqrt as P\nprint(E(4))",
+    "from math import sqrt as C\ndef F(P):\n    return C(P)\nprint(F(4))",
     "P = 1\nC = 2\nprint(P, C)",
     "C = 1\ndef F(P):\n    return P, C\nprint(F(2))",
     "W = 1\nP += 1\nprint(E)",
