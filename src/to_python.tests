@@ -350,3 +350,21 @@ test "an attribute is spelled as its class's member is, and is refused if the cl
   expect bare("class A: count = akihtâson = 0\nx.count = x.akihtâson")
     == "class A: count_1 = count = 0\nx.count_1 = x.count"
 }
+
+fn own_note(place: Str, word: Str, python: Str) -> Text {
+  "{place}: note: `{word}` is read as your own name here, and not as `{python}`"
+}
+
+test "a function stays in Cree if it would hide a name that's written in Python" {
+  source = "def mihcêt(xs):\n    return xs[0]\n\nprint(mihcêt([1, 2]), max([1, 2]))\n"
+  expect noted(source) == source + own_note("1:5", "mihcêt", "max")
+
+  start = "from turtle import forward\n\ndef pimohtê(n):\n    forward(2 * n)\n\npimohtê(5)\n"
+  expect noted("{start}masinaha(mihcêt(1, 2))\n")
+    == "{start}print(max(1, 2))\n{own_note("3:5", "pimohtê", "forward")}"
+}
+
+test "a function that would hide nothing is translated" {
+  expect noted("def mihcêt(xs):\n    return xs[0]\n\nmasinaha(mihcêt([1, 2]))\n")
+    == "def max(xs):\n    return xs[0]\n\nprint(max([1, 2]))\n"
+}
