@@ -4,10 +4,12 @@
 A program is a few scenes that all use one word, so a rename in one scene reaches the others. In a
 scene, P, W and E are one thing: in Python, under the glossary's word, and in either spelling. C is
 the glossary's word for a second thing. The model gives the two different names, and isn't converted.
+O is a built-in or imported name that's written in Python, and G is the glossary's word for it.
 """
 
 import contextlib
 import io
+import itertools
 import os
 import pathlib
 import random
@@ -15,7 +17,7 @@ import re
 import subprocess
 import textwrap
 
-WORDS = {"count": "akihtâson", "forward": "ᐱᒧᐦᑌ"}
+WORDS = {"count": "akihtâson", "forward": "ᐱᒧᐦᑌ", "abs": "xabs", "fabs": "ᐊᐊ"}
 
 # One of these begins the program.
 TOP_SCENES = [
@@ -52,12 +54,39 @@ SCENES = [
     "class K:\n    W = 1\nprint(K.E)",
 ]
 
+# The ways for O to come from outside, and for the student to define C.
+ORIGINS = [
+    ("abs", ""),
+    ("fabs", "from math import O\n"),
+    ("fabs", "from math import G\n"),
+    ("fabs", "from math import *\n"),
+    ("fabs", "from operator import abs as O\n"),
+]
+DEFINITIONS = [
+    "def C(n):\n    return n and C(n + 1) - 1",
+    "def C(n):\n    return O(n) + 10",
+    "class C(int):\n    pass",
+    "C = lambda n: n",
+]
+
+# Each of these takes a definition in place of D, and comes after an origin.
+PLACES = [
+    "D\nprint(C(-2), O(-2))",
+    "def show():\n    print(C(-2), O(-2))\nD\nshow()",
+    "print(G(-2))\nD\nprint(C(-2), [O(n) for n in [-2]])",
+    "def run():\n    D\n    print(C(-2), O(-2))\nrun()\nprint(G(-2), O(-2))",
+    "def run():\n    D\n    print(C(-2))\nrun()\nprint(G(-2), O(-2))",
+    "def run():\n    global C\n    D\nrun()\nprint(C(-2), O(-2))",
+    "D\nclass K:\n    def W(self):\n        return O(-2)\nprint(C(-2), K().E())",
+    "class K:\n    def C(n):\n        return n\n    both = C(-2), O(-2)\nprint(K.both, K.C(-2))",
+]
+
 
 def fill(scenes, spell):
     top, *others = scenes
     bodies = [textwrap.indent(re.sub(r"\b[KF]", rf"\g<0>{n}", scene), "    ") for n, scene in enumerate(others)]
     program = top + "".join(f"\ndef scene():\n{body}\nscene()" for body in bodies)
-    return re.sub(r"\b[PWEC]\b", lambda match: spell(match[0]), program)
+    return re.sub(r"\b[PWECOG]\b", lambda match: spell(match[0]), program)
 
 
 def printed_by(source):
@@ -71,14 +100,15 @@ def printed_by(source):
 
 def check(scenes, python_word):
     cree = WORDS[python_word]
-    choices = {"P": [python_word], "W": [cree], "E": [python_word, cree], "C": [cree]}
+    choices = {"P": [python_word], "W": [cree], "E": [python_word, cree], "C": [cree], "O": [python_word], "G": [cree]}
     source = fill(scenes, lambda letter: chooser.choice(choices[letter]))
     pathlib.Path("program").write_text(source, encoding="utf-8")
     result = subprocess.run([os.environ["PROGRAM"], "to-python", "program", "-g", "words"], capture_output=True)
     assert result.returncode == 0, f"{source}\n{result.stderr.decode()}"
 
     python = result.stdout.decode()
-    expected = printed_by(fill(scenes, {"P": "one", "W": "one", "E": "one", "C": "two"}.get))
+    model = {"P": "one", "W": "one", "E": "one", "C": "two", "O": python_word, "G": python_word}
+    expected = printed_by(fill(scenes, model.get))
     assert "Error" not in expected and printed_by(python) == expected, f"{source}\n\n{python}\n\n{printed_by(python)}"
 
 
@@ -86,4 +116,8 @@ pathlib.Path("words").write_text("".join(f"{cree} = {python}\n" for python, cree
 chooser = random.Random(1)
 for _ in range(int(os.environ.get("ROUNDS", 12))):
     for top in TOP_SCENES:
-        check([top, *chooser.sample(SCENES, 3)], chooser.choice(list(WORDS)))
+        check([top, *chooser.sample(SCENES, 3)], chooser.choice(["count", "forward"]))
+
+for (python_word, origin), definition, place in itertools.product(ORIGINS, DEFINITIONS, PLACES):
+    placed = re.sub(r"(?m)^( *)D$", lambda match: textwrap.indent(definition, match[1]), place)
+    check([origin + placed], python_word)
