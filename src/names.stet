@@ -89,7 +89,7 @@ fn Names.add(edit self, take use: Use) {
   match use.mention.action {
     :reads => {}
     :declares_global | :declares_nonlocal => @declared[use.variable()] = use.mention.action
-    :assigns | :updates | :annotates | :imports => {
+    :assigns | :defines | :updates | :annotates | :imports => {
       use.gives_value = not @is_update(use) and (use.is_translated or use.mention.role != :imported)
       @add_binding(use)
     }
@@ -236,6 +236,17 @@ pub fn Names.own_home_of(self, use: Use) -> Int? {
 pub fn Names.import_seen_by(self, use: Use) -> Use? {
   scope = try @look_from(use.variable(), at => @imports.has((at.name, at.scope)))
   @imports.get((use.mention.name, scope))
+}
+
+// The scopes in which a use is looked for, as far as the one that has its value or its import.
+pub fn Names.scopes_searched(self, use: Use) -> List<Int> {
+  var searched = List<Int>()
+  _ = @look_from(use.variable(), at => {
+    searched.push(at.scope)
+    @values.has(at) or @imports.has((at.name, at.scope))
+  })
+
+  searched
 }
 
 // Whether a use that finds no value would go on to Python's built-in names.

@@ -103,6 +103,10 @@ class Walk:
                 self.add_operand(node, name, Role.variable, self.start(node))
             case ast.Attribute(attr=name):
                 self.add_operand(node, name, Role.attribute, self.end(node.value), last_name(node.value))
+            case ast.Assign(targets=targets, value=ast.Lambda()):
+                self.target_actions.update(dict.fromkeys(targets, Action.defines))
+            case ast.AnnAssign(target=target, value=ast.Lambda()):
+                self.target_actions[target] = Action.defines
             case ast.AugAssign(target=target):
                 self.target_actions[target] = Action.updates
             case ast.AnnAssign(target=target, value=None) if not self.scopes[self.scope].is_class:
@@ -111,14 +115,15 @@ class Walk:
                 self.add(name, Role.parameter, self.start(node), action=Action.assigns)
             case ast.FunctionDef(name=name) | ast.AsyncFunctionDef(name=name) | ast.ClassDef(name=name):
                 skip = 2 if isinstance(node, ast.AsyncFunctionDef) else 1
-                self.add(name, Role.variable, self.start(node), skip, Action.assigns, bound_at=self.end(node))
+                self.add(name, Role.variable, self.start(node), skip, Action.defines, bound_at=self.end(node))
             case ast.ExceptHandler(name=str(name)):
                 self.add(name, Role.variable, self.end(node.type), skip=1, action=Action.assigns)
             case ast.NamedExpr(target=target):
                 scope = self.scope
                 while scope in self.comprehensions:
                     scope = self.scopes[scope].parent
-                self.add(target.id, Role.variable, self.start(target), 0, Action.assigns, scope, self.end(node))
+                action = Action.defines if isinstance(node.value, ast.Lambda) else Action.assigns
+                self.add(target.id, Role.variable, self.start(target), action=action, scope=scope, bound_at=self.end(node))
             case ast.Global(names=names) | ast.Nonlocal(names=names):
                 action = Action.declares_global if isinstance(node, ast.Global) else Action.declares_nonlocal
                 for index, name in enumerate(names):

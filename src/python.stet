@@ -15,6 +15,7 @@ pub type Role = variable | parameter | attribute | label | imported
 pub type Action =
   | reads
   | assigns
+  | defines    // as a function or a class, which includes assigning a lambda
   | updates    // as `+=` does
   | annotates  // with no value, outside a class
   | imports
@@ -38,7 +39,9 @@ pub data Mention {
   callee: Text?,  // for a label, or a name that's set to a call, the last name called
 }
 
-pub fn Mention.binds(self) -> Bool { @action is :assigns | :updates | :annotates | :imports }
+pub fn Mention.binds(self) -> Bool {
+  @action is not :reads | :declares_global | :declares_nonlocal
+}
 
 // `name` is a function's or a class's, and `bases` has the last name of each base class.
 pub data Scope { parent: Size?, is_class: Bool, name: Text?, bases: List<Text> }

@@ -4,6 +4,7 @@ import ./borrowed_words
 import ./clashes
 import ./conversion { Conversion, Outcome }
 import ./glossary { Glossary }
+import ./hiding_definitions
 import ./keyword_names
 import ./misreadings
 import ./names { Names }
@@ -27,14 +28,19 @@ pub fn convert(source: Str, words: Glossary) -> Outcome {
     draft = Draft.of(source, tokens, items, own_keywords, words)
   }
 
+  var own_words = Set.of(hiding_definitions.find(draft.names, draft.items))
+
   // A borrowed word is kept only where it refers to the student's value, which takes a trial to
   // see.
   borrowed = borrowed_words.find(draft.names, draft.items)
   if not borrowed.is_empty() {
     trial = Draft.of(source, tokens, items, own_keywords + borrowed, words).names
     own = Set.of(trial.all.filter(use => trial.is_own(use)).map(use => use.item))
-    kept = own_keywords + borrowed.filter(index => own.has(index))
-    draft = Draft.of(source, tokens, items, kept, words)
+    own_words.extend(borrowed.filter(index => own.has(index)))
+  }
+
+  if not own_words.is_empty() {
+    draft = Draft.of(source, tokens, items, own_keywords + own_words.keys().sorted(), words)
   }
 
   misreadings.check_strings(draft.names, draft.items, words)

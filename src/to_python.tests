@@ -368,3 +368,33 @@ test "a function that would hide nothing is translated" {
   expect noted("def mihcêt(xs):\n    return xs[0]\n\nmasinaha(mihcêt([1, 2]))\n")
     == "def max(xs):\n    return xs[0]\n\nprint(max([1, 2]))\n"
 }
+
+test "a definition hides only what's written in Python, in its reach and outside strings" {
+  source = each(
+    "def mihcêt(): 0\nf'\{max(x)}', x.max, g(max=1)",
+    "def mihcêt(): 0\ndef f(max): max",
+    "def f():\n def mihcêt(): 0\nmax(x)",
+    "class A:\n def mihcêt(s, n=max(x)): max(n)\nA().mihcêt(), A().max()",
+    "from x import forward\nclass A:\n def pimohtê(s): forward(1)",
+    "def pimohtê(): 0\ndef f():\n from x import forward\n forward()",
+    "def pimohtê(): 0\nforward()",
+  )
+  expect noted(source) == source.replace("mihcêt", "max").replace("pimohtê", "forward")
+}
+
+test "the word stays in Cree only where it refers to the definition" {
+  expect bare("mihcêt(x)\nclass mihcêt(mihcêt): max\ndef f(mihcêt): mihcêt\nx.mihcêt, f'\{mihcêt}'")
+    == "max(x)\nclass mihcêt(max): max\ndef f(max): max\nx.max, f'\{mihcêt}'"
+  expect bare("def mihcêt(): 0\ndef f():\n def mihcêt(): max\nmihcêt()")
+    == "def mihcêt(): 0\ndef f():\n def mihcêt(): max\nmihcêt()"
+  expect bare("async def mihcêt(): 0\nmax = max(x)") == "async def mihcêt(): 0\nmax = max(x)"
+  expect python_of("def akihta(x): len(x)\nᐊᑭᐦᑕ(x)") == "def akihta(x): len(x)\nlen(x)"
+}
+
+test "a phrase that would hide a name is refused, since it can't stay in Cree" {
+  source = "def xa-xb(x): 0\nmax(x)"
+  expect convert(source, glossary_file.read("xa-xb = max")) fails Refusal { remarks: [remark] }
+    and headlines(source, [remark])
+      == "1:5: error: `xa-xb` would hide `max`, and a phrase can't be "
+        + "your own name. Choose another name"
+}
