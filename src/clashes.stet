@@ -72,6 +72,11 @@ fn Clashes.add_word(edit self, names: Names, word: Use, builtins: Set<Text>) {
     @in_members.add(name)
   }
 
+  if names.bypasses_parameter(word) {
+    @names.add(name)
+    @apart.add((name, word.mention.scope))
+  }
+
   home = names.own_home_of(word) else return
   has_other_value = names.has_star_import
     or names.home_of(word) is not none

@@ -36,12 +36,12 @@ pub type Names {
   mixed: Set<Text>,                              // written in both spellings
   reads: Reads,                                  // of those names
   values: Map<Variable, List<Mention>> = Map(),  // with the bindings that give one, if it's mixed
-  locals: Set<Variable> = Set(),                 // bound in a function, or declared `nonlocal`
+  locals: Set<Variable> = Set(),                 // bound in a function that doesn't declare it
   declared: Map<Variable, Action> = Map(),
-  imports: Map<(Text, Int), Use> = Map(),  // by name and scope
-  own_parameters: Set<Text> = Set(),
-  own_members: Map<Text, Set<Int>> = Map(),  // each with the classes that have it
-  defined: Set<Text> = Set(),                // bound by either spelling
+  imports: Map<(Text, Int), Use> = Map(),       // by name and scope
+  own_parameters: Map<Text, Set<Int>> = Map(),  // each with the functions that have it
+  own_members: Map<Text, Set<Int>> = Map(),     // each with the classes that have it
+  defined: Set<Text> = Set(),                   // bound by either spelling
 }
 
 // `draft` is the items' program in Python, with one change for each item that differs. Fails with
@@ -95,7 +95,6 @@ fn Names.add(edit self, take use: Use) {
     }
   }
 
-  if use.mention.action == :declares_nonlocal { @locals.add(use.variable()) }
   @all.push(use)
 }
 
@@ -145,7 +144,7 @@ fn Names.add_binding(edit self, use: Use) {
   if mention.action == :imports { @imports[(mention.name, target.scope)] = use }
   if mention.role != :imported { @defined.add(mention.name) }
   if mention.role != :attribute {
-    if @is_function(target.scope) { @locals.add(target) }
+    if @is_function(target.scope) and @declaration_of(use) is none { @locals.add(target) }
     if use.gives_value {
       edit bindings = @values.get_or_insert(target, [])
       if @mixed.has(mention.name) and mention.role != :imported { bindings.push(mention) }
@@ -153,7 +152,10 @@ fn Names.add_binding(edit self, use: Use) {
   }
 
   if use.is_translated { return }
-  if mention.role == :parameter { @own_parameters.add(mention.name) }
+  if mention.role == :parameter {
+    @own_parameters.get_or_insert(mention.name, Set()).add(mention.scope)
+  }
+
   if @gives_member(use) {
     class = @class_around(mention.scope)
     @own_members.get_or_insert(mention.name, Set()).add(class)
@@ -189,6 +191,7 @@ fn Names.look_from(self, start: Variable, is_found: fn(Variable) -> Bool) -> Int
       if is_found(at) { return at.scope }
       is_local = is_local or @locals.has(at)
       if is_local and at.scope != module_scope and @values.has(at.other_spelling()) { return none }
+      is_local = is_local or @declared.get(at) == Action.declares_nonlocal
     }
 
     at.scope = try @scopes[at.scope].parent
@@ -228,8 +231,17 @@ pub fn Names.own_home_of(self, use: Use) -> Int? {
   if not use.is_translated or not use.is_variable() { return @home_of(use) }
 
   own = use.variable().other_spelling()
-  if @values.has(own) { return own.scope }
-  @look_from(@target_of(use).other_spelling(), at => @values.has(at))
+  if @values.has(own) and not @bypasses_parameter(use) { return own.scope }
+  @look_from(@target_of(use).other_spelling(), at => at != own and @values.has(at))
+}
+
+// Whether the use is declared `global` or `nonlocal` in a function that has a parameter of the
+// student's spelling, which it then can't mean.
+pub fn Names.bypasses_parameter(self, use: Use) -> Bool {
+  use.is_variable()
+    and @declaration_of(use) is not none
+    and @own_parameters.get(use.mention.name) is some(functions)
+    and functions.has(use.mention.scope)
 }
 
 // The nearest import that a use can see, in either spelling.

@@ -275,6 +275,13 @@ test "`global` is about the spelling that it names" {
     == "count_1 = 0\ndef f(): global count; count = 1\ncount"
 }
 
+test "a word that's declared `global` or `nonlocal` looks past its function" {
+  expect bare("count = 0\ndef f(count): global akihtâson; akihtâson += count")
+    == "count = 0\ndef f(count_1): global count; count += count_1"
+  expect bare("def f(akihtâson):\n def g(): nonlocal akihtâson; count = akihtâson")
+    == "def f(count):\n def g(): nonlocal count; count_1 = count"
+}
+
 test "a clash in one place doesn't split the name in another" {
   expect bare("def f(count): akihtâson\ndef g(count, akihtâson): 0")
     == "def f(count): count\ndef g(count_1, count): 0"
