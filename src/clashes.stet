@@ -23,7 +23,7 @@ pub fn find(names: Names, items: [Item]) -> List<Use> {
   holders = Holders.of(names, involved, (name, scope) => clashes.renames(names, name, scope))
   renamed = involved.filter(use => {
     if use.mention.role is not :label | :attribute { return clashes.renames_variable(names, use) }
-    clashes.renames_part(names, holders, use) else fail remarks.refusal(
+    clashes.renames_by_holder(names, holders, use) else fail remarks.refusal(
       items[use.item].start,
       "your name `{use.mention.name}` has to change in one function or class and not in another, "
         + "and this could belong to either. Choose another name",
@@ -127,8 +127,8 @@ fn Clashes.renames_variable(self, names: Names, use: Use) -> Bool {
     and @renames(names, use.mention.name, home)
 }
 
-// The same for a label or an attribute. It's none if that depends on what the program does.
-fn Clashes.renames_part(self, names: Names, holders: Holders, use: Use) -> Bool? {
+// Whether a label or an attribute is renamed, or none if that depends on what the program does.
+fn Clashes.renames_by_holder(self, names: Names, holders: Holders, use: Use) -> Bool? {
   is_label = use.mention.role == :label
   may_be_own = if use.is_translated {
     not is_label or names.calls_own(use)

@@ -35,7 +35,7 @@ pub type Names {
   pub readonly has_star_import: Bool,
   mixed: Set<Text>,                              // written in both spellings
   reads: Reads,                                  // of those names
-  values: Map<Variable, List<Mention>> = Map(),  // with the bindings that give one, if it's mixed
+  values: Map<Variable, List<Mention>> = Map(),  // those given one, and where if they're mixed
   locals: Set<Variable> = Set(),                 // bound in a function that doesn't declare it
   declared: Map<Variable, Action> = Map(),
   imports: Map<(Text, Int), Use> = Map(),       // by name and scope
@@ -226,7 +226,7 @@ fn Names.is_too_early(self, use: Use) -> Bool {
     and bindings.all(binding => order.precedes(mention, binding))
 }
 
-// The same, of the values that were given to the student's spelling and not the glossary's.
+// The scope of the value that a use would find, of those that were given to the student's spelling.
 pub fn Names.own_home_of(self, use: Use) -> Int? {
   if not use.is_translated or not use.is_variable() { return @home_of(use) }
 

@@ -79,21 +79,21 @@ class Walk:
             offset = next(itertools.islice(words, skip, None)).start()
         scope = self.scope if scope is None else scope
         bound_at = offset if bound_at is None or in_string else bound_at
-        self.mentions.append(Mention(name, offset, role, action, scope, self.branch, bound_at, in_string, owner, callee))
+        mention = Mention(name, offset, role, action, scope, self.branch, bound_at, in_string, owner, callee)
+        self.mentions.append(mention)
 
     def add_operand(self, node, name, role, start, owner=None):
         if not isinstance(node.ctx, ast.Store):
             return self.add(name, role, start, owner=owner)
 
-        value = getattr(self.statement, "value", None)
-        callee = last_name(value) if isinstance(value, ast.Call) and node in getattr(self.statement, "targets", ()) else None
+        bound_at = callee = None
         match self.statement:
             case _ if self.scope in self.comprehensions:
                 bound_at = 0
+            case ast.Assign(value=ast.Call() as value, targets=targets) if node in targets:
+                bound_at, callee = self.end(value), last_name(value)
             case ast.For(iter=value) | ast.AsyncFor(iter=value) | ast.Assign(value=value) | ast.AnnAssign(value=value):
                 bound_at = value and self.end(value)
-            case _:
-                bound_at = None
         action = self.target_actions.get(node, Action.assigns)
         self.add(name, role, start, action=action, bound_at=bound_at, owner=owner, callee=callee)
 
@@ -123,7 +123,8 @@ class Walk:
                 while scope in self.comprehensions:
                     scope = self.scopes[scope].parent
                 action = Action.defines if isinstance(node.value, ast.Lambda) else Action.assigns
-                self.add(target.id, Role.variable, self.start(target), action=action, scope=scope, bound_at=self.end(node))
+                start = self.start(target)
+                self.add(target.id, Role.variable, start, action=action, scope=scope, bound_at=self.end(node))
             case ast.Global(names=names) | ast.Nonlocal(names=names):
                 action = Action.declares_global if isinstance(node, ast.Global) else Action.declares_nonlocal
                 for index, name in enumerate(names):
@@ -184,6 +185,9 @@ class Walk:
 
     def push_children(self, node):
         """Defaults, annotations, decorators, bases and a first iterable belong to the outer scope."""
+        if isinstance(node, (ast.Name, ast.Constant)):
+            return  # These are most of the nodes, and have no names below them.
+
         outer, inner, scope = list(ast.iter_child_nodes(node)), [], None
         if isinstance(node, ast.JoinedStr) and self.string_start is None:
             self.string_start = self.start(node)
