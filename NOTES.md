@@ -1,11 +1,16 @@
 # Notes
 
 ## Open questions
-- **Is the code between an f-string's braces part of the string?** The spec says that strings are
-  never translated, so it's taken to be. A program that would need a change there is refused, with
-  the place, since it would otherwise go wrong when it runs.
-- **Which spellings count as one word?** That's the community's decision, so the command joins only
-  those that Python joins (Unicode's NFKC). `â` and `ā` differ, and so do capitals and small letters.
+- **Can a value be seen before it's given?** Within one scope it can't, where the text shows the
+  order. From a function or a comprehension inside that scope it's taken to be seen, since when those
+  run isn't followed. So a function that uses `akihtâson` for `count`, and is called before the
+  program gives `akihtâson` a value of its own, stops with a NameError.
+- **Does `import *` count as importing a name that a function would hide?** It's taken to, since
+  rule 9 has no exception. So with one, `def pimohtê` stays in Cree if `forward` is written in Python
+  and given no value, even if the student meant their own function.
+- **Is a built-in name something else for a word to mean, in a function that updates the word?**
+  Python can't reach it from there, so rule 8 decides: after `max = 0` in the same function,
+  `mihcêt += 1` is that variable.
 
 ## Rules that must always hold
 1. Converting my program, and converting it back with its saved map, gives me my exact text.
@@ -15,6 +20,10 @@
 5. My own names never get mixed up with the glossary's words, or with Python's.
 6. An error points to the place in the text that I wrote.
 7. The command never writes over the files that it was given to read.
+8. Renaming never leaves one of my words with nothing to refer to, when my program defines it. The
+   limit on `import *` is the one exception.
+9. A function that I define under a Cree word never takes over a built-in or imported name that I
+   wrote in Python, outside a string.
 
 ## Other rules
 - Files are UTF-8. A byte-order mark and the kind of line ends are kept. A Python version whose
@@ -27,9 +36,23 @@
 - `to-cree` writes the first entry that's listed for a word, unless `--script` names a script that
   has one. A word with no entry stays in Python.
 - Words after a dot are translated too, so a glossary can name methods.
-- A glossary word and its Python word are one name, unless the student gives the Python spelling a
-  value where the glossary word would see it, or one class defines both. Then the Python spelling
-  is renamed, wherever it refers to the student's value.
+- The code between an f-string's braces is part of the string, and is never changed.
+- Spellings are the same only where Python takes them to be (Unicode's NFKC). `â` and `ā` differ, and
+  so do capitals and small letters.
+- Where a glossary word has something else to mean (README.md), or one class gives a value to both
+  spellings, the Python spelling is renamed wherever it refers to the student's value. A variable
+  keeps its spelling if a glossary word means it and none clashes with it. If both happen, the word
+  that means it is renamed too.
+- An update gives neither spelling a value of its own. That's `+=` and its like, an assignment under
+  `nonlocal`, or one that needs the old value, as in `x = x + 1` or `if n > x: x = n`. Nor does a bare
+  annotation, outside a class. `global` and `nonlocal` are about the spelling that they name.
+- The name in `import x as name` is both an import and the program's value for that spelling. A
+  program is refused if an imported name would have to be renamed.
+- An argument's label, or a word after a dot, is spelled as the parameter or member that it belongs
+  to. That's found by the name that's called, or for `self.x`, `A.x`, `A().x` and `a.x` after
+  `a = A()`. If it isn't found, and the spelling depends on it, the program is refused.
+- A function that stays in Cree may be a lambda that's assigned to the word. The entry in the other
+  script still means Python's. One that's named by a phrase can't stay, so the program is refused.
 - A glossary word that's given a value and never called stays in Cree, if it's in an f-string or
   would hide a built-in or imported name that the program writes in Python.
 - A keyword in either language that's given a value is the student's name throughout, except where
