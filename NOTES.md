@@ -55,6 +55,8 @@
   script still means Python's. One that's named by a phrase can't stay, so the program is refused.
 - A glossary word that's given a value and never called stays in Cree, if it's in an f-string or
   would hide a built-in or imported name that the program writes in Python.
+- A program is refused if a word would surely be left with nothing to refer to, though it would find
+  a value if its name had one spelling. So once `akihtâson` stays in Cree, `count` can't mean it.
 - A keyword in either language that's given a value is the student's name throughout, except where
   it plainly begins its own statement. `True`, `False` and `None` are never names.
 - A phrase that could also be read as the student's own variables is refused.

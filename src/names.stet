@@ -6,7 +6,7 @@ import ./python { Action, Mention, Python, Scope, Tokens }
 import ./reading { Item }
 import ./remarks { Refusal }
 
-const module_scope = 0
+pub const module_scope = 0
 
 // One appearance of a name. `item` is the index of its word, or of the f-string that it's in.
 pub data Use {

@@ -12,6 +12,7 @@ import ./python { Python, Tokens }
 import ./reading { Item }
 import ./remarks { Refusal, Remark }
 import ./renaming { Renamer }
+import ./stranded_words
 
 pub fn convert(source: Str, words: Glossary) -> Outcome {
   claim if succeeds { result.conversion.original == source }
@@ -49,6 +50,7 @@ pub fn convert(source: Str, words: Glossary) -> Outcome {
   python = Conversion.respelling(source, draft.items, draft.spellings)
   if python.syntax_error() is some(error) { fail Refusal { remarks: [error] + draft.notes } }
   python.check_literals(tokens)
+  stranded_words.check(draft.names, draft.items, draft.spellings, words)
   Outcome { conversion: python, notes: draft.notes.sorted_by(note => note.offset) }
 }
 

@@ -405,3 +405,62 @@ test "a phrase that would hide a name is refused, since it can't stay in Cree" {
       == "1:5: error: `xa-xb` would hide `max`, and a phrase can't be "
         + "your own name. Choose another name"
 }
+
+fn stranded(place: Str, word: Str) -> Text {
+  "{place}: error: `{word}` would have nothing to refer to, since the value that it means has to be "
+    + "spelled differently. Spell them alike, or choose another name"
+}
+
+test "a word is refused if the value that it means stays in Cree for an f-string" {
+  (rest, place) = each(
+    ("count", "3:1"),
+    ("count += 1", "3:1"),
+    ("x = f'\{count}'", "3:5"),
+    ("def f(): count", "3:10"),
+    ("def f(akihtâson): count += 1", "3:19"),
+    ("def f(akihtâson): 0\nf(count=1)", "4:3"),
+    ("class A: akihtâson = 1\nA.count", "4:3"),
+  )
+  expect noted("akihtâson = 0\nf'\{akihtâson}'\n{rest}") == stranded(place, "count")
+}
+
+test "a word in the other script is refused too, if its value stays in Cree" {
+  source = "xa = 0\nf'\{xa}', ᐊ"
+  expect convert(source, glossary_file.read("xa = count\nᐊ = count")) fails Refusal { remarks }
+    and headlines(source, remarks) == stranded("2:10", "ᐊ")
+}
+
+test "a word that stays in Cree is refused where it means a value in Python's spelling" {
+  (source, place) = each(
+    ("count = 1\nf'\{akihtâson}'\nakihtâson = 2", "2:1"),
+    ("def f(count): akihtâson = f'\{akihtâson}'", "1:27"),
+    ("def f(akihtâson): f'\{akihtâson}'\ndef g(count): 0\ng(akihtâson=1)", "3:3"),
+    ("class A: akihtâson = 1\nclass B: count = 1\nf'\{A.akihtâson}', B.akihtâson", "3:21"),
+  )
+  expect noted(source) == stranded(place, "akihtâson")
+}
+
+test "a rename that would strand a word is refused" {
+  expect noted("count = 1\nclass A: count += 1\nA.count\nakihtâson = 2") == stranded("3:3", "count")
+  expect noted("count = 1\nclass A: akihtâson\nakihtâson = 2") == stranded("2:10", "akihtâson")
+  expect noted("count = akihtâson = 1\ndef f(): global count; akihtâson += 1")
+    == stranded("2:24", "akihtâson")
+}
+
+test "a word isn't refused if it may find a value, or had none to find" {
+  rest = each(
+    "count = 1\ncount",
+    "import count\ncount",
+    "from x import *\ncount",
+    "[].count(1), x.count, g(count=1)",
+    "def f(): global count; x and count; count = 1",
+    "def f():\n def g(): nonlocal count; count = 1\n g(); count; count = 2",
+    "for x in y:\n class A: x and count\n count = 1",
+    "def f(): count; count = 1",
+  )
+  source = "akihtâson = 0\nf'\{akihtâson}'\n{rest}"
+  expect bare(source) == source
+  expect bare("akihtâson = 0\ndef f(count):\n class A: akihtâson += 1\n akihtâson = 1")
+    == "count = 0\ndef f(count_1):\n class A: count += 1\n count = 1"
+  expect bare("mihcêt = 0\nf'\{mihcêt}', max") == "mihcêt = 0\nf'\{mihcêt}', max"
+}

@@ -1,0 +1,145 @@
+// Checks that a finished translation leaves no word with nothing to refer to. It reads the program
+// twice by Python's own rules: as it's written out, and as if each name had only one spelling. None
+// of the reasoning that chose the spellings is used, so a slip there is refused here.
+import ./glossary { Glossary }
+import ./holders { Holders }
+import ./names { Names, Use, module_scope }
+import ./order
+import ./python { Mention, Python }
+import ./reading { Item }
+import ./remarks
+
+// Fails at the first word that finds one of the program's values in the second reading, and surely
+// finds nothing in the first. `spellings` has what's written in place of each item.
+pub fn check(names: Names, items: [Item], spellings: [Text?], words: Glossary) {
+  var split = Set<Text>()  // the names that aren't written in Python's spelling throughout
+  for use in names.all {
+    name = merged_name(use, words)
+    if name != written_name(use, spellings) { split.add(name) }
+  }
+
+  if split.is_empty() { return }
+  uses = names.all.filter(use => split.has(merged_name(use, words)))
+  merged = Reading.of(names, uses.map(use => respelled(use, merged_name(use, words))))
+  written = Reading.of(names, uses.map(use => respelled(use, written_name(use, spellings))))
+  for index, use in uses {
+    if merged.lookup(names, index) == :own_value and written.lookup(names, index) == :nothing {
+      item = items[use.item]
+      word = if use.mention.in_string { use.mention.name[..] } else { item.text }
+      fail remarks.refusal(
+        item.start,
+        "`{word}` would have nothing to refer to, since the value that it means has to be spelled "
+          + "differently. Spell them alike, or choose another name",
+      )
+    }
+  }
+}
+
+fn merged_name(use: Use, words: Glossary) -> Str {
+  if words.by_key.get(use.mention.name) is some(entry) { entry.python } else { use.mention.name }
+}
+
+fn written_name(use: Use, spellings: [Text?]) -> Str {
+  if spellings[use.item] is some(spelling) { spelling } else { use.mention.name }
+}
+
+// In a class's body, `x += 1` reads a variable from outside and makes a member of it.
+fn respelled(use: Use, name: Str) -> Use {
+  mention = use.mention
+  gives_value = mention.action is :assigns | :defines | :imports
+    or (mention.action == :updates and mention.role == :variable)
+  Use { mention: Mention { ..mention, name }, item: use.item, is_translated: false, gives_value }
+}
+
+// `unknown` is also for a word that needs no value, or that may find one outside the program.
+type Found = own_value | nothing | unknown
+
+// Some of a program's words, under one choice of spellings. A variable is a name and a scope.
+type Reading {
+  uses: List<Use>,
+  holders: Holders,
+  builtins: Set<Text>,
+  values: Map<(Text, Int), List<Mention>> = Map(),  // where each variable is given one, if at all
+  globals: Set<(Text, Int)> = Set(),
+  nonlocals: Set<(Text, Int)> = Set(),
+  set_from_inside: Set<Text> = Set(),  // assigned under `nonlocal`, at a time that can't be told
+}
+
+fn Reading.of(names: Names, take uses: List<Use>) -> Reading {
+  holders = Holders.of(names, uses, (_, _) => false)
+  var reading = Reading { uses: [], holders, builtins: Set.of(Python.builtin_names()) }
+  for use in take uses { reading.add(use) }
+  reading
+}
+
+fn Reading.add(edit self, take use: Use) {
+  mention = use.mention
+  variable = (mention.name, mention.scope)
+  is_value = mention.action is :assigns | :defines | :imports
+  if mention.action == :declares_global { @globals.add(variable) }
+  if mention.action == :declares_nonlocal { @nonlocals.add(variable) }
+  if mention.binds() and mention.role != :attribute {
+    if not @nonlocals.has(variable) {
+      scope = if @globals.has(variable) { module_scope } else { mention.scope }
+      edit values = @values.get_or_insert((mention.name, scope), [])
+      if is_value { values.push(mention) }
+    } else if is_value {
+      @set_from_inside.add(mention.name)
+    }
+  }
+
+  @uses.push(use)
+}
+
+fn Reading.lookup(self, names: Names, index: Int) -> Found {
+  use = @uses[index]
+  if use.mention.action is not :reads | :updates { return :unknown }
+  match use.mention.role {
+    :variable => @lookup_variable(names, use.mention)
+
+    // A holder that isn't known is unknown in both readings, so nothing is refused for it.
+    :label | :attribute => if @holders.known_for(names, use).is_empty() {
+      :nothing
+    } else {
+      :own_value
+    }
+    :parameter | :imported => :unknown
+  }
+}
+
+fn Reading.lookup_variable(self, names: Names, word: Mention) -> Found {
+  var scope = word.scope, runs_in_place = true, skips_to_module = false
+  loop {
+    variable = (word.name, scope)
+    is_class = names.scopes[scope].is_class
+    if scope == module_scope or (not skips_to_module and (scope == word.scope or not is_class)) {
+      skips_to_module = @globals.has(variable)
+      if @values.get(variable) is some(values) {
+        if values.any(value => may_be_given(value, scope, word, runs_in_place)) {
+          return :own_value
+        }
+
+        if names.is_function(scope) {
+          return if @set_from_inside.has(word.name) { :unknown } else { :nothing }
+        }
+
+        // Until a class's variable has a value, Python looks for it in the module alone.
+        skips_to_module = true
+      }
+    }
+
+    runs_in_place = runs_in_place and is_class
+    scope = names.scopes[scope].parent else break
+  }
+
+  if names.has_star_import or @builtins.has(word.name) { :unknown } else { :nothing }
+}
+
+// Whether a variable of that scope may have this value by the time that the word is read. The word
+// runs in place if it's in that scope, or only in classes inside it.
+fn may_be_given(value: Mention, scope: Int, word: Mention, runs_in_place: Bool) -> Bool {
+  // What a function sets outside itself is still set on its next call.
+  if value.scope != scope or not runs_in_place { return true }
+  if word.scope == scope { return not order.precedes(word, value) }
+  value.bound_at <= word.offset or (value.branch is some(branch) and branch.loop_end > 0)
+}
