@@ -5,6 +5,8 @@ A program is a few scenes that all use one word, so a rename in one scene reache
 scene, P, W and E are one thing: in Python, under the glossary's word, and in either spelling. C is
 the glossary's word for a second thing. The model gives the two different names, and isn't converted.
 O is a built-in or imported name that's written in Python, and G is the glossary's word for it.
+
+An f-string changes which words are translated, so some programs print through one.
 """
 
 import contextlib
@@ -54,6 +56,27 @@ SCENES = [
     "class K:\n    W = 1\nprint(K.E)",
 ]
 
+# These spell each thing in one way, so an f-string is no reason to refuse them. The first keeps the
+# word in Cree, for whichever of the others follow it.
+KEEPING_SCENE = 'C = 2\nprint(f"{C}")'
+STRING_SCENES = [
+    'W = 1\nW += 1\nprint(f"{W:{W}}", [W + n for n in [1]])',
+    'P = 1\nC = 2\nprint(f"{P} {C}", P, C)',
+    'C = 1\ndef F(P):\n    return f"{P}", C\nprint(F(P=2))',
+    'def F(W):\n    return f"{W}"\nprint(F(W=1), f"{F(W=2)}")',
+    'W = 1\ndef F():\n    nonlocal W\n    W = 2\nF()\nprint(f"{W}")',
+    'print([f"{W}" for W in [1, 2]], f"{[P for P in [3]]}")',
+    'class K:\n    def __init__(self):\n        self.P, self.C = 1, 2\nFs = K()\nprint(f"{Fs.P}", Fs.C)',
+    'class K:\n    W = 1\n    text = f"{W}"\nprint(K.text, f"{K.W}")',
+]
+
+# Where a thing has both spellings, an f-string may be refused, but only for one of these reasons.
+STRING_REFUSAL = re.compile(
+    r"program:(\d+):(\d+): error: (?:"
+    r"(?P<string>strings are never translated|your name `\w+` has to change, since .* it's in this string)"
+    r"|`(?P<word>\w+)` would have nothing to refer to)"
+)
+
 # The ways for O to come from outside, and for the student to define C.
 ORIGINS = [
     ("abs", ""),
@@ -98,18 +121,36 @@ def printed_by(source):
     return output.getvalue()
 
 
-def check(scenes, python_word):
+def with_strings(scene):
+    """Has one of the scene's calls of print go through an f-string."""
+    call = chooser.choice(list(re.finditer(r"(?m)print\((.*)\)$", scene)) or [None])
+    return scene[: call.start()] + f'print(f"{{ ({call[1]}) }}")' + scene[call.end() :] if call else scene
+
+
+def check_refusal(source, message):
+    refusal = STRING_REFUSAL.match(message)
+    assert refusal and 'f"' in source, f"{source}\n{message}"
+    rest = source.split("\n")[int(refusal[1]) - 1][int(refusal[2]) - 1 :]
+    assert rest.startswith('f"') or (refusal["word"] and rest.startswith(refusal["word"])), f"{source}\n{message}"
+
+
+def check(scenes, python_word, may_refuse=False):
+    """Returns whether the program was converted."""
     cree = WORDS[python_word]
     choices = {"P": [python_word], "W": [cree], "E": [python_word, cree], "C": [cree], "O": [python_word], "G": [cree]}
     source = fill(scenes, lambda letter: chooser.choice(choices[letter]))
     pathlib.Path("program").write_text(source, encoding="utf-8")
     result = subprocess.run([os.environ["PROGRAM"], "to-python", "program", "-g", "words"], capture_output=True)
+    if may_refuse and result.returncode == 1:
+        check_refusal(source, result.stderr.decode())
+        return False
     assert result.returncode == 0, f"{source}\n{result.stderr.decode()}"
 
     python = result.stdout.decode()
     model = {"P": "one", "W": "one", "E": "one", "C": "two", "O": python_word, "G": python_word}
     expected = printed_by(fill(scenes, model.get))
     assert "Error" not in expected and printed_by(python) == expected, f"{source}\n\n{python}\n\n{printed_by(python)}"
+    return True
 
 
 pathlib.Path("words").write_text("".join(f"{cree} = {python}\n" for python, cree in WORDS.items()), encoding="utf-8")
@@ -121,3 +162,14 @@ for _ in range(int(os.environ.get("ROUNDS", 12))):
 for (python_word, origin), definition, place in itertools.product(ORIGINS, DEFINITIONS, PLACES):
     placed = re.sub(r"(?m)^( *)D$", lambda match: textwrap.indent(definition, match[1]), place)
     check([origin + placed], python_word)
+
+for scene, other in zip(STRING_SCENES * 3, chooser.sample(STRING_SCENES * 3, 3 * len(STRING_SCENES))):
+    check(["pass", KEEPING_SCENE, scene, other], chooser.choice(["count", "forward"]))
+
+# Each scene is tried with f-strings of its own, and then beside one that keeps the word in Cree.
+converted = []
+for _ in range(int(os.environ.get("ROUNDS", 12)) // 4):
+    for top, *rest in [[top] for top in TOP_SCENES] + [["pass", scene] for scene in SCENES]:
+        for scenes in [with_strings(top), *map(with_strings, rest)], [top, *rest, KEEPING_SCENE]:
+            converted.append(check(scenes, chooser.choice(["count", "forward"]), may_refuse=True))
+assert not all(converted) and sum(converted) >= len(converted) / 2, f"{sum(converted)} of {len(converted)} were converted"
