@@ -5,6 +5,9 @@
   order. From a function or a comprehension inside that scope it's taken to be seen, since when those
   run isn't followed. So a function that uses `akihtâson` for `count`, and is called before the
   program gives `akihtâson` a value of its own, stops with a NameError.
+- **Whose is `x.count`, if the class of `x` can't be told?** Where a class's own `count` is renamed,
+  it's taken to be that one, and is renamed too. That breaks rule 5 if `x` is a list that came in as
+  an argument. Refusing would keep the rule, but would turn away programs that work today.
 - **Does `import *` count as importing a name that a function would hide?** It's taken to, since
   rule 9 has no exception. So with one, `def pimohtê` stays in Cree if `forward` is written in Python
   and given no value, even if the student meant their own function.
@@ -50,7 +53,8 @@
   program is refused if an imported name would have to be renamed.
 - An argument's label, or a word after a dot, is spelled as the parameter or member that it belongs
   to. That's found by the name that's called, or for `self.x`, `A.x`, `A().x` and `a.x` after
-  `a = A()`. If it isn't found, and the spelling depends on it, the program is refused.
+  `a = A()`. If it isn't found, and the spelling depends on it, the program is refused. A method of
+  a string or a collection is never renamed, where that's plain, as in `[].x` or `a.x` after `a = []`.
 - A function that stays in Cree may be a lambda that's assigned to the word. The entry in the other
   script still means Python's. One that's named by a phrase can't stay, so the program is refused.
 - A glossary word that's given a value and never called stays in Cree, if it's in an f-string or

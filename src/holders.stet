@@ -87,6 +87,18 @@ fn Holders.classes_of(self, names: Names, attribute: Use) -> List<Int> {
   if made.any(classes => classes.is_empty()) { [] } else { made.flat_map(classes => classes) }
 }
 
+// Whether an attribute's owner is a string or one of Python's collections, as in `[].x`, or in
+// `a.x` if `a` is only ever set as in `a = []`.
+pub fn Holders.has_builtin_owner(self, attribute: Use) -> Bool {
+  owner = attribute.mention.owner else return false
+  makers = @makers.get(owner) else return @is_builtin_type(owner)
+  makers.all(maker => maker is some(name) and @is_builtin_type(name))
+}
+
+fn Holders.is_builtin_type(self, name: Str) -> Bool {
+  name is "list" | "tuple" | "str" | "set" | "dict" and not @makers.has(name)
+}
+
 // A scope, and then each of the program's classes that it inherits from.
 fn Holders.lineage(self, names: Names, scope: Int) -> List<Int> {
   var found: List<Int> = [scope], next = 0

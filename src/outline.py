@@ -11,6 +11,10 @@ COMMENT_OR_WORD = re.compile(rb"#[^\r\n]*|([\w\x80-\xff]+)")
 FUNCTIONS = (ast.FunctionDef, ast.AsyncFunctionDef, ast.Lambda)
 LOOPS = (ast.For, ast.AsyncFor, ast.While)
 COMPREHENSIONS = (ast.ListComp, ast.SetComp, ast.DictComp, ast.GeneratorExp)
+LITERAL_TYPES = {
+    ast.List: "list", ast.ListComp: "list", ast.Set: "set", ast.SetComp: "set",
+    ast.Dict: "dict", ast.DictComp: "dict", ast.Tuple: "tuple", ast.JoinedStr: "str",
+}
 
 
 def outline_of(tree, program):
@@ -33,6 +37,12 @@ def last_name(node):
     """`b` for `b`, `a.b` or `a.b()`."""
     named = node.func if isinstance(node, ast.Call) else node
     return getattr(named, "id", None) or getattr(named, "attr", None)
+
+
+def literal_type(node):
+    """`list` for `[a]`, and `str` for `"a"`."""
+    is_string = isinstance(node, ast.Constant) and isinstance(node.value, str)
+    return "str" if is_string else LITERAL_TYPES.get(type(node))
 
 
 def parts_to_skip(node):
@@ -92,6 +102,8 @@ class Walk:
                 bound_at = 0
             case ast.Assign(value=ast.Call() as value, targets=targets) if node in targets:
                 bound_at, callee = self.end(value), last_name(value)
+            case ast.Assign(value=value, targets=targets) if node in targets:
+                bound_at, callee = self.end(value), literal_type(value)
             case ast.For(iter=value) | ast.AsyncFor(iter=value) | ast.Assign(value=value) | ast.AnnAssign(value=value):
                 bound_at = value and self.end(value)
         action = self.target_actions.get(node, Action.assigns)
@@ -102,7 +114,8 @@ class Walk:
             case ast.Name(id=name):
                 self.add_operand(node, name, Role.variable, self.start(node))
             case ast.Attribute(attr=name):
-                self.add_operand(node, name, Role.attribute, self.end(node.value), last_name(node.value))
+                owner = last_name(node.value) or literal_type(node.value)
+                self.add_operand(node, name, Role.attribute, self.end(node.value), owner)
             case ast.Assign(targets=targets, value=ast.Lambda()):
                 self.target_actions.update(dict.fromkeys(targets, Action.defines))
             case ast.AnnAssign(target=target, value=ast.Lambda()):

@@ -26,6 +26,7 @@ pub type Action =
 // as far as `loop_end`, which is otherwise 0.
 pub data Branch { end: Size, loop_end: Size }
 
+// In `owner` and `callee`, a literal such as `[]` counts as a call of its type.
 pub data Mention {
   name: Text,    // in NFKC
   offset: Size,  // of the name, or of the f-string that it's in

@@ -358,6 +358,22 @@ test "an attribute is spelled as its class's member is, and is refused if the cl
     == "class A: count_1 = count = 0\nx.count_1 = x.count"
 }
 
+test "a list's or a string's own method isn't renamed with the student's member" {
+  (start, renamed) = ("class A: count = akihtâson = 0\n", "class A: count_1 = count = 0\n")
+  rest = each(
+    "[1].count(1), 'a'.count('a'), (1, 2).akihtâson(1)",
+    "a = []; a = [x for x in y]; a.count(1)",
+    "s.a = list(x); s.a.count(1), tuple(x).count(1)",
+  )
+  expect bare(start + rest) == renamed + rest.replace("akihtâson", "count")
+}
+
+test "an owner that may be the student's object isn't taken for a list" {
+  (start, renamed) = ("class A: count = akihtâson = 0\n", "class A: count_1 = count = 0\n")
+  rest = each("a = []; a = A(); a.count", "a, b = [A(), 1]; a.count", "list = A; list().count")
+  expect bare(start + rest) == renamed + rest.replace("count", "count_1")
+}
+
 fn own_note(place: Str, word: Str, python: Str) -> Text {
   "{place}: note: `{word}` is read as your own name here, and not as `{python}`"
 }

@@ -54,6 +54,7 @@ SCENES = [
     "class K:\n    def __init__(self):\n        self.P, self.C = 1, 2\nFs = K()\nprint(Fs.P, Fs.C)",
     "class K:\n    def P(self):\n        return 1\nFs = K()\nprint(Fs.E())",
     "class K:\n    W = 1\nprint(K.E)",
+    "class K:\n    P, C = 1, 2\nFs = [1]\nprint(K.P, K.C, Fs.count(1), 'aa'.count('a'))",
 ]
 
 # These spell each thing in one way, so an f-string is no reason to refuse them. The first keeps the
