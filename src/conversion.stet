@@ -85,19 +85,49 @@ pub fn Conversion.syntax_error(self) -> Remark? {
 // Reads the converted text afresh, and fails unless it has the original's strings and comments. A
 // word that touches a quote could otherwise become the string's prefix.
 pub fn Conversion.check_literals(self, original_tokens: Tokens) {
+  claim if succeeds {
+    has_literals(@converted, literals_in(@original, original_tokens))
+  }
+
   before = literals_of(@original, original_tokens)
   after = literals_of(@converted, Python.tokens(@converted))
   for index in 0..max(before.size, after.size) {
+    invariant index <= before.size and index <= after.size
+    invariant every i in 0..index { before[i].text == after[i].text }
+
     if before.get(index)?.text != after.get(index)?.text {
       offset = before.get(index)?.start else @original.size
       fail remarks.refusal(offset, "converting would change this string, so put a space before it")
     }
   }
+
+  prove before.map(literal => literal.text.bytes) == after.map(literal => literal.text.bytes)
+}
+
+// Whether Python was asked to read both texts, and found the same strings and comments in them.
+pub spec fn have_same_literals(original: Str, converted: Str) -> Bool {
+  any Python.tokens(text) returned tokens {
+    text == original and has_literals(converted, literals_in(original, tokens))
+  }
+}
+
+spec fn has_literals(source: Str, literals: [[u8]]) -> Bool {
+  any Python.tokens(text) returned tokens {
+    text == source and literals_in(source, tokens) == literals
+  }
+}
+
+spec fn literals_in(source: [u8], tokens: Tokens) -> [[u8]] {
+  tokens.items
+    .filter(token => token.kind is :string | :comment)
+    .map(token => source[min(token.start, source.size)..min(token.end, source.size)])
 }
 
 data Literal { start: Size, text: Str }
 
 fn literals_of(source: Str, tokens: Tokens) -> List<Literal> {
+  claim result.map(literal => literal.text.bytes) == literals_in(source, tokens)
+
   literals = tokens.items.filter(token => token.kind is :string | :comment)
   literals.map(token => Literal { start: token.start, text: source[token.start..token.end] })
 }

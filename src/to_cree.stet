@@ -12,6 +12,11 @@ import ./to_python
 pub fn convert(source: Str, words: Glossary, script: Script?) -> Outcome {
   claim if succeeds { result.conversion.original == source }
 
+  // **Strings and comments are kept.** Nothing is returned unless Python finds the same ones in it.
+  claim if succeeds {
+    conversion.have_same_literals(source, result.conversion.converted)
+  }
+
   unchanged = Conversion.of(source, [])
   if unchanged.syntax_error() is some(error) { fail Refusal { remarks: [error] } }
 

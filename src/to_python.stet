@@ -17,6 +17,11 @@ import ./stranded_words
 pub fn convert(source: Str, words: Glossary) -> Outcome {
   claim if succeeds { result.conversion.original == source }
 
+  // **Strings and comments are kept.** Nothing is returned unless Python finds the same ones in it.
+  claim if succeeds {
+    conversion.have_same_literals(source, result.conversion.converted)
+  }
+
   tokens = Python.tokens(source)
   items = reading.items_of(source, tokens.items, words)
   var own_keywords = keyword_names.find(items)
