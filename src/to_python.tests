@@ -480,3 +480,13 @@ test "a word isn't refused if it may find a value, or had none to find" {
     == "count = 0\ndef f(count_1):\n class A: count += 1\n count = 1"
   expect bare("mihcêt = 0\nf'\{mihcêt}', max") == "mihcêt = 0\nf'\{mihcêt}', max"
 }
+
+test "a new name differs from one that's typed in another way, or that begins the file" {
+  other = each("ｍax_1", "max_１", "\u{feff}max_1", "f'\{x:\{ｍax_1}}'", "x.max_1", "f(max_1=1)")
+  expect bare("{other}\nmax = mihcêt") == "{other}\nmax_2 = max"
+}
+
+test "a new name differs from every word of the glossary" {
+  words = glossary_file.read("xa = max\n{each("max_1 = abs", "xb-max_1 = abs", "xb = max_1")}")
+  expect convert("max = xa", words).conversion.converted == "max_2 = max"
+}
