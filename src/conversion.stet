@@ -20,9 +20,14 @@ pub data Outcome { conversion: Conversion, notes: List<Remark> }
 // The replacements have to be in order, and apart.
 pub fn Conversion.of(original: Str, replacements: [Replacement]) -> Conversion {
   claim result.original == original
+  claim result.changes.size == replacements.size
+  claim every i, change in result.changes { makes(change, original, replacements[i]) }
 
   var list = List<Change>(), at = 0
-  for each in replacements {
+  for index, each in replacements {
+    invariant list.size == index
+    invariant every i, change in list { makes(change, original, replacements[i]) }
+
     list.push(Change { skip: each.start - at, was: original[each.start..each.end], now: each.text })
     at = each.end
   }
@@ -32,12 +37,30 @@ pub fn Conversion.of(original: Str, replacements: [Replacement]) -> Conversion {
   Conversion { original, converted, changes: list }
 }
 
+spec fn makes(change: Change, original: [u8], replacement: Replacement) -> Bool {
+  replacement.start <= replacement.end <= original.size
+    and change.was == original[replacement.start..replacement.end]
+    and change.now == replacement.text
+}
+
 // Replaces each item whose spelling isn't none.
 pub fn Conversion.respelling(original: Str, items: [Item], spellings: [Text?]) -> Conversion {
+  proved require spellings.size == items.size and reading.are_cut_from(items, original)
   claim result.original == original
+
+  // Nothing else is changed.
+  claim every change in result.changes {
+    any i, item in items { change.was == item.text and spellings[i] == change.now }
+  }
 
   var replacements = List<Replacement>()
   for index, item in items {
+    invariant every each in replacements {
+      any i, other in items {
+        each.start == other.start and each.end == other.end and spellings[i] == each.text
+      }
+    }
+
     if spellings[index] is some(text) {
       replacements.push(Replacement { start: item.start, end: item.end, text })
     }

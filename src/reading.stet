@@ -17,13 +17,22 @@ pub fn Item.python(self) -> Str {
   if @meaning is some(word) { word } else { @text }
 }
 
+pub spec fn are_cut_from(items: [Item], source: [u8]) -> Bool {
+  every item in items {
+    item.start <= item.end <= source.size and item.text == source[item.start..item.end]
+  }
+}
+
 // Takes the longest entry at each word, and leaves out comments.
 pub fn items_of(source: Str, tokens: [Token], words: Glossary) -> List<Item> {
   from source
+  claim are_cut_from(result, source)
 
   beginnings = beginnings_of(words)
   var items = List<Item>(), index = 0
   while index < tokens.size {
+    invariant are_cut_from(items, source)
+
     first = tokens[index]
     (count, meaning) = longest_entry(source, tokens[index..], words, beginnings)
     end = tokens[index + count - 1].end

@@ -1,4 +1,5 @@
 // Writes a Python program in the glossary's words. A word that the glossary lacks stays in Python.
+import unicode
 import ./changes
 import ./conversion { Conversion, Outcome }
 import ./glossary { Glossary, Script }
@@ -17,6 +18,14 @@ pub fn convert(source: Str, words: Glossary, script: Script?) -> Outcome {
     conversion.have_same_literals(source, result.conversion.converted)
   }
 
+  // **No word is invented.** Each change writes the glossary's own spelling of the word that it
+  // replaces, or gives that word a number that makes it unlike every other.
+  claim if succeeds {
+    every change in result.conversion.changes {
+      is_listed(change.now, change.was, words) or is_new_name(change.now, change.was, source, words)
+    }
+  }
+
   unchanged = Conversion.of(source, [])
   if unchanged.syntax_error() is some(error) { fail Refusal { remarks: [error] } }
 
@@ -31,14 +40,20 @@ pub fn convert(source: Str, words: Glossary, script: Script?) -> Outcome {
   Outcome { conversion: cree, notes }
 }
 
+spec fn is_listed(spelling: [u8], python: [u8], words: Glossary) -> Bool {
+  any _, entry in words.by_key { entry.spelling == spelling and entry.python == python }
+}
+
+spec fn is_new_name(fresh: [u8], name: Str, source: Str, words: Glossary) -> Bool {
+  renaming.is_numbered(fresh, unicode.nfkc(name)) and renaming.is_unused(fresh, source, words)
+}
+
 fn spellings_of(items: [Item], renamed: [Text?], words: Glossary, script: Script?) -> List<Text?> {
   // Each item is kept, or gets its new name, or gets the glossary's own spelling of it.
   claim result.size == items.size
   claim every i in 0..items.size {
     result[i] == renamed[i]
-      or (result[i] is some(spelling) and any _, entry in words.by_key {
-        entry.spelling == spelling and entry.python == items[i].text
-      })
+      or (result[i] is some(spelling) and is_listed(spelling, items[i].text, words))
   }
 
   List.filled_by(items.size, index => spelling_of(items[index], renamed[index], words, script))
@@ -60,6 +75,12 @@ fn new_names(
   words: Glossary,
   edit notes: List<Remark>,
 ) -> List<Text?> {
+  claim if succeeds {
+    result.size == items.size and every i, item in items {
+      if result[i] is some(fresh) { is_new_name(fresh, item.text, source, words) }
+    }
+  }
+
   parts = words.words()
   clashing = names.all.filter(use => parts.has(use.mention.name))
 
@@ -84,10 +105,15 @@ fn new_names(
 
   var renamer = Renamer(source, words), spellings = List.filled_by(items.size, _ => no_spelling)
   for use in clashing {
+    invariant renamer.avoids(source, words) and spellings.size == items.size
+    invariant every i, item in items {
+      if spellings[i] is some(fresh) { is_new_name(fresh, item.text, source, words) }
+    }
+
     if fixed.has(use.mention.name) { continue }
-    start = items[use.item].start
+    item = items[use.item]
     spellings[use.item] =
-      renamer.rename(use.mention.name, start, "it's in the glossary", edit notes)
+      renamer.rename(unicode.nfkc(item.text), item.start, "it's in the glossary", edit notes)
   }
 
   spellings

@@ -22,6 +22,16 @@ pub fn convert(source: Str, words: Glossary) -> Outcome {
     conversion.have_same_literals(source, result.conversion.converted)
   }
 
+  // Each change writes the meaning that was found for a word, or a name that's unlike every other.
+  claim if succeeds {
+    any reading.items_of(_, _, _) returned items {
+      every change in result.conversion.changes {
+        items.any(item => item.text == change.was and item.meaning == change.now)
+          or renaming.is_unused(change.now, source, words)
+      }
+    }
+  }
+
   tokens = Python.tokens(source)
   items = reading.items_of(source, tokens.items, words)
   var own_keywords = keyword_names.find(items)
@@ -68,6 +78,29 @@ type Draft {
   notes: List<Remark>,
 }
 
+// Whether the items are the given ones, each written as it was, or as its meaning, or as a new
+// name.
+spec fn Draft.is_of(self, given: [Item], source: Str, words: Glossary) -> Bool {
+  @renamer.avoids(source, words) and respells(@items, @spellings, given, source, words)
+}
+
+spec fn respells(
+  items: [Item],
+  spellings: [Text?],
+  given: [Item],
+  source: Str,
+  words: Glossary,
+) -> Bool {
+  items.size == given.size and spellings.size == given.size and every i, item in given {
+    items[i].start == item.start
+      and items[i].end == item.end
+      and items[i].text == item.text
+      and if spellings[i] is some(text) {
+        item.meaning == text or renaming.is_unused(text, source, words)
+      }
+  }
+}
+
 // `own_words` has the index of each keyword or glossary word that's to be read as a name.
 fn Draft.of(
   source: Str,
@@ -77,10 +110,14 @@ fn Draft.of(
   words: Glossary,
 ) -> Draft {
   from items
+  proved require reading.are_cut_from(items, source)
+  claim if succeeds { result.is_of(items, source, words) }
 
   var spellings = items.map(item => item.meaning), renamer = Renamer(source, words)
   var notes = List<Remark>(), noted = Set<Text>()
   for index in own_words {
+    invariant renamer.avoids(source, words) and respells(items, spellings, old items, source, words)
+
     edit item = items[index]
     if item.meaning.take() is some(meaning) {
       spellings[index] = none
@@ -108,9 +145,23 @@ fn Draft.bound_spellings(self) -> Set<Text> {
 }
 
 fn Draft.rename_clashes(edit self) {
+  claim identical(@items, old @items) and identical(@renamer.taken, old @renamer.taken)
+  claim @spellings.size == old @spellings.size
+  claim every i, spelling in @spellings {
+    spelling == (old @spellings)[i]
+      or (spelling is some(fresh) and fresh.has('_') and not @renamer.taken.has(fresh))
+  }
+
   reason = "the program also uses the glossary's word for it"
 
   for use in clashes.find(@names, @items) {
+    invariant identical(@items, old @items) and identical(@renamer.taken, old @renamer.taken)
+    invariant @spellings.size == old @spellings.size
+    invariant every i, spelling in @spellings {
+      spelling == (old @spellings)[i]
+        or (spelling is some(fresh) and fresh.has('_') and not @renamer.taken.has(fresh))
+    }
+
     name = use.mention.name
     start = @items[use.item].start
     if use.mention.in_string {
