@@ -3,20 +3,18 @@
 // `len`, and `f"{akihta}"`, whose name can't change.
 import ./glossary
 import ./names { Names }
-import ./python { Python }
 import ./reading { Item }
 
 // The items, by index, of each word that's given a value and would do harm if it were translated.
 // A word that's ever called is left out, since `akihta = akihta(x)` means Python's function too.
 pub fn find(names: Names, items: [Item]) -> List<Int> {
-  builtins = Set.of(Python.builtin_names())
   var in_strings = Set<Text>(), used_in_python = Set<Text>()
   for use in names.all {
     mention = use.mention
     if mention.in_string {
       in_strings.add(mention.name)
     } else if not use.is_translated and not names.is_own(use) {
-      is_builtin = mention.role == :variable and builtins.has(mention.name)
+      is_builtin = mention.role == :variable and names.builtins.has(mention.name)
       if (is_builtin and not mention.binds() and names.sees_builtins(use))
           or mention.action == :imports {
         used_in_python.add(mention.name)

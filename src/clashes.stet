@@ -1,13 +1,38 @@
 // Decides where a glossary word and its Python spelling are two names, and what's renamed for that.
 import ./holders { Holder, Holders }
 import ./names { Names, Use }
-import ./python { Python }
 import ./reading { Item }
 import ./remarks
 
 // The uses to rename, so that no translated word is taken for one of the student's own names. A
 // translated word that does mean such a name is renamed with it, and comes after the others.
 pub fn find(names: Names, items: [Item]) -> List<Use> {
+  // **Two names aren't mixed up.** Where a glossary word sees a student's variable, and has
+  // something else to mean, every use of the variable is renamed and the word isn't.
+  claim every word in names.all {
+    every own in names.all {
+      if succeeds and sees(names, word, own) and has_other_meaning(names, word) {
+        result.has(own) and not result.has(word)
+      }
+    }
+  }
+
+  // **One name isn't split.** Where it has nothing else to mean, both are renamed or neither is.
+  claim every word in names.all {
+    every own in names.all {
+      if succeeds and sees(names, word, own) and not has_other_meaning(names, word) {
+        result.has(own) == result.has(word)
+      }
+    }
+  }
+
+  // A variable in Python's spelling that the program gave no value, such as a built-in, is kept.
+  claim every use in names.all {
+    if succeeds and is_variable(use) and not use.is_translated and names.home_of(use) is none {
+      not result.has(use)
+    }
+  }
+
   clashes = Clashes.of(names)
   involved = names.all.filter(use => clashes.names.has(use.mention.name))
   for use in involved {
@@ -19,18 +44,41 @@ pub fn find(names: Names, items: [Item]) -> List<Use> {
     }
   }
 
-  if involved.is_empty() { return [] }
-  holders = Holders.of(names, involved, (name, scope) => clashes.renames(names, name, scope))
-  renamed = involved.filter(use => {
-    if use.mention.role is not :label | :attribute { return clashes.renames_variable(names, use) }
-    clashes.renames_by_holder(names, holders, use) else fail remarks.refusal(
-      items[use.item].start,
-      "your name `{use.mention.name}` has to change in one function or class and not in another, "
-        + "and this could belong to either. Choose another name",
-    )
-  })
+  renamed = clashes.renamed_among(names, involved, items)
+  prove every use in names.all {
+    if is_variable(use) {
+      renamed.has(use)
+        == (clashes.names.has(use.mention.name) and clashes.renames_variable(names, use))
+    }
+  }
 
   renamed.sorted_by(use => use.is_translated)
+}
+
+spec fn is_variable(use: Use) -> Bool { use.mention.role is :variable | :parameter }
+
+// Whether `word` is a glossary word that can see the variable that `own` spells in Python.
+spec fn sees(names: Names, word: Use, own: Use) -> Bool {
+  require word.mention.scope < names.scopes.size and own.mention.scope < names.scopes.size
+
+  word.is_translated
+    and is_variable(word)
+    and not own.is_translated
+    and is_variable(own)
+    and own.mention.name == word.mention.name
+    and names.home_of(own) is some(home)
+    and names.own_home_of(word) == home
+}
+
+// These are README.md's cases. An `import x as name` that is the variable isn't something else.
+spec fn has_other_meaning(names: Names, word: Use) -> Bool {
+  require word.mention.scope < names.scopes.size
+
+  (names.builtins.has(word.mention.name) and names.sees_builtins(word))
+    or (names.import_seen_by(word) is some(seen)
+      and not (names.is_own(seen) and names.home_of(seen) == names.own_home_of(word)))
+    or names.home_of(word) is not none
+    or names.has_star_import
 }
 
 // A variable of the student's is given by its name and its scope.
@@ -39,15 +87,31 @@ type Clashes {
   in_members: Set<Text> = Set(),             // the names that are renamed in classes too
   apart: Set<(Text, Int)> = Set(),           // seen by a glossary word that means something else
   joined: Set<(Text, Int)> = Set(),          // meant by a glossary word
-  joined_items: Set<Int> = Set(),            // those words
   hidden_aliases: Set<(Text, Int)> = Set(),  // meant by a word from behind another variable
 }
 
+// Whether the student's variable is marked for renaming, if the word sees it and means another.
+spec fn Clashes.separates(self, names: Names, word: Use) -> Bool {
+  require word.mention.scope < names.scopes.size
+
+  if word.is_translated
+      and names.own_home_of(word) is some(home)
+      and has_other_meaning(names, word) {
+    name = word.mention.name
+    @names.has(name)
+      and @apart.has((name, home))
+      and (names.scopes.get(home)?.is_class == false or @in_members.has(name))
+  }
+}
+
 fn Clashes.of(names: Names) -> Clashes {
-  builtins = Set.of(Python.builtin_names())
+  claim every word in names.all { result.separates(names, word) }
+
   var clashes = Clashes {}
-  for use in names.all {
-    if use.is_translated { clashes.add_word(names, use, builtins) }
+  for index, use in names.all {
+    invariant every word in names.all[..index] { clashes.separates(names, word) }
+
+    if use.is_translated { clashes.add_word(names, use) }
   }
 
   // A label may stand for a parameter or a class's field, so those are renamed together, unless a
@@ -55,6 +119,8 @@ fn Clashes.of(names: Names) -> Clashes {
   after_dots = names.all.filter(use => use.is_translated and use.mention.role == :attribute)
   meant = Set.of(after_dots.map(use => use.mention.name))
   for use in names.all {
+    invariant every word in names.all { clashes.separates(names, word) }
+
     name = use.mention.name
     is_own_label = use.mention.role == :label and names.is_own(use)
     if is_own_label and clashes.names.has(name) and not meant.has(name) {
@@ -65,7 +131,13 @@ fn Clashes.of(names: Names) -> Clashes {
   clashes
 }
 
-fn Clashes.add_word(edit self, names: Names, word: Use, builtins: Set<Text>) {
+fn Clashes.add_word(edit self, names: Names, word: Use) {
+  proved require word.mention.scope < names.scopes.size
+  claim @separates(names, word)
+  claim every name in old @names { @names.has(name) }
+  claim every name in old @in_members { @in_members.has(name) }
+  claim every variable in old @apart { @apart.has(variable) }
+
   name = word.mention.name
   if names.shares_class(word) {
     @names.add(name)
@@ -78,33 +150,38 @@ fn Clashes.add_word(edit self, names: Names, word: Use, builtins: Set<Text>) {
   }
 
   home = names.own_home_of(word) else return
-  has_other_value = names.has_star_import
-    or names.home_of(word) is not none
-    or (builtins.has(name) and names.sees_builtins(word))
-  if not has_other_value {
-    // `import x as name` is the program's own value for that name, which the word may mean too.
-    seen = names.import_seen_by(word)
-    alias_home = if seen is some(alias) and names.is_own(alias) {
-      names.home_of(alias)
-    } else {
-      none
-    }
+  if is_joined(names, word) {
+    @joined.add((name, home))
+    return
+  }
 
-    if seen is none or alias_home == home {
-      @joined.add((name, home))
-      @joined_items.add(word.item)
-      return
-    }
-
-    if alias_home is some(scope) {
-      @joined.add((name, scope))
-      @hidden_aliases.add((name, scope))
-    }
+  if not has_other_value(names, word) and alias_home(names, word) is some(scope) {
+    @joined.add((name, scope))
+    @hidden_aliases.add((name, scope))
   }
 
   @names.add(name)
   @apart.add((name, home))
   if names.scopes[home].is_class { @in_members.add(name) }
+}
+
+// Whether a glossary word means the student's variable that it sees.
+fn is_joined(names: Names, word: Use) -> Bool {
+  home = names.own_home_of(word) else return false
+  not has_other_value(names, word)
+    and (names.import_seen_by(word) is none or alias_home(names, word) == home)
+}
+
+fn has_other_value(names: Names, word: Use) -> Bool {
+  names.has_star_import
+    or names.home_of(word) is not none
+    or (names.builtins.has(word.mention.name) and names.sees_builtins(word))
+}
+
+// `import x as name` is the program's own value for that name, which a word may mean too.
+fn alias_home(names: Names, word: Use) -> Int? {
+  alias = try names.import_seen_by(word)
+  if names.is_own(alias) { names.home_of(alias) } else { none }
 }
 
 // Whether the use imports a name that's being renamed, and that has to keep its spelling.
@@ -115,6 +192,32 @@ fn Clashes.is_lost_import(self, names: Names, use: Use) -> Bool {
   @hidden_aliases.has(alias) and @apart.has(alias)
 }
 
+fn Clashes.renamed_among(self, names: Names, uses: [Use], items: [Item]) -> List<Use> {
+  proved require every use in uses { use.mention.scope < names.scopes.size }
+  claim if succeeds {
+    every use in result {
+      uses.has(use) and if is_variable(use) { @renames_variable(names, use) }
+    }
+  }
+
+  claim if succeeds {
+    every use in uses {
+      if is_variable(use) and @renames_variable(names, use) { result.has(use) }
+    }
+  }
+
+  if uses.is_empty() { return [] }
+  holders = Holders.of(names, uses, (name, scope) => @renames(names, name, scope))
+  uses.filter(use => {
+    if use.mention.role is not :label | :attribute { return @renames_variable(names, use) }
+    @renames_by_holder(names, holders, use) else fail remarks.refusal(
+      items[use.item].start,
+      "your name `{use.mention.name}` has to change in one function or class and not in another, "
+        + "and this could belong to either. Choose another name",
+    )
+  })
+}
+
 // Whether the student's variable, parameter or member of that scope gets a number.
 fn Clashes.renames(self, names: Names, name: Text, scope: Int) -> Bool {
   if names.scopes[scope].is_class { return @in_members.has(name) }
@@ -122,7 +225,11 @@ fn Clashes.renames(self, names: Names, name: Text, scope: Int) -> Bool {
 }
 
 fn Clashes.renames_variable(self, names: Names, use: Use) -> Bool {
-  (names.is_own(use) or @joined_items.has(use.item))
+  require use.mention.scope < names.scopes.size
+  claim never panics
+  claim terminates
+
+  (names.is_own(use) or (use.is_translated and is_joined(names, use)))
     and names.own_home_of(use) is some(home)
     and @renames(names, use.mention.name, home)
 }

@@ -3,7 +3,6 @@
 import ./glossary
 import ./names { Names, Use }
 import ./order
-import ./python { Python }
 import ./reading { Item }
 import ./remarks
 
@@ -46,11 +45,10 @@ fn definitions_that_hide(names: Names) -> List<Use> {
     }
   }
 
-  builtins = Set.of(Python.builtin_names())
   defined = Set.of(definitions.keys().map(((name, _)) => name))
   var hiding = List<Use>()
   for use in names.all {
-    if not defined.has(use.mention.name) or not is_outside_name(names, use, builtins) { continue }
+    if not defined.has(use.mention.name) or not is_outside_name(names, use) { continue }
     for scope in names.scopes_searched(use) {
       found = definitions.get((use.mention.name, scope)) else continue
 
@@ -67,7 +65,7 @@ fn definitions_that_hide(names: Names) -> List<Use> {
 
 // Whether this is a built-in or imported name, written in Python and not in a string. Any name that
 // the program gives no value may have come from an `import *`.
-fn is_outside_name(names: Names, use: Use, builtins: Set<Text>) -> Bool {
+fn is_outside_name(names: Names, use: Use) -> Bool {
   mention = use.mention
   if use.is_translated or mention.in_string { return false }
   if mention.action == :imports { return true }
@@ -77,5 +75,5 @@ fn is_outside_name(names: Names, use: Use, builtins: Set<Text>) -> Bool {
   if names.import_seen_by(use) is some(seen) { return home is none or home == names.home_of(seen) }
   home is none
     and names.sees_builtins(use)
-    and (builtins.has(mention.name) or names.has_star_import)
+    and (names.builtins.has(mention.name) or names.has_star_import)
 }

@@ -33,6 +33,7 @@ pub type Names {
   pub readonly all: List<Use> = [],
   pub readonly scopes: List<Scope>,
   pub readonly has_star_import: Bool,
+  pub readonly builtins: Set<Text>,
   mixed: Set<Text>,                              // written in both spellings
   reads: Reads,                                  // of those names
   values: Map<Variable, List<Mention>> = Map(),  // those given one, and where if they're mixed
@@ -43,6 +44,9 @@ pub type Names {
   own_members: Map<Text, Set<Int>> = Map(),     // each with the classes that have it
   defined: Set<Text> = Set(),                   // bound by either spelling
 }
+  claim python.are_nested(@scopes)
+  claim every use in @all { use.mention.scope < @scopes.size }
+  claim every _, use in @imports { use.mention.scope < @scopes.size }
 
 // `draft` is the items' program in Python, with one change for each item that differs. Fails with
 // its syntax error if it doesn't parse.
@@ -68,6 +72,7 @@ pub fn Names.of(draft: Conversion, tokens: Tokens, items: [Item]) -> Names {
   var names = Names {
     scopes: outline.scopes,
     has_star_import: outline.has_star_import,
+    builtins: Set.of(Python.builtin_names()),
     mixed,
     reads,
   }
@@ -86,6 +91,9 @@ fn mixed_names(all: [Use]) -> Set<Text> {
 }
 
 fn Names.add(edit self, take use: Use) {
+  proved require use.mention.scope < @scopes.size
+  claim @scopes == old @scopes
+
   match use.mention.action {
     :reads => {}
     :declares_global | :declares_nonlocal => @declared[use.variable()] = use.mention.action
@@ -139,6 +147,9 @@ fn Names.target_of(self, use: Use) -> Variable {
 }
 
 fn Names.add_binding(edit self, use: Use) {
+  proved require use.mention.scope < @scopes.size
+  claim @scopes == old @scopes
+
   mention = use.mention
   target = @target_of(use)
   if mention.action == :imports { @imports[(mention.name, target.scope)] = use }
@@ -184,8 +195,14 @@ pub fn Names.class_around(self, scope: Int) -> Int {
 // Python, a class's variables can't be seen from the functions inside it, and a function's
 // variable hides whatever is outside, even if its only value came from the other spelling.
 fn Names.look_from(self, start: Variable, is_found: fn(Variable) -> Bool) -> Int? {
+  require 0 <= start.scope < @scopes.size
+  claim if result is some(scope) { 0 <= scope < @scopes.size }
+
   var at = copy start, is_local = false
   loop {
+    invariant 0 <= at.scope < @scopes.size
+    decreases at.scope
+
     if at.scope == start.scope or not @scopes[at.scope].is_class {
       if @declared.get(at) == Action.declares_global { at.scope = module_scope }
       if is_found(at) { return at.scope }
@@ -204,6 +221,11 @@ fn Use.is_variable(self) -> Bool {
 
 // The scope of the value that a use would find, of those that were given to its own spelling.
 pub fn Names.home_of(self, use: Use) -> Int? {
+  require use.mention.scope < @scopes.size
+  claim if result is some(scope) { 0 <= scope < @scopes.size }
+  claim never panics
+  claim terminates
+
   if not use.is_variable() { return none }
   skips_own_scope = @is_too_early(use)
   @look_from(use.variable(), at => {
@@ -228,6 +250,11 @@ fn Names.is_too_early(self, use: Use) -> Bool {
 
 // The scope of the value that a use would find, of those that were given to the student's spelling.
 pub fn Names.own_home_of(self, use: Use) -> Int? {
+  require use.mention.scope < @scopes.size
+  claim if result is some(scope) { 0 <= scope < @scopes.size }
+  claim never panics
+  claim terminates
+
   if not use.is_translated or not use.is_variable() { return @home_of(use) }
 
   own = use.variable().other_spelling()
@@ -246,6 +273,11 @@ pub fn Names.bypasses_parameter(self, use: Use) -> Bool {
 
 // The nearest import that a use can see, in either spelling.
 pub fn Names.import_seen_by(self, use: Use) -> Use? {
+  require use.mention.scope < @scopes.size
+  claim if result is some(seen) { seen.mention.scope < @scopes.size }
+  claim never panics
+  claim terminates
+
   scope = try @look_from(use.variable(), at => @imports.has((at.name, at.scope)))
   @imports.get((use.mention.name, scope))
 }
@@ -263,11 +295,19 @@ pub fn Names.scopes_searched(self, use: Use) -> List<Int> {
 
 // Whether a use that finds no value would go on to Python's built-in names.
 pub fn Names.sees_builtins(self, use: Use) -> Bool {
+  require use.mention.scope < @scopes.size
+  claim never panics
+  claim terminates
+
   @look_from(use.variable(), at => at.scope == module_scope) is not none
 }
 
 // Whether the use refers to something that the student named, so that it's theirs to rename.
 pub fn Names.is_own(self, use: Use) -> Bool {
+  require use.mention.scope < @scopes.size
+  claim never panics
+  claim terminates
+
   if use.is_translated { return false }
 
   name = use.mention.name

@@ -49,6 +49,12 @@ pub data Scope { parent: Size?, is_class: Bool, name: Text?, bases: List<Text> }
 
 // The mentions are in the text's order. The first scope is the module's.
 pub data Outline { mentions: List<Mention>, scopes: List<Scope>, has_star_import: Bool }
+  where are_nested(scopes) and every mention in mentions { mention.scope < scopes.size }
+
+// Whether each scope comes after the one that it's in, so that a search outward has to end.
+pub fn are_nested(scopes: [Scope]) -> Bool {
+  scopes.size > 0 and every i, scope in scopes { (scope.parent else -1) < i }
+}
 
 pub port Python {
   is_name(word: Str) readonly -> Bool

@@ -5,7 +5,7 @@ import ./glossary { Glossary }
 import ./holders { Holders }
 import ./names { Names, Use, module_scope }
 import ./order
-import ./python { Mention, Python }
+import ./python { Mention }
 import ./reading { Item }
 import ./remarks
 
@@ -58,7 +58,6 @@ type Found = own_value | nothing | unknown
 type Reading {
   uses: List<Use>,
   holders: Holders,
-  builtins: Set<Text>,
   values: Map<(Text, Int), List<Mention>> = Map(),  // where each variable is given one, if at all
   globals: Set<(Text, Int)> = Set(),
   nonlocals: Set<(Text, Int)> = Set(),
@@ -67,7 +66,7 @@ type Reading {
 
 fn Reading.of(names: Names, take uses: List<Use>) -> Reading {
   holders = Holders.of(names, uses, (_, _) => false)
-  var reading = Reading { uses: [], holders, builtins: Set.of(Python.builtin_names()) }
+  var reading = Reading { uses: [], holders }
   for use in take uses { reading.add(use) }
   reading
 }
@@ -132,7 +131,7 @@ fn Reading.lookup_variable(self, names: Names, word: Mention) -> Found {
     scope = names.scopes[scope].parent else break
   }
 
-  if names.has_star_import or @builtins.has(word.name) { :unknown } else { :nothing }
+  if names.has_star_import or names.builtins.has(word.name) { :unknown } else { :nothing }
 }
 
 // Whether a variable of that scope may have this value by the time that the word is read. The word
