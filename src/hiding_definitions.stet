@@ -8,8 +8,33 @@ import ./remarks
 
 // The items, by index, that refer to such a definition. Fails if one is named by a phrase.
 pub fn find(names: Names, items: [Item]) -> List<Int> {
+  // **A definition doesn't take over Python's name.** If it would, it stays in Cree, and so does
+  // every word that's spelled like it and refers to it.
+  claim every definition in names.all {
+    every outside in names.all {
+      if succeeds
+          and names.scopes_searched(outside) returns searched
+          and would_hide(names, definition, outside, searched) {
+        result.has(definition.item) and every word in names.all {
+          if refers_to(names, items, word, definition) { result.has(word.item) }
+        }
+      }
+    }
+  }
+
   var hiding = Set<(Text, Int)>(), members = Set<Text>()  // by the glossary's keys
-  for definition in definitions_that_hide(names) {
+  definitions = definitions_that_hide(names)
+  for index, definition in definitions {
+    invariant every each in definitions[..index] {
+      items.get(each.item) is some(item)
+        and names.home_of(each) is some(home)
+        and (if names.scopes[home].is_class {
+          members.has(glossary.key_of(item.text))
+        } else {
+          hiding.has((glossary.key_of(item.text), home))
+        })
+    }
+
     item = items[definition.item]
     if item.tokens > 1 {
       fail remarks.refusal(
@@ -37,35 +62,160 @@ pub fn find(names: Names, items: [Item]) -> List<Int> {
   kept.map(use => use.item)
 }
 
+// Whether the definition is under a glossary word, and is in one of the scopes that are searched
+// for a built-in or imported name of the same meaning, that's written in Python outside a string.
+spec fn would_hide(names: Names, definition: Use, outside: Use, searched: [Int]) -> Bool {
+  require definition.mention.scope < names.scopes.size and outside.mention.scope < names.scopes.size
+
+  definition.is_translated
+    and definition.mention.action == :defines
+    and definition.mention.role == :variable
+    and definition.mention.name == outside.mention.name
+    and is_pythons(names, outside)
+    and names.home_of(definition) is some(home)
+    and searched.has(home)
+    and not (names.scopes[home].is_class and order.precedes(outside.mention, definition.mention))
+}
+
+spec fn is_pythons(names: Names, use: Use) -> Bool {
+  require use.mention.scope < names.scopes.size
+
+  mention = use.mention
+  imported = names.import_seen_by(use)
+  is_read = mention.role == :variable and mention.action == :reads
+  is_alias = imported is some(seen) and names.home_of(use) == names.home_of(seen)
+  may_be_builtin =
+    (names.builtins.has(mention.name) or names.has_star_import) and names.sees_builtins(use)
+  not use.is_translated
+    and not mention.in_string
+    and (mention.action == :imports
+      or (is_read and is_alias)
+      or (is_read and names.home_of(use) is none and (imported is not none or may_be_builtin)))
+}
+
+spec fn refers_to(names: Names, items: [Item], word: Use, definition: Use) -> Bool {
+  require definition.mention.scope < names.scopes.size and word.mention.scope < names.scopes.size
+
+  word.is_translated
+    and word.mention.role == :variable
+    and names.home_of(word) == names.home_of(definition)
+    and items.get(word.item) is some(a)
+    and items.get(definition.item) is some(b)
+    and a.text == b.text
+}
+
 fn definitions_that_hide(names: Names) -> List<Use> {
-  var definitions = Map<(Text, Int), List<Use>>()  // by name and scope
-  for use in names.all {
-    if use.is_translated and use.mention.action == :defines and names.home_of(use) is some(home) {
-      definitions.get_or_insert((use.mention.name, home), []).push(use)
+  claim every definition in result { definition.mention.scope < names.scopes.size }
+  claim every definition in names.all {
+    every outside in names.all {
+      if names.scopes_searched(outside) returns searched
+          and would_hide(names, definition, outside, searched) {
+        result.has(definition)
+      }
     }
   }
 
+  var definitions = definitions_of(names)
   defined = Set.of(definitions.keys().map(((name, _)) => name))
   var hiding = List<Use>()
-  for use in names.all {
-    if not defined.has(use.mention.name) or not is_outside_name(names, use) { continue }
-    for scope in names.scopes_searched(use) {
-      found = definitions.get((use.mention.name, scope)) else continue
-
-      // A class's body runs once, so a method can't hide a name that's used above it.
-      is_class = names.scopes[scope].is_class
-      if is_class and found.all(each => order.precedes(use.mention, each.mention)) { continue }
-      hiding.extend(found)
-      _ = definitions.swap_remove((use.mention.name, scope))
+  for index, use in names.all {
+    invariant every each in hiding { each.mention.scope < names.scopes.size }
+    invariant are_all_kept(names, definitions, hiding)
+    invariant every definition in names.all {
+      every outside in names.all[..index] {
+        if names.scopes_searched(outside) returns searched
+            and would_hide(names, definition, outside, searched) {
+          hiding.has(definition)
+        }
+      }
     }
+
+    if not defined.has(use.mention.name) or not is_outside_name(names, use) { continue }
+    take_hiding(names, use, names.scopes_searched(use), edit definitions, edit hiding)
   }
 
   hiding.sorted_by(use => use.item)
 }
 
+// The definitions under glossary words, by name and scope.
+type Definitions = Map<(Text, Int), List<Use>>
+
+// Whether each of the program's definitions is in one or the other.
+spec fn are_all_kept(names: Names, definitions: Definitions, hiding: [Use]) -> Bool {
+  (every _, found in definitions {
+    every use in found { use.mention.scope < names.scopes.size }
+  }) and every use in names.all { hiding.has(use) or is_filed(names, definitions, use) }
+}
+
+spec fn is_filed(names: Names, definitions: Definitions, use: Use) -> Bool {
+  require use.mention.scope < names.scopes.size
+
+  if use.is_translated and use.mention.action == :defines and names.home_of(use) is some(home) {
+    definitions.get((use.mention.name, home)) is some(found) and found.has(use)
+  }
+}
+
+fn definitions_of(names: Names) -> Definitions {
+  claim are_all_kept(names, result, [])
+
+  var definitions: Definitions = Map()
+  for index, use in names.all {
+    invariant every _, found in definitions {
+      every each in found { each.mention.scope < names.scopes.size }
+    }
+
+    invariant every each in names.all[..index] { is_filed(names, definitions, each) }
+
+    if use.is_translated and use.mention.action == :defines and names.home_of(use) is some(home) {
+      definitions.get_or_insert((use.mention.name, home), []).push(use)
+    }
+  }
+
+  definitions
+}
+
+// Moves the definitions that would hide this name to `hiding`.
+fn take_hiding(
+  names: Names,
+  outside: Use,
+  searched: [Int],
+  edit definitions: Definitions,
+  edit hiding: List<Use>,
+) {
+  proved require outside.mention.scope < names.scopes.size
+  proved require are_all_kept(names, definitions, hiding)
+  proved require every each in hiding { each.mention.scope < names.scopes.size }
+  claim are_all_kept(names, definitions, hiding)
+  claim every each in hiding { each.mention.scope < names.scopes.size }
+  claim every each in old hiding { hiding.has(each) }
+  claim every each in names.all {
+    if would_hide(names, each, outside, searched) { hiding.has(each) }
+  }
+
+  for index, scope in searched {
+    invariant are_all_kept(names, definitions, hiding)
+    invariant every each in hiding { each.mention.scope < names.scopes.size }
+    invariant every each in old hiding { hiding.has(each) }
+    invariant every each in names.all {
+      if would_hide(names, each, outside, searched[..index]) { hiding.has(each) }
+    }
+
+    found = definitions.get((outside.mention.name, scope)) else continue
+
+    // A class's body runs once, so a method can't hide a name that's used above it.
+    is_class = names.scopes[scope].is_class
+    if is_class and found.all(each => order.precedes(outside.mention, each.mention)) { continue }
+    hiding.extend(found)
+    _ = definitions.swap_remove((outside.mention.name, scope))
+  }
+}
+
 // Whether this is a built-in or imported name, written in Python and not in a string. Any name that
 // the program gives no value may have come from an `import *`.
 fn is_outside_name(names: Names, use: Use) -> Bool {
+  proved require use.mention.scope < names.scopes.size
+  claim result == is_pythons(names, use)
+
   mention = use.mention
   if use.is_translated or mention.in_string { return false }
   if mention.action == :imports { return true }
