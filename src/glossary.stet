@@ -34,6 +34,10 @@ pub type Glossary {
   claim every python, entries in @by_python {
     every entry in entries { entry.python == python and @by_key.get(entry.key) == entry }
   }
+  // Every entry is under its own key, and can be found from its Python word.
+  claim every key, entry in @by_key {
+    entry.key == key and @by_python.get(entry.python) is some(entries) and entries.has(entry)
+  }
 
 pub type Conflict = two_meanings(Entry) | two_words(Entry)
 
@@ -66,6 +70,9 @@ fn Glossary.rival_of(self, entry: Entry) -> read Entry? {
 // The entry in the preferred script if there is one, and otherwise the first that's listed.
 pub fn Glossary.entry_for(self, python: Str, preferred: Script?) -> read Entry? {
   claim if result is some(entry) { entry.python == python and @by_key.get(entry.key) == entry }
+  claim if result is none {
+    every _, entry in @by_key { entry.python != python }
+  }
 
   entries = try @by_python.get(python)
   entries.first_where(entry => entry.script() == preferred) else entries.first()

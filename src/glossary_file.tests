@@ -1,3 +1,5 @@
+import ./reading
+
 // Each problem's line number and message.
 fn problems(text: Str) -> List<Text> {
   _ = read(text) catch refusal {
@@ -68,4 +70,59 @@ test "a hyphenated word that's also a subtraction is refused" {
 test "a phrase may be made of entries that Python never puts side by side" {
   expect problems("aa = else\nbb = if\naa bb = elif") == []
   expect problems("aa = not\naa bb = None\ncc bb = pass") == []
+}
+
+const small_spellings: List<Text> = [
+  "aa", "bb", "cc", "aa bb", "bb cc", "aa-bb", "aa bb cc", "cc-aa bb",
+]
+
+const small_meanings: List<Text> = ["not", "True", "is", "else", "if", "abs", "pass", "None"]
+
+// Some entries written one after another, and the Python that they stand for.
+data Run { cree: Text, python: Text, last: Text }
+
+fn longer_runs(runs: [Run], entries: [Entry]) -> List<Run> {
+  var longer = List<Run>()
+  for run in runs {
+    for entry in entries {
+      (spelling, last) = (entry.spelling, entry.python)
+      if grammar.can_follow(run.last, last) {
+        longer.push(Run { cree: "{run.cree} {spelling}", python: "{run.python} {last}", last })
+      }
+
+      if grammar.can_follow_minus(run.last, last) {
+        longer.push(Run { cree: "{run.cree}-{spelling}", python: "{run.python} - {last}", last })
+      }
+    }
+  }
+
+  longer
+}
+
+test "in a glossary that's accepted, entries side by side are read as those entries" (
+  picks: [u8; 5],
+  shift: u8,
+) {
+  lines = List.filled_by(picks.size, index => {
+    meaning = small_meanings[(index + shift) % small_meanings.size]
+    "{small_spellings[Int(picks[index]) % small_spellings.size]} = {meaning}"
+  })
+
+  // Each line is kept if the glossary is still accepted with it.
+  var text = ""
+  for line in lines {
+    if problems("{text}{line}\n").is_empty() { text.add("{line}\n") }
+  }
+
+  words = read(text)
+
+  entries = words.by_key.values()
+  singles =
+    entries.map(entry => Run { cree: entry.spelling, python: entry.python, last: entry.python })
+  pairs = longer_runs(singles, entries)
+  runs = singles + pairs + longer_runs(pairs, entries)
+  source = runs.map(run => run.cree).join(" ; ")
+  items = reading.items_of(source, Python.tokens(source).items, words)
+  expect items.filter(item => item.kind != :line_end).map(item => item.python()).join(" ")
+    == runs.map(run => run.python).join(" ; ")
 }
