@@ -78,7 +78,11 @@ pub fn Glossary.entry_for(self, python: Str, preferred: Script?) -> read Entry? 
   entries.first_where(entry => entry.script() == preferred) else entries.first()
 }
 
-pub fn Glossary.translates(self, python: Str) -> Bool { @by_python.has(python) }
+pub fn Glossary.translates(self, python: Str) -> Bool {
+  claim every _, entry in @by_key { result or entry.python != python }
+
+  @by_python.has(python)
+}
 
 // Every single word of every entry.
 pub fn Glossary.words(self) -> Set<Text> {
