@@ -79,7 +79,7 @@ spec fn writer(changes: [Change], offset: Int) -> Change? {
   writer(changes[1..], offset - change.skip - change.now.size)
 }
 
-spec fn origin(changes: [Change], offset: Int) -> Int {
+pub spec fn origin(changes: [Change], offset: Int) -> Int {
   change = changes.first() else return offset
   if offset < change.skip + change.now.size { return min(offset, change.skip) }
   change.skip + change.was.size + origin(changes[1..], offset - change.skip - change.now.size)

@@ -88,6 +88,8 @@ pub fn Conversion.converted_offsets(self, offsets: [Size]) -> List<Int> {
 // Moves a remark about the converted text to the original, and gives any word that Python quoted
 // in the original's spelling.
 pub fn Conversion.trace_back(self, remark: Remark) -> Remark {
+  claim result.offset == changes.origin(@changes, remark.offset)
+
   var parts = remark.message.split('\'').map(part => "{part}")
   for index in 1..parts.size by 2 {
     if @changes.first_where(change => change.now == parts[index]) is some(change) {
@@ -101,6 +103,14 @@ pub fn Conversion.trace_back(self, remark: Remark) -> Remark {
 
 // The first syntax error in the converted text, placed in the original.
 pub fn Conversion.syntax_error(self) -> Remark? {
+  claim any Python.first_problem(text) returned answer {
+    text == @converted and match answer {
+      some(problem) =>
+        result is some(error) and error.offset == changes.origin(@changes, problem.offset)
+      none => result is none
+    }
+  }
+
   problem = try Python.first_problem(@converted)
   @trace_back(remarks.error(problem.offset, problem.message))
 }

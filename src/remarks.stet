@@ -30,28 +30,129 @@ pub fn start_of(text: Str) -> Size {
 
 pub data Line { start: Size, text: Str }
 
-// Like Python, this ends a line at LF, CR LF or CR. There's always at least one line.
+// Like Python, this ends a line at LF, CR LF or CR.
+spec fn follows_line_end(text: [u8], at: Int) -> Bool {
+  0 < at <= text.size and (text[at - 1] == '\n' or (text[at - 1] == '\r' and text.get(at) != '\n'))
+}
+
+spec fn line_number(text: [u8], at: Int) -> Int {
+  if at <= 0 {
+    1
+  } else {
+    line_number(text, at - 1) + if follows_line_end(text, at) { 1 } else { 0 }
+  }
+}
+
+spec fn is_one_line(text: [u8], start: Int, end: Int) -> Bool {
+  0 <= start <= end <= text.size and every at in start..end { text[at] is not '\r' | '\n' }
+}
+
+// Whether this is the whole of that line of the text, without its line end.
+spec fn is_line(line: Line, number: Int, text: Str) -> Bool {
+  end = line.start + line.text.size
+  is_one_line(text, line.start, end)
+    and line.text == text.bytes[line.start..end]
+    and (end == text.size or text[end] is '\r' | '\n')
+    and (if number == 1 {
+      line.start == start_of(text)
+    } else {
+      follows_line_end(text, line.start)
+    })
+    and line_number(text, line.start) == number
+}
+
 pub fn lines_of(text: Str) -> List<Line> {
+  claim result.size == line_number(text, text.size)
+  claim every index, line in result { is_line(line, index + 1, text) }
+
   var lines = List<Line>(), start = start_of(text)
+  proof no_line_begins(text, 0, start)
   while text[start..].find_in(line_breaks) is some(size) {
+    invariant every index, line in lines { is_line(line, index + 1, text) }
+    invariant start <= text.size and line_number(text, start) == lines.size + 1
+    invariant if lines.is_empty() { start == start_of(text) } else { follows_line_end(text, start) }
+
+    proof no_line_begins(text, start, start + size)
+    prove line_number(text, start + size + 1)
+      == lines.size + if follows_line_end(text, start + size + 1) { 2 } else { 1 }
     lines.push(Line { start, text: text[start..start + size] })
     start += size + if text[start + size..].starts_with("\r\n") { 2 } else { 1 }
   }
 
+  proof no_line_begins(text, start, text.size)
   lines.push(Line { start, text: text[start..] })
   lines
 }
 
 const line_breaks = ascii_set("\r\n")
 
+proof fn no_line_begins(text: [u8], start: Int, end: Int) {
+  require is_one_line(text, start, end)
+  claim line_number(text, end) == line_number(text, start)
+}
+
+proof fn line_numbers_rise(text: [u8], from: Int, to: Int) {
+  require from <= to
+  claim line_number(text, from) <= line_number(text, to)
+  claim if from < to and follows_line_end(text, to) {
+    line_number(text, from) < line_number(text, to)
+  }
+}
+
 // Gives the remark's line and column, and then the line itself with a caret under the place. A
 // column counts characters as a reader sees them, so a letter and its accent are one.
 pub fn Remark.show(self, file_name: Str, lines: [Line]) -> Text {
-  number = max(lines.partition_point(line => line.start <= @offset), 1)
-  line = lines[number - 1]
-  before = line.text.first_bytes(max(@offset - line.start, 0))
+  (number, before) = place_of(@offset, lines)
   column = unicode.grapheme_count(before) + 1
   margin = before.split('\t').map(part => " ".repeat(unicode.display_width(part))).join("\t")
+  line = lines[number - 1].text
 
-  "{file_name}:{number}:{column}: {@severity.name}: {@message}\n  {line.text}\n  {margin}^"
+  "{file_name}:{number}:{column}: {@severity.name}: {@message}\n  {line}\n  {margin}^"
+}
+
+// The line's number, and as much of the line as comes before the offset.
+fn place_of(offset: Int, lines: [Line]) -> (Int, Str) {
+  number = max(lines.partition_point(line => line.start <= offset), 1)
+  line = lines[number - 1]
+  (number, line.text.first_bytes(max(offset - line.start, 0)))
+}
+
+// **A remark is shown at its place.** `before` is the text from the start of a line, at `start`, as
+// far as the remark.
+pub proof fn shows_its_place(remark: Remark, file_name: Str, text: Str, start: Size, before: Str) {
+  require start == start_of(text) or follows_line_end(text, start)
+  require is_one_line(text, start, remark.offset) and before == text.bytes[start..remark.offset]
+
+  spec column = unicode.grapheme_count(before) + 1
+  claim if remark.show(file_name, lines_of(text)) returns shown {
+    shown.starts_with("{file_name}:{line_number(text, remark.offset)}:{column}: ")
+  }
+
+  lines = lines_of(text)
+  number = line_number(text, start)
+  no_line_begins(text, start, remark.offset)
+  no_line_begins(text, 0, start_of(text))
+  line_numbers_rise(text, 0, start)
+  line_numbers_rise(text, start, text.size)
+  prove every index, line in lines { (line.start <= remark.offset) == (index < number) } by {
+    if line.start <= remark.offset {
+      line_numbers_rise(text, line.start, remark.offset)
+    } else {
+      line_numbers_rise(text, remark.offset, line.start)
+    }
+  }
+
+  line = lines[number - 1]
+  prove line.start == start by {
+    if line.start <= start {
+      line_numbers_rise(text, line.start, start)
+    } else {
+      line_numbers_rise(text, start, line.start)
+    }
+  }
+
+  prove remark.offset <= start + line.text.size
+  prove line.text.bytes[..before.size] == before
+  prove line.text.is_boundary(before.size)
+  prove place_of(remark.offset, lines) == (number, before)
 }

@@ -50,6 +50,41 @@ test "an error has its place in the student's text" {
   expect python_of("masinaha(akihta(x") == "1:16: error: '(' was never closed"
 }
 
+// Statements whose size changes as they're converted, each with its width in letters.
+const fillers: List<(Text, Int)> = [
+  ("ᒪᓯᓇᐦᐊ(ᓇᒨᔭ\u{202f}ᑮᑿᕀ)", 14),
+  ("len = akihta('ᐊ')", 17),
+  ("class = ta\u{302}pwe\u{302}", 13),
+  ("kotak = f'ᐊ\{x}'", 15),
+  ("x\t= 1", 5),
+]
+
+// Mistakes that Python's tokenizer, its parser and its compiler find, with the letters before each.
+const mistakes: List<(Text, Int)> = [
+  ("ᑖᐻ + “", 5),
+  ("ᑖᐻ +* 2", 4),
+  ("ᐊ = ᑖᐻ ᓇᒨᔭ ᑮᑿᕀ", 7),
+  ("ᐊ = (ᑖᐻ", 4),
+  ("pê-kîwê", 0),
+]
+
+test "an error has its line and column, whatever comes before it" (
+  picks: List<(u8, u8)>,
+  has_mark: Bool,
+) {
+  var source = if has_mark { "\u{feff}" } else { "" }, line = 1, column = 1
+  for (filler, gap) in picks.first_items(6) {
+    (text, width) = fillers[Int(filler) % fillers.size]
+    source.add(text + ["; ", "\n", "\r", "  # ᐊ\r\n\r\n"][Int(gap) % 4])
+    column = if gap % 4 == 0 { column + width + 2 } else { 1 }
+    line += [0, 1, 1, 2][Int(gap) % 4]
+  }
+
+  for (mistake, before) in mistakes {
+    expect python_of("{source}{mistake}\n").cut(' ').0 == "{line}:{column + before}:"
+  }
+}
+
 test "an error quotes the student's word" {
   expect python_of("x = ᑖᐻ; ᐯ ᑮᐍ x") == "1:9: error: 'ᐯ ᑮᐍ' outside function"
 }
