@@ -9,6 +9,17 @@ import ./saved_map
 import ./to_cree
 import ./to_python
 
+// **An input is never written over.** Nothing is saved to a file until the system has said that
+// it's none of those that were read.
+claim before io.save_or_print(out, _) {
+  if out is some(written) {
+    (every io.read(input, _) returned _ { io.is_same_file(written, input) returned false })
+      and every io.read_text(input, _) returned _ { io.is_same_file(written, input) returned false }
+  }
+}
+
+claim never uses files except [files.read, io.save_or_print]
+
 // Converts classroom programs between a community's Cree vocabulary and ordinary Python.
 type Command =
   | to_python(program: cli.File, Convert)  // write a Cree program in Python
@@ -82,6 +93,12 @@ fn read_glossary(file: cli.File) -> Glossary {
 
 // Fails if writing `output` would replace one of the others, by any name.
 fn check_apart(output: cli.File?, others: [cli.File?]) {
+  claim every other in others {
+    if succeeds and output is some(written) and other is some(file) {
+      io.is_same_file(written.path(), file.path()) returned false
+    }
+  }
+
   written = output else return
   for other in others {
     file = other else continue
