@@ -18,6 +18,11 @@ pub fn convert(source: Str, words: Glossary, script: Script?) -> Outcome {
     conversion.have_same_literals(source, result.conversion.converted)
   }
 
+  // Nor unless it reads back as the same program.
+  claim if succeeds {
+    any check_reads_back(checked, _, _) returned _ { checked == result.conversion }
+  }
+
   // **No word is invented.** Each change writes the glossary's own spelling of the word that it
   // replaces, or gives that word a number that makes it unlike every other.
   claim if succeeds {

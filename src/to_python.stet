@@ -22,6 +22,13 @@ pub fn convert(source: Str, words: Glossary) -> Outcome {
     conversion.have_same_literals(source, result.conversion.converted)
   }
 
+  // Nor unless it compiles, and has been checked for words with nothing to refer to.
+  claim if succeeds {
+    any Python.first_problem(text) returned none { text == result.conversion.converted }
+  }
+
+  claim if succeeds { stranded_words.check returned _ }
+
   // Each change writes the meaning that was found for a word, or a name that's unlike every other.
   claim if succeeds {
     any reading.items_of(_, _, _) returned items {
