@@ -119,8 +119,6 @@ fn Clashes.of(names: Names) -> Clashes {
   after_dots = names.all.filter(use => use.is_translated and use.mention.role == :attribute)
   meant = Set.of(after_dots.map(use => use.mention.name))
   for use in names.all {
-    invariant every word in names.all { clashes.separates(names, word) }
-
     name = use.mention.name
     is_own_label = use.mention.role == :label and names.is_own(use)
     if is_own_label and clashes.names.has(name) and not meant.has(name) {

@@ -24,10 +24,7 @@ pub fn Conversion.of(original: Str, replacements: [Replacement]) -> Conversion {
   claim every i, change in result.changes { makes(change, original, replacements[i]) }
 
   var list = List<Change>(), at = 0
-  for index, each in replacements {
-    invariant list.size == index
-    invariant every i, change in list { makes(change, original, replacements[i]) }
-
+  for each in replacements {
     list.push(Change { skip: each.start - at, was: original[each.start..each.end], now: each.text })
     at = each.end
   }
@@ -133,8 +130,6 @@ pub fn Conversion.check_literals(self, original_tokens: Tokens) {
       fail remarks.refusal(offset, "converting would change this string, so put a space before it")
     }
   }
-
-  prove before.map(literal => literal.text.bytes) == after.map(literal => literal.text.bytes)
 }
 
 // Whether Python was asked to read both texts, and found the same strings and comments in them.

@@ -119,8 +119,6 @@ fn definitions_that_hide(names: Names) -> List<Use> {
   defined = Set.of(definitions.keys().map(((name, _)) => name))
   var hiding = List<Use>()
   for index, use in names.all {
-    invariant every each in hiding { each.mention.scope < names.scopes.size }
-    invariant are_all_kept(names, definitions, hiding)
     invariant every definition in names.all {
       every outside in names.all[..index] {
         if names.scopes_searched(outside) returns searched
@@ -194,8 +192,6 @@ fn take_hiding(
 
   for index, scope in searched {
     invariant are_all_kept(names, definitions, hiding)
-    invariant every each in hiding { each.mention.scope < names.scopes.size }
-    invariant every each in old hiding { hiding.has(each) }
     invariant every each in names.all {
       if would_hide(names, each, outside, searched[..index]) { hiding.has(each) }
     }

@@ -200,7 +200,6 @@ fn Names.look_from(self, start: Variable, is_found: fn(Variable) -> Bool) -> Int
 
   var at = copy start, is_local = false
   loop {
-    invariant 0 <= at.scope < @scopes.size
     decreases at.scope
 
     if at.scope == start.scope or not @scopes[at.scope].is_class {

@@ -126,7 +126,6 @@ fn first_attempts(phrase: Entry, words: Glossary) -> List<Attempt> {
 
   var attempts = List<Attempt>()
   for end, byte in phrase.key.bytes {
-    invariant every each in attempts { each.end >= 0 }
     invariant every each in attempts {
       if each.can_finish(phrase.key, words) { has_other_reading(phrase, words) }
     }

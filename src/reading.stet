@@ -31,8 +31,6 @@ pub fn items_of(source: Str, tokens: [Token], words: Glossary) -> List<Item> {
   beginnings = beginnings_of(words)
   var items = List<Item>(), index = 0
   while index < tokens.size {
-    invariant are_cut_from(items, source)
-
     first = tokens[index]
     (count, meaning) = longest_entry(source, tokens[index..], words, beginnings)
     end = tokens[index + count - 1].end

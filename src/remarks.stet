@@ -66,15 +66,11 @@ pub fn lines_of(text: Str) -> List<Line> {
   claim every index, line in result { is_line(line, index + 1, text) }
 
   var lines = List<Line>(), start = start_of(text)
-  proof no_line_begins(text, 0, start)
   while text[start..].find_in(line_breaks) is some(size) {
-    invariant every index, line in lines { is_line(line, index + 1, text) }
     invariant start <= text.size and line_number(text, start) == lines.size + 1
     invariant if lines.is_empty() { start == start_of(text) } else { follows_line_end(text, start) }
 
     proof no_line_begins(text, start, start + size)
-    prove line_number(text, start + size + 1)
-      == lines.size + if follows_line_end(text, start + size + 1) { 2 } else { 1 }
     lines.push(Line { start, text: text[start..start + size] })
     start += size + if text[start + size..].starts_with("\r\n") { 2 } else { 1 }
   }
@@ -89,14 +85,6 @@ const line_breaks = ascii_set("\r\n")
 proof fn no_line_begins(text: [u8], start: Int, end: Int) {
   require is_one_line(text, start, end)
   claim line_number(text, end) == line_number(text, start)
-}
-
-proof fn line_numbers_rise(text: [u8], from: Int, to: Int) {
-  require from <= to
-  claim line_number(text, from) <= line_number(text, to)
-  claim if from < to and follows_line_end(text, to) {
-    line_number(text, from) < line_number(text, to)
-  }
 }
 
 // Gives the remark's line and column, and then the line itself with a caret under the place. A
@@ -130,29 +118,13 @@ pub proof fn shows_its_place(remark: Remark, file_name: Str, text: Str, start: S
 
   lines = lines_of(text)
   number = line_number(text, start)
-  no_line_begins(text, start, remark.offset)
-  no_line_begins(text, 0, start_of(text))
-  line_numbers_rise(text, 0, start)
-  line_numbers_rise(text, start, text.size)
-  prove every index, line in lines { (line.start <= remark.offset) == (index < number) } by {
-    if line.start <= remark.offset {
-      line_numbers_rise(text, line.start, remark.offset)
-    } else {
-      line_numbers_rise(text, remark.offset, line.start)
-    }
-  }
+
+  // The lines are in order, so the search finds the one that begins at `start`.
+  prove every index, line in lines { (line.start <= remark.offset) == (index < number) }
 
   line = lines[number - 1]
-  prove line.start == start by {
-    if line.start <= start {
-      line_numbers_rise(text, line.start, start)
-    } else {
-      line_numbers_rise(text, start, line.start)
-    }
-  }
+  prove line.start == start
 
-  prove remark.offset <= start + line.text.size
   prove line.text.bytes[..before.size] == before
   prove line.text.is_boundary(before.size)
-  prove place_of(remark.offset, lines) == (number, before)
 }

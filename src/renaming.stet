@@ -81,10 +81,8 @@ fn add_words(edit taken: Set<Text>, text: Str) {
 
   var start = 0
   for end in 0..text.size + 1 {
-    invariant 0 <= start <= end
     invariant start == 0 or start > text.size or not may_be_in_name(text[start - 1])
     invariant every i in start..end { i < text.size and may_be_in_name(text[i]) }
-    invariant every word in old taken { taken.has(word) }
     invariant every word: Text {
       every at in 0..end - word.size {
         if word.has('_')

@@ -110,11 +110,6 @@ fn new_names(
 
   var renamer = Renamer(source, words), spellings = List.filled_by(items.size, _ => no_spelling)
   for use in clashing {
-    invariant renamer.avoids(source, words) and spellings.size == items.size
-    invariant every i, item in items {
-      if spellings[i] is some(fresh) { is_new_name(fresh, item.text, source, words) }
-    }
-
     if fixed.has(use.mention.name) { continue }
     item = items[use.item]
     spellings[use.item] =

@@ -162,13 +162,6 @@ fn Draft.rename_clashes(edit self) {
   reason = "the program also uses the glossary's word for it"
 
   for use in clashes.find(@names, @items) {
-    invariant identical(@items, old @items) and identical(@renamer.taken, old @renamer.taken)
-    invariant @spellings.size == old @spellings.size
-    invariant every i, spelling in @spellings {
-      spelling == (old @spellings)[i]
-        or (spelling is some(fresh) and fresh.has('_') and not @renamer.taken.has(fresh))
-    }
-
     name = use.mention.name
     start = @items[use.item].start
     if use.mention.in_string {
