@@ -4,7 +4,8 @@
 - **Can a value be seen before it's given?** Within one scope it can't, where the text shows the
   order. From a function or a comprehension inside that scope it's taken to be seen, since when those
   run isn't followed. So a function that uses `akihtâson` for `count`, and is called before the
-  program gives `akihtâson` a value of its own, stops with a NameError.
+  program gives `akihtâson` a value of its own, stops with a NameError. So does a loop that needs
+  the value on its first pass, in an `if` or an inner loop. Both break rule 8.
 - **Whose is `x.count`, if the class of `x` can't be told?** Where a class's own `count` is renamed,
   it's taken to be that one, and is renamed too. That breaks rule 5 if `x` is a list that came in as
   an argument. Refusing would keep the rule, but would turn away programs that work today.

@@ -1,6 +1,6 @@
 // Checks that a finished translation leaves no word with nothing to refer to. It reads the program
-// twice by Python's own rules: as it's written out, and as if each name had only one spelling. None
-// of the reasoning that chose the spellings is used, so a slip there is refused here.
+// twice by Python's own rules: as it's written out, and as if each name had only one spelling. It
+// looks variables up by itself, so that a slip in names.stet or clashes.stet is refused here.
 import ./glossary { Glossary }
 import ./holders { Holders }
 import ./names { Names, Use, module_scope }
