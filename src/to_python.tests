@@ -525,3 +525,9 @@ test "a new name differs from every word of the glossary" {
   words = glossary_file.read("xa = max\n{each("max_1 = abs", "xb-max_1 = abs", "xb = max_1")}")
   expect convert("max = xa", words).conversion.converted == "max_2 = max"
 }
+
+test "`exit` is a built-in name, as it is when a student runs the program" {
+  words = glossary_file.read("xexit = exit")
+  expect convert("exit = 1\nxexit(exit)", words).conversion.converted == "exit_1 = 1\nexit(exit_1)"
+  expect convert("def xexit(): exit(0)", words).conversion.converted == "def xexit(): exit(0)"
+}
