@@ -17,6 +17,9 @@ LONE_CARRIAGE_RETURN = re.compile(r"\r(?!\n)")
 KINDS = {"NAME": Kind.word, "STRING": Kind.string, "COMMENT": Kind.comment, "NEWLINE": Kind.line_end}
 LAYOUT = {"NL", "INDENT", "DEDENT", "ENDMARKER"}
 
+# The site module adds these to a program's built-in names, but isn't loaded in the sandbox.
+SITE_NAMES = {"copyright", "credits", "exit", "help", "license", "quit"}
+
 # The compiler would print its warnings with positions that the student never wrote.
 warnings.simplefilter("ignore")
 
@@ -51,7 +54,7 @@ def is_name(word):
 
 
 def builtin_names():
-    return dir(builtins)
+    return sorted(SITE_NAMES.union(dir(builtins)))
 
 
 def size_of(text):
