@@ -193,6 +193,12 @@ test "a phrase that may have the student's name in it is refused" {
   expect python_of("def f(kîwê): pê-kîwê kîwê") == "def f(kîwê): return kîwê"
 }
 
+test "a phrase that may have an imported name in it is refused" {
+  expect python_of("from quiz import kîkway\nkîspin namôya kîkway: masinaha(0)")
+    == "2:8: error: `namôya kîkway` could be `None`, or could have your name `kîkway` in it. "
+      + "Choose another name"
+}
+
 test "a glossary word that holds the student's value is kept where translating it would do harm" {
   expect python_of("akihta = len(x)\nlen(akihta)") == "akihta = len(x)\nlen(akihta)"
   expect python_of("import count\nxcount = count.x") == "import count\nxcount = count.x"
