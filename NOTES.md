@@ -64,7 +64,7 @@
   a value if its name had one spelling. So once `akihtâson` stays in Cree, `count` can't mean it.
 - A keyword in either language that's given a value is the student's name throughout, except where
   it plainly begins its own statement. `True`, `False` and `None` are never names.
-- A phrase that could also be read as the student's own variables is refused.
+- A phrase that could also be read as the student's own variables, imports or members is refused.
 - `to-cree` refuses a name that's a whole entry but comes from outside the program, such as an import.
 - Names that a program looks up by a string, as with `getattr` or `eval`, aren't followed.
 - Only a program's first error is reported, in Python's English, and nothing is written. A column

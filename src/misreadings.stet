@@ -22,11 +22,15 @@ pub fn check_strings(names: Names, items: [Item], words: Glossary) {
 
 // If `kîkway` is the student's variable, `namôya kîkway` may be the phrase, or `not kîkway`.
 pub fn check_phrases(names: Names, items: [Item], words: Glossary) {
-  own = names.own_variable_names()
-  for item in items {
+  variables = names.own_variable_names()
+  for index, item in items {
     if item.tokens == 1 { continue }
     key = glossary.key_of(item.text)
-    name = key.split_in(glossary.joiners).first_where(word => own.has(word)) else continue
+    follows_dot = items.get(index - 1)?.text == "."
+    own = key.split_in(glossary.joiners)
+      .filter(word => variables.has(word) or (follows_dot and names.has_own_member(word)))
+
+    name = own.first() else continue
     if is_made_of(key, piece => own.has(piece) or (piece != key and words.by_key.has(piece))) {
       fail remarks.refusal(
         item.start,

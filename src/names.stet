@@ -323,6 +323,10 @@ pub fn Names.calls_own(self, label: Use) -> Bool {
   label.mention.callee is some(callee) and @defined.has(callee)
 }
 
+// The names that the program gives a value or imports, in the student's own spelling.
 pub fn Names.own_variable_names(self) -> Set<Text> {
-  Set.of(@values.keys().filter(each => not each.is_translated).map(each => each.name))
+  bindings = @all.filter(use => use.is_variable() and use.mention.binds() and not use.is_translated)
+  Set.of(bindings.map(use => use.mention.name))
 }
+
+pub fn Names.has_own_member(self, name: Str) -> Bool { @own_members.has(name) }
