@@ -46,6 +46,10 @@ test "a problem in an f-string is placed in that string" {
   expect "f'\{a b}'".ends_with(rest) and rest.contains("a b")
 }
 
+test "a curly quote between an f-string's braces is placed in that string" {
+  expect from_problem("ᐊᐊ = 1, f'\{a[“b”]}'") == "f'\{a[“b”]}'"
+}
+
 test "a coding comment mustn't change how the text is read" {
   expect from_problem("# coding: utf-8\nᐊ = 1\n") is none
   expect from_problem("# coding: latin-1\na = 1\n") is none
