@@ -50,6 +50,41 @@ test "a curly quote between an f-string's braces is placed in that string" {
   expect from_problem("ᐊᐊ = 1, f'\{a[“b”]}'") == "f'\{a[“b”]}'"
 }
 
+// Mistakes that Python's tokenizer, its parser, its string decoder and its compiler find.
+const bad_strings: List<Text> = [
+  "f'\{a᙮}'",
+  "f'\{0777}'",
+  "f'\{1a}'",
+  "f'\{a b}'",
+  "f'\{a $}'",
+  "f'\{}'",
+  "f'\{a'",
+  "f'a}'",
+  "f'\{(a]}'",
+  "f'\{a!z}'",
+  "f'\{a:\{b᙮}}'",
+  "f'\{f(a=1, b)}'",
+  "f'\{await a}'",
+  "'C:\\Users'",
+  "f'\\N\{no}'",
+  "b'ᐊ'",
+  "f'''ᐊ\n\n\{a᙮}\n'''",
+  "f'''ᐊ\n\n\{a b}\n'''",
+]
+
+test "any mistake in a string is placed in that string, whatever is around it" {
+  before = each("ᐊᐊ = (", "ᐊ = 'a'\n\nᐊ = (f'\{ᐊ}', ᐊᐊᐊᐊᐊᐊᐊᐊ, ", "ᐊ = ('''\n''',\r\n  ")
+  after = each(")", ", 'a')\n", "\n\n)\n")
+  for bad in bad_strings {
+    problem = Python.first_problem(before + bad + after) else panic("no problem was found")
+    expect (bad, before.size <= problem.offset < before.size + bad.size) == (bad, true)
+  }
+}
+
+test "a mistake outside a string isn't placed in a later string that has the same one" {
+  expect from_problem("a᙮\nf'\{a᙮}'") == "᙮\nf'\{a᙮}'"
+}
+
 test "a coding comment mustn't change how the text is read" {
   expect from_problem("# coding: utf-8\nᐊ = 1\n") is none
   expect from_problem("# coding: latin-1\na = 1\n") is none
