@@ -153,12 +153,13 @@ def parse_error(text):
 def parse_error_offset(source, program, error):
     row, column = place_of(error)
 
-    # Before Python 3.12, this column counts from the f-string's brace, so point at the string.
-    if error.msg.startswith("f-string"):
-        for kind, start, end in tokens(source).items:
-            if kind == Kind.string and end > program.offset(row, 0):
-                if parse_error(program.encoded[start:end].decode()):
-                    return start
+    # Python places a mistake in a string at the token after it, or before 3.12, counts its column
+    # from the f-string's brace. So point at the string that has the same mistake by itself.
+    for kind, start, end in tokens(source).items:
+        if kind == Kind.string and start < program.offset(row + 1, 0):
+            alone = parse_error(program.encoded[start:end].decode())
+            if alone and alone.msg == error.msg:
+                return start
 
     # Some of the parser's columns count bytes and some count characters. In ASCII they agree.
     twin = parse_error(in_ascii(program.text, len))
