@@ -29,6 +29,10 @@ ln -s lesson link
 expect_exit 2 "$PROGRAM" to-python lesson -g words -o link
 expect_text err 'would replace'
 
+ln -s new.map dangling
+expect_exit 2 "$PROGRAM" to-python lesson -g words -o dangling --save-map new.map
+expect_text err 'would replace'
+
 printf 'kîspin 1 ᒪᓯᓇᐦᐊ()\n' > broken
 expect_exit 1 "$PROGRAM" check broken -g words
 expect_text err 'broken:1:10: error: invalid syntax'
