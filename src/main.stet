@@ -18,6 +18,16 @@ claim before io.save_or_print(out, _) {
   }
 }
 
+// **Nor is one output written over another.** Two names may lead to one file only once it exists,
+// as through a link, so the system is asked after the first is saved.
+claim before io.save_or_print(out, _) {
+  after io.save_or_print(earlier, _) returned _ {
+    if out is some(written) and earlier is some(saved) {
+      io.is_same_file(written, saved) returned false
+    }
+  }
+}
+
 claim never uses files except [files.read, io.save_or_print]
 
 // Converts classroom programs between a community's Cree vocabulary and ordinary Python.
