@@ -133,6 +133,7 @@ fn convert(
   // The map goes first, so that a converted file is never left without one.
   if options.save_map is some(file) {
     io.save_or_print(file.path(), add => add(saved_map.encode(outcome.conversion)))
+    check_apart(options.out, [file])  // A link may lead to the map, now that it exists.
   }
 
   io.save_or_print(options.out?.path(), add => add(outcome.conversion.converted))
