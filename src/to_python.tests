@@ -459,6 +459,11 @@ test "a list's or a string's own method isn't renamed with the student's member"
   expect bare(start + rest) == renamed + rest.replace("akihtâson", "count")
 }
 
+test "a module's own member isn't renamed with the student's" {
+  expect bare("import itertools\nclass A: count = akihtâson = 0\nitertools.count()")
+    == "import itertools\nclass A: count_1 = count = 0\nitertools.count()"
+}
+
 test "an owner that may be the student's object isn't taken for a list" {
   (start, renamed) = ("class A: count = akihtâson = 0\n", "class A: count_1 = count = 0\n")
   rest = each("a = []; a = A(); a.count", "a, b = [A(), 1]; a.count", "list = A; list().count")
