@@ -54,8 +54,9 @@
   program is refused if an imported name would have to be renamed.
 - An argument's label, or a word after a dot, is spelled as the parameter or member that it belongs
   to. That's found by the name that's called, or for `self.x`, `A.x`, `A().x` and `a.x` after
-  `a = A()`. If it isn't found, and the spelling depends on it, the program is refused. A method of
-  a string or a collection is never renamed, where that's plain, as in `[].x` or `a.x` after `a = []`.
+  `a = A()`. If it isn't found, and the spelling depends on it, the program is refused. A member of
+  a string, a collection or an import is never taken for the student's, where that's plain, as in
+  `[].x`, `a.x` after `a = []`, or `math.x`. Nor is a label in a call of one.
 - A function that stays in Cree may be a lambda that's assigned to the word. The entry in the other
   script still means Python's. One that's named by a phrase can't stay, so the program is refused.
 - A glossary word that's given a value and never called stays in Cree, if it's in an f-string or

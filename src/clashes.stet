@@ -241,7 +241,7 @@ fn Clashes.renames_by_holder(self, names: Names, holders: Holders, use: Use) -> 
     names.is_own(use)
   }
 
-  if not may_be_own or holders.has_builtin_owner(use) { return false }
+  if not may_be_own or names.owners.is_outside(use.mention) { return false }
 
   var candidates = holders.known_for(names, use)
   if candidates.is_empty() {

@@ -55,7 +55,11 @@ pub fn find(names: Names, items: [Item]) -> List<Int> {
   kept = names.all.filter(use => {
     if not use.is_translated or use.mention.role == :imported { return false }
     key = glossary.key_of(items[use.item].text)
-    home = names.home_of(use) else return use.mention.role == :attribute and members.has(key)
+    if use.mention.role == :attribute {
+      return members.has(key) and not names.owners.is_outside(use.mention)
+    }
+
+    home = names.home_of(use) else return false
     if names.scopes[home].is_class { members.has(key) } else { hiding.has((key, home)) }
   })
 

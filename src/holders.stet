@@ -13,8 +13,7 @@ pub type Holders {
   by_scope: Map<(Text, Int), Holder> = Map(),  // without what a class inherits
   by_name: Map<Text, Set<Holder>> = Map(),
   scopes_named: Map<Text, List<Int>> = Map(),
-  initializers: Map<Int, Int> = Map(),    // the scope of each class's `__init__`
-  makers: Map<Text, Set<Text?>> = Map(),  // for each name, what each of its bindings calls
+  initializers: Map<Int, Int> = Map(),  // the scope of each class's `__init__`
 }
 
 // `uses` has every use of the names that will be asked about. `renames` takes a name and a scope.
@@ -24,13 +23,6 @@ pub fn Holders.of(names: Names, uses: [Use], renames: fn(Text, Int) -> Bool) -> 
     name = scope.name else continue
     holders.scopes_named.get_or_insert(name, []).push(index)
     if name == "__init__" and scope.parent is some(class) { holders.initializers[class] = index }
-  }
-
-  for use in names.all {
-    mention = use.mention
-    if mention.binds() {
-      holders.makers.get_or_insert(mention.name, Set()).add(mention.callee)
-    }
   }
 
   for use in uses {
@@ -82,21 +74,9 @@ fn Holders.classes_of(self, names: Names, attribute: Use) -> List<Int> {
 
   named = @classes_named(names, owner)
   if not named.is_empty() { return named }
-  makers = @makers.get(owner) else return []
+  makers = names.owners.makers.get(owner) else return []
   made = makers.map(maker => @classes_named(names, maker))
   if made.any(classes => classes.is_empty()) { [] } else { made.flat_map(classes => classes) }
-}
-
-// Whether an attribute's owner is a string or one of Python's collections, as in `[].x`, or in
-// `a.x` if `a` is only ever set as in `a = []`.
-pub fn Holders.has_builtin_owner(self, attribute: Use) -> Bool {
-  owner = attribute.mention.owner else return false
-  makers = @makers.get(owner) else return @is_builtin_type(owner)
-  makers.all(maker => maker is some(name) and @is_builtin_type(name))
-}
-
-fn Holders.is_builtin_type(self, name: Str) -> Bool {
-  name is "list" | "tuple" | "str" | "set" | "dict" and not @makers.has(name)
 }
 
 // A scope, and then each of the program's classes that it inherits from.

@@ -2,6 +2,7 @@
 // outside the program.
 import ./conversion { Conversion }
 import ./order { Reads }
+import ./owners { Owners }
 import ./python { Action, Mention, Python, Scope, Tokens }
 import ./reading { Item }
 import ./remarks { Refusal }
@@ -34,6 +35,7 @@ pub type Names {
   pub readonly scopes: List<Scope>,
   pub readonly has_star_import: Bool,
   pub readonly builtins: Set<Text>,
+  pub readonly owners: Owners,
   mixed: Set<Text>,                              // written in both spellings
   reads: Reads,                                  // of those names
   values: Map<Variable, List<Mention>> = Map(),  // those given one, and where if they're mixed
@@ -73,6 +75,7 @@ pub fn Names.of(draft: Conversion, tokens: Tokens, items: [Item]) -> Names {
     scopes: outline.scopes,
     has_star_import: outline.has_star_import,
     builtins: Set.of(Python.builtin_names()),
+    owners: Owners.of(outline.mentions),
     mixed,
     reads,
   }
@@ -312,7 +315,7 @@ pub fn Names.is_own(self, use: Use) -> Bool {
   name = use.mention.name
   match use.mention.role {
     :variable | :parameter => @home_of(use) is not none
-    :attribute => @own_members.has(name)
+    :attribute => @own_members.has(name) and not @owners.is_outside(use.mention)
     :label => @calls_own(use) and (@own_parameters.has(name) or @own_members.has(name))
     :imported => false
   }
@@ -320,7 +323,9 @@ pub fn Names.is_own(self, use: Use) -> Bool {
 
 // Whether a label is in a call of something that the program defines.
 pub fn Names.calls_own(self, label: Use) -> Bool {
-  label.mention.callee is some(callee) and @defined.has(callee)
+  label.mention.callee is some(callee)
+    and @defined.has(callee)
+    and not @owners.is_outside(label.mention)
 }
 
 // The names that the program gives a value or imports, in the student's own spelling.

@@ -45,6 +45,16 @@ def literal_type(node):
     return "str" if is_string else LITERAL_TYPES.get(type(node))
 
 
+def owner_and_root(node):
+    """`b` and `a` for `a.b.c`, and only `b` for `a.b().c`."""
+    if not isinstance(node, ast.Attribute):
+        return None, None
+    first = node
+    while isinstance(first, ast.Attribute):
+        first = first.value
+    return last_name(node.value) or literal_type(node.value), getattr(first, "id", None)
+
+
 def parts_to_skip(node):
     """The runs of a node's children that don't always run when it does."""
     match node:
@@ -79,7 +89,7 @@ class Walk:
     def end(self, node):
         return self.program.offset(node.end_lineno, node.end_col_offset)
 
-    def add(self, name, role, start, skip=0, action=Action.reads, scope=None, bound_at=None, owner=None, callee=None):
+    def add(self, name, role, start, skip=0, action=Action.reads, scope=None, bound_at=None, dotted=None, callee=None):
         """ast has no place for most names, so `name` is found `skip` words after `start`."""
         in_string = self.string_start is not None
         if in_string:
@@ -89,12 +99,13 @@ class Walk:
             offset = next(itertools.islice(words, skip, None)).start()
         scope = self.scope if scope is None else scope
         bound_at = offset if bound_at is None or in_string else bound_at
-        mention = Mention(name, offset, role, action, scope, self.branch, bound_at, in_string, owner, callee)
+        owner, root = owner_and_root(dotted)
+        mention = Mention(name, offset, role, action, scope, self.branch, bound_at, in_string, owner, root, callee)
         self.mentions.append(mention)
 
-    def add_operand(self, node, name, role, start, owner=None):
+    def add_operand(self, node, name, role, start):
         if not isinstance(node.ctx, ast.Store):
-            return self.add(name, role, start, owner=owner)
+            return self.add(name, role, start, dotted=node)
 
         bound_at = callee = None
         match self.statement:
@@ -107,15 +118,14 @@ class Walk:
             case ast.For(iter=value) | ast.AsyncFor(iter=value) | ast.Assign(value=value) | ast.AnnAssign(value=value):
                 bound_at = value and self.end(value)
         action = self.target_actions.get(node, Action.assigns)
-        self.add(name, role, start, action=action, bound_at=bound_at, owner=owner, callee=callee)
+        self.add(name, role, start, action=action, bound_at=bound_at, dotted=node, callee=callee)
 
     def add_names(self, node):
         match node:
             case ast.Name(id=name):
                 self.add_operand(node, name, Role.variable, self.start(node))
             case ast.Attribute(attr=name):
-                owner = last_name(node.value) or literal_type(node.value)
-                self.add_operand(node, name, Role.attribute, self.end(node.value), owner)
+                self.add_operand(node, name, Role.attribute, self.end(node.value))
             case ast.Assign(targets=targets, value=ast.Lambda()):
                 self.target_actions.update(dict.fromkeys(targets, Action.defines))
             case ast.AnnAssign(target=target, value=ast.Lambda()):
@@ -143,7 +153,7 @@ class Walk:
                 for index, name in enumerate(names):
                     self.add(name, Role.variable, self.start(node), skip=1 + index, action=action)
             case ast.Call(func=callee) | ast.MatchClass(cls=callee):
-                self.add_labels(node, getattr(callee, "id", None) or getattr(callee, "attr", None))
+                self.add_labels(node, callee)
             case ast.Import() | ast.ImportFrom():
                 self.add_imports(node)
             case ast.MatchAs(name=str(name), pattern=ast.pattern() as pattern):
@@ -165,9 +175,10 @@ class Walk:
                 self.add(name, Role.attribute, self.end(previous))
             return
 
+        called = getattr(callee, "id", None) or getattr(callee, "attr", None)
         for keyword in node.keywords:
             if keyword.arg:
-                self.add(keyword.arg, Role.label, self.start(keyword), callee=callee)
+                self.add(keyword.arg, Role.label, self.start(keyword), dotted=callee, callee=called)
 
     def add_imports(self, node):
         if getattr(node, "module", None):

@@ -26,7 +26,8 @@ pub type Action =
 // as far as `loop_end`, which is otherwise 0.
 pub data Branch { end: Size, loop_end: Size }
 
-// In `owner` and `callee`, a literal such as `[]` counts as a call of its type.
+// In `owner` and `callee`, a literal such as `[]` counts as a call of its type. A label has the
+// `owner` and the `root` of the method that's called.
 pub data Mention {
   name: Text,    // in NFKC
   offset: Size,  // of the name, or of the f-string that it's in
@@ -37,6 +38,7 @@ pub data Mention {
   bound_at: Size,   // for a binding, the offset at which it takes effect
   in_string: Bool,
   owner: Text?,   // for an attribute, the last name before the dot
+  root: Text?,    // and the first, if there are only names and dots before it
   callee: Text?,  // for a label, or a name that's set to a call, the last name called
 }
 

@@ -93,6 +93,7 @@ fn Reading.add(edit self, take use: Use) {
 fn Reading.lookup(self, names: Names, index: Int) -> Found {
   use = @uses[index]
   if use.mention.action is not :reads | :updates { return :unknown }
+  if names.owners.is_outside(use.mention) { return :unknown }
   match use.mention.role {
     :variable => @lookup_variable(names, use.mention)
 

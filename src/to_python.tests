@@ -464,6 +464,13 @@ test "a module's own member isn't renamed with the student's" {
     == "import itertools\nclass A: count_1 = count = 0\nitertools.count()"
 }
 
+test "an imported name that may lead to the student's object isn't taken for a module" {
+  (start, renamed) = ("class A: count = akihtâson = 0\n", "class A: count_1 = count = 0\n")
+  rest =
+    "import m\n" + each("m.f(A).count", "m.a[0].count", "m.a = A; m.a.count", "def f(m): m.count")
+  expect bare(start + rest) == renamed + rest.replace("count", "count_1")
+}
+
 test "an owner that may be the student's object isn't taken for a list" {
   (start, renamed) = ("class A: count = akihtâson = 0\n", "class A: count_1 = count = 0\n")
   rest = each("a = []; a = A(); a.count", "a, b = [A(), 1]; a.count", "list = A; list().count")
