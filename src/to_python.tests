@@ -566,6 +566,10 @@ test "a rename that would strand a word is refused" {
     == stranded("2:24", "akihtâson")
 }
 
+test "a label is refused if it can't be renamed with its parameter" {
+  expect noted("def f(max): mihcêt(max, 0)\npartial(f, max=3)") == stranded("2:12", "max")
+}
+
 test "a word isn't refused if it may find a value, or had none to find" {
   rest = each(
     "count = 1\ncount",
