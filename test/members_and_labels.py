@@ -1,7 +1,8 @@
 #!/usr/bin/env python3
-"""Runs programs in which a student's member or parameter is respelled, beside a module's of that name.
+"""Runs programs in which a student's member or parameter is respelled.
 
-Each reason to respell one is tried with each way to reach the module's. E is either spelling.
+Each reason to respell one is tried with each way to reach a module's of that name, and with each
+way to pass the student's a value. E is either spelling.
 """
 
 import itertools
@@ -36,6 +37,27 @@ OUTSIDE = [
     "import helper\nprint(helper.show(E=7))",
 ]
 
+# A function's parameter and its body, and whether the parameter is respelled. Each returns 1 for 1.
+FUNCTIONS = [
+    ("max", "max", False),
+    ("mihcêt", "mihcêt", False),
+    ("max", "mihcêt(max, 0)", True),
+    ("mihcêt", "max(mihcêt, 0)", True),
+    ("mihcêt", "f'{mihcêt}'", True),
+]
+
+# The ways to call it, and whether the command can follow them to respell the label too.
+CALLS = [
+    ("show(E=1)", True),
+    ("other = show\nother(E=1)", True),
+    ("def call(f):\n    return f(E=1)\ncall(show)", True),
+    ("[show][0](E=1)", False),
+    ("(show or print)(E=1)", False),
+    ("def get():\n    return show\nget()(E=1)", False),
+    ("from functools import partial\npartial(show, E=1)()", False),
+    ("import asyncio\nasyncio.run(asyncio.to_thread(show, E=1))", False),
+]
+
 
 def convert(command, source):
     pathlib.Path("program").write_text(source, encoding="utf-8")
@@ -59,3 +81,13 @@ for own, outside in itertools.product(TO_CREE, OUTSIDE):
     source = f"{own}\n{outside.replace('E', 'mihcêt')}"
     result = convert("to-cree", source)
     assert result.returncode == 1 and "it comes from outside the program" in result.stderr, f"{source}\n\n{result.stdout}"
+
+for (parameter, body, is_respelled), (call, is_followed) in itertools.product(FUNCTIONS, CALLS):
+    *start, last = call.replace("E", parameter).split("\n")
+    source = "\n".join([f"def show({parameter}):\n    return {body}", *start, f"print({last})"])
+    if is_followed or not is_respelled:
+        check_prints(source, "1\n")
+    else:
+        result = convert("to-python", source)
+        message = f"error: `{parameter}` would have nothing to refer to"
+        assert result.returncode == 1 and message in result.stderr, f"{source}\n\n{result.stdout}"
