@@ -57,6 +57,8 @@
   `a = A()`. If it isn't found, and the spelling depends on it, the program is refused. A member of
   a string, a collection or an import is never taken for the student's, where that's plain, as in
   `[].x`, `a.x` after `a = []`, or `math.x`. Nor is a label in a call of one.
+- A label can't follow its parameter's new spelling if what's called has no name, as in `fs[0](x=1)`,
+  or is given the function as its first argument, as in `partial(f, x=1)`. The program is refused.
 - A function that stays in Cree may be a lambda that's assigned to the word. The entry in the other
   script still means Python's. One that's named by a phrase can't stay, so the program is refused.
 - A glossary word that's given a value and never called stays in Cree, if it's in an f-string or

@@ -33,10 +33,14 @@ def outline_of(tree, program):
     return Outline(mentions, walk.scopes, walk.has_star_import)
 
 
+def name_of(node):
+    """`b` for `b` or `a.b`."""
+    return getattr(node, "id", None) or getattr(node, "attr", None)
+
+
 def last_name(node):
     """`b` for `b`, `a.b` or `a.b()`."""
-    named = node.func if isinstance(node, ast.Call) else node
-    return getattr(named, "id", None) or getattr(named, "attr", None)
+    return name_of(node.func if isinstance(node, ast.Call) else node)
 
 
 def literal_type(node):
@@ -89,7 +93,10 @@ class Walk:
     def end(self, node):
         return self.program.offset(node.end_lineno, node.end_col_offset)
 
-    def add(self, name, role, start, skip=0, action=Action.reads, scope=None, bound_at=None, dotted=None, callee=None):
+    def add(
+        self, name, role, start, skip=0, action=Action.reads, scope=None, bound_at=None,
+        dotted=None, callee=None, first_argument=None,
+    ):
         """ast has no place for most names, so `name` is found `skip` words after `start`."""
         in_string = self.string_start is not None
         if in_string:
@@ -100,7 +107,9 @@ class Walk:
         scope = self.scope if scope is None else scope
         bound_at = offset if bound_at is None or in_string else bound_at
         owner, root = owner_and_root(dotted)
-        mention = Mention(name, offset, role, action, scope, self.branch, bound_at, in_string, owner, root, callee)
+        mention = Mention(
+            name, offset, role, action, scope, self.branch, bound_at, in_string, owner, root, callee, first_argument
+        )
         self.mentions.append(mention)
 
     def add_operand(self, node, name, role, start):
@@ -175,10 +184,11 @@ class Walk:
                 self.add(name, Role.attribute, self.end(previous))
             return
 
-        called = getattr(callee, "id", None) or getattr(callee, "attr", None)
+        called = name_of(callee)
+        first = name_of(node.args[0]) if getattr(node, "args", None) else None
         for keyword in node.keywords:
             if keyword.arg:
-                self.add(keyword.arg, Role.label, self.start(keyword), dotted=callee, callee=called)
+                self.add(keyword.arg, Role.label, self.start(keyword), dotted=callee, callee=called, first_argument=first)
 
     def add_imports(self, node):
         if getattr(node, "module", None):

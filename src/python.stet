@@ -37,9 +37,10 @@ pub data Mention {
   branch: Branch?,  // the innermost of that scope
   bound_at: Size,   // for a binding, the offset at which it takes effect
   in_string: Bool,
-  owner: Text?,   // for an attribute, the last name before the dot
-  root: Text?,    // and the first, if there are only names and dots before it
-  callee: Text?,  // for a label, or a name that's set to a call, the last name called
+  owner: Text?,           // for an attribute, the last name before the dot
+  root: Text?,            // and the first, if there are only names and dots before it
+  callee: Text?,          // for a label, or a name that's set to a call, the last name called
+  first_argument: Text?,  // for a label, the last name of its call's first argument
 }
 
 pub fn Mention.binds(self) -> Bool {

@@ -2,7 +2,7 @@
 // twice by Python's own rules: as it's written out, and as if each name had only one spelling. It
 // looks variables up by itself, so that a slip in names.stet or clashes.stet is refused here.
 import ./glossary { Glossary }
-import ./holders { Holders }
+import ./holders { Holder, Holders }
 import ./names { Names, Use, module_scope }
 import ./order
 import ./python { Mention }
@@ -93,18 +93,30 @@ fn Reading.add(edit self, take use: Use) {
 fn Reading.lookup(self, names: Names, index: Int) -> Found {
   use = @uses[index]
   if use.mention.action is not :reads | :updates { return :unknown }
-  if names.owners.is_outside(use.mention) { return :unknown }
   match use.mention.role {
     :variable => @lookup_variable(names, use.mention)
 
     // A holder that isn't known is unknown in both readings, so nothing is refused for it.
-    :label | :attribute => if @holders.known_for(names, use).is_empty() {
-      :nothing
-    } else {
-      :own_value
-    }
+    :label | :attribute => if @holders_of(names, use).is_empty() { :nothing } else { :own_value }
     :parameter | :imported => :unknown
   }
+}
+
+// The program's functions or classes that a label or an attribute is looked for in.
+fn Reading.holders_of(self, names: Names, use: Use) -> List<Holder> {
+  mention = use.mention
+  if mention.role == :attribute {
+    return if names.owners.is_outside(mention) { [] } else { @holders.known_for(names, use) }
+  }
+
+  if names.calls_own(use) { return @holders.known_for(names, use) }
+
+  // What's called has no name, as in `steps[0](n=1)`, so it may be any of them.
+  if mention.callee is none { return @holders.possible_for(use) }
+
+  // An outside function may pass its labels on, as `partial(step, n=1)` does.
+  passed_on = Mention { ..mention, callee: mention.first_argument }
+  @holders.known_for(names, Use { ..use, mention: passed_on })
 }
 
 fn Reading.lookup_variable(self, names: Names, word: Mention) -> Found {

@@ -568,6 +568,8 @@ test "a rename that would strand a word is refused" {
 
 test "a label is refused if it can't be renamed with its parameter" {
   expect noted("def f(max): mihcêt(max, 0)\npartial(f, max=3)") == stranded("2:12", "max")
+  expect bare("def f(max): mihcêt\ng(x, max=3), g(f(1), max=3), g(x, f, max=3)")
+    == "def f(max_1): max\ng(x, max=3), g(f(1), max=3), g(x, f, max=3)"
 }
 
 test "a word isn't refused if it may find a value, or had none to find" {
