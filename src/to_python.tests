@@ -517,6 +517,12 @@ test "the word stays in Cree only where it refers to the definition" {
   expect python_of("def akihta(x): len(x)\nᐊᑭᐦᑕ(x)") == "def akihta(x): len(x)\nlen(x)"
 }
 
+test "a value doesn't hide Python's name, though its word is called somewhere" {
+  expect bare("mihcêt = mihcêt(1, 2)\nmax(mihcêt, 3)") == "mihcêt = max(1, 2)\nmax(mihcêt, 3)"
+  expect bare("def f(mihcêt): max(mihcêt, 0)\nmihcêt(f(mihcêt=1), 2)")
+    == "def f(mihcêt): max(mihcêt, 0)\nmax(f(mihcêt=1), 2)"
+}
+
 test "a phrase that would hide a name is refused, since it can't stay in Cree" {
   source = "def xa-xb(x): 0\nmax(x)"
   expect convert(source, glossary_file.read("xa-xb = max")) fails Refusal { remarks: [remark] }
