@@ -66,19 +66,26 @@ pub fn find(names: Names, items: [Item]) -> List<Int> {
   kept.map(use => use.item)
 }
 
-// Whether the definition is under a glossary word, and is in one of the scopes that are searched
-// for a built-in or imported name of the same meaning, that's written in Python outside a string.
+// Whether a value is given to a glossary word, in one of the scopes that are searched for a
+// built-in or imported name of the same meaning, that's written in Python outside a string. Only a
+// function or a class is kept from what `import *` may bring, or from a name above it in the
+// module.
 spec fn would_hide(names: Names, definition: Use, outside: Use, searched: [Int]) -> Bool {
   require definition.mention.scope < names.scopes.size and outside.mention.scope < names.scopes.size
 
   definition.is_translated
-    and definition.mention.action == :defines
-    and definition.mention.role == :variable
+    and (definition.gives_value or definition.mention.action == :defines)
+    and definition.mention.role is :variable | :parameter
     and definition.mention.name == outside.mention.name
     and is_pythons(names, outside)
     and names.home_of(definition) is some(home)
     and searched.has(home)
-    and not (names.scopes[home].is_class and order.precedes(outside.mention, definition.mention))
+    and if definition.mention.action == :defines {
+      not (names.scopes[home].is_class and order.precedes(outside.mention, definition.mention))
+    } else {
+      (names.builtins.has(outside.mention.name) or names.import_seen_by(outside) is not none)
+        and (names.is_function(home) or not order.precedes(outside.mention, definition.mention))
+    }
 }
 
 spec fn is_pythons(names: Names, use: Use) -> Bool {

@@ -105,6 +105,21 @@ PLACES = [
     "class K:\n    def C(n):\n        return n\n    both = C(-2), O(-2)\nprint(K.both, K.C(-2))",
 ]
 
+# The other ways to give C a value, in a program that calls G too.
+VALUES = [
+    "C = G(-2)\nprint(C, O(-3))",
+    "print(G(-2))\nfor C in [1, 2]:\n    print(C, O(-3))",
+    "def run(C):\n    return C + O(-3)\nprint(run(1), run(C=2), G(-2))",
+    "def run(C):\n    return C(O(-3))\nprint(run(str), G(-2))",
+    "def run():\n    C = 1\n    C += O(-3)\n    return [C + O(n) for n in [-1]]\nprint(run(), G(-2))",
+    "def run():\n    from operator import neg as C\n    return C(1), O(-3)\nprint(run(), G(-2))",
+    "def run():\n    if C := 5:\n        return (lambda: C + O(-3))()\nprint(run(), G(-2))",
+    "def run(C):\n    return O(C)\ndef other(C):\n    return C\nprint(run(C=-1), other(C=-2), G(-2))",
+    "print([O(C) for C in [-1]], (lambda C: O(C))(-3), G(-2))",
+    "class K:\n    C = 5\n    both = C, O(-3)\nprint(K.both, K.C, G(-2))",
+    "class K:\n    def __init__(self, C):\n        self.C = O(C)\nprint(K(C=-1).C, G(-2))",
+]
+
 
 def fill(scenes, spell):
     top, *others = scenes
@@ -163,6 +178,11 @@ for _ in range(int(os.environ.get("ROUNDS", 12))):
 for (python_word, origin), definition, place in itertools.product(ORIGINS, DEFINITIONS, PLACES):
     placed = re.sub(r"(?m)^( *)D$", lambda match: textwrap.indent(definition, match[1]), place)
     check([origin + placed], python_word)
+
+# README.md has the limit on `import *`.
+for (python_word, origin), program in itertools.product(ORIGINS, VALUES):
+    if "*" not in origin:
+        check([origin + program], python_word)
 
 for scene, other in zip(STRING_SCENES * 3, chooser.sample(STRING_SCENES * 3, 3 * len(STRING_SCENES))):
     check(["pass", KEEPING_SCENE, scene, other], chooser.choice(["count", "forward"]))
