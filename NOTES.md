@@ -61,8 +61,10 @@
   or is given the function as its first argument, as in `partial(f, x=1)`. The program is refused.
 - A function that stays in Cree may be a lambda that's assigned to the word. The entry in the other
   script still means Python's. One that's named by a phrase can't stay, so the program is refused.
-- A glossary word that's given a value and never called stays in Cree, if it's in an f-string or
-  would hide a built-in or imported name that the program writes in Python.
+- A glossary word that's given a value and never called stays in Cree, if it's in an f-string or the
+  program writes its built-in or imported name in Python. One that's called stays only where its value
+  would hide that name, and if one parameter stays, they all do. A program is refused if that value is
+  named by a phrase, or is a module's variable that's called from a function or a comprehension.
 - A program is refused if a word would surely be left with nothing to refer to, though it would find
   a value if its name had one spelling. So once `akihtâson` stays in Cree, `count` can't mean it.
 - A keyword in either language that's given a value is the student's name throughout, except where

@@ -1,12 +1,13 @@
-// Finds the functions and classes that have to stay in Cree. If `def mihcêt` became `def max`, it
-// would take the place of Python's `max` wherever the student wrote that.
+// Finds the functions, classes, variables and parameters that have to stay in Cree. If `def mihcêt`
+// became `def max`, it would take the place of Python's `max` wherever the student wrote that.
 import ./glossary
-import ./names { Names, Use }
+import ./names { Names, Use, module_scope }
 import ./order
 import ./reading { Item }
 import ./remarks
 
-// The items, by index, that refer to such a definition. Fails if one is named by a phrase.
+// The items, by index, that refer to such a definition. Fails if one is named by a phrase, or if a
+// call may not mean it.
 pub fn find(names: Names, items: [Item]) -> List<Int> {
   // **A definition doesn't take over Python's name.** If it would, it stays in Cree, and so does
   // every word that's spelled like it and refers to it.
@@ -52,6 +53,9 @@ pub fn find(names: Names, items: [Item]) -> List<Int> {
   if hiding.is_empty() and members.is_empty() { return [] }
 
   // An attribute may be any class's, so one member that stays in Cree keeps the others there too.
+  // The same goes for a label, and the parameters.
+  parameters = parameters_like(names, items, definitions)
+  labels = Set.of(parameters.map(((key, _)) => key))
   kept = names.all.filter(use => {
     if not use.is_translated or use.mention.role == :imported { return false }
     key = glossary.key_of(items[use.item].text)
@@ -59,17 +63,47 @@ pub fn find(names: Names, items: [Item]) -> List<Int> {
       return members.has(key) and not names.owners.is_outside(use.mention)
     }
 
+    if use.mention.role == :label { return labels.has(key) and names.calls_own(use) }
     home = names.home_of(use) else return false
-    if names.scopes[home].is_class { members.has(key) } else { hiding.has((key, home)) }
+    if names.scopes[home].is_class { return members.has(key) }
+    hiding.has((key, home)) or parameters.has((key, home))
   })
 
+  check_calls(names, items, kept)
   kept.map(use => use.item)
+}
+
+// The key and the scope of each parameter that's spelled like one of those among `definitions`.
+fn parameters_like(names: Names, items: [Item], definitions: [Use]) -> Set<(Text, Int)> {
+  hiding = definitions.filter(use => use.mention.role == :parameter)
+  keys = Set.of(hiding.map(use => glossary.key_of(items[use.item].text)))
+  all = names.all.filter(use => use.is_translated and use.mention.role == :parameter)
+  places = all.map(use => (glossary.key_of(items[use.item].text), Int(use.mention.scope)))
+  Set.of(places.filter(((key, _)) => keys.has(key)))
+}
+
+// A function may call the word before the module has set its variable, and mean Python's function.
+fn check_calls(names: Names, items: [Item], kept: [Use]) {
+  in_module = kept.filter(use => names.home_of(use) == module_scope)
+  functions = in_module.filter(use => use.mention.action is :defines | :imports)
+  callable = Set.of(functions.map(use => use.mention.name))
+  for use in in_module {
+    is_called = items.get(use.item + 1)?.text == "("
+    if is_called and use.mention.scope != module_scope and not callable.has(use.mention.name) {
+      item = items[use.item]
+      fail remarks.refusal(
+        item.start,
+        "`{item.text}` could be `{item.python()}`, or could be your variable. Choose another name "
+          + "for the variable",
+      )
+    }
+  }
 }
 
 // Whether a value is given to a glossary word, in one of the scopes that are searched for a
 // built-in or imported name of the same meaning, that's written in Python outside a string. Only a
-// function or a class is kept from what `import *` may bring, or from a name above it in the
-// module.
+// function or a class counts against a name after `as`, one that `import *` may bring, or one above
+// it in the module.
 spec fn would_hide(names: Names, definition: Use, outside: Use, searched: [Int]) -> Bool {
   require definition.mention.scope < names.scopes.size and outside.mention.scope < names.scopes.size
 
@@ -83,7 +117,8 @@ spec fn would_hide(names: Names, definition: Use, outside: Use, searched: [Int])
     and if definition.mention.action == :defines {
       not (names.scopes[home].is_class and order.precedes(outside.mention, definition.mention))
     } else {
-      (names.builtins.has(outside.mention.name) or names.import_seen_by(outside) is not none)
+      not names.is_own(outside)
+        and (names.builtins.has(outside.mention.name) or names.import_seen_by(outside) is not none)
         and (names.is_function(home) or not order.precedes(outside.mention, definition.mention))
     }
 }
@@ -159,9 +194,15 @@ spec fn are_all_kept(names: Names, definitions: Definitions, hiding: [Use]) -> B
 spec fn is_filed(names: Names, definitions: Definitions, use: Use) -> Bool {
   require use.mention.scope < names.scopes.size
 
-  if use.is_translated and use.mention.action == :defines and names.home_of(use) is some(home) {
+  if is_definition(use) and names.home_of(use) is some(home) {
     definitions.get((use.mention.name, home)) is some(found) and found.has(use)
   }
+}
+
+fn is_definition(use: Use) -> Bool {
+  use.is_translated
+    and (use.gives_value or use.mention.action == :defines)
+    and use.mention.role is :variable | :parameter
 }
 
 fn definitions_of(names: Names) -> Definitions {
@@ -175,7 +216,7 @@ fn definitions_of(names: Names) -> Definitions {
 
     invariant every each in names.all[..index] { is_filed(names, definitions, each) }
 
-    if use.is_translated and use.mention.action == :defines and names.home_of(use) is some(home) {
+    if is_definition(use) and names.home_of(use) is some(home) {
       definitions.get_or_insert((use.mention.name, home), []).push(use)
     }
   }
@@ -201,6 +242,10 @@ fn take_hiding(
     if would_hide(names, each, outside, searched) { hiding.has(each) }
   }
 
+  // The name in `import x as name` can be renamed, and one from `import *` may not exist.
+  is_known = not names.is_own(outside)
+    and (names.builtins.has(outside.mention.name) or names.import_seen_by(outside) is not none)
+
   for index, scope in searched {
     invariant are_all_kept(names, definitions, hiding)
     invariant every each in names.all {
@@ -209,9 +254,16 @@ fn take_hiding(
 
     found = definitions.get((outside.mention.name, scope)) else continue
 
-    // A class's body runs once, so a method can't hide a name that's used above it.
-    is_class = names.scopes[scope].is_class
-    if is_class and found.all(each => order.precedes(outside.mention, each.mention)) { continue }
+    // A class's body runs once, so a method can't hide a name that's used above it. Nor can a
+    // module's variable.
+    (is_class, is_function) = (names.scopes[scope].is_class, names.is_function(scope))
+    is_hidden = found.any(each => {
+      is_above = order.precedes(outside.mention, each.mention)
+      if each.mention.action == :defines { return not (is_class and is_above) }
+      is_known and (is_function or not is_above)
+    })
+
+    if not is_hidden { continue }
     hiding.extend(found)
     _ = definitions.swap_remove((outside.mention.name, scope))
   }

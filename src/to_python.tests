@@ -523,6 +523,29 @@ test "a value doesn't hide Python's name, though its word is called somewhere" {
     == "def f(mihcêt): max(mihcêt, 0)\nmax(f(mihcêt=1), 2)"
 }
 
+test "a called word's value is translated if it hides nothing" {
+  source = each(
+    "max(1, 2)\nmihcêt = mihcêt(3, 4)",
+    "def f(mihcêt): mihcêt\nmax(mihcêt(1, 2), 3)",
+    "from x import *\ndef f(niya): niya(), self",
+  )
+  expect noted(source) == source.replace("mihcêt", "max").replace("niya", "self")
+}
+
+test "a call is refused if it may come before the variable that stays in Cree" {
+  expect noted("def f(x): mihcêt(x)\nmihcêt = f(x)\nmax(mihcêt, 1)")
+    == "1:11: error: `mihcêt` could be `max`, or could be your variable. Choose another name for "
+      + "the variable"
+  source = "from x import y as mihcêt\ndef f(x): mihcêt(x), max(x)"
+  expect bare(source) == source
+}
+
+test "a phrase that holds a value is refused too, if it would hide a name" {
+  source = each("xa-xb = 1\nmax(x)", "def f(xa-xb): max(x)")
+  expect convert(source, glossary_file.read("xa-xb = max")) fails Refusal { remarks: [remark] }
+    and remark.message.starts_with("`xa-xb` would hide `max`")
+}
+
 test "a phrase that would hide a name is refused, since it can't stay in Cree" {
   source = "def xa-xb(x): 0\nmax(x)"
   expect convert(source, glossary_file.read("xa-xb = max")) fails Refusal { remarks: [remark] }

@@ -107,7 +107,7 @@ PLACES = [
 
 # The other ways to give C a value, in a program that calls G too.
 VALUES = [
-    "C = G(-2)\nprint(C, O(-3))",
+    "n = G(-2)\nC = n\nprint(C, O(-3))",
     "print(G(-2))\nfor C in [1, 2]:\n    print(C, O(-3))",
     "def run(C):\n    return C + O(-3)\nprint(run(1), run(C=2), G(-2))",
     "def run(C):\n    return C(O(-3))\nprint(run(str), G(-2))",
@@ -183,6 +183,7 @@ for (python_word, origin), definition, place in itertools.product(ORIGINS, DEFIN
 for (python_word, origin), program in itertools.product(ORIGINS, VALUES):
     if "*" not in origin:
         check([origin + program], python_word)
+check(["C = G(-2)\nprint(C, O(-3))"], "abs")  # After an import, this would be an update of it.
 
 for scene, other in zip(STRING_SCENES * 3, chooser.sample(STRING_SCENES * 3, 3 * len(STRING_SCENES))):
     check(["pass", KEEPING_SCENE, scene, other], chooser.choice(["count", "forward"]))
