@@ -634,3 +634,11 @@ test "`exit` is a built-in name, as it is when a student runs the program" {
   expect convert("exit = 1\nxexit(exit)", words).conversion.converted == "exit_1 = 1\nexit(exit_1)"
   expect convert("def xexit(): exit(0)", words).conversion.converted == "def xexit(): exit(0)"
 }
+
+test "a class doesn't lose its `__str__` for a clash in another class" {
+  source = "class A:\n def __str__(s): 0\nclass B:\n def __str__(s): 0\n def xa(s): 0"
+  expect convert(source, glossary_file.read("xa = __str__")) fails Refusal { remarks }
+    and headlines(source, remarks)
+      == "2:6: error: your name `__str__` has to change, since the program also uses the glossary's "
+        + "word for it, but Python looks for it by that name. Spell it in one way throughout"
+}
