@@ -642,3 +642,20 @@ test "a class doesn't lose its `__str__` for a clash in another class" {
       == "2:6: error: your name `__str__` has to change, since the program also uses the glossary's "
         + "word for it, but Python looks for it by that name. Spell it in one way throughout"
 }
+
+test "a member that Python looks for keeps its name, or the program is refused" {
+  name = each("__init__", "__eq__", "__slots__", "__doc__")
+  member = each("def N(s): 0", "N = 0", "def f(s): s.N = 0").replace("N", name)
+  words = glossary_file.read("xa = {name}")
+  start = "class A:\n {member}\n"
+  clash = each(
+    "class B: N = xa = 0",
+    "class B:\n def f(s): s.N = s.xa = 0",
+    "from x import *\nclass B: N = 0; y = xa",
+    "def f(N, xa): 0\nf(N=1, xa=2)",
+  )
+  expect convert(start + clash.replace("N", name), words) fails Refusal { remarks: [remark] }
+    and remark.message.contains("Python looks for it")
+  expect convert("{start}class B: xa = 0\nA().xa", words).conversion.converted
+    == "{start}class B: {name} = 0\nA().{name}"
+}
