@@ -52,6 +52,7 @@
   annotation, outside a class. `global` and `nonlocal` are about the spelling that they name.
 - The name in `import x as name` is both an import and the program's value for that spelling. A
   program is refused if an imported name would have to be renamed.
+- A program is refused if a special member, such as `__init__`, would have to be renamed.
 - An argument's label, or a word after a dot, is spelled as the parameter or member that it belongs
   to. That's found by the name that's called, or for `self.x`, `A.x`, `A().x` and `a.x` after
   `a = A()`. If it isn't found, and the spelling depends on it, the program is refused. A member of

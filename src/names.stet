@@ -176,7 +176,7 @@ fn Names.add_binding(edit self, use: Use) {
   }
 }
 
-fn Names.gives_member(self, use: Use) -> Bool {
+pub fn Names.gives_member(self, use: Use) -> Bool {
   use.gives_value and (use.mention.role == :attribute or @scopes[@target_of(use).scope].is_class)
 }
 

@@ -172,6 +172,14 @@ fn Draft.rename_clashes(edit self) {
       )
     }
 
+    if name.starts_with("__") and name.ends_with("__") and @names.gives_member(use) {
+      fail remarks.refusal(
+        start,
+        "your name `{name}` has to change, since {reason}, but Python looks for it by that name. "
+          + "Spell it in one way throughout",
+      )
+    }
+
     @spellings[use.item] = @renamer.rename(name, start, reason, edit @notes)
   }
 }

@@ -650,7 +650,7 @@ test "a member that Python looks for keeps its name, or the program is refused" 
   start = "class A:\n {member}\n"
   clash = each(
     "class B: N = xa = 0",
-    "class B:\n def f(s): s.N = s.xa = 0",
+    "class B:\n def f(self): self.N = self.xa = 0",
     "from x import *\nclass B: N = 0; y = xa",
     "def f(N, xa): 0\nf(N=1, xa=2)",
   )
