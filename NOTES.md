@@ -8,10 +8,19 @@
   the value on its first pass, in an `if` or an inner loop. Both break rule 8.
 - **Whose is `x.count`, if the class of `x` can't be told?** Where a class's own `count` is renamed,
   it's taken to be that one, and is renamed too. That breaks rule 5 if `x` is a list that came in as
-  an argument. Refusing would keep the rule, but would turn away programs that work today.
+  an argument, or an object from a module's class, as after `x = Turtle()`. A renamed method also stops
+  overriding such a class's. And a label in `fs[0](count=1)` passes if any function still takes it.
+  Refusing would keep the rule, but would turn away programs that work today.
 - **Does `import *` count as importing a name that a function would hide?** It's taken to, since
   rule 9 has no exception. So with one, `def pimohtê` stays in Cree if `forward` is written in Python
   and given no value, even if the student meant their own function.
+- **Should a variable stay in Cree for what `import *` may bring?** It doesn't, so after
+  `from math import *`, setting the word for `pi` changes Python's `pi` too, with no note. That breaks
+  rule 5. Keeping it would split `niya` from `self` in every program that has an `import *`.
+- **Is `max` in `f"{max(xs)}"` Python's, after `mihcêt = 3`?** It's taken to be the variable, and the
+  call fails, which breaks rule 5. But that's also how `to-cree` has to write `max = 3` and `f"{max}"`.
+- **Should a label that `format` looks up stay in Cree?** `"{akihtâson}".format(akihtâson=3)` gets the
+  label `count`, and stops with a KeyError. Following it would mean reading inside plain strings.
 - **Is a built-in name something else for a word to mean, in a function that updates the word?**
   Python can't reach it from there, so rule 8 decides: after `max = 0` in the same function,
   `mihcêt += 1` is that variable.
