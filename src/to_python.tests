@@ -269,6 +269,9 @@ const stand_ins = """
   mihcêt = max
   akihtâson = count
   masinaha = print
+  mâmawi = sum
+  wîhowin = name
+  itasinâsowin = color
   """
 
 // The Python and then its notes, or else why it was refused.
@@ -530,6 +533,13 @@ test "a called word's value is translated if it hides nothing" {
     "from x import *\ndef f(niya): niya(), self",
   )
   expect noted(source) == source.replace("mihcêt", "max").replace("niya", "self")
+}
+
+test "a variable doesn't take over what `import *` brought" {
+  start = "from turtle import *\nitasinâsowin = \"red\"\ncolor(itasinâsowin)\n\nclass Atim:\n"
+  expect noted("{start}    def __init__(niya):\n        self.n = 1\n")
+    == "{start}    def __init__(self):\n        self.n = 1\n"
+      + own_note("2:1", "itasinâsowin", "color")
 }
 
 test "a call is refused if it may come before the variable that stays in Cree" {
