@@ -118,6 +118,21 @@ VALUES = [
     "print([O(C) for C in [-1]], (lambda C: O(C))(-3), G(-2))",
     "class K:\n    C = 5\n    both = C, O(-3)\nprint(K.both, K.C, G(-2))",
     "class K:\n    def __init__(self, C):\n        self.C = O(C)\nprint(K(C=-1).C, G(-2))",
+    "for n in [1, 2]:\n    print(O(-3))\n    C = n",
+    "n = 2\nwhile O(n) < 4:\n    C = n + 1\n    n = C\nprint(n)",
+    "def run(C):\n    return C + O(-3)\ndef other(P):\n    return P\nprint(run(1), other(2), G(-2))",
+    "class K:\n    @staticmethod\n    def run(C):\n        return O(C)\nprint(K.run(-1), G(-2))",
+]
+
+# Beside an `import *`, these still have one thing: P is updated, or W is a method's first parameter.
+STAR_SCENES = [
+    "W = 1\nP += 1\nprint(P, W)",
+    "W = 1\nfor n in [2, 3]:\n    if n > P:\n        P = n\nprint(P, W)",
+    "W = 1\ndef add():\n    global P\n    P += 1\nadd()\nprint(P, W)",
+    "def run():\n    W = 1\n    def add():\n        nonlocal P\n        P += 1\n    add()\n    return P, W\nprint(run())",
+    "class K:\n    n = 1\n    def get(W):\n        return P.n, (lambda: P.n)()\nprint(K().get())",
+    "class K:\n    n = 1\n    def get(W):\n        W = K()\n        return P.n\nprint(K().get())",
+    "class K:\n    n = 1\n    def get(W):\n        return P.n\ndef run(C):\n    return O(C)\nprint(K().get(), run(-1))",
 ]
 
 
@@ -179,11 +194,15 @@ for (python_word, origin), definition, place in itertools.product(ORIGINS, DEFIN
     placed = re.sub(r"(?m)^( *)D$", lambda match: textwrap.indent(definition, match[1]), place)
     check([origin + placed], python_word)
 
-# README.md has the limit on `import *`.
 for (python_word, origin), program in itertools.product(ORIGINS, VALUES):
-    if "*" not in origin:
-        check([origin + program], python_word)
-check(["C = G(-2)\nprint(C, O(-3))"], "abs")  # After an import, this would be an update of it.
+    check([origin + program], python_word)
+
+# After an import, these would be updates of it.
+for program in "C = G(-2)\nprint(C, O(-3))", "print(G(-2))\nfor n in [1, 2]:\n    print(O(-3))\n    C = n":
+    check([program], "abs")
+
+for scene in STAR_SCENES:
+    check(["from math import *\n" + scene], "fabs")
 
 for scene, other in zip(STRING_SCENES * 3, chooser.sample(STRING_SCENES * 3, 3 * len(STRING_SCENES))):
     check(["pass", KEEPING_SCENE, scene, other], chooser.choice(["count", "forward"]))
