@@ -14,9 +14,6 @@
 - **Does `import *` count as importing a name that a function would hide?** It's taken to, since
   rule 9 has no exception. So with one, `def pimohtê` stays in Cree if `forward` is written in Python
   and given no value, even if the student meant their own function.
-- **Should a variable stay in Cree for what `import *` may bring?** It doesn't, so after
-  `from math import *`, setting the word for `pi` changes Python's `pi` too, with no note. That breaks
-  rule 5. Keeping it would split `niya` from `self` in every program that has an `import *`.
 - **Is `max` in `f"{max(xs)}"` Python's, after `mihcêt = 3`?** It's taken to be the variable, and the
   call fails, which breaks rule 5. But that's also how `to-cree` has to write `max = 3` and `f"{max}"`.
 - **Should a label that `format` looks up stay in Cree?** `"{akihtâson}".format(akihtâson=3)` gets the
@@ -75,6 +72,8 @@
   program writes its built-in or imported name in Python. One that's called stays only where its value
   would hide that name, and if one parameter stays, they all do. A program is refused if that value is
   named by a phrase, or is a module's variable that's called from a function or a comprehension.
+- For `import *`, a Python spelling is set or updated only where that reaches the same variable, so
+  another function's `color` doesn't count. A static method's first parameter is like any other.
 - A program is refused if a word would surely be left with nothing to refer to, though it would find
   a value if its name had one spelling. So once `akihtâson` stays in Cree, `count` can't mean it.
 - A keyword in either language that's given a value is the student's name throughout, except where

@@ -78,8 +78,19 @@ fn parameters_like(names: Names, items: [Item], definitions: [Use]) -> Set<(Text
   hiding = definitions.filter(use => use.mention.role == :parameter)
   keys = Set.of(hiding.map(use => glossary.key_of(items[use.item].text)))
   all = names.all.filter(use => use.is_translated and use.mention.role == :parameter)
-  places = all.map(use => (glossary.key_of(items[use.item].text), Int(use.mention.scope)))
+  places = all
+    .filter(use => may_follow(names, use))
+    .map(use => (glossary.key_of(items[use.item].text), Int(use.mention.scope)))
   Set.of(places.filter(((key, _)) => keys.has(key)))
+}
+
+// A method's first parameter doesn't stay with the others for a name that only `import *` may
+// bring.
+fn may_follow(names: Names, parameter: Use) -> Bool {
+  name = parameter.mention.name
+  names.scopes[parameter.mention.scope].receiver != name
+    or names.builtins.has(name)
+    or names.owners.imported.has(name)
 }
 
 // A function may call the word before the module has set its variable, and mean Python's function.
@@ -102,8 +113,8 @@ fn check_calls(names: Names, items: [Item], kept: [Use]) {
 
 // Whether a value is given to a glossary word, in one of the scopes that are searched for a
 // built-in or imported name of the same meaning, that's written in Python outside a string. Only a
-// function or a class counts against a name after `as`, one that `import *` may bring, or one above
-// it in the module.
+// function or a class counts against a name after `as`, or one above it in the module. A name that
+// `import *` may bring counts if it's never set or updated, though not for a method's `self`.
 spec fn would_hide(names: Names, definition: Use, outside: Use, searched: [Int]) -> Bool {
   require definition.mention.scope < names.scopes.size and outside.mention.scope < names.scopes.size
 
@@ -115,11 +126,17 @@ spec fn would_hide(names: Names, definition: Use, outside: Use, searched: [Int])
     and names.home_of(definition) is some(home)
     and searched.has(home)
     and if definition.mention.action == :defines {
-      not (names.scopes[home].is_class and order.precedes(outside.mention, definition.mention))
+      not (names.scopes[home].is_class
+        and order.always_precedes(outside.mention, definition.mention))
     } else {
       not names.is_own(outside)
-        and (names.builtins.has(outside.mention.name) or names.import_seen_by(outside) is not none)
-        and (names.is_function(home) or not order.precedes(outside.mention, definition.mention))
+        and (names.builtins.has(outside.mention.name)
+          or names.import_seen_by(outside) is not none
+          or (names.has_star_import
+            and not names.is_set_or_updated(outside)
+            and names.scopes[home].receiver != outside.mention.name))
+        and (names.is_function(home)
+          or not order.always_precedes(outside.mention, definition.mention))
     }
 }
 
@@ -242,9 +259,11 @@ fn take_hiding(
     if would_hide(names, each, outside, searched) { hiding.has(each) }
   }
 
-  // The name in `import x as name` can be renamed, and one from `import *` may not exist.
+  // The name in `import x as name` can be renamed.
   is_known = not names.is_own(outside)
     and (names.builtins.has(outside.mention.name) or names.import_seen_by(outside) is not none)
+  is_from_star =
+    names.has_star_import and not names.is_own(outside) and not names.is_set_or_updated(outside)
 
   for index, scope in searched {
     invariant are_all_kept(names, definitions, hiding)
@@ -257,10 +276,11 @@ fn take_hiding(
     // A class's body runs once, so a method can't hide a name that's used above it. Nor can a
     // module's variable.
     (is_class, is_function) = (names.scopes[scope].is_class, names.is_function(scope))
+    is_receiver = names.scopes[scope].receiver == outside.mention.name
     is_hidden = found.any(each => {
-      is_above = order.precedes(outside.mention, each.mention)
+      is_above = order.always_precedes(outside.mention, each.mention)
       if each.mention.action == :defines { return not (is_class and is_above) }
-      is_known and (is_function or not is_above)
+      (is_known or (is_from_star and not is_receiver)) and (is_function or not is_above)
     })
 
     if not is_hidden { continue }

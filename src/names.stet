@@ -36,10 +36,11 @@ pub type Names {
   pub readonly has_star_import: Bool,
   pub readonly builtins: Set<Text>,
   pub readonly owners: Owners,
-  mixed: Set<Text>,                              // written in both spellings
-  reads: Reads,                                  // of those names
+  mixed: Set<Text>,  // written in both spellings
+  reads: Reads,  // of those names
   values: Map<Variable, List<Mention>> = Map(),  // those given one, and where if they're mixed
-  locals: Set<Variable> = Set(),                 // bound in a function that doesn't declare it
+  locals: Set<Variable> = Set(),  // bound in a function that doesn't declare it
+  updated: Set<Variable> = Set(),  // searched by an update for a value in the other spelling
   declared: Map<Variable, Action> = Map(),
   imports: Map<(Text, Int), Use> = Map(),       // by name and scope
   own_parameters: Map<Text, Set<Int>> = Map(),  // each with the functions that have it
@@ -81,6 +82,7 @@ pub fn Names.of(draft: Conversion, tokens: Tokens, items: [Item]) -> Names {
   }
 
   for use in take found { names.add(use) }
+  names.updated = names.updated_variables()
   names
 }
 
@@ -133,6 +135,17 @@ fn Names.is_update(self, use: Use) -> Bool {
     } else {
       @reads.come_before(mention, use.is_translated)
     }
+}
+
+fn Names.updated_variables(self) -> Set<Variable> {
+  var updated = Set<Variable>()
+  for use in @all {
+    is_update = use.mention.action is :assigns | :updates and not use.gives_value
+    if not is_update or @home_of(use) is not none or use.mention.role != :variable { continue }
+    for scope in @scopes_searched(use) { updated.add(Variable { ..use.variable(), scope }) }
+  }
+
+  updated
 }
 
 pub fn Names.is_function(self, scope: Int) -> Bool {
@@ -302,6 +315,15 @@ pub fn Names.sees_builtins(self, use: Use) -> Bool {
   claim terminates
 
   @look_from(use.variable(), at => at.scope == module_scope) is not none
+}
+
+// Whether the program ever sets or updates the variable that a use looks for, in that spelling.
+pub fn Names.is_set_or_updated(self, use: Use) -> Bool {
+  require use.mention.scope < @scopes.size
+  claim never panics
+  claim terminates
+
+  @look_from(use.variable(), at => @values.has(at) or @updated.has(at)) is not none
 }
 
 // Whether the use refers to something that the student named, so that it's theirs to rename.

@@ -8,6 +8,15 @@ pub fn precedes(reading: Mention, binding: Mention) -> Bool {
   reading.scope == binding.scope and reading.offset < binding.bound_at and not may_come_round
 }
 
+// Whether that's so each time that it runs, since no loop holds them both.
+pub fn always_precedes(reading: Mention, binding: Mention) -> Bool {
+  precedes(reading, binding)
+    and not (reading.branch is some(around_reading)
+      and binding.branch is some(around_binding)
+      and around_reading.loop_end > 0
+      and around_reading.loop_end == around_binding.loop_end)
+}
+
 // One spelling of a variable, or of one owner's attribute, in one scope.
 data Key { name: Text, is_translated: Bool, scope: Int, is_attribute: Bool, owner: Text? }
 

@@ -59,6 +59,13 @@ def owner_and_root(node):
     return last_name(node.value) or literal_type(node.value), getattr(first, "id", None)
 
 
+def receiver_of(node):
+    """`a` for `def f(a, b)` in a class."""
+    if not isinstance(node, FUNCTIONS) or "staticmethod" in map(name_of, getattr(node, "decorator_list", [])):
+        return None
+    return next((parameter.arg for parameter in node.args.posonlyargs + node.args.args), None)
+
+
 def parts_to_skip(node):
     """The runs of a node's children that don't always run when it does."""
     match node:
@@ -81,7 +88,7 @@ class Walk:
     def __init__(self, program):
         self.program = program
         self.pending, self.mentions = [], []
-        self.scopes = [Scope(None, False, None, [])]
+        self.scopes = [Scope(None, False, None, [], None)]
         self.comprehensions, self.has_star_import = set(), False
         self.target_actions = {}  # for each target that does other than assign
         self.scope, self.string_start = MODULE_SCOPE, None
@@ -214,7 +221,8 @@ class Walk:
 
     def new_scope(self, node):
         bases = [name for name in map(last_name, getattr(node, "bases", [])) if name]
-        self.scopes.append(Scope(self.scope, isinstance(node, ast.ClassDef), getattr(node, "name", None), bases))
+        receiver = receiver_of(node) if self.scopes[self.scope].is_class else None
+        self.scopes.append(Scope(self.scope, isinstance(node, ast.ClassDef), getattr(node, "name", None), bases, receiver))
         return len(self.scopes) - 1
 
     def push_children(self, node):

@@ -3,7 +3,7 @@ import ./python { Mention }
 
 pub type Owners {
   pub readonly makers: Map<Text, Set<Text?>> = Map(),  // for each name, what its bindings call
-  imported: Set<Text> = Set(),
+  pub readonly imported: Set<Text> = Set(),
   assigned: Set<Text> = Set(),  // the variables that get a value in any other way
   filled: Set<Text> = Set(),    // `a`, if the program sets `a.b` or `a.b.c`
 }

@@ -47,8 +47,13 @@ pub fn Mention.binds(self) -> Bool {
   @action is not :reads | :declares_global | :declares_nonlocal
 }
 
-// `name` is a function's or a class's, and `bases` has the last name of each base class.
-pub data Scope { parent: Size?, is_class: Bool, name: Text?, bases: List<Text> }
+pub data Scope {
+  parent: Size?,
+  is_class: Bool,
+  name: Text?,        // a function's or a class's
+  bases: List<Text>,  // the last name of each base class
+  receiver: Text?,    // a method's first parameter, unless the method is static
+}
 
 // The mentions are in the text's order. The first scope is the module's.
 pub data Outline { mentions: List<Mention>, scopes: List<Scope>, has_star_import: Bool }

@@ -530,7 +530,10 @@ test "a called word's value is translated if it hides nothing" {
   source = each(
     "max(1, 2)\nmihcêt = mihcêt(3, 4)",
     "def f(mihcêt): mihcêt\nmax(mihcêt(1, 2), 3)",
-    "from x import *\ndef f(niya): niya(), self",
+    "from x import *\nclass A:\n def f(niya): niya(), self",
+    "from x import *\nf'\{self}'\ndef f(niya): f'\{self}'",
+    "from x import *\nself()\nniya = 1",
+    "from x import *\nself(), niya()\nclass A: niya = 1",
   )
   expect noted(source) == source.replace("mihcêt", "max").replace("niya", "self")
 }
