@@ -545,6 +545,12 @@ test "a variable doesn't take over what `import *` brought" {
       + own_note("2:1", "itasinâsowin", "color")
 }
 
+test "a variable doesn't take over a function that an f-string calls" {
+  start = "mihcêt = 3\nxs = [1, 2]\n"
+  expect noted("{start}masinaha(mihcêt, f\"\{max(xs)}\")\n")
+    == "{start}print(mihcêt, f\"\{max(xs)}\")\n{own_note("1:1", "mihcêt", "max")}"
+}
+
 test "a call is refused if it may come before the variable that stays in Cree" {
   expect noted("def f(x): mihcêt(x)\nmihcêt = f(x)\nmax(mihcêt, 1)")
     == "1:11: error: `mihcêt` could be `max`, or could be your variable. Choose another name for "
