@@ -201,6 +201,11 @@ for (python_word, origin), program in itertools.product(ORIGINS, VALUES):
 for program in "C = G(-2)\nprint(C, O(-3))", "print(G(-2))\nfor n in [1, 2]:\n    print(O(-3))\n    C = n":
     check([program], "abs")
 
+# Python's name is only called between an f-string's braces. A name after `as` isn't a variable.
+for (python_word, origin), program in itertools.product(ORIGINS, VALUES):
+    if "as C" not in program:
+        check([origin + re.sub(r"O\(([-\w]+)\)", r'float(f"{O(\1)}")', program)], python_word)
+
 for scene in STAR_SCENES:
     check(["from math import *\n" + scene], "fabs")
 
