@@ -14,8 +14,6 @@
 - **Does `import *` count as importing a name that a function would hide?** It's taken to, since
   rule 9 has no exception. So with one, `def pimohtê` stays in Cree if `forward` is written in Python
   and given no value, even if the student meant their own function.
-- **Is `max` in `f"{max(xs)}"` Python's, after `mihcêt = 3`?** It's taken to be the variable, and the
-  call fails, which breaks rule 5. But that's also how `to-cree` has to write `max = 3` and `f"{max}"`.
 - **Should a label that `format` looks up stay in Cree?** `"{akihtâson}".format(akihtâson=3)` gets the
   label `count`, and stops with a KeyError. Following it would mean reading inside plain strings.
 - **Is a built-in name something else for a word to mean, in a function that updates the word?**
@@ -72,6 +70,8 @@
   program writes its built-in or imported name in Python. One that's called stays only where its value
   would hide that name, and if one parameter stays, they all do. A program is refused if that value is
   named by a phrase, or is a module's variable that's called from a function or a comprehension.
+- A call in an f-string keeps a variable or a parameter in Cree only where it would hide that name,
+  which may be one from `import *`. So `to-cree` refuses `def f(len): f"{len(x)}"`.
 - For `import *`, a Python spelling is set or updated only where that reaches the same variable, so
   another function's `color` doesn't count. A static method's first parameter is like any other.
 - A program is refused if a word would surely be left with nothing to refer to, though it would find

@@ -112,9 +112,12 @@ fn check_calls(names: Names, items: [Item], kept: [Use]) {
 }
 
 // Whether a value is given to a glossary word, in one of the scopes that are searched for a
-// built-in or imported name of the same meaning, that's written in Python outside a string. Only a
-// function or a class counts against a name after `as`, or one above it in the module. A name that
-// `import *` may bring counts if it's never set or updated, though not for a method's `self`.
+// built-in or imported name of the same meaning, that's written in Python.
+// - Against a call in an f-string, only a variable or a parameter counts.
+// - Against any other use of a name after `as`, only a function or a class does.
+// - A module's variable doesn't count against a name that's only used before it's set.
+// - A variable counts against what `import *` may bring if that spelling is never set or updated,
+//   unless it's a method's first parameter.
 spec fn would_hide(names: Names, definition: Use, outside: Use, searched: [Int]) -> Bool {
   require definition.mention.scope < names.scopes.size and outside.mention.scope < names.scopes.size
 
@@ -123,13 +126,14 @@ spec fn would_hide(names: Names, definition: Use, outside: Use, searched: [Int])
     and definition.mention.role is :variable | :parameter
     and definition.mention.name == outside.mention.name
     and is_pythons(names, outside)
+    and (not outside.mention.in_string or definition.mention.action == :assigns)
     and names.home_of(definition) is some(home)
     and searched.has(home)
     and if definition.mention.action == :defines {
       not (names.scopes[home].is_class
         and order.always_precedes(outside.mention, definition.mention))
     } else {
-      not names.is_own(outside)
+      (outside.mention.in_string or not names.is_own(outside))
         and (names.builtins.has(outside.mention.name)
           or names.import_seen_by(outside) is not none
           or (names.has_star_import
@@ -150,7 +154,7 @@ spec fn is_pythons(names: Names, use: Use) -> Bool {
   may_be_builtin =
     (names.builtins.has(mention.name) or names.has_star_import) and names.sees_builtins(use)
   not use.is_translated
-    and not mention.in_string
+    and (not mention.in_string or mention.is_called)
     and (mention.action == :imports
       or (is_read and is_alias)
       or (is_read and names.home_of(use) is none and (imported is not none or may_be_builtin)))
@@ -259,12 +263,6 @@ fn take_hiding(
     if would_hide(names, each, outside, searched) { hiding.has(each) }
   }
 
-  // The name in `import x as name` can be renamed.
-  is_known = not names.is_own(outside)
-    and (names.builtins.has(outside.mention.name) or names.import_seen_by(outside) is not none)
-  is_from_star =
-    names.has_star_import and not names.is_own(outside) and not names.is_set_or_updated(outside)
-
   for index, scope in searched {
     invariant are_all_kept(names, definitions, hiding)
     invariant every each in names.all {
@@ -272,31 +270,47 @@ fn take_hiding(
     }
 
     found = definitions.get((outside.mention.name, scope)) else continue
-
-    // A class's body runs once, so a method can't hide a name that's used above it. Nor can a
-    // module's variable.
-    (is_class, is_function) = (names.scopes[scope].is_class, names.is_function(scope))
-    is_receiver = names.scopes[scope].receiver == outside.mention.name
-    is_hidden = found.any(each => {
-      is_above = order.always_precedes(outside.mention, each.mention)
-      if each.mention.action == :defines { return not (is_class and is_above) }
-      (is_known or (is_from_star and not is_receiver)) and (is_function or not is_above)
-    })
-
-    if not is_hidden { continue }
+    if not is_hidden_by(names, outside, found, scope) { continue }
     hiding.extend(found)
     _ = definitions.swap_remove((outside.mention.name, scope))
   }
 }
 
-// Whether this is a built-in or imported name, written in Python and not in a string. Any name that
-// the program gives no value may have come from an `import *`.
+// Whether any of these definitions, which have their home in that scope, would hide the name.
+fn is_hidden_by(names: Names, outside: Use, definitions: [Use], scope: Int) -> Bool {
+  proved require outside.mention.scope < names.scopes.size
+  proved require every each in definitions { each.mention.scope < names.scopes.size }
+  claim every each in definitions {
+    if would_hide(names, each, outside, [scope]) { result }
+  }
+
+  // The name in `import x as name` can be renamed, unless it's in a string.
+  mention = outside.mention
+  is_fixed = mention.in_string or not names.is_own(outside)
+  is_known = names.builtins.has(mention.name) or names.import_seen_by(outside) is not none
+  is_from_star = names.has_star_import
+    and not names.is_set_or_updated(outside)
+    and names.scopes[scope].receiver != mention.name
+
+  // A class's body runs once, so a method can't hide a name that's used above it. Nor can a
+  // module's variable.
+  (is_class, is_function) = (names.scopes[scope].is_class, names.is_function(scope))
+  definitions.any(each => {
+    if mention.in_string and each.mention.action != :assigns { return false }
+    is_above = order.always_precedes(mention, each.mention)
+    if each.mention.action == :defines { return not (is_class and is_above) }
+    is_fixed and (is_known or is_from_star) and (is_function or not is_above)
+  })
+}
+
+// Whether this is a built-in or imported name that's written in Python, which in an f-string takes
+// a call. Any name that the program gives no value may have come from an `import *`.
 fn is_outside_name(names: Names, use: Use) -> Bool {
   proved require use.mention.scope < names.scopes.size
   claim result == is_pythons(names, use)
 
   mention = use.mention
-  if use.is_translated or mention.in_string { return false }
+  if use.is_translated or (mention.in_string and not mention.is_called) { return false }
   if mention.action == :imports { return true }
   if mention.role != :variable or mention.action != :reads { return false }
 

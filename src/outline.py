@@ -91,6 +91,7 @@ class Walk:
         self.scopes = [Scope(None, False, None, [], None)]
         self.comprehensions, self.has_star_import = set(), False
         self.target_actions = {}  # for each target that does other than assign
+        self.called = set()
         self.scope, self.string_start = MODULE_SCOPE, None
         self.branch, self.statement = None, None
 
@@ -102,7 +103,7 @@ class Walk:
 
     def add(
         self, name, role, start, skip=0, action=Action.reads, scope=None, bound_at=None,
-        dotted=None, callee=None, first_argument=None,
+        is_called=False, dotted=None, callee=None, first_argument=None,
     ):
         """ast has no place for most names, so `name` is found `skip` words after `start`."""
         in_string = self.string_start is not None
@@ -115,13 +116,14 @@ class Walk:
         bound_at = offset if bound_at is None or in_string else bound_at
         owner, root = owner_and_root(dotted)
         mention = Mention(
-            name, offset, role, action, scope, self.branch, bound_at, in_string, owner, root, callee, first_argument
+            name, offset, role, action, scope, self.branch, bound_at, in_string, is_called,
+            owner, root, callee, first_argument,
         )
         self.mentions.append(mention)
 
     def add_operand(self, node, name, role, start):
         if not isinstance(node.ctx, ast.Store):
-            return self.add(name, role, start, dotted=node)
+            return self.add(name, role, start, is_called=node in self.called, dotted=node)
 
         bound_at = callee = None
         match self.statement:
@@ -169,6 +171,7 @@ class Walk:
                 for index, name in enumerate(names):
                     self.add(name, Role.variable, self.start(node), skip=1 + index, action=action)
             case ast.Call(func=callee) | ast.MatchClass(cls=callee):
+                self.called.add(callee)
                 self.add_labels(node, callee)
             case ast.Import() | ast.ImportFrom():
                 self.add_imports(node)

@@ -37,6 +37,7 @@ pub data Mention {
   branch: Branch?,  // the innermost of that scope
   bound_at: Size,   // for a binding, the offset at which it takes effect
   in_string: Bool,
+  is_called: Bool,
   owner: Text?,           // for an attribute, the last name before the dot
   root: Text?,            // and the first, if there are only names and dots before it
   callee: Text?,          // for a label, or a name that's set to a call, the last name called

@@ -51,6 +51,12 @@ test "part of a phrase may stay, unless it would be misread" {
   expect cree_of("kîkway = None\nf'\{kîkway}'").starts_with("1:10: error: in Cree, `namôya kîkway`")
 }
 
+test "a variable that an f-string calls is refused, if in Cree that would be Python's function" {
+  expect cree_of("def f(len): f'\{len(x)}'")
+    .starts_with("1:7: error: in Cree, this would be read as")
+  expect cree_of("def f(len): f'\{len}'\nf'\{len(x)}'") == "def f(akihta): f'\{len}'\nf'\{len(x)}'"
+}
+
 test "a Python program's own errors are reported" {
   expect cree_of("if x\n  pass") == "1:5: error: expected ':'"
 }

@@ -551,6 +551,18 @@ test "a variable doesn't take over a function that an f-string calls" {
     == "{start}print(mihcêt, f\"\{max(xs)}\")\n{own_note("1:1", "mihcêt", "max")}"
 }
 
+test "an f-string may still show a glossary word's value, or call the student's function" {
+  source = each(
+    "mihcêt = 3\nf'\{max} \{max.bit_length()} \{x.max()} \{g(max)}'",
+    "pimohtê = g()\nf'\{forward(1)}'",
+    "mihcêt = lambda x: x\nf'\{max(1)}'",
+    "class mihcêt: 0\nf'\{max()}'",
+    "from x import y as mihcêt\nf'\{max(1)}'",
+    "def f(mihcêt): mihcêt\nf'\{max(x)}'",
+  )
+  expect noted(source) == source.replace("mihcêt", "max").replace("pimohtê", "forward")
+}
+
 test "a call is refused if it may come before the variable that stays in Cree" {
   expect noted("def f(x): mihcêt(x)\nmihcêt = f(x)\nmax(mihcêt, 1)")
     == "1:11: error: `mihcêt` could be `max`, or could be your variable. Choose another name for "
