@@ -57,6 +57,11 @@ test "a variable that an f-string calls is refused, if in Cree that would be Pyt
   expect cree_of("def f(len): f'\{len}'\nf'\{len(x)}'") == "def f(akihta): f'\{len}'\nf'\{len(x)}'"
 }
 
+test "a label that a field of its string names stays as written" {
+  expect cree_of("'\{count}'.format(count=count, len=1)")
+    == "'\{count}'.format(count=xcount, akihta=1)"
+}
+
 test "a Python program's own errors are reported" {
   expect cree_of("if x\n  pass") == "1:5: error: expected ':'"
 }

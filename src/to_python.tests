@@ -690,3 +690,9 @@ test "a member that Python looks for keeps its name, or the program is refused" 
   expect convert("{start}class B: xa = 0\nA().xa", words).conversion.converted
     == "{start}class B: {name} = 0\nA().{name}"
 }
+
+test "a label that a field of its string names stays as written" {
+  call = "(\"tânisi \{wîhowin} \{count}\".format"
+  expect noted("wîhowin = \"Mary\"\nmasinaha{call}(wîhowin=wîhowin, akihtâson=2))\n")
+    == "name = \"Mary\"\nprint{call}(wîhowin=name, count=2))\n"
+}
