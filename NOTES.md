@@ -14,8 +14,6 @@
 - **Does `import *` count as importing a name that a function would hide?** It's taken to, since
   rule 9 has no exception. So with one, `def pimohtê` stays in Cree if `forward` is written in Python
   and given no value, even if the student meant their own function.
-- **Should a label that `format` looks up stay in Cree?** `"{akihtâson}".format(akihtâson=3)` gets the
-  label `count`, and stops with a KeyError. Following it would mean reading inside plain strings.
 - **Is a built-in name something else for a word to mean, in a function that updates the word?**
   Python can't reach it from there, so rule 8 decides: after `max = 0` in the same function,
   `mihcêt += 1` is that variable.
@@ -64,6 +62,8 @@
   `[].x`, `a.x` after `a = []`, or `math.x`. Nor is a label in a call of one.
 - A label can't follow its parameter's new spelling if what's called has no name, as in `fs[0](x=1)`,
   or is given the function as its first argument, as in `partial(f, x=1)`. The program is refused.
+- A label that stays as written for a field gets no note, unless it's the glossary's word for a
+  keyword. If it's a phrase or one of Python's keywords, the program has a syntax error.
 - A function that stays in Cree may be a lambda that's assigned to the word. The entry in the other
   script still means Python's. One that's named by a phrase can't stay, so the program is refused.
 - A glossary word that's given a value and never called stays in Cree, if it's in an f-string or the

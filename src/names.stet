@@ -1,5 +1,6 @@
 // Finds what each name refers to, and tells a student's own names from those that mean something
 // outside the program.
+import unicode
 import ./conversion { Conversion }
 import ./order { Reads }
 import ./owners { Owners }
@@ -32,6 +33,7 @@ fn Use.variable(self) -> Variable {
 // the glossary.
 pub type Names {
   pub readonly all: List<Use> = [],
+  pub readonly field_labels: Set<Int>,  // by item, and left out of `all`, since they never change
   pub readonly scopes: List<Scope>,
   pub readonly has_star_import: Bool,
   pub readonly builtins: Set<Text>,
@@ -61,10 +63,14 @@ pub fn Names.of(draft: Conversion, tokens: Tokens, items: [Item]) -> Names {
   if tokens.problem is some(problem) { fail remarks.refusal(problem.offset, problem.message) }
 
   starts = draft.converted_offsets(items.map(item => item.start))
-  found = outline.mentions.map(mention => {
+  var found = outline.mentions.map(mention => {
     item = starts.partition_point(start => start <= mention.offset) - 1
     Use { mention, item, is_translated: items[item].meaning is not none }
   })
+
+  labels = found.filter(use => not use.mention.in_string and use.is_field_label(items))
+  field_labels = Set.of(labels.map(use => use.item))
+  found.retain(use => not use.is_field_label(items))
 
   mixed = mixed_names(found)
   var reads = Reads()
@@ -73,6 +79,7 @@ pub fn Names.of(draft: Conversion, tokens: Tokens, items: [Item]) -> Names {
   }
 
   var names = Names {
+    field_labels,
     scopes: outline.scopes,
     has_star_import: outline.has_star_import,
     builtins: Set.of(Python.builtin_names()),
@@ -84,6 +91,13 @@ pub fn Names.of(draft: Conversion, tokens: Tokens, items: [Item]) -> Names {
   for use in take found { names.add(use) }
   names.updated = names.updated_variables()
   names
+}
+
+// Whether this is a label that a field names as the student wrote it, as in `"{a}".format(a=1)`.
+fn Use.is_field_label(self, items: [Item]) -> Bool {
+  if @mention.fields.is_empty() { return false }
+  written = if @mention.in_string { @mention.name[..] } else { items[@item].text }
+  @mention.fields.has(unicode.nfkc(written))
 }
 
 fn mixed_names(all: [Use]) -> Set<Text> {

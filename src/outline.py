@@ -1,8 +1,11 @@
 """Lists every name in a syntax tree, with its place, its role and its scope."""
 
 import ast
+import contextlib
 import itertools
 import re
+import string
+import unicodedata
 
 from stet import Action, Branch, Mention, Outline, Role, Scope
 
@@ -59,6 +62,27 @@ def owner_and_root(node):
     return last_name(node.value) or literal_type(node.value), getattr(first, "id", None)
 
 
+def fields_filled_by(callee):
+    """`a`, `b` and `c` for `"{a.x} {b:{c}}".format`."""
+    match callee:
+        case ast.Attribute(attr="format", value=ast.Constant(value=str(text))):
+            return fields_in(text)
+        case ast.Attribute(attr="format", value=ast.JoinedStr(values=parts)):
+            return fields_in("".join(part.value for part in parts if isinstance(part, ast.Constant)))
+    return set()
+
+
+def fields_in(text):
+    names, pending = set(), [text]
+    while pending:
+        with contextlib.suppress(ValueError):  # Python reports a bad field when the program runs.
+            for _, field, specification, _ in string.Formatter().parse(pending.pop()):
+                if field is not None:
+                    names.add(unicodedata.normalize("NFKC", re.split(r"[.\[]", field)[0]))
+                    pending.append(specification)
+    return {name for name in names if name.isprintable()}  # A lone surrogate can't be sent as UTF-8.
+
+
 def receiver_of(node):
     """`a` for `def f(a, b)` in a class."""
     if not isinstance(node, FUNCTIONS) or "staticmethod" in map(name_of, getattr(node, "decorator_list", [])):
@@ -103,7 +127,7 @@ class Walk:
 
     def add(
         self, name, role, start, skip=0, action=Action.reads, scope=None, bound_at=None,
-        is_called=False, dotted=None, callee=None, first_argument=None,
+        is_called=False, dotted=None, callee=None, first_argument=None, fields=(),
     ):
         """ast has no place for most names, so `name` is found `skip` words after `start`."""
         in_string = self.string_start is not None
@@ -117,7 +141,7 @@ class Walk:
         owner, root = owner_and_root(dotted)
         mention = Mention(
             name, offset, role, action, scope, self.branch, bound_at, in_string, is_called,
-            owner, root, callee, first_argument,
+            owner, root, callee, first_argument, list(fields),
         )
         self.mentions.append(mention)
 
@@ -196,9 +220,11 @@ class Walk:
 
         called = name_of(callee)
         first = name_of(node.args[0]) if getattr(node, "args", None) else None
+        fields = fields_filled_by(callee)
         for keyword in node.keywords:
             if keyword.arg:
-                self.add(keyword.arg, Role.label, self.start(keyword), dotted=callee, callee=called, first_argument=first)
+                start = self.start(keyword)
+                self.add(keyword.arg, Role.label, start, dotted=callee, callee=called, first_argument=first, fields=fields)
 
     def add_imports(self, node):
         if getattr(node, "module", None):

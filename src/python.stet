@@ -42,6 +42,7 @@ pub data Mention {
   root: Text?,            // and the first, if there are only names and dots before it
   callee: Text?,          // for a label, or a name that's set to a call, the last name called
   first_argument: Text?,  // for a label, the last name of its call's first argument
+  fields: List<Text>,     // for a label in `"{a}".format(…)`, the names in that string, in NFKC
 }
 
 pub fn Mention.binds(self) -> Bool {

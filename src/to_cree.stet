@@ -37,9 +37,11 @@ pub fn convert(source: Str, words: Glossary, script: Script?) -> Outcome {
   tokens = Python.tokens(source)
   items = reading.items_of(source, tokens.items, Glossary())
   var notes = List<Remark>()
-  renamed = new_names(source, items, Names.of(unchanged, tokens, items), words, edit notes)
+  names = Names.of(unchanged, tokens, items)
+  renamed = new_names(source, items, names, words, edit notes)
 
-  cree = Conversion.respelling(source, items, spellings_of(items, renamed, words, script))
+  spellings = spellings_of(items, renamed, names.field_labels, words, script)
+  cree = Conversion.respelling(source, items, spellings)
   cree.check_literals(tokens)
   check_reads_back(cree, Conversion.respelling(source, items, renamed), words)
   Outcome { conversion: cree, notes }
@@ -53,7 +55,13 @@ spec fn is_new_name(fresh: [u8], name: Str, source: Str, words: Glossary) -> Boo
   renaming.is_numbered(fresh, unicode.nfkc(name)) and renaming.is_unused(fresh, source, words)
 }
 
-fn spellings_of(items: [Item], renamed: [Text?], words: Glossary, script: Script?) -> List<Text?> {
+fn spellings_of(
+  items: [Item],
+  renamed: [Text?],
+  field_labels: Set<Int>,
+  words: Glossary,
+  script: Script?,
+) -> List<Text?> {
   // Each item is kept, or gets its new name, or gets the glossary's own spelling of it.
   claim result.size == items.size
   claim every i in 0..items.size {
@@ -61,7 +69,10 @@ fn spellings_of(items: [Item], renamed: [Text?], words: Glossary, script: Script
       or (result[i] is some(spelling) and is_listed(spelling, items[i].text, words))
   }
 
-  List.filled_by(items.size, index => spelling_of(items[index], renamed[index], words, script))
+  List.filled_by(items.size, index => {
+    if field_labels.has(index) { return renamed[index] }
+    spelling_of(items[index], renamed[index], words, script)
+  })
 }
 
 fn spelling_of(item: Item, new_name: Text?, words: Glossary, script: Script?) -> Text? {

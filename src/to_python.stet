@@ -44,10 +44,15 @@ pub fn convert(source: Str, words: Glossary) -> Outcome {
   var own_keywords = keyword_names.find(items)
   var draft = Draft.of(source, tokens, items, own_keywords, words)
 
-  // A keyword that's never given a value was only misplaced, and Python can say so.
+  // A keyword that's never given a value, and fills no field, was only misplaced, and Python can
+  // say so.
   bound = draft.bound_spellings()
-  if own_keywords.any(index => not bound.has(unicode.nfkc(items[index].text))) {
-    own_keywords.retain(index => bound.has(unicode.nfkc(items[index].text)))
+  named = own_keywords.filter(index => {
+    bound.has(unicode.nfkc(items[index].text)) or draft.names.field_labels.has(index)
+  })
+
+  if named.size < own_keywords.size {
+    own_keywords = named
     draft = Draft.of(source, tokens, items, own_keywords, words)
   }
 
@@ -143,6 +148,7 @@ fn Draft.of(
     fail Refusal { remarks: refusal.remarks + notes }
   }
 
+  for index in names.field_labels { spellings[index] = none }
   Draft { items, spellings, names, renamer, notes }
 }
 

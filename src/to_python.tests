@@ -696,3 +696,28 @@ test "a label that a field of its string names stays as written" {
   expect noted("wîhowin = \"Mary\"\nmasinaha{call}(wîhowin=wîhowin, akihtâson=2))\n")
     == "name = \"Mary\"\nprint{call}(wîhowin=name, count=2))\n"
 }
+
+test "a label is translated unless a field of the string that it's passed to names it" {
+  source = each(
+    "'\{\{wîhowin}} \{0.wîhowin} \{x[wîhowin]} wîhowin'.format(wîhowin =1)",
+    "'\{wîhowin}'.format(dict(wîhowin =1)), '\{wîhowin}'.join(wîhowin =1)",
+    "s = '\{wîhowin}'; s.format(wîhowin =1)",
+    "'\{wîhowin \\ud800} } \{'.format(wîhowin =1)",
+  )
+  expect noted(source) == source.replace("wîhowin =", "name =")
+}
+
+test "a field keeps its label in an f-string, after one, and where `format` is in Cree" {
+  words = glossary_file.read("xa = name\nxformat = format")
+  source =
+    each("f\"\{'\{xa}'.format(xa=1)}\"", "f'\{x} \{\{xa}}'.format(xa=1)", "'\{xa}'.xformat(xa=1)")
+  expect convert(source, words).conversion.converted == source.replace("xformat", "format")
+}
+
+test "a label that Python can't take as it's written is refused, if a field names it" {
+  expect python_of("class = 1\n'\{class}'.format(class=class)")
+    .starts_with("2:18: error: invalid syntax")
+  expect convert("'\{xa-xb}'.format(xa-xb=1)", glossary_file.read("xa-xb = name")) fails Refusal {
+    ..,
+  }
+}
