@@ -356,6 +356,19 @@ test "an update gives neither spelling a value of its own" {
   expect bare("class A: count: int; akihtâson: int") == "class A: count_1: int; count: int"
 }
 
+test "a running total at the top level is one name" {
+  source = """
+    sum = 0
+    max = 0
+    for x in [1, 2]:
+        mâmawi += x
+        if x > mihcêt:
+            mihcêt = x
+    print(sum, max)
+    """
+  expect noted(source) == source.replace("mâmawi", "sum").replace("mihcêt", "max")
+}
+
 test "a word that a function updates can't mean anything outside it" {
   expect noted("def f(max): mihcêt += 1; max") == "def f(max): max += 1; max"
   expect noted("akihtâson = 0\ndef f(count): akihtâson += 1")
