@@ -124,12 +124,20 @@ VALUES = [
     "class K:\n    @staticmethod\n    def run(C):\n        return O(C)\nprint(K.run(-1), G(-2))",
 ]
 
-# Beside an `import *`, these still have one thing: P is updated, or W is a method's first parameter.
-STAR_SCENES = [
+# Each way to update P, which has its value as W. The two spellings may be swapped.
+UPDATES = [
     "W = 1\nP += 1\nprint(P, W)",
+    "W = 1\nP = P + 1\nprint(P, W, [P + n for n in [1]])",
     "W = 1\nfor n in [2, 3]:\n    if n > P:\n        P = n\nprint(P, W)",
+    "W = 1\nwhile P < 3:\n    P, n = P + 1, 0\ndef show():\n    print(P, W)\nshow()",
     "W = 1\ndef add():\n    global P\n    P += 1\nadd()\nprint(P, W)",
+    "def run():\n    W = 1\n    P += 1\n    return P, W\nprint(run())",
     "def run():\n    W = 1\n    def add():\n        nonlocal P\n        P += 1\n    add()\n    return P, W\nprint(run())",
+    "class K:\n    W = 1\n    P += 1\n    both = P, W\nprint(K.both)",
+]
+
+# In these, W is a method's first parameter.
+METHODS = [
     "class K:\n    n = 1\n    def get(W):\n        return P.n, (lambda: P.n)()\nprint(K().get())",
     "class K:\n    n = 1\n    def get(W):\n        W = K()\n        return P.n\nprint(K().get())",
     "class K:\n    n = 1\n    def get(W):\n        return P.n\ndef run(C):\n    return O(C)\nprint(K().get(), run(-1))",
@@ -206,8 +214,12 @@ for (python_word, origin), program in itertools.product(ORIGINS, VALUES):
     if "as C" not in program:
         check([origin + re.sub(r"O\(([-\w]+)\)", r'float(f"{O(\1)}")', program)], python_word)
 
-for scene in STAR_SCENES:
+# These have one thing, even where its name is built in, or might have come from an `import *`.
+for scene in UPDATES + METHODS:
     check(["from math import *\n" + scene], "fabs")
+for scene, python_word in itertools.product(UPDATES, ["count", "abs"]):
+    check([scene.translate(str.maketrans("PW", "WP"))], python_word)
+    check([scene], python_word)
 
 for scene, other in zip(STRING_SCENES * 3, chooser.sample(STRING_SCENES * 3, 3 * len(STRING_SCENES))):
     check(["pass", KEEPING_SCENE, scene, other], chooser.choice(["count", "forward"]))
