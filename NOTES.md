@@ -14,9 +14,6 @@
 - **Does `import *` count as importing a name that a function would hide?** It's taken to, since
   rule 9 has no exception. So with one, `def pimohtê` stays in Cree if `forward` is written in Python
   and given no value, even if the student meant their own function.
-- **Is a built-in name something else for a word to mean, in a function that updates the word?**
-  Python can't reach it from there, so rule 8 decides: after `max = 0` in the same function,
-  `mihcêt += 1` is that variable.
 
 ## Rules that must always hold
 1. Converting my program, and converting it back with its saved map, gives me my exact text.
@@ -52,6 +49,9 @@
 - An update gives neither spelling a value of its own. That's `+=` and its like, an assignment under
   `nonlocal`, or one that needs the old value, as in `x = x + 1` or `if n > x: x = n`. Nor does a bare
   annotation, outside a class. `global` and `nonlocal` are about the spelling that they name.
+- A running total is one name the other way round too, as with `mâmawi = 0` and `sum += x`. An update
+  of one function's variable doesn't make the word a total outside that function, and a call after a
+  dot isn't a call of the word.
 - The name in `import x as name` is both an import and the program's value for that spelling. A
   program is refused if an imported name would have to be renamed.
 - A program is refused if a special member, such as `__init__`, would have to be renamed.

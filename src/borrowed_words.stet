@@ -14,7 +14,9 @@ pub fn find(names: Names, items: [Item]) -> List<Int> {
     if mention.in_string {
       in_strings.add(mention.name)
     } else if not use.is_translated and not names.is_own(use) {
-      is_builtin = mention.role == :variable and names.builtins.has(mention.name)
+      is_builtin = mention.role == :variable
+        and names.builtins.has(mention.name)
+        and not names.is_running_total(use)
       if (is_builtin and not mention.binds() and names.sees_builtins(use))
           or mention.action == :imports {
         used_in_python.add(mention.name)

@@ -74,7 +74,9 @@ spec fn sees(names: Names, word: Use, own: Use) -> Bool {
 spec fn has_other_meaning(names: Names, word: Use) -> Bool {
   require word.mention.scope < names.scopes.size
 
-  (names.builtins.has(word.mention.name) and names.sees_builtins(word))
+  (names.builtins.has(word.mention.name)
+      and names.sees_builtins(word)
+      and not names.is_running_total(word))
     or (names.import_seen_by(word) is some(seen)
       and not (names.is_own(seen) and names.home_of(seen) == names.own_home_of(word)))
     or names.home_of(word) is not none
@@ -173,7 +175,9 @@ fn is_joined(names: Names, word: Use) -> Bool {
 fn has_other_value(names: Names, word: Use) -> Bool {
   names.has_star_import
     or names.home_of(word) is not none
-    or (names.builtins.has(word.mention.name) and names.sees_builtins(word))
+    or (names.builtins.has(word.mention.name)
+      and names.sees_builtins(word)
+      and not names.is_running_total(word))
 }
 
 // `import x as name` is the program's own value for that name, which a word may mean too.

@@ -116,6 +116,7 @@ fn check_calls(names: Names, items: [Item], kept: [Use]) {
 // - Against a call in an f-string, only a variable or a parameter counts.
 // - Against any other use of a name after `as`, only a function or a class does.
 // - A module's variable doesn't count against a name that's only used before it's set.
+// - No variable counts against a built-in name that's only its own running total.
 // - A variable counts against what `import *` may bring if that spelling is never set or updated,
 //   unless it's a method's first parameter.
 spec fn would_hide(names: Names, definition: Use, outside: Use, searched: [Int]) -> Bool {
@@ -134,7 +135,7 @@ spec fn would_hide(names: Names, definition: Use, outside: Use, searched: [Int])
         and order.always_precedes(outside.mention, definition.mention))
     } else {
       (outside.mention.in_string or not names.is_own(outside))
-        and (names.builtins.has(outside.mention.name)
+        and ((names.builtins.has(outside.mention.name) and not names.is_running_total(outside))
           or names.import_seen_by(outside) is not none
           or (names.has_star_import
             and not names.is_set_or_updated(outside)
@@ -287,7 +288,8 @@ fn is_hidden_by(names: Names, outside: Use, definitions: [Use], scope: Int) -> B
   // The name in `import x as name` can be renamed, unless it's in a string.
   mention = outside.mention
   is_fixed = mention.in_string or not names.is_own(outside)
-  is_known = names.builtins.has(mention.name) or names.import_seen_by(outside) is not none
+  is_builtin = names.builtins.has(mention.name) and not names.is_running_total(outside)
+  is_known = is_builtin or names.import_seen_by(outside) is not none
   is_from_star = names.has_star_import
     and not names.is_set_or_updated(outside)
     and names.scopes[scope].receiver != mention.name

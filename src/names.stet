@@ -43,6 +43,7 @@ pub type Names {
   values: Map<Variable, List<Mention>> = Map(),  // those given one, and where if they're mixed
   locals: Set<Variable> = Set(),  // bound in a function that doesn't declare it
   updated: Set<Variable> = Set(),  // searched by an update for a value in the other spelling
+  called: Set<(Text, Bool)> = Set(),  // each name, and whether it's under a glossary word
   declared: Map<Variable, Action> = Map(),
   imports: Map<(Text, Int), Use> = Map(),       // by name and scope
   own_parameters: Map<Text, Set<Int>> = Map(),  // each with the functions that have it
@@ -114,7 +115,9 @@ fn Names.add(edit self, take use: Use) {
   claim @scopes == old @scopes
 
   match use.mention.action {
-    :reads => {}
+    :reads => if use.mention.is_called and use.mention.role == :variable {
+      @called.add((use.mention.name, use.is_translated))
+    }
     :declares_global | :declares_nonlocal => @declared[use.variable()] = use.mention.action
     :assigns | :defines | :updates | :annotates | :imports => {
       use.gives_value = not @is_update(use) and (use.is_translated or use.mention.role != :imported)
@@ -338,6 +341,17 @@ pub fn Names.is_set_or_updated(self, use: Use) -> Bool {
   claim terminates
 
   @look_from(use.variable(), at => @values.has(at) or @updated.has(at)) is not none
+}
+
+// Whether the use's spelling is never called, and updates a value that the other spelling was
+// given. It then means that value, even if it's also a built-in name.
+pub fn Names.is_running_total(self, use: Use) -> Bool {
+  require use.mention.scope < @scopes.size
+  claim never panics
+  claim terminates
+
+  not @called.has((use.mention.name, use.is_translated))
+    and @look_from(use.variable(), at => @updated.has(at)) is not none
 }
 
 // Whether the use refers to something that the student named, so that it's theirs to rename.

@@ -369,6 +369,18 @@ test "a running total at the top level is one name" {
   expect noted(source) == source.replace("mâmawi", "sum").replace("mihcêt", "max")
 }
 
+test "a word is still the built-in name if it's called, or isn't updated within its reach" {
+  source = each(
+    "max = 0\nmihcêt = mihcêt(max, 1)",
+    "max = 0\nmihcêt: int\nmap(mihcêt, x)",
+    "max = 0\nx.mihcêt += 1\nmap(mihcêt, x)",
+  )
+  expect bare(source) == source.replace("max", "max_1").replace("mihcêt", "max")
+  expect bare("def f(max): mihcêt += 1\nmax = map(mihcêt, x)")
+    == "def f(max): max += 1\nmax_1 = map(max, x)"
+  expect noted("max = 0\nmihcêt += x.mihcêt()") == "max = 0\nmax += x.max()"
+}
+
 test "a word that a function updates can't mean anything outside it" {
   expect noted("def f(max): mihcêt += 1; max") == "def f(max): max += 1; max"
   expect noted("akihtâson = 0\ndef f(count): akihtâson += 1")
