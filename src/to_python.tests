@@ -477,6 +477,26 @@ test "an attribute is spelled as its class's member is, and is refused if the cl
     == "class A: count_1 = count = 0\nx.count_1 = x.count"
 }
 
+fn guessed_owner(place: Str, name: Str) -> Text {
+  "{place}: error: your member `{name}` clashes with the glossary, but this could be something "
+    + "else's. The member needs another name"
+}
+
+test "a renamed member's owner isn't guessed" {
+  expect noted("""
+    class Atim:
+        def __init__(self):
+            self.count = 1
+            self.akihtâson = 2
+
+    def ones(x):
+        return x.count(1)
+
+    masinaha(ones([1, 1]))
+    """)
+    == guessed_owner("7:14", "count")
+}
+
 test "a list's or a string's own method isn't renamed with the student's member" {
   (start, renamed) = ("class A: count = akihtâson = 0\n", "class A: count_1 = count = 0\n")
   rest = each(
