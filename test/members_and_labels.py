@@ -2,7 +2,8 @@
 """Runs programs in which a student's member or parameter is respelled.
 
 Each reason to respell one is tried with each way to reach a module's of that name, and with each
-way to pass the student's a value. E is either spelling.
+way to pass the student's a value. E is either spelling. Where the text doesn't show whose a renamed
+name is, the program has to be refused at that word, which is marked with a dollar sign.
 """
 
 import itertools
@@ -12,6 +13,7 @@ import subprocess
 import sys
 
 HELPER = "max = 7\nclass Thing:\n    max = 7\ndef show(max):\n    return max\n"
+HELPER += "class Base:\n    def run(self):\n        return self.max()\n"
 
 # Each of these prints 1. The student's name gets a number, or stays in Cree.
 TO_PYTHON = [
@@ -35,6 +37,41 @@ OUTSIDE = [
     "from helper import Thing\nprint(Thing.E)",
     "def run():\n    import helper\n    print(helper.E)\nrun()",
     "import helper\nprint(helper.show(E=7))",
+]
+
+# The ways for a member N to get a number, with the command that gives it one.
+RENAMED = [
+    ("to-python", "max", "class K:\n    max, mihcêt = 3, 2"),
+    ("to-python", "max", "class K:\n    def __init__(self):\n        self.max, self.mihcêt = 3, 2"),
+    ("to-python", "max", "class K:\n    max = 1\ndef f(max):\n    return mihcêt(max, 0)\nf(max=1)"),
+    ("to-cree", "mihcêt", "class K:\n    mihcêt = 1"),
+]
+
+# In these, N may belong to something from outside the program.
+UNTOLD = [
+    "def get(x):\n    return x.$N",
+    "def put(x):\n    x.$N = 1",
+    "from helper import Thing\nx = Thing()\nx.$N",
+    "from helper import *\nThing.$N",
+    "x = K()\nx = open('helper.py')\nx.$N",
+    "[K()][0].$N",
+    "from helper import Thing\nclass Mine(Thing):\n    def get(self):\n        return self.$N",
+    "from helper import Base\nclass Mine(Base):\n    def $N(self): pass",
+    "from helper import Base\nclass Base(Base):\n    def $N(self): pass",
+    "from helper import *\nclass Base(Base):\n    async def $N(self): pass",
+    "import helper\nclass Base: pass\nclass Mine(helper.Base):\n    $N = lambda self: 1",
+    "class Mine(list[int]):\n    def $N(self): pass",
+    "class Middle(dict): pass\nclass Mine(Middle):\n    def $N(self): pass",
+    "class Part:\n    def $N(self): pass\nclass Mine(Part, dict): pass",
+]
+
+# In these it's the student's, and each prints 1.
+TOLD = [
+    "class Mine(object):\n    def N(self):\n        return 1\nprint(Mine().N())",
+    "class Top: pass\nclass Mine(Top):\n    def N(self):\n        return 1\nx = Mine()\nprint(x.N())",
+    "class Top:\n    def get(self):\n        return self.N\nclass Mine(Top):\n    N = 1\nprint(Mine().get())",
+    "class Mine(dict):\n    N = 1\nprint(Mine.N)",
+    "class Mine:\n    N = 1\nmatch Mine():\n    case Mine(N=x):\n        print(x)",
 ]
 
 # A function's parameter and its body, and whether the parameter is respelled. Each returns 1 for 1.
@@ -71,6 +108,14 @@ def check_prints(source, expected):
     assert run.stdout == expected, f"{source}\n\n{result.stdout}\n\n{run.stdout}{run.stderr}"
 
 
+def check_refused(command, marked):
+    before = marked[: marked.index("$")].split("\n")
+    result = convert(command, marked.replace("$", ""))
+    start = f"program:{len(before)}:{len(before[-1]) + 1}: error: "
+    is_refused = result.returncode == 1 and result.stderr.startswith(start) and "needs another name" in result.stderr
+    assert is_refused, f"{marked}\n\n{result.stdout}{result.stderr}"
+
+
 pathlib.Path("words").write_text("mihcêt = max\n", encoding="utf-8")
 pathlib.Path("helper.py").write_text(HELPER)
 for own, outside, spelling in itertools.product(TO_PYTHON, OUTSIDE, ["max", "mihcêt"]):
@@ -82,6 +127,13 @@ for own, outside in itertools.product(TO_CREE, OUTSIDE):
     result = convert("to-cree", source)
     assert result.returncode == 1 and "it comes from outside the program" in result.stderr, f"{source}\n\n{result.stdout}"
 
+for command, name, own in RENAMED:
+    for rest in UNTOLD:
+        check_refused(command, f"{own}\n{rest.replace('N', name)}")
+    for rest in TOLD:
+        source = f"{own}\n{rest.replace('N', name)}"
+        check_prints(source if command == "to-python" else convert(command, source).stdout, "1\n")
+
 for (parameter, body, is_respelled), (call, is_followed) in itertools.product(FUNCTIONS, CALLS):
     *start, last = call.replace("E", parameter).split("\n")
     source = "\n".join([f"def show({parameter}):\n    return {body}", *start, f"print({last})"])
@@ -91,3 +143,8 @@ for (parameter, body, is_respelled), (call, is_followed) in itertools.product(FU
         result = convert("to-python", source)
         message = f"error: `{parameter}` would have nothing to refer to"
         assert result.returncode == 1 and message in result.stderr, f"{source}\n\n{result.stdout}"
+
+# It's no better that the label would still find a parameter, or a field.
+for call in (call for call, is_followed in CALLS if not is_followed):
+    for start in "def show(max, mihcêt=2): 0", "class show:\n    max: int\n    mihcêt: int = 2":
+        check_refused("to-python", f"{start}\n{call.replace('E', '$max')}")
