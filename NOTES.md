@@ -6,11 +6,6 @@
   run isn't followed. So a function that uses `akihtâson` for `count`, and is called before the
   program gives `akihtâson` a value of its own, stops with a NameError. So does a loop that needs
   the value on its first pass, in an `if` or an inner loop. Both break rule 8.
-- **Whose is `x.count`, if the class of `x` can't be told?** Where a class's own `count` is renamed,
-  it's taken to be that one, and is renamed too. That breaks rule 5 if `x` is a list that came in as
-  an argument, or an object from a module's class, as after `x = Turtle()`. A renamed method also stops
-  overriding such a class's. And a label in `fs[0](count=1)` passes if any function still takes it.
-  Refusing would keep the rule, but would turn away programs that work today.
 - **Does `import *` count as importing a name that a function would hide?** It's taken to, since
   rule 9 has no exception. So with one, `def pimohtê` stays in Cree if `forward` is written in Python
   and given no value, even if the student meant their own function.
@@ -61,7 +56,11 @@
   a string, a collection or an import is never taken for the student's, where that's plain, as in
   `[].x`, `a.x` after `a = []`, or `math.x`. Nor is a label in a call of one.
 - A label can't follow its parameter's new spelling if what's called has no name, as in `fs[0](x=1)`,
-  or is given the function as its first argument, as in `partial(f, x=1)`. The program is refused.
+  or is given the function as its first argument, as in `partial(f, x=1)`. The program is refused,
+  even if the label would find another parameter. That goes for a class's field too.
+- A base class is from outside the program unless it's `object` or plainly one of the program's
+  classes. A class that inherits from one, or is mixed with one, can't have a renamed method, and its
+  `self.x` can't be told unless the program gives that class an `x`.
 - A label that stays as written for a field gets no note, unless it's the glossary's word for a
   keyword. If it's a phrase or one of Python's keywords, the program has a syntax error.
 - A function that stays in Cree may be a lambda that's assigned to the word. The entry in the other

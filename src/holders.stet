@@ -93,6 +93,36 @@ fn Holders.lineage(self, names: Names, scope: Int) -> List<Int> {
   found
 }
 
+// The classes that have a base from outside the program, at any remove, and those that they inherit
+// from.
+pub fn Holders.classes_with_outside_members(self, names: Names) -> Set<Int> {
+  var found = Set<Int>()
+  for class, scope in names.scopes {
+    if not scope.is_class { continue }
+    lineage = @lineage(names, class)
+    if lineage.any(each => @has_outside_base(names, each)) { found.extend(lineage) }
+  }
+
+  found
+}
+
+// Every class has `object` as a base, whether or not it says so.
+fn Holders.has_outside_base(self, names: Names, class: Int) -> Bool {
+  names.scopes[class].base_roots.any(root => {
+    name = root else return true
+    is_own = @classes_named(names, name).any(other => other != class)
+    names.owners.imported.has(name) or not (is_own or name == "object")
+  })
+}
+
+// Whether an attribute's class is known, and either has that member or has none from outside.
+pub fn Holders.is_own_member(self, names: Names, attribute: Use, extending: Set<Int>) -> Bool {
+  classes = @classes_of(names, attribute)
+  not classes.is_empty() and classes.all(class => {
+    not extending.has(class) or @holder_at(names, attribute.mention.name, class) is not none
+  })
+}
+
 fn Holders.holder_at(self, names: Names, name: Text, scope: Int) -> Holder? {
   parts = @lineage(names, scope).filter_map(each => @by_scope.get((name, each)))
   Holder {

@@ -18,6 +18,11 @@ pub data Use {
   gives_value: Bool = false,  // to this spelling, and not just to the name
 }
 
+// `spellings` has what's written in place of each item.
+pub fn Use.written_name(self, spellings: [Text?]) -> Str {
+  if spellings[@item] is some(spelling) { spelling } else { @mention.name }
+}
+
 // A name in one scope, either as the student spelled it or under a word from the glossary.
 data Variable { name: Text, is_translated: Bool, scope: Int }
 

@@ -52,14 +52,18 @@ def literal_type(node):
     return "str" if is_string else LITERAL_TYPES.get(type(node))
 
 
+def root_of(node):
+    """`a` for `a` or `a.b.c`."""
+    while isinstance(node, ast.Attribute):
+        node = node.value
+    return getattr(node, "id", None)
+
+
 def owner_and_root(node):
     """`b` and `a` for `a.b.c`, and only `b` for `a.b().c`."""
     if not isinstance(node, ast.Attribute):
         return None, None
-    first = node
-    while isinstance(first, ast.Attribute):
-        first = first.value
-    return last_name(node.value) or literal_type(node.value), getattr(first, "id", None)
+    return last_name(node.value) or literal_type(node.value), root_of(node)
 
 
 def fields_filled_by(callee):
@@ -112,7 +116,7 @@ class Walk:
     def __init__(self, program):
         self.program = program
         self.pending, self.mentions = [], []
-        self.scopes = [Scope(None, False, None, [], None)]
+        self.scopes = [Scope(None, False, None, [], [], None)]
         self.comprehensions, self.has_star_import = set(), False
         self.target_actions = {}  # for each target that does other than assign
         self.called = set()
@@ -215,7 +219,7 @@ class Walk:
         if isinstance(node, ast.MatchClass):
             before = [node.cls, *node.patterns][-1:] + node.kwd_patterns
             for name, previous in zip(node.kwd_attrs, before):
-                self.add(name, Role.attribute, self.end(previous))
+                self.add(name, Role.attribute, self.end(previous), dotted=ast.Attribute(node.cls, name))
             return
 
         called = name_of(callee)
@@ -250,8 +254,10 @@ class Walk:
 
     def new_scope(self, node):
         bases = [name for name in map(last_name, getattr(node, "bases", [])) if name]
+        roots = [root_of(base) for base in getattr(node, "bases", [])]
         receiver = receiver_of(node) if self.scopes[self.scope].is_class else None
-        self.scopes.append(Scope(self.scope, isinstance(node, ast.ClassDef), getattr(node, "name", None), bases, receiver))
+        is_class, name = isinstance(node, ast.ClassDef), getattr(node, "name", None)
+        self.scopes.append(Scope(self.scope, is_class, name, bases, roots, receiver))
         return len(self.scopes) - 1
 
     def push_children(self, node):

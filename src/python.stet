@@ -27,7 +27,7 @@ pub type Action =
 pub data Branch { end: Size, loop_end: Size }
 
 // In `owner` and `callee`, a literal such as `[]` counts as a call of its type. A label has the
-// `owner` and the `root` of the method that's called.
+// `owner` and the `root` of the method that's called, and the `x` in `case A(x=1)` counts as `A.x`.
 pub data Mention {
   name: Text,    // in NFKC
   offset: Size,  // of the name, or of the f-string that it's in
@@ -52,9 +52,10 @@ pub fn Mention.binds(self) -> Bool {
 pub data Scope {
   parent: Size?,
   is_class: Bool,
-  name: Text?,        // a function's or a class's
-  bases: List<Text>,  // the last name of each base class
-  receiver: Text?,    // a method's first parameter, unless the method is static
+  name: Text?,              // a function's or a class's
+  bases: List<Text>,        // the last name of each base class
+  base_roots: List<Text?>,  // and the first, if it has only names and dots
+  receiver: Text?,          // a method's first parameter, unless the method is static
 }
 
 // The mentions are in the text's order. The first scope is the module's.

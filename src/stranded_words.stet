@@ -15,13 +15,13 @@ pub fn check(names: Names, items: [Item], spellings: [Text?], words: Glossary) {
   var split = Set<Text>()  // the names that aren't written in Python's spelling throughout
   for use in names.all {
     name = merged_name(use, words)
-    if name != written_name(use, spellings) { split.add(name) }
+    if name != use.written_name(spellings) { split.add(name) }
   }
 
   if split.is_empty() { return }
   uses = names.all.filter(use => split.has(merged_name(use, words)))
   merged = Reading.of(names, uses.map(use => respelled(use, merged_name(use, words))))
-  written = Reading.of(names, uses.map(use => respelled(use, written_name(use, spellings))))
+  written = Reading.of(names, uses.map(use => respelled(use, use.written_name(spellings))))
   for index, use in uses {
     if merged.lookup(names, index) == :own_value and written.lookup(names, index) == :nothing {
       item = items[use.item]
@@ -37,10 +37,6 @@ pub fn check(names: Names, items: [Item], spellings: [Text?], words: Glossary) {
 
 fn merged_name(use: Use, words: Glossary) -> Str {
   if words.by_key.get(use.mention.name) is some(entry) { entry.python } else { use.mention.name }
-}
-
-fn written_name(use: Use, spellings: [Text?]) -> Str {
-  if spellings[use.item] is some(spelling) { spelling } else { use.mention.name }
 }
 
 // In a class's body, `x += 1` reads a variable from outside and makes a member of it.

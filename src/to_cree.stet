@@ -3,6 +3,7 @@ import unicode
 import ./changes
 import ./conversion { Conversion, Outcome }
 import ./glossary { Glossary, Script }
+import ./guesses
 import ./names { Names }
 import ./python { Python }
 import ./reading { Item }
@@ -23,6 +24,9 @@ pub fn convert(source: Str, words: Glossary, script: Script?) -> Outcome {
     any check_reads_back(checked, _, _) returned _ { checked == result.conversion }
   }
 
+  // Nor unless it has been checked for guesses.
+  claim if succeeds { guesses.check returned _ }
+
   // **No word is invented.** Each change writes the glossary's own spelling of the word that it
   // replaces, or gives that word a number that makes it unlike every other.
   claim if succeeds {
@@ -39,6 +43,7 @@ pub fn convert(source: Str, words: Glossary, script: Script?) -> Outcome {
   var notes = List<Remark>()
   names = Names.of(unchanged, tokens, items)
   renamed = new_names(source, items, names, words, edit notes)
+  guesses.check(names, items, renamed)
 
   spellings = spellings_of(items, renamed, names.field_labels, words, script)
   cree = Conversion.respelling(source, items, spellings)

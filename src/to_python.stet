@@ -4,6 +4,7 @@ import ./borrowed_words
 import ./clashes
 import ./conversion { Conversion, Outcome }
 import ./glossary { Glossary }
+import ./guesses
 import ./hiding_definitions
 import ./keyword_names
 import ./misreadings
@@ -22,12 +23,13 @@ pub fn convert(source: Str, words: Glossary) -> Outcome {
     conversion.have_same_literals(source, result.conversion.converted)
   }
 
-  // Nor unless it compiles, and has been checked for words with nothing to refer to.
+  // Nor unless it compiles, and has been checked for words with nothing to refer to, and for
+  // guesses.
   claim if succeeds {
     any Python.first_problem(text) returned none { text == result.conversion.converted }
   }
 
-  claim if succeeds { stranded_words.check returned _ }
+  claim if succeeds { stranded_words.check returned _ and guesses.check returned _ }
 
   // Each change writes the meaning that was found for a word, or a name that's unlike every other.
   claim if succeeds {
@@ -78,6 +80,7 @@ pub fn convert(source: Str, words: Glossary) -> Outcome {
   if python.syntax_error() is some(error) { fail Refusal { remarks: [error] + draft.notes } }
   python.check_literals(tokens)
   stranded_words.check(draft.names, draft.items, draft.spellings, words)
+  guesses.check(draft.names, draft.items, draft.spellings)
   Outcome { conversion: python, notes: draft.notes.sorted_by(note => note.offset) }
 }
 

@@ -123,8 +123,10 @@ test "a parameter's labels are renamed with it, but not those of other people's 
 }
 
 test "one class's two members stay apart, and two classes may share a method" {
-  expect python_of("class A:\n def f(s, count): s.count, s.xcount = count, 0\nA().f(count=a.count)")
-    == "class A:\n def f(s, count_1): s.count_1, s.count = count_1, 0\nA().f(count_1=a.count_1)"
+  expect python_of(
+    "class A:\n def f(self, count): self.count, self.xcount = count, 0\nA().f(count=A().count)"
+  )
+    == "class A:\n def f(self, count_1): self.count_1, self.count = count_1, 0\nA().f(count_1=A().count_1)"
   expect python_of("class A: count = 1\nclass B: xcount = 2")
     == "class A: count = 1\nclass B: count = 2"
 }
@@ -430,7 +432,7 @@ test "an assignment that may come before every read gives a value of its own" {
     "akihtâson if (akihtâson := x) else 0",
     "x = [akihtâson for akihtâson in y]",
     "akihtâson: int\nakihtâson = 1",
-    "s.count = 0; s.akihtâson = x.akihtâson",
+    "class s: 0\ns.count = 0; s.akihtâson = x.akihtâson",
   )
   expect bare("count = 0\n{rest}")
     == "count_1 = 0\n{rest.replace("count", "count_1").replace("akihtâson", "count")}"
@@ -464,8 +466,8 @@ test "a parameter's clash doesn't rename a member that a glossary word may mean"
 test "an attribute is spelled as its class's member is, and is refused if the class isn't known" {
   classes = "class A: count = akihtâson = 0\nclass B: count = 0\n"
   renamed = "class A: count_1 = count = 0\nclass B: count_1 = 0\n"
-  expect bare("{classes}a = A(); b = B(); a.akihtâson, b.akihtâson, B.akihtâson, x.count")
-    == "{renamed}a = A(); b = B(); a.count, b.count_1, B.count_1, x.count_1"
+  expect bare("{classes}a = A(); b = B(); a.akihtâson, b.akihtâson, B.akihtâson, a.count")
+    == "{renamed}a = A(); b = B(); a.count, b.count_1, B.count_1, a.count_1"
   expect bare("{classes}class C(A):\n def f(self): self.count = niya.akihtâson")
     == "{renamed}class C(A):\n def f(self): self.count_1 = self.count"
   expect noted(
@@ -473,8 +475,9 @@ test "an attribute is spelled as its class's member is, and is refused if the cl
   )
     == "4:3: error: your name `count` has to change in one function or class and not in another, "
       + "and this could belong to either. Choose another name"
-  expect bare("class A: count = akihtâson = 0\nx.count = x.akihtâson")
-    == "class A: count_1 = count = 0\nx.count_1 = x.count"
+  expect noted("{classes}x.count") == guessed_owner("3:3", "count")
+  expect bare("class A: count = akihtâson = 0\nA.count = x.akihtâson")
+    == "class A: count_1 = count = 0\nA.count_1 = x.count"
 }
 
 fn guessed_owner(place: Str, name: Str) -> Text {
@@ -513,16 +516,34 @@ test "a module's own member isn't renamed with the student's" {
 }
 
 test "an imported name that may lead to the student's object isn't taken for a module" {
-  (start, renamed) = ("class A: count = akihtâson = 0\n", "class A: count_1 = count = 0\n")
-  rest =
-    "import m\n" + each("m.f(A).count", "m.a[0].count", "m.a = A; m.a.count", "def f(m): m.count")
-  expect bare(start + rest) == renamed + rest.replace("count", "count_1")
+  rest = each("m.f(A).count", "m.a[0].count", "m.a = A; m.a.count", "def f(m): m.count")
+  expect noted("class A: count = akihtâson = 0\nimport m\n{rest}")
+    == guessed_owner("3:{rest.size - "count".size + 1}", "count")
 }
 
 test "an owner that may be the student's object isn't taken for a list" {
-  (start, renamed) = ("class A: count = akihtâson = 0\n", "class A: count_1 = count = 0\n")
   rest = each("a = []; a = A(); a.count", "a, b = [A(), 1]; a.count", "list = A; list().count")
-  expect bare(start + rest) == renamed + rest.replace("count", "count_1")
+  expect noted("class A: count = akihtâson = 0\n{rest}")
+    == guessed_owner("2:{rest.size - "count".size + 1}", "count")
+}
+
+test "nothing is refused for a guess where no spelling depends on it" {
+  expect bare("count = akihtâson = 0\nx.count, fs[0](count=1)\nclass A(list):\n def count(s): 0")
+    == "count_1 = count = 0\nx.count, fs[0](count=1)\nclass A(list):\n def count(s): 0"
+  expect bare("def f(count, akihtâson): x.count\nfs[0](akihtâson=1)")
+    == "def f(count_1, count): x.count\nfs[0](count=1)"
+  expect bare("def f(class): x.class\nx.class = fs[0](class=1)")
+    == "def f(class_1): x.class_1\nx.class_1 = fs[0](class_1=1)"
+}
+
+test "a label that can't be followed is refused in an f-string, or if its parameter stays in Cree" {
+  (source, place) = each(
+    ("def f(count, akihtâson): 0\nf'\{fs[0](count=1)}'", "2:1: error: your parameter `count`"),
+    ("def f(mihcêt, max=0): f'\{mihcêt}'\nfs[0](mihcêt=1)", "2:7: error: your parameter `mihcêt`"),
+  )
+  expect noted(source)
+    == "{place} clashes with the glossary, but this label could be for another function. "
+      + "The parameter needs another name"
 }
 
 fn own_note(place: Str, word: Str, python: Str) -> Text {
