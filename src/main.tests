@@ -89,6 +89,17 @@ test "a map never replaces another file of the same run, nor is it replaced" wit
   })
 }
 
+test "a conversion into a missing folder leaves the last one's map" with scenarios {
+  with_tool(() => {
+    expect run_command(save) == CommandResult {}
+    write_file("other", "masinaha(1)\n")
+    stderr = "cree-bridge: \"missing/out\": no such file or folder\n"
+    expect run_command("to-python other -g words -o missing/out --save-map map")
+      == CommandResult { exit_code: 2, stderr }
+    expect run_command("restore out map") == CommandResult { stdout: cree }
+  })
+}
+
 test "two conversions of one program can run at once" with scenarios {
   with_tool(() => check_concurrent(save, save, reads: ["restore out map"]))
 }
