@@ -1,5 +1,7 @@
 // These tests run the real main on a simulated machine.
-import server/scenarios { CommandResult, check_concurrent, read_file, run_command, write_file }
+import server/scenarios {
+  CommandResult, check_concurrent, main_host, read_file, run_command, write_file,
+}
 import ./helpers { sample_text }
 
 const cree = "ᑮᐢᐱᐣ x:  # ᑮᐢᐱᐣ\r\n\tmasinaha('ᑖᐻ', namôya  kîkway)"
@@ -97,6 +99,61 @@ test "a conversion into a missing folder leaves the last one's map" with scenari
     expect run_command("to-python other -g words -o missing/out --save-map map")
       == CommandResult { exit_code: 2, stderr }
     expect run_command("restore out map") == CommandResult { stdout: cree }
+  })
+}
+
+// Converts a second program over the first one's files, once `set_up` has put a fault in the way.
+// Returns whether that failed.
+fn check_both_or_neither(options: Str, set_up: fn()) -> Bool {
+  expect run_command(save) == CommandResult {}
+  write_file("other", "masinaha(1)\n".repeat(20))
+  earlier = (read_file("out"), read_file("map"))
+  set_up()
+  result = run_command("to-python other -g words {options}")
+  main_host().edit_disk(disk => { disk.failing_calls = [] })
+  if result.exit_code == 0 {
+    expect run_command("restore out map").stdout == read_file("other")
+    return false
+  }
+
+  expect result.exit_code == 2 and result.stdout == ""
+  expect (read_file("out"), read_file("map")) == earlier
+  true
+}
+
+test "if either file can't be opened, both are left as they were" with scenarios {
+  options = each("-o BAD --save-map map", "-o out --save-map BAD", "--save-map BAD")
+  bad = each("missing/x", "folder", "lesson/x", "locked")
+  with_tool(() => {
+    expect check_both_or_neither(options.replace("BAD", bad), () => {
+      write_file("folder/x", "")
+      write_file("locked", "")
+      main_host().edit_disk(disk => { disk.denied = ["locked"] })
+    })
+  })
+}
+
+test "both files are saved or neither is, whichever call to the disk fails" with scenarios {
+  call = each(0..=max_calls)
+  with_tool(() => {
+    has_failed = check_both_or_neither("-o out --save-map map", () => {
+      main_host().edit_disk(disk => { disk.failing_calls = [call] })
+    })
+
+    expect not has_failed or call < max_calls
+  })
+}
+
+const max_calls = 100
+
+test "both files are saved or neither is, wherever the disk fills" with scenarios {
+  room = each(0..15) * 100
+  with_tool(() => {
+    has_failed = check_both_or_neither("-o out --save-map map", () => {
+      main_host().edit_disk(disk => { disk.free_bytes = room })
+    })
+
+    expect has_failed or room > 500
   })
 }
 
