@@ -22,6 +22,7 @@
    limit on `import *` is the one exception.
 9. A function that I define under a Cree word never takes over a built-in or imported name that I
    wrote in Python, outside a string.
+10. A conversion that fails never costs me the map of an earlier one.
 
 ## Other rules
 - Files are UTF-8. A byte-order mark and the kind of line ends are kept. A Python version whose
@@ -82,4 +83,5 @@
 - Names that a program looks up by a string, as with `getattr` or `eval`, aren't followed.
 - Only a program's first error is reported, in Python's English, and nothing is written. A column
   counts characters as a reader sees them.
-- An existing output or map is replaced. The map is written first.
+- An existing output or map is replaced, the map last, unless it's a pipe or a device. A failure
+  after the output is written puts back what both files held, but may leave a new file or printed text.

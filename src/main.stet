@@ -1,7 +1,7 @@
 // The command line, and all of the reading and writing.
 import cli
 import io
-import ./conversion { Outcome }
+import ./conversion { Conversion, Outcome }
 import ./glossary { Glossary, Script }
 import ./glossary_file
 import ./remarks { Refusal, Remark }
@@ -18,17 +18,8 @@ claim before io.save_or_print(out, _) {
   }
 }
 
-// **Nor is one output written over another.** Two names may lead to one file only once it exists,
-// as through a link, so the system is asked after the first is saved.
-claim before io.save_or_print(out, _) {
-  after io.save_or_print(earlier, _) returned _ {
-    if out is some(written) and earlier is some(saved) {
-      io.is_same_file(written, saved) returned false
-    }
-  }
-}
-
 claim never uses files except [files.read, io.save_or_print]
+claim never uses io.save_or_print except [save_conversion, restore]
 
 // Converts classroom programs between a community's Cree vocabulary and ordinary Python.
 type Command =
@@ -130,13 +121,68 @@ fn convert(
   outcome = translate(input.text, words) catch refusal { fail input.refuse(refusal) }
   input.print(outcome.notes)
 
-  // The map goes first, so that a converted file is never left without one.
-  if options.save_map is some(file) {
-    io.save_or_print(file.path(), add => add(saved_map.encode(outcome.conversion)))
-    check_apart(options.out, [file])  // A link may lead to the map, now that it exists.
+  save_conversion(outcome.conversion, options.out, options.save_map)
+}
+
+// Saves both files, or leaves the earlier ones. The map is begun first, so that most of its faults
+// show before there's any output, and takes the earlier one's place last.
+fn save_conversion(done: Conversion, out: cli.File?, map: cli.File?) {
+  claim if succeeds {
+    save_output(_, out, map, _) returned _ and put_back never called
   }
 
-  io.save_or_print(options.out?.path(), add => add(outcome.conversion.converted))
+  // A save may fail after it has replaced its file, which then has to be put back.
+  (earlier_output, earlier_map) = (contents_of(out), contents_of(map))
+  var is_output_at_risk = false, is_map_at_risk = false
+  (if map is some(file) and (io.stat(file.path())?.kind else :file) == :file {
+    io.save_or_print(file.path(), add => {
+      add(saved_map.encode(done))
+      save_output(done, out, map, edit is_output_at_risk)
+      is_map_at_risk = true
+    })
+  } else {
+    // A pipe has no earlier map to lose, and its reader may wait for all of this one.
+    if map is some(pipe) {
+      io.save_or_print(pipe.path(), add => add(saved_map.encode(done)))
+    }
+
+    save_output(done, out, map, edit is_output_at_risk)
+  }) catch failure {
+    if is_map_at_risk { put_back(map, earlier_map) }
+    if is_output_at_risk { put_back(out, earlier_output) }
+    fail failure
+  }
+}
+
+fn save_output(done: Conversion, out: cli.File?, map: cli.File?, edit is_at_risk: Bool) {
+  // **One output isn't written over the other.** Two names may lead to one file only once it
+  // exists, as through a link, so the system is asked after the first is saved.
+  claim after io.save_or_print returned _ {
+    if succeeds and out is some(output) and map is some(file) {
+      io.is_same_file(output.path(), file.path()) returned false
+    }
+  }
+
+  io.save_or_print(out?.path(), add => {
+    add(done.converted)
+    is_at_risk = true
+  })
+
+  check_apart(out, [map])
+}
+
+// Returns none unless it's a regular file, and one that may be read.
+fn contents_of(file: cli.File?) -> List<u8>? {
+  path = try file?.path()
+  if io.stat(path)?.kind != :file { return none }
+  opened = io.open(path) catch io.Error { reason: :denied, .. } { return none }
+  opened.read_all()
+}
+
+fn put_back(file: cli.File?, earlier: List<u8>?) {
+  if file is some(changed) and earlier is some(contents) and contents_of(file) != earlier {
+    io.save_or_print(changed.path(), add => add(contents))
+  }
 }
 
 fn restore(converted: cli.File, map: cli.File, options: Restore) {

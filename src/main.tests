@@ -161,6 +161,15 @@ test "two conversions of one program can run at once" with scenarios {
   with_tool(() => check_concurrent(save, save, reads: ["restore out map"]))
 }
 
+test "a conversion that fails doesn't undo one that runs beside it" with scenarios {
+  options = each("-o missing/out --save-map map", "-o out --save-map missing/map")
+  with_tool(() => {
+    expect run_command(save) == CommandResult {}
+    write_file("lesson", "masinaha(1)\n")
+    check_concurrent("to-python lesson -g words {options}", save, reads: ["restore out map"])
+  })
+}
+
 test "Python goes to Cree and back, with a note for a renamed name" with scenarios {
   with_tool(() => {
     write_file("in", "kotak = None\n")
