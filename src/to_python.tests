@@ -89,6 +89,11 @@ test "an error quotes the student's word" {
   expect python_of("x = ᑖᐻ; ᐯ ᑮᐍ x") == "1:9: error: 'ᐯ ᑮᐍ' outside function"
 }
 
+test "an error doesn't quote a word from another line" {
+  expect python_of("masinaha(2)\nprint \"hi\"\n")
+    == "2:1: error: Missing parentheses in call to 'print'. Did you mean print(...)?"
+}
+
 test "a word can't become a string's prefix" {
   expect convert("x = ᐊ'a'", glossary_file.read("ᐊ = f")) fails Refusal { .. }
 }
