@@ -94,6 +94,45 @@ test "an error doesn't quote a word from another line" {
     == "2:1: error: Missing parentheses in call to 'print'. Did you mean print(...)?"
 }
 
+// A Python word, a mistake, and part of its message. `@` is the word at the place that the error
+// speaks of, and `~` is the same word somewhere else.
+const naming_mistakes: List<(Text, Text, Text)> = [
+  ("print", "~(1); @ 'hi', ~; ~(2)", "call to '@'. Did you mean @(...)?"),
+  ("return", "def f(): ~\n@ 1\ndef g(): ~", "'@' outside function"),
+  ("break", "while x: ~\nif x: @", "'@' outside loop"),
+  ("with", "~ a: 0\nasync @ a:\n ~ b: 0", "'async @' outside"),
+  ("except", "try: 0\n~ A: 0\n@: 0\n~ B: 0", "default '@:' must be last"),
+  ("if", "~ a: 0\n@ (a ~ b else c):\n\n~ d: 0", "block after '@' statement on line"),
+  (
+    "for",
+    "[0 ~ a in b]\n@ a in [\n 0 ~ b in c]:\n~ a in b: 0",
+    "block after '@' statement on line",
+  ),
+  ("if", "~ a: x = 1 ~ a else 2 @ b", "expected 'else' after '@' expression"),
+  ("if", "x = (1 ~ a else 2) @ (3 ~ b else 4)", "expected 'else' after '@' expression"),
+  ("if", "x = [ᐊᐊᐊᐊᐊᐊ,\n 1\n @ a] ~ b else 2", "expected 'else' after '@' expression"),
+  ("if", "x = 1 ~ a else f'\{1 if b}'", "expected 'else' after 'if' expression"),
+  ("else", "if a: 0\n~: x = 0\ny = 1 if b", "expected 'else' after 'if' expression"),
+  ("True", "x = ~; @ = ~", "cannot assign to @"),
+  ("count", "~.x\ndef f(@, @): 0", "duplicate argument '@'"),
+  ("count", "~.x\ndef f(): nonlocal @", "no binding for nonlocal '@' found"),
+  ("count", "f(~=~, @=~)", "keyword argument repeated: @"),
+  ("count", "match ~:\n case A(~=1, @=2): ~", "repeated in class pattern: @"),
+]
+
+test "an error names a word as it's written at its place, however it's written elsewhere" {
+  (python, mistake, message) = each(naming_mistakes)
+  spellings: List<Text> = [python, "xa-xb", "ᐊ"]
+  words = glossary_file.read("xa-xb = {python}\nᐊ = {python}")
+  for here in spellings {
+    for elsewhere in spellings {
+      source = mistake.replace("@", here).replace("~", elsewhere)
+      expect convert(source, words) fails Refusal { remarks }
+        and remarks[0].message.contains(message.replace("@", here))
+    }
+  }
+}
+
 test "a word can't become a string's prefix" {
   expect convert("x = ᐊ'a'", glossary_file.read("ᐊ = f")) fails Refusal { .. }
 }
