@@ -82,6 +82,7 @@
 - `to-cree` refuses a name that's a whole entry but comes from outside the program, such as an import.
 - Names that a program looks up by a string, as with `getattr` or `eval`, aren't followed.
 - Only a program's first error is reported, in Python's English, and nothing is written. A column
-  counts characters as a reader sees them.
+  counts characters as a reader sees them. A word that isn't at the error's place, such as a missing
+  `else`, is named in Python.
 - An existing output or map is replaced, the map last, unless it's a pipe or a device. A failure
   after the output is written puts back what both files held, but may leave a new file or printed text.

@@ -1,6 +1,6 @@
 // A program beside its converted text, and the checks that Python makes of the two.
 import ./changes { Change }
-import ./python { Python, Tokens }
+import ./python { Python, SyntaxProblem, Tokens }
 import ./reading { Item }
 import ./remarks { Remark }
 
@@ -82,20 +82,18 @@ pub fn Conversion.converted_offsets(self, offsets: [Size]) -> List<Int> {
   moved
 }
 
-// Moves a remark about the converted text to the original, and gives any word that Python quoted
-// in the original's spelling.
-pub fn Conversion.trace_back(self, remark: Remark) -> Remark {
-  claim result.offset == changes.origin(@changes, remark.offset)
-
-  var parts = remark.message.split('\'').map(part => "{part}")
-  for index in 1..parts.size by 2 {
-    if @changes.first_where(change => change.now == parts[index]) is some(change) {
-      parts[index] = change.was
-    }
+// Python's message, with each word that it names as the original has it at that word's place.
+fn Conversion.reword(self, problem: SyntaxProblem) -> Text {
+  var message = "", at = 0
+  for named in problem.named {
+    start = changes.original_offset(@changes, named.start)
+    end = changes.original_offset(@changes, named.end)
+    message.add(problem.message[at..named.at])
+    message.add(@original[start..end])
+    at = named.at + named.word.size
   }
 
-  offset = changes.original_offset(@changes, remark.offset)
-  Remark { severity: remark.severity, offset, message: parts.join("'") }
+  message + problem.message[at..]
 }
 
 // The first syntax error in the converted text, placed in the original.
@@ -109,7 +107,7 @@ pub fn Conversion.syntax_error(self) -> Remark? {
   }
 
   problem = try Python.first_problem(@converted)
-  @trace_back(remarks.error(problem.offset, problem.message))
+  remarks.error(changes.original_offset(@changes, problem.offset), @reword(problem))
 }
 
 // Reads the converted text afresh, and fails unless it has the original's strings and comments. A

@@ -3,7 +3,12 @@
 
 pub type Kind = word | string | comment | line_end | other
 pub data Token { kind: Kind, start: Size, end: Size } where start <= end
-pub data SyntaxProblem { offset: Size, message: Text }
+
+// A word that a message has at `at`, and that the program has from `start` to `end`.
+pub data NamedWord { word: Text, at: Size, start: Size, end: Size }
+
+// `named` is in the message's order, and leaves out a word that isn't at the place that it's about.
+pub data SyntaxProblem { offset: Size, message: Text, named: List<NamedWord> }
 
 // If tokenize gave up, `items` has the tokens before that, and `problem` says why.
 pub data Tokens { items: List<Token>, problem: SyntaxProblem? }

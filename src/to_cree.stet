@@ -155,6 +155,6 @@ fn check_reads_back(cree: Conversion, expected: Conversion, words: Glossary) {
 }
 
 fn misread(cree: Conversion, remark: Remark) -> Remark {
-  traced = cree.trace_back(remark)
-  Remark { severity: traced.severity, offset: traced.offset, message: "in Cree, {traced.message}" }
+  offset = changes.original_offset(cree.changes, remark.offset)
+  Remark { severity: remark.severity, offset, message: "in Cree, {remark.message}" }
 }

@@ -111,6 +111,8 @@ const naming_mistakes: List<(Text, Text, Text)> = [
   ("if", "~ a: x = 1 ~ a else 2 @ b", "expected 'else' after '@' expression"),
   ("if", "x = (1 ~ a else 2) @ (3 ~ b else 4)", "expected 'else' after '@' expression"),
   ("if", "x = [ᐊᐊᐊᐊᐊᐊ,\n 1\n @ a] ~ b else 2", "expected 'else' after '@' expression"),
+  ("if", "x = (1\r\n + 2222222222 @ a) ~ b else 2", "expected 'else' after '@' expression"),
+  ("if", "x = 1 \\\n + 2222222222 @ a", "expected 'else' after '@' expression"),
   ("if", "x = 1 ~ a else f'\{1 if b}'", "expected 'else' after 'if' expression"),
   ("else", "if a: 0\n~: x = 0\ny = 1 if b", "expected 'else' after 'if' expression"),
   ("True", "x = ~; @ = ~", "cannot assign to @"),
