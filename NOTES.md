@@ -1,27 +1,22 @@
 # Notes
 
 ## Open questions
-- **Can a value be seen before it's given?** Within one scope it can't, where the text shows the
-  order. From a function or a comprehension inside that scope it's taken to be seen, since when those
-  run isn't followed. So a function that uses `akihtâson` for `count`, and is called before the
-  program gives `akihtâson` a value of its own, stops with a NameError. So does a loop that needs
-  the value on its first pass, in an `if` or an inner loop. Both break rule 8.
-- **Does `import *` count as importing a name that a function would hide?** It's taken to, since
-  rule 9 has no exception. So with one, `def pimohtê` stays in Cree if `forward` is written in Python
-  and given no value, even if the student meant their own function.
+None.
 
 ## Rules that must always hold
 1. Converting my program, and converting it back with its saved map, gives me my exact text.
 2. My strings and comments are never translated.
 3. A glossary that could be read in two ways is refused.
 4. The command never invents a Cree word. Each one that it writes comes from the glossary.
-5. My own names never get mixed up with the glossary's words, or with Python's.
+5. My own names never get mixed up with the glossary's words, or with Python's, outside the limits
+   that README.md gives.
 6. An error points to the place in the text that I wrote.
 7. The command never writes over the files that it was given to read.
-8. Renaming never leaves one of my words with nothing to refer to, when my program defines it. The
-   limit on `import *` is the one exception.
+8. Renaming never leaves one of my words with nothing to refer to, when my program defines it. There
+   are two limits. One is `import *`. The other is that a function, a comprehension or a loop is taken
+   to see a value even if it may run before that value is given.
 9. A function that I define under a Cree word never takes over a built-in or imported name that I
-   wrote in Python, outside a string.
+   wrote in Python, outside a string. `import *` counts as importing it.
 10. A conversion that fails never costs me the map of an earlier one.
 
 ## Other rules
@@ -53,15 +48,16 @@
 - A program is refused if a special member, such as `__init__`, would have to be renamed.
 - An argument's label, or a word after a dot, is spelled as the parameter or member that it belongs
   to. That's found by the name that's called, or for `self.x`, `A.x`, `A().x` and `a.x` after
-  `a = A()`. If it isn't found, and the spelling depends on it, the program is refused. A member of
-  a string, a collection or an import is never taken for the student's, where that's plain, as in
-  `[].x`, `a.x` after `a = []`, or `math.x`. Nor is a label in a call of one.
+  `a = A()`, and `case A(x=1)` counts as `A.x`. If it isn't found, and the spelling depends on it, the
+  program is refused. A member of a string, a collection or an import is never taken for the
+  student's, where that's plain, as in `[].x`, `a.x` after `a = []`, or `math.x`. Nor is a label in a
+  call of one.
 - A label can't follow its parameter's new spelling if what's called has no name, as in `fs[0](x=1)`,
   or is given the function as its first argument, as in `partial(f, x=1)`. The program is refused,
   even if the label would find another parameter. That goes for a class's field too.
 - A base class is from outside the program unless it's `object` or plainly one of the program's
-  classes. A class that inherits from one, or is mixed with one, can't have a renamed method, and its
-  `self.x` can't be told unless the program gives that class an `x`.
+  classes. A class that inherits from an outside one, or is mixed with one, can't have a renamed
+  method, and its `self.x` can't be told unless the program gives that class an `x`.
 - A label that stays as written for a field gets no note, unless it's the glossary's word for a
   keyword. If it's a phrase or one of Python's keywords, the program has a syntax error.
 - A function that stays in Cree may be a lambda that's assigned to the word. The entry in the other
@@ -80,7 +76,6 @@
   it plainly begins its own statement. `True`, `False` and `None` are never names.
 - A phrase that could also be read as the student's own variables, imports or members is refused.
 - `to-cree` refuses a name that's a whole entry but comes from outside the program, such as an import.
-- Names that a program looks up by a string, as with `getattr` or `eval`, aren't followed.
 - Only a program's first error is reported, in Python's English, and nothing is written. A column
   counts characters as a reader sees them. A word that isn't at the error's place, such as a missing
   `else`, is named in Python.
