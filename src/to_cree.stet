@@ -155,6 +155,8 @@ fn check_reads_back(cree: Conversion, expected: Conversion, words: Glossary) {
 }
 
 fn misread(cree: Conversion, remark: Remark) -> Remark {
+  claim result.offset == changes.origin(cree.changes, remark.offset)
+
   offset = changes.original_offset(cree.changes, remark.offset)
   Remark { severity: remark.severity, offset, message: "in Cree, {remark.message}" }
 }
