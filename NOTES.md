@@ -18,6 +18,10 @@ None.
 9. A function that I define under a Cree word never takes over a built-in or imported name that I
    wrote in Python, outside a string. `import *` counts as importing it.
 10. A conversion that fails never costs me the map of an earlier one.
+11. An explanation shows only lines that I wrote, and only if they became the lines that the report
+    quotes.
+12. My own messages and data in an error are never translated.
+13. A hint offers only the glossary's own spelling, and never changes a conversion.
 
 ## Other rules
 - Files are UTF-8. A byte-order mark and the kind of line ends are kept. A Python version whose
@@ -81,3 +85,17 @@ None.
   `else`, is named in Python.
 - An existing output or map is replaced, the map last, unless it's a pipe or a device. A failure
   after the output is written puts back what both files held, but may leave a new file or printed text.
+- `explain` reads the glossary and the program first, so a syntax error is reported even if there's no
+  converted file. What comes before the traceback needn't be UTF-8.
+- A traceback's message runs to the end of the report, less any blank lines there. Names are put back,
+  and a hint is added, only on its first line. A traceback with no message counts as none.
+- A step quotes its line if the two differ only in the spaces around them. Marks that begin inside a
+  word count from the word's start.
+- A message is left unchanged if its marked part has a `raise` anywhere, or if it comes from a `raise`
+  in another file of the converted program's folder.
+- A name that Python looked up stays as it is if it may have come from a string: the marked part has
+  `getattr`, `eval`, `**keys` or the like, and doesn't ask for that name in code. In a library's
+  `raise`, so does a name that the program has as a whole string.
+- The words in an f-string count only where Python's marks are inside that string.
+- A word that's itself an entry gets no hint, even where it stayed in Cree. For a hint, `True`, `False`,
+  `None`, `match` and `case` are keywords, and a syllabic's dot isn't an accent. `to-cree` gives none.
