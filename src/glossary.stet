@@ -14,6 +14,8 @@ pub fn Entry.script(self) -> Script {
   if @key.char_list().any(is_syllabic) { :syllabics } else { :roman }
 }
 
+pub fn Entry.is_phrase(self) -> Bool { @key.find_in(joiners) is not none }
+
 fn is_syllabic(c: Char) -> Bool {
   c is '\u{1400}'..='\u{167f}' | '\u{18b0}'..='\u{18ff}' | '\u{11ab0}'..='\u{11abf}'
 }
