@@ -107,7 +107,7 @@ pub fn Conversion.syntax_error(self) -> Remark? {
   }
 
   problem = try Python.first_problem(@converted)
-  remarks.error(changes.original_offset(@changes, problem.offset), @reword(problem))
+  remarks.syntax_error(changes.original_offset(@changes, problem.offset), @reword(problem))
 }
 
 // Reads the converted text afresh, and fails unless it has the original's strings and comments. A

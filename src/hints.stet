@@ -1,6 +1,10 @@
 // Finds the glossary's entry that a student may have meant by a word that it doesn't have.
 import unicode
 import ./glossary { Entry, Glossary }
+import ./grammar
+import ./python { Python }
+import ./reading { Item }
+import ./remarks { Refusal, Remark }
 
 // A shorter word is one slip away from too many others.
 const min_size_for_slip = 3
@@ -47,4 +51,48 @@ fn is_one_slip(typed: [Char], word: [Char]) -> Bool {
   if typed.size > word.size { return typed[at + 1..] == word[at..] }
   if typed.size < word.size { return typed[at..] == word[at + 1..] }
   at < word.size and typed[at + 1..] == word[at + 1..]
+}
+
+// Follows a syntax error with a note, if a word on its line may be a misspelled keyword.
+pub fn added_to(take refusal: Refusal, source: Str, words: Glossary) -> Refusal {
+  if refusal.remarks.first() is some(error)
+      and error.is_about_syntax
+      and keyword_hint(source, error.offset, words) is some(note) {
+    refusal.remarks.insert(1, note)
+  }
+
+  refusal
+}
+
+fn keyword_hint(source: Str, offset: Int, words: Glossary) -> Remark? {
+  line = remarks.line_at(offset, remarks.lines_of(source))
+  tokens = Python.tokens(source)
+  was_reached = tokens.problem is none or tokens.items.any(token => token.end > line.start)
+
+  // tokenize gives up before a line that's wrongly indented, so that one is read by itself.
+  start = if was_reached { 0 } else { line.start }
+  items = if was_reached {
+    reading.items_of(source, tokens.items, words)
+  } else {
+    reading.items_of(line.text, Python.tokens(line.text).items, words)
+  }
+
+  for item in items {
+    at = start + item.start
+    if at < line.start { continue }
+    if at >= line.start + line.text.size or opens_unclosed_string(item) { break }
+    if item.kind != :word or item.meaning is not none { continue }
+    if nearest(item.text, words, is_for_keyword) is some(entry) {
+      return remarks.note(at, "did you mean `{entry.spelling}`?")
+    }
+  }
+
+  none
+}
+
+// tokenize reads the rest of such a string as if it were code.
+fn opens_unclosed_string(item: Item) -> Bool { item.kind == :other and item.text is "'" | "\"" }
+
+fn is_for_keyword(entry: Entry) -> Bool {
+  grammar.is_keyword(entry.python) or entry.python is "match" | "case"
 }

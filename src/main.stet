@@ -4,6 +4,7 @@ import io
 import ./conversion { Conversion, Outcome }
 import ./glossary { Glossary, Script }
 import ./glossary_file
+import ./hints
 import ./remarks { Refusal, Remark }
 import ./saved_map
 import ./to_cree
@@ -109,6 +110,11 @@ fn check_apart(output: cli.File?, others: [cli.File?]) {
   }
 }
 
+// The hint is added here, since `to-cree` calls `to_python` too, on text that no student wrote.
+fn python_of(source: Str, words: Glossary) -> Outcome {
+  to_python.convert(source, words) catch refusal { fail hints.added_to(refusal, source, words) }
+}
+
 fn convert(
   program: cli.File,
   options: Convert,
@@ -198,13 +204,13 @@ fn restore(converted: cli.File, map: cli.File, options: Restore) {
 fn check(program: cli.File?, options: Check) {
   words = read_glossary(options.glossary)
   input = read_input(program else return)
-  outcome = to_python.convert(input.text, words) catch refusal { fail input.refuse(refusal) }
+  outcome = python_of(input.text, words) catch refusal { fail input.refuse(refusal) }
   input.print(outcome.notes)
 }
 
 fn run(command: Command) {
   match command {
-    :to_python(program, options) => convert(program, options, to_python.convert)
+    :to_python(program, options) => convert(program, options, python_of)
     :to_cree(program, options) => {
       files = Convert { glossary: options.glossary, out: options.out, save_map: options.save_map }
       convert(program, files, (source, words) => to_cree.convert(source, words, options.script))

@@ -30,6 +30,24 @@ test "an error is shown in the student's text, and nothing is written" with scen
   })
 }
 
+test "check and to-python give a hint after a syntax error, and to-cree doesn't" with scenarios {
+  with_tool(() => {
+    write_file("lesson", "x = 1\nkispin x > 0:\n    masinaha(x)\n")
+    error = "lesson:2:8: error: invalid syntax\n  kispin x > 0:\n         ^\n"
+    stderr = error + "lesson:2:1: note: did you mean `kîspin`?\n  kispin x > 0:\n  ^\n"
+    expect run_command("check lesson -g words") == CommandResult { exit_code: 1, stderr }
+    expect run_command("to-python lesson -g words") == CommandResult { exit_code: 1, stderr }
+    expect run_command("to-cree lesson -g words") == CommandResult { exit_code: 1, stderr: error }
+  })
+}
+
+test "a word that's near an entry is converted as it's written, with no hint" with scenarios {
+  with_tool(() => {
+    write_file("lesson", "kispin = tapwe\n")
+    expect run_command("to-python lesson -g words") == CommandResult { stdout: "kispin = tapwe\n" }
+  })
+}
+
 test "an ambiguous glossary is refused" with scenarios {
   with_tool(() => {
     expect run_command("check -g words") == CommandResult {}

@@ -66,7 +66,9 @@ pub fn Names.of(draft: Conversion, tokens: Tokens, items: [Item]) -> Names {
     else fail Refusal { remarks: [draft.syntax_error() else panic("it didn't parse")] }
 
   // The parser's messages are the better ones, so tokenize's is used only if the two disagree.
-  if tokens.problem is some(problem) { fail remarks.refusal(problem.offset, problem.message) }
+  if tokens.problem is some(problem) {
+    fail Refusal { remarks: [remarks.syntax_error(problem.offset, problem.message)] }
+  }
 
   starts = draft.converted_offsets(items.map(item => item.start))
   var found = outline.mentions.map(mention => {

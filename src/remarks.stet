@@ -6,13 +6,17 @@ const byte_order_mark = "\u{feff}"
 pub type Severity = error | note
 
 // `offset` counts bytes in the file that the person wrote.
-pub data Remark { severity: Severity, offset: Int, message: Text }
+pub data Remark { severity: Severity, offset: Int, message: Text, is_about_syntax: Bool = false }
 
 // A file can't be used, for the reasons in these remarks.
 pub data Refusal { remarks: List<Remark> }
 
 pub fn error(offset: Int, take message: Text) -> Remark {
   Remark { severity: :error, offset, message }
+}
+
+pub fn syntax_error(offset: Int, take message: Text) -> Remark {
+  Remark { severity: :error, offset, message, is_about_syntax: true }
 }
 
 pub fn note(offset: Int, take message: Text) -> Remark {
@@ -97,6 +101,8 @@ pub fn Remark.show(self, file_name: Str, lines: [Line]) -> Text {
 
   "{file_name}:{number}:{column}: {@severity.name}: {@message}\n  {line}\n  {margin}^"
 }
+
+pub fn line_at(offset: Int, lines: [Line]) -> Line { lines[place_of(offset, lines).0 - 1] }
 
 // The line's number, and as much of the line as comes before the offset.
 fn place_of(offset: Int, lines: [Line]) -> (Int, Str) {
