@@ -2,6 +2,7 @@
 import cli
 import io
 import ./conversion { Conversion, Outcome }
+import ./explanation
 import ./glossary { Glossary, Script }
 import ./glossary_file
 import ./hints
@@ -28,6 +29,8 @@ type Command =
   | to_cree(program: cli.File, ToCree)  // write a Python program in Cree
   | restore(converted: cli.File, map: cli.File, Restore)  // undo a conversion exactly
   | check(program: cli.File?, Check)  // check the glossary, and a Cree program if one is named
+  // explain a failed run
+  | explain(program: cli.File, converted: cli.File, report: cli.File, Check)
 
 data Convert {
   glossary: cli.File,   // the community's words
@@ -208,6 +211,18 @@ fn check(program: cli.File?, options: Check) {
   input.print(outcome.notes)
 }
 
+fn explain(program: cli.File, converted: cli.File, report: cli.File, options: Check) {
+  words = read_glossary(options.glossary)
+  input = read_input(program)
+  outcome = python_of(input.text, words) catch refusal { fail input.refuse(refusal) }
+  python = io.read(converted.path())
+  printed = io.read(report.path()).utf8_lossy()
+  steps = explanation.of(outcome.conversion, words, converted.text(), python, printed)
+
+  lines = remarks.lines_of(input.text)
+  io.write_stdout(steps.map(step => step.show(input.name, lines) + "\n").join(""))
+}
+
 fn run(command: Command) {
   match command {
     :to_python(program, options) => convert(program, options, python_of)
@@ -217,6 +232,7 @@ fn run(command: Command) {
     }
     :restore(converted, map, options) => restore(converted, map, options)
     :check(program, options) => check(program, options)
+    :explain(program, converted, report, options) => explain(program, converted, report, options)
   }
 }
 
@@ -229,6 +245,7 @@ fn main() -> u8 {
         io.report(1, "cree-bridge: that isn't a map, or it's damaged")
       saved_map.RestoreError(:other_text) =>
         io.report(1, "cree-bridge: the file has been edited, or that's another file's map")
+      explanation.Mismatch(mismatch) => io.report(1, "cree-bridge: {mismatch.reason}")
       WouldOverwrite(e) => io.report(2, "cree-bridge: {e.output} would replace {e.other}")
       io.Error(e) => io.report(2, "cree-bridge: {e}")
     }

@@ -198,3 +198,191 @@ test "Python goes to Cree and back, with a note for a renamed name" with scenari
     expect run_command("to-python out -g words") == CommandResult { stdout: "kotak_1 = None\n" }
   })
 }
+
+const class_words = """
+  mâka kîspin = elif
+  kîspin = if
+  osîhtâ = def
+  pê-kîwê = return
+  tâpwê = True
+  masinaha = print
+  ᒪᓯᓇᐦᐊ = print
+  akihta = len
+  ᐊᑭᐦᑕ = len
+  wîhowin = name
+  takona = append
+  """
+
+const explain_run = "explain p.cree p.py report -g words"
+
+fn with_run(program: Str, report: [u8], scene: fn()) {
+  with_tool(() => {
+    write_file("words", class_words)
+    write_file("p.cree", program)
+    write_file("report", report)
+    expect run_command("to-python p.cree -g words -o p.py").exit_code == 0
+    scene()
+  })
+}
+
+fn check_explains(program: Str, report: Str, expected: Str) {
+  with_run(program + "\n", (report + "\n").replace("\n", each("\n", "\r\n")), () => {
+    expect run_command(explain_run) == CommandResult { stdout: expected + "\n" }
+  })
+}
+
+const short_program = "len = akihta(xs)\nxs.takona(1)\n"
+const short_report = """
+  Traceback (most recent call last):
+    File "class/p.py", line 2, in <module>
+      xs.append(1)
+  OSError: a
+  b
+  """
+
+test "the conversion's notes are omitted, and what's before the traceback may be any bytes"
+    with scenarios {
+  with_run(short_program, concat([[0xff, 0], short_report]), () => {
+    stdout = "p.cree:2:1: error: OSError: a\nb\n  xs.takona(1)\n  ^\n"
+    expect run_command("explain p.cree ./p.py report -g words") == CommandResult { stdout }
+  })
+}
+
+test "a run isn't explained once its files have changed" with scenarios {
+  (file, contents, reason) = each(
+    ("p.cree", short_program + "\n", "convert it again"),
+    ("words", class_words.replace("takona", "takôna"), "convert it again"),
+    ("p.py", "len_1 = len(xs)\r\nxs.append(1)\r\n", "convert it again"),
+    ("report", "", "no traceback"),
+    ("report", short_report.replace("p.py", "q.py"), "no traceback"),
+    ("report", short_report.replace("append", "takôna"), "run it again"),
+  )
+  with_run(short_program, short_report, () => {
+    write_file(file, contents)
+    result = run_command(explain_run)
+    expect result.exit_code == 1 and result.stdout == "" and result.stderr.contains(reason)
+  })
+}
+
+test "explain refuses a program or a glossary just as check does" with scenarios {
+  (file, contents) = each(("p.cree", "class = 1\nkispin class: 0"), ("words", "aa = if\naa = or"))
+  with_run(short_program, short_report, () => {
+    write_file(file, contents)
+    result = run_command(explain_run)
+    expect result.exit_code == 1 and result == run_command("check p.cree -g words")
+  })
+}
+
+test "explain reports any file that it can't read" with scenarios {
+  command = explain_run.replace(each("p.cree", "p.py", "report", "words"), "x")
+  with_run(short_program, short_report, () => {
+    expect run_command(command)
+      == CommandResult { exit_code: 2, stderr: "cree-bridge: \"x\": no such file or folder\n" }
+  })
+}
+
+test "a recursion is shown once, and a key isn't translated" with scenarios {
+  program = """
+    marks = \{"A": 1}
+    osîhtâ find(n):
+        kîspin n > 0:
+            pê-kîwê find(n - 1)
+        pê-kîwê akihta(marks) + marks["len"]
+
+    find(6)
+    """
+
+  report = """
+    Traceback (most recent call last):
+      File "class/p.py", line 7, in <module>
+        find(6)
+      File "class/p.py", line 4, in find
+        return find(n - 1)
+               ^^^^^^^^^^^
+      File "class/p.py", line 4, in find
+        return find(n - 1)
+               ^^^^^^^^^^^
+      File "class/p.py", line 4, in find
+        return find(n - 1)
+               ^^^^^^^^^^^
+      [Previous line repeated 3 more times]
+      File "class/p.py", line 5, in find
+        return len(marks) + marks["len"]
+                            ~~~~~^^^^^^^
+    KeyError: 'len'
+    """
+
+  check_explains(program, report, """
+    p.cree:7:1: note: called from here
+      find(6)
+      ^
+    p.cree:4:17: note: called from here
+              pê-kîwê find(n - 1)
+                      ^
+    p.cree:5:29: error: KeyError: 'len'
+          pê-kîwê akihta(marks) + marks["len"]
+                                  ^
+    """)
+}
+
+test "the student's own message isn't translated" with scenarios {
+  program = """
+    osîhtâ f(x):
+        try:
+            akihta(x)
+        except TypeError:
+            raise TypeError("'len' needs a list, so print() one")
+
+    masinaha(f(1))
+    """
+
+  report = """
+    Traceback (most recent call last):
+      File "class/p.py", line 3, in f
+        len(x)
+    TypeError: object of type 'int' has no len()
+
+    During handling of the above exception, another exception occurred:
+
+    Traceback (most recent call last):
+      File "class/p.py", line 7, in <module>
+        print(f(1))
+              ^^^^
+      File "class/p.py", line 5, in f
+        raise TypeError("'len' needs a list, so print() one")
+    TypeError: 'len' needs a list, so print() one
+    """
+
+  check_explains(program, report, """
+    p.cree:7:10: note: called from here
+      masinaha(f(1))
+               ^
+    p.cree:5:9: error: TypeError: 'len' needs a list, so print() one
+              raise TypeError("'len' needs a list, so print() one")
+              ^
+    """)
+}
+
+test "a library's steps are left out" with scenarios {
+  program = """
+    import statistics
+    xs = []
+    masinaha(akihta(xs), statistics.mean(xs))
+    """
+
+  report = """
+    Traceback (most recent call last):
+      File "class/p.py", line 3, in <module>
+        print(len(xs), statistics.mean(xs))
+                       ^^^^^^^^^^^^^^^^^^^
+      File "lib/statistics.py", line 432, in mean
+        raise StatisticsError('mean requires at least one data point')
+    statistics.StatisticsError: mean requires at least one data point
+    """
+
+  check_explains(program, report, """
+    p.cree:3:22: error: statistics.StatisticsError: mean requires at least one data point
+      masinaha(akihta(xs), statistics.mean(xs))
+                           ^
+    """)
+}

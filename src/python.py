@@ -139,6 +139,13 @@ def outline(source):
     return outline_of(tree, program)
 
 
+def offset_of_column(quote, column):
+    """A traceback gives a wide character two columns, and any other one, even a combining accent."""
+    widths = (2 if unicodedata.east_asian_width(character) in ("W", "F") else 1 for character in quote)
+    ends = itertools.takewhile(lambda end: end <= column, itertools.accumulate(widths))
+    return size_of(quote[: sum(1 for _ in ends)])
+
+
 def declares_utf8(program):
     """ast ignores a coding comment in text, but Python obeys it when it runs the file."""
     try:

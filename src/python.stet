@@ -82,4 +82,7 @@ pub port Python {
 
   // Returns none if the source doesn't parse.
   outline(source: Str) readonly -> Outline?
+
+  // Where a traceback's column is in the line that it quotes, or else the line's end.
+  offset_of_column(quote: Str, column: Size) readonly -> Size
 }

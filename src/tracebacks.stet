@@ -10,7 +10,7 @@ pub data Marks { start: Size, end: Size }
 pub data Step {
   folder: Text,
   file_name: Text,
-  line_number: Int,
+  line_number: Size?,  // none for the -1 of code that has no line
   quote: Text? = none,
   marks: Marks? = none,
 }
@@ -75,7 +75,7 @@ fn step_of(line: Str) -> Step? {
   Step {
     folder: path[..path.size - file_name.size],
     file_name,
-    line_number: try place.cut(',').0.to_int(),
+    line_number: Size.of(place.cut(',').0.to_int() else -1),
   }
 }
 

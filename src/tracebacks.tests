@@ -54,7 +54,7 @@ test "a message may have many lines, and may speak of a traceback" {
 test "a quote isn't taken for a header or a step" {
   quote = each("f()  # {header}", "File \"p.py\", line 9, in g")
   report = "{header}\n  File \"p.py\", line 2, in g\n    {quote}\n  File \"p.py\", line 3\nOSError"
-  expect last_in(report)?.steps.map(step => step.line_number) == [2, 3]
+  expect last_in(report)?.steps.map(step => step.line_number else 0) == [2, 3]
 }
 
 test "a report that's cut short, or has another form, has no traceback" {

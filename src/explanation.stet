@@ -1,0 +1,81 @@
+// Retells a failed run of a converted program, in the student's own text.
+import ./changes
+import ./conversion { Conversion }
+import ./glossary { Glossary }
+import ./python { Python }
+import ./remarks { Line, Remark }
+import ./terms { Term }
+import ./tracebacks { Step }
+
+pub table Mismatch | reason: LogLine {
+  other_conversion | "that isn't what the program converts to now, so convert it again"
+  no_traceback     | "the report has no traceback with a step in the converted program"
+  other_run        | "the report doesn't quote the converted program as it is now, so run it again"
+}
+
+// `converted` is what the file at `path` holds. The remarks are about the original text.
+pub fn of(
+  done: Conversion,
+  words: Glossary,
+  path: Str,
+  converted: [u8],
+  report: Str,
+) -> List<Remark> {
+  if converted != done.converted.bytes { fail Mismatch.other_conversion }
+  traceback = tracebacks.last_in(report) else fail Mismatch.no_traceback
+  steps = traceback.steps.filter(step => step.file_name == tracebacks.file_name_of(path))
+  if steps.is_empty() { fail Mismatch.no_traceback }
+
+  lines = remarks.lines_of(done.converted)
+  all = terms.terms_of(done, words)
+  parts = steps.map(step => marked_part(step, lines, all))
+  places = parts.map(part => changes.original_offset(done.changes, part.start))
+  remarks_at(places, traceback.message + traceback.rest)
+}
+
+fn remarks_at(places: [Int], message: Str) -> List<Remark> {
+  var shown = List<Remark>()
+  for index, place in places {
+    match places.get(index + 1) {
+      some(next) => if next != place { shown.push(remarks.note(place, "called from here")) }
+      none => shown.push(remarks.error(place, message))
+    }
+  }
+
+  shown
+}
+
+// A range of the converted text.
+data Part { start: Size, end: Size }
+
+fn marked_part(step: Step, lines: [Line], all: [Term]) -> Part {
+  number = step.line_number else fail Mismatch.other_run
+  line = lines.get(number - 1) else fail Mismatch.other_run
+  quote = step.quote else fail Mismatch.other_run
+  if quote[remarks.start_of(quote)..].trim() != line.text.trim() { fail Mismatch.other_run }
+
+  end = line.start + line.text.size
+  start = end - line.text.trim_start().size
+  marks = step.marks else return Part { start, end }
+
+  // Python quotes a byte-order mark, but counts its marks' bytes as if there were none. So they can
+  // be measured in the quote as it is, except that they've been rounded up to whole characters.
+  before = quote[..Python.offset_of_column(quote, marks.start)]
+  latest = min(start + before.size, end)
+  earliest = latest + 1 - (before.char_list().last()?.utf8_size() else 1)
+  Part {
+    start: max(word_start(all, earliest, latest) else latest, start),
+    end: min(start + Python.offset_of_column(quote, marks.end), end),
+  }
+}
+
+// The start of a word that begins between the two, or else of one that `latest` is inside. Python's
+// marks begin inside a method's name if that isn't ASCII, and its owner is on an earlier line.
+fn word_start(all: [Term], earliest: Int, latest: Int) -> Int? {
+  near = terms.within(all, earliest, latest + 1)
+  word = try near.first_where(term => {
+    term.kind == :word and (term.start >= earliest or term.end > latest)
+  })
+
+  word.start
+}

@@ -1,0 +1,83 @@
+import ./helpers { headlines, sample_glossary }
+import ./to_python
+
+// Explains a report that has these steps and this message, or says why not.
+fn explained(source: Str, steps: Str, message: Str = "OSError") -> Text {
+  words = sample_glossary()
+  done = to_python.convert(source, words).conversion
+  report = "Traceback (most recent call last):\n{steps}{message}\n"
+  shown = of(done, words, "out/p.py", done.converted, report) catch mismatch {
+    return mismatch.name
+  }
+
+  headlines(source, shown)
+}
+
+// A step of the student's. Each of `marks` is under the same column of the quote.
+fn step(number: Int, quote: Str, marks: Str = "") -> Text {
+  under = if marks.is_empty() { "" } else { "    {marks}\n" }
+  "  File \"p.py\", line {number}, in f\n    {quote}\n{under}"
+}
+
+test "the caret goes where the marks begin, or else after the indent" {
+  source = "kîspin x:\n\t\u{c} ᒪᓯᓇᐦᐊ(namôya kîkway, x[0])  "
+  quote = "print(None, x[0]){each("", "  ")}"
+  expect explained(source, step(2, quote, "            ~^^^")) == "2:25: error: OSError"
+  expect explained(source, step(2, quote)) == "2:4: error: OSError"
+}
+
+test "Python counts an accent or a tab as one column, and an emoji as two" {
+  (text, columns, letters) = each(
+    ("ᐊᐊ", 2, 2),
+    ("a\u{302}", 2, 1),
+    ("\t", 1, 1),
+    ("🐻", 2, 1),
+    ("👍🏽", 4, 1),
+    ("👨\u{200d}👧", 5, 1),
+    ("🇨🇦", 2, 1),
+    ("❤\u{fe0f}", 2, 1),
+  )
+  marked = step(1, "print('{text}',1/0)", " ".repeat(9 + columns) + "~^~")
+  expect explained("masinaha('{text}',1/0)", marked) == "1:{13 + letters}: error: OSError"
+}
+
+test "the marks that Python misplaces after a byte-order mark, or in a method's name, are mended" {
+  mark = "\u{feff}"
+  expect explained("{mark}masinaha(1, x)", step(1, "{mark}print(1, x)", "       ^"))
+    == "1:13: error: OSError"
+  expect explained("{mark}masinaha(1, x)", step(1, "print(1, x)", "         ^"))
+    == "1:13: error: OSError"
+  expect explained("{mark}ᐊ(x)", step(1, "{mark}ᐊ(x)", "  ^")) == "1:3: error: OSError"
+  expect explained("(x\n .ᐊᐊᐊ())", step(2, ".ᐊᐊᐊ())", "   ^")) == "2:3: error: OSError"
+}
+
+test "marks can't lead off their line" (column: u8) {
+  marked = step(2, "print('ᐊ🐻')", " ".repeat(Int(column) % 16) + "^")
+  expect explained("x\nmasinaha('ᐊ🐻')\ny", marked).starts_with("2:")
+}
+
+test "a call is left out only if the student's next step is at the same place" {
+  (first, second) = (step(1, "f(f())"), step(1, "f(f())", "  ^^^"))
+  other = "  File \"{each("xp.py", "p.py/a.py", "P.py")}\", line 9, in g\n    g()\n"
+  expect explained("f(f())", first + other + first + second + first + first + other)
+    == "1:1: note: called from here\n1:3: note: called from here\n1:1: error: OSError"
+}
+
+test "every step of the student's has to quote its own line" {
+  good = step(1, "print(1)")
+  bad = each(
+    step(1, "print(2)"),
+    step(1, "masinaha(1)"),
+    step(1, "print(1"),
+    step(2, "print(1)"),
+    step(4, "print(1)"),
+    step(0, "print(1)"),
+    step(Int.min_value(), "print(1)"),
+    "  File \"p.py\", line 3, in f\n",
+  )
+  expect explained("masinaha(1)\nx\n", each(bad + good, good + bad)) == "other_run"
+}
+
+test "a traceback needs a step of the student's" {
+  expect explained("x", "  File \"q.py\", line 1, in f\n    x\n") == "no_traceback"
+}
