@@ -2,6 +2,7 @@
 import ./changes
 import ./conversion { Conversion }
 import ./glossary { Glossary }
+import ./messages { Scene }
 import ./python { Python }
 import ./remarks { Line, Remark }
 import ./terms { Term }
@@ -30,7 +31,23 @@ pub fn of(
   all = terms.terms_of(done, words)
   parts = steps.map(step => marked_part(step, lines, all))
   places = parts.map(part => changes.original_offset(done.changes, part.start))
-  remarks_at(places, traceback.message + traceback.rest)
+  marked = marked_terms(parts[parts.size - 1], done.converted, all)
+  message = messages.reword(traceback.message, Scene { program: all, marked })
+  remarks_at(places, message + traceback.rest)
+}
+
+fn marked_terms(part: Part, converted: Str, all: [Term]) -> List<Term> {
+  marked = terms.within(all, part.start, part.end)
+
+  // An f-string is one term, so code that's marked between its braces is read by itself.
+  if marked is [string]
+      and string.kind == :string
+      and string.start < part.start
+      and converted.slice(part.start, part.end) is some(code) {
+    return terms.terms_of(Conversion.of(code, []), Glossary())
+  }
+
+  marked
 }
 
 fn remarks_at(places: [Int], message: Str) -> List<Remark> {

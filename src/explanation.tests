@@ -1,4 +1,4 @@
-import ./helpers { headlines, sample_glossary }
+import ./helpers { sample_glossary }
 import ./to_python
 
 // Explains a report that has these steps and this message, or says why not.
@@ -10,7 +10,9 @@ fn explained(source: Str, steps: Str, message: Str = "OSError") -> Text {
     return mismatch.name
   }
 
-  headlines(source, shown)
+  // Each remark's last two lines are the student's line and the caret.
+  lines = remarks.lines_of(source)
+  shown.map(remark => "{remark.show("", lines).cut_last('\n').0.cut_last('\n').0[1..]}").join("\n")
 }
 
 // A step of the student's. Each of `marks` is under the same column of the quote.
@@ -80,4 +82,65 @@ test "every step of the student's has to quote its own line" {
 
 test "a traceback needs a step of the student's" {
   expect explained("x", "  File \"q.py\", line 1, in f\n    x\n") == "no_traceback"
+}
+
+// The message for an error in the part of a program that's between « and », which is one line's.
+fn message_at(program: Str, message: Str, later_steps: Str = "") -> Text {
+  source = program.replace("«", "").replace("»", "")
+  done = to_python.convert(source, sample_glossary()).conversion
+  from = program.find_bytes("«") else panic("nothing is marked")
+  to = (program.find_bytes("»") else panic("nothing is marked")) - "«".size
+  [start, end] = done.converted_offsets([from, to]) else panic("two were asked for")
+
+  line = remarks.line_at(start, remarks.lines_of(done.converted))
+  marks = " ".repeat(done.converted[line.start..start].trim_start().char_count())
+    + "^".repeat(done.converted[start..end].char_count())
+  marked = step(source[..from].count("\n") + 1, line.text.trim(), marks)
+  explained(source, marked + later_steps, message).cut_text(" error: ").1 else panic("no error")
+}
+
+const no_len = "TypeError: object of type 'int' has no len()"
+
+test "a name is written as the first word in the marked part that became it, or was it" {
+  (first, second) = each(("akihta", "ᐊᑭᐦᑕ"), ("ᐊᑭᐦᑕ", "len"), ("len", "akihta"))
+  expect message_at("{second}(a) + «f('len', {first}(b), {second}(c))»", no_len)
+    == no_len.replace("len", first)
+}
+
+test "a name that isn't marked is put back only if the program writes it in one way" {
+  expect message_at("«f()»; akihta(a), akihta(b), 'len'  # len", no_len).ends_with(" akihta()")
+  expect message_at("«f()»; akihta(a), {each("ᐊᑭᐦᑕ", "len")}(b), akihta(c)", no_len) == no_len
+  expect message_at("«f()»", no_len) == no_len
+}
+
+test "a renamed name is put back, and so is a phrase, and accents as they were typed" {
+  message = "TypeError: f() missing 'len_1', 'len', 'None' and 'â'"
+  source = "def f(len, a\u{302}=namôya kîkway): akihta(len, â, namôya  kîkway)\n«f()»"
+  expect message_at(source, message)
+    == "TypeError: f() missing 'len', 'akihta', 'namôya kîkway' and 'a\u{302}'"
+}
+
+test "only a whole name in single quotes, or before brackets, is put back" {
+  message = "TypeError: can't len 'a.len' 'len a' \"len\" xlen() len(a) len.len() ᐊlen() 'len''len'"
+  expect message_at("«akihta(a)»", message)
+    == message.replace(".len()", ".akihta()").replace("'len'", "'akihta'")
+}
+
+test "a name that's marked between an f-string's braces is as it's written there" {
+  expect message_at("akihta(f'\{«len(3)»}')", no_len) == no_len
+  expect message_at("akihta(f'\{«f(3)»} len')", no_len).ends_with(" akihta()")
+}
+
+test "names are put back in four kinds of message, and only on the first line" {
+  kind = each("NameError", "UnboundLocalError", "AttributeError", "TypeError")
+  expect message_at("«akihta(a)»", "{kind}: 'len'") == "{kind}: 'akihta'"
+  other = each("KeyError", "x{kind}", "a.{kind}", "{kind}x", "OSError: {kind}", "{kind}\n{kind}")
+  expect message_at("«akihta(a)»", "{other}: 'len'") == "{other}: 'len'"
+}
+
+test "the message of a raise is unchanged, though not that of an error in its argument" {
+  source = each("«raise T(akihta(a))»", "if a: «raise akihta»", "«if akihta: raise T»")
+  expect message_at(source, no_len) == no_len
+  expect message_at("raise T(«akihta(a)»)", no_len).ends_with(" akihta()")
+  expect message_at("raise = 1; «1 + raise + akihta(a)»", no_len).ends_with(" akihta()")
 }

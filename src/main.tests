@@ -386,3 +386,56 @@ test "a library's steps are left out" with scenarios {
                            ^
     """)
 }
+
+test "a name before brackets is put back as the marked part has it" with scenarios {
+  program = """
+    len = [1, 2]
+    osîhtâ f(n):
+        pê-kîwê akihta(len) + ᐊᑭᐦᑕ(n)
+
+    ᒪᓯᓇᐦᐊ("🐻", f(3))
+    """
+
+  report = """
+    Name? Traceback (most recent call last):
+      File "class/p.py", line 5, in <module>
+        print("🐻", f(3))
+                    ^^^^
+      File "class/p.py", line 3, in f
+        return len(len_1) + len(n)
+                            ^^^^^^
+    TypeError: object of type 'int' has no len()
+    """
+
+  check_explains(program, report, """
+    p.cree:5:12: note: called from here
+      ᒪᓯᓇᐦᐊ("🐻", f(3))
+                  ^
+    p.cree:3:27: error: TypeError: object of type 'int' has no ᐊᑭᐦᑕ()
+          pê-kîwê akihta(len) + ᐊᑭᐦᑕ(n)
+                                ^
+    """)
+}
+
+test "a name is put back in the one way that the program writes it" with scenarios {
+  program = """
+    osîhtâ greet(wîhowin, class):
+        masinaha(wîhowin, class)
+
+    kîspin tâpwê:
+        greet()
+    """
+
+  report = """
+    Traceback (most recent call last):
+      File "C:\\class\\p.py", line 5, in <module>
+        greet()
+    TypeError: greet() missing 2 required positional arguments: 'name' and 'class_1'
+    """
+
+  check_explains(program, report, """
+    p.cree:5:5: error: TypeError: greet() missing 2 required positional arguments: 'wîhowin' and 'class'
+          greet()
+          ^
+    """)
+}
