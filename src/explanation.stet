@@ -2,7 +2,7 @@
 import ./changes
 import ./conversion { Conversion }
 import ./glossary { Glossary }
-import ./messages { Scene }
+import ./messages { Raiser, Scene }
 import ./python { Python }
 import ./remarks { Line, Remark }
 import ./terms { Term }
@@ -32,8 +32,18 @@ pub fn of(
   parts = steps.map(step => marked_part(step, lines, all))
   places = parts.map(part => changes.original_offset(done.changes, part.start))
   marked = marked_terms(parts[parts.size - 1], done.converted, all)
-  message = messages.reword(traceback.message, Scene { program: all, marked })
+  raiser = raiser_of(traceback.steps[traceback.steps.size - 1], steps[steps.size - 1])
+  message = messages.reword(traceback.message, Scene { program: all, marked, raiser })
   remarks_at(places, message + traceback.rest)
+}
+
+// A file in the program's own folder is the student's or the teacher's, and so are its messages.
+fn raiser_of(last: Step, last_own: Step) -> Raiser? {
+  if last == last_own or not messages.has_raise(terms.plain_terms_of(try last.quote)) {
+    return none
+  }
+
+  if last.folder == last_own.folder { :neighbor } else { :library }
 }
 
 fn marked_terms(part: Part, converted: Str, all: [Term]) -> List<Term> {
@@ -44,7 +54,7 @@ fn marked_terms(part: Part, converted: Str, all: [Term]) -> List<Term> {
       and string.kind == :string
       and string.start < part.start
       and converted.slice(part.start, part.end) is some(code) {
-    return terms.terms_of(Conversion.of(code, []), Glossary())
+    return terms.plain_terms_of(code)
   }
 
   marked

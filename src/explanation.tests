@@ -144,3 +144,38 @@ test "the message of a raise is unchanged, though not that of an error in its ar
   expect message_at("raise T(«akihta(a)»)", no_len).ends_with(" akihta()")
   expect message_at("raise = 1; «1 + raise + akihta(a)»", no_len).ends_with(" akihta()")
 }
+
+test "a name that was looked up by a string isn't translated" {
+  (code, message) = each(
+    ("getattr(a, 'len')", "AttributeError: 'A' object has no attribute 'len'"),
+    ("setattr(akihta, input(), 1)", "AttributeError: 'A' object has no attribute 'len'"),
+    ("'\{0.len}'.format(a)", "AttributeError: module 'a' has no attribute 'len'"),
+    ("eval(a)", "NameError: name 'len' is not defined"),
+    ("f(**a)", "TypeError: f() got an unexpected keyword argument 'len'"),
+    ("f(akihta, **a)", "TypeError: f() got multiple values for argument 'len'"),
+    ("f(**a)", "TypeError: 'len' is an invalid keyword argument for f()"),
+  )
+  expect message_at("akihta(a); «{code}»", message) == message
+}
+
+test "a name in the code is still put back, beside a lookup by a string" {
+  (code, message) = each(
+    ("getattr(a, 'b').akihta", "AttributeError: 'A' object has no attribute 'len'"),
+    ("getattr(a, 'b')", "AttributeError: 'len' object has no attribute 'b'"),
+    ("f(akihta=1, **a)", "TypeError: f() got an unexpected keyword argument 'len'"),
+    ("f(a ** 2)", "TypeError: f() got an unexpected keyword argument 'len'"),
+    ("f('len', **a)", "TypeError: f() missing 1 required keyword-only argument: 'len'"),
+  )
+  expect message_at("akihta(a); «{code}»", message) == message.replace("len", "akihta")
+}
+
+test "a neighboring file's own message isn't translated, nor are strings that a library quotes" {
+  message = "TypeError: print() got 'len'"
+  (file, quote, expected) = each(
+    ("helper.py", "raise TypeError(a)", message),
+    ("helper.py", "a('raise')", "TypeError: masinaha() got 'akihta'"),
+    ("lib/a.py", "raise TypeError(a)", "TypeError: masinaha() got 'len'"),
+  )
+  later = "  File \"{file}\", line 9, in g\n    {quote}\n"
+  expect message_at("masinaha(«f('len')», akihta(a))", message, later) == expected
+}

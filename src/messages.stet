@@ -2,8 +2,11 @@
 import ./glossary
 import ./terms { Term }
 
+// Whose `raise` it was, if the last step is one and isn't in the student's program.
+pub type Raiser = neighbor | library
+
 // What's known of where an error happened.
-pub data Scene { program: [Term], marked: [Term] }
+pub data Scene { program: [Term], marked: [Term], raiser: Raiser? }
 
 // Other kinds quote data, as `KeyError: 'len'` does.
 const kinds_with_names: List<Text> = [
@@ -14,11 +17,71 @@ pub fn reword(message: Str, scene: Scene) -> Text {
   if not kinds_with_names.has(message.cut(':').0) or scene.is_raise() { return message }
 
   (first, only) = (first_spellings(scene.marked), only_spellings(scene.program))
-  replace_names(message, name => first.get(name) else only.get(name) else name)
+  data = scene.possible_data(message)
+  replace_names(message, name => {
+    if data.has(name) { name } else { first.get(name) else only.get(name) else name }
+  })
 }
 
+fn Scene.is_raise(self) -> Bool { @raiser == Raiser.neighbor or has_raise(@marked) }
+
 // Where Python gives no marks, the line may have more before its `raise`.
-fn Scene.is_raise(self) -> Bool { @marked.any(term => term.python == "raise") }
+pub fn has_raise(code: [Term]) -> Bool { code.any(term => term.python == "raise") }
+
+// What the message may quote from the student's strings, and not from their code.
+fn Scene.possible_data(self, message: Str) -> Set<Text> {
+  var data = Set<Text>()
+  if (missing_name(message) else refused_label(message)) is some(name)
+      and has_lookup_by_string(@marked)
+      and not asks_for(@marked, name) {
+    data.add(name)
+  }
+
+  if @raiser == Raiser.library {
+    strings = @program.filter(term => term.kind == :string)
+    data.extend(strings.map(string => "{string.written.trim_chars(quotes)}"))
+  }
+
+  data
+}
+
+const quotes = ascii_set("'\"")
+
+// The variable or the member that Python couldn't find.
+fn missing_name(message: Str) -> Str? {
+  match message.cut(':').0 {
+    "NameError" => first_quoted(message)
+    "AttributeError" => first_quoted(try message.cut_text(" has no attribute ").1)
+    else => none
+  }
+}
+
+// The label that a call shouldn't have had.
+fn refused_label(message: Str) -> Str? {
+  is_about_label = message.contains(" keyword argument") or message.contains(" multiple values ")
+  if is_about_label { first_quoted(message) } else { none }
+}
+
+fn first_quoted(text: Str) -> Str? { text.split('\'').get(1) }
+
+const lookups_by_string: List<Text> = [
+  "getattr", "setattr", "delattr", "attrgetter", "methodcaller", "eval", "exec", "format",
+  "format_map",
+]
+
+// That includes `f(**keys)`.
+fn has_lookup_by_string(code: [Term]) -> Bool {
+  code.any(term => lookups_by_string.has(term.python))
+    or any i in 1..code.size { code[i].python == "**" and code[i - 1].python is "(" | "," }
+}
+
+// Whether the code has the name after a dot, as a label, or all by itself.
+fn asks_for(code: [Term], name: Str) -> Bool {
+  any i, term in code {
+    term.python == name
+      and (code.size == 1 or code.get(i - 1)?.python == "." or code.get(i + 1)?.python == "=")
+  }
+}
 
 // For each of Python's words, the first way that it's written.
 fn first_spellings(all: [Term]) -> Map<Text, Text> {

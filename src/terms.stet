@@ -24,6 +24,9 @@ pub fn terms_of(done: Conversion, words: Glossary) -> List<Term> {
   })
 }
 
+// The terms of some Python that wasn't converted.
+pub fn plain_terms_of(code: Str) -> List<Term> { terms_of(Conversion.of(code, []), Glossary()) }
+
 // The terms that are wholly or partly in that range of the converted text.
 pub fn within(terms: [Term], start: Int, end: Int) -> [Term] {
   rest = terms[terms.partition_point(term => term.end <= start)..]
