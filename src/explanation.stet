@@ -33,7 +33,7 @@ pub fn of(
   places = parts.map(part => changes.original_offset(done.changes, part.start))
   marked = marked_terms(parts[parts.size - 1], done.converted, all)
   raiser = raiser_of(traceback.steps[traceback.steps.size - 1], steps[steps.size - 1])
-  message = messages.reword(traceback.message, Scene { program: all, marked, raiser })
+  message = messages.reword(traceback.message, Scene { program: all, marked, raiser }, words)
   remarks_at(places, message + traceback.rest)
 }
 

@@ -179,3 +179,38 @@ test "a neighboring file's own message isn't translated, nor are strings that a 
   later = "  File \"{file}\", line 9, in g\n    {quote}\n"
   expect message_at("masinaha(«f('len')», akihta(a))", message, later) == expected
 }
+
+test "a missing name that's near an entry gets a hint, in place of Python's" {
+  (code, message) = each(
+    ("«masinah»(1)", "NameError: name 'masinah' is not defined"),
+    ("f'\{«Masinaha»}'", "NameError: name 'Masinaha' is not defined"),
+    ("«a.masinahâ»()", "AttributeError: 'kispin' object has no attribute 'masinahâ'"),
+  )
+  expect message_at(code, message + each("", ". Did you mean: 'len'?"))
+    == "{message}. Did you mean: 'masinaha'?"
+}
+
+test "a hint follows the names that were put back, and comes before the message's other lines" {
+  expect message_at("«akihta.pe»", "AttributeError: module 'len' has no attribute 'pe'\nx")
+    == "AttributeError: module 'akihta' has no attribute 'pe'. Did you mean: 'pê-kîwê'?\nx"
+}
+
+test "a translated name gets no hint, even if Python's word is near an entry" {
+  expect message_at("«xcount»", "NameError: name 'count' is not defined")
+    == "NameError: name 'xcount' is not defined"
+}
+
+test "with no hint, Python's own suggestion is put back" {
+  expect message_at("akihta(«ln»)", "NameError: name 'ln' is not defined. Did you mean: 'len'?")
+    == "NameError: name 'ln' is not defined. Did you mean: 'akihta'?"
+}
+
+test "no other message gets a hint" {
+  (code, message) = each(
+    ("«tapwe»", "UnboundLocalError: cannot access local variable 'tapwe' where it is not"),
+    ("«f(tapwe=1)»", "TypeError: f() got an unexpected keyword argument 'tapwe'"),
+    ("«a.tapwe» = 1", "AttributeError: property 'tapwe' of 'A' object has no setter"),
+    ("«raise NameError(a)»", "NameError: name 'tapwe' is not defined"),
+  )
+  expect message_at(code, message) == message
+}

@@ -439,3 +439,23 @@ test "a name is put back in the one way that the program writes it" with scenari
           ^
     """)
 }
+
+test "a missing name gets a hint" with scenarios {
+  program = """
+    masinaha(1, Tapwe)
+    """
+
+  report = """
+    Traceback (most recent call last):
+      File "class/p.py", line 1, in <module>
+        print(1, Tapwe)
+                 ^^^^^
+    NameError: name 'Tapwe' is not defined
+    """
+
+  check_explains(program, report, """
+    p.cree:1:13: error: NameError: name 'Tapwe' is not defined. Did you mean: 'tâpwê'?
+      masinaha(1, Tapwe)
+                  ^
+    """)
+}

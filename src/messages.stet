@@ -1,5 +1,6 @@
 // Puts the student's own words back in the message that ended a run.
-import ./glossary
+import ./glossary { Glossary }
+import ./hints
 import ./terms { Term }
 
 // Whose `raise` it was, if the last step is one and isn't in the student's program.
@@ -13,14 +14,27 @@ const kinds_with_names: List<Text> = [
   "NameError", "UnboundLocalError", "AttributeError", "TypeError",
 ]
 
-pub fn reword(message: Str, scene: Scene) -> Text {
+pub fn reword(message: Str, scene: Scene, words: Glossary) -> Text {
   if not kinds_with_names.has(message.cut(':').0) or scene.is_raise() { return message }
 
-  (first, only) = (first_spellings(scene.marked), only_spellings(scene.program))
-  data = scene.possible_data(message)
-  replace_names(message, name => {
-    if data.has(name) { name } else { first.get(name) else only.get(name) else name }
-  })
+  spellings = scene.spellings_for(message)
+  if missing_name(message) is some(name)
+      and hints.nearest(spellings.get(name) else name, words, _ => true) is some(entry) {
+    without_pythons = replace_names(message.cut_text(suggestion).0, spellings)
+    return "{without_pythons}{suggestion}'{entry.spelling}'?"
+  }
+
+  replace_names(message, spellings)
+}
+
+const suggestion = ". Did you mean: "
+
+// How to write each name that's put back.
+fn Scene.spellings_for(self, message: Str) -> Map<Text, Text> {
+  var spellings = only_spellings(@program)
+  for name, written in first_spellings(@marked) { spellings[name] = written }
+  for name in @possible_data(message) { _ = spellings.swap_remove(name) }
+  spellings
 }
 
 fn Scene.is_raise(self) -> Bool { @raiser == Raiser.neighbor or has_raise(@marked) }
@@ -110,13 +124,13 @@ fn only_spellings(all: [Term]) -> Map<Text, Text> {
 }
 
 // Replaces each name that's in single quotes, or just before `()`.
-fn replace_names(message: Str, spelling_of: fn(Str) -> Text) -> Text {
+fn replace_names(message: Str, spellings: Map<Text, Text>) -> Text {
   var reworded = "", at = 0
   while at < message.size {
     end = at + (message[at..].find_in(separators) else message.size - at)
     (before, word, after) = (message[..at], message[at..end], message[end..])
     is_name = (before.ends_with("'") and after.starts_with("'")) or after.starts_with("()")
-    reworded.add(if is_name { spelling_of(word) } else { word })
+    reworded.add(if is_name { spellings.get(word) else word } else { word })
     at = message.skip(end, separators)
     reworded.add(message[end..at])
   }
