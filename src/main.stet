@@ -220,7 +220,7 @@ fn explain(program: cli.File, converted: cli.File, report: cli.File, options: Ch
   steps = explanation.of(outcome.conversion, words, converted.text(), python, printed)
 
   lines = remarks.lines_of(input.text)
-  io.write_stdout(steps.map(step => step.show(input.name, lines) + "\n").join(""))
+  io.write_stdout(steps.map(step => "{remarks.escaped(step.show(input.name, lines))}\n").join(""))
 }
 
 fn run(command: Command) {

@@ -248,6 +248,16 @@ test "the conversion's notes are omitted, and what's before the traceback may be
   })
 }
 
+test "explain escapes a line's control characters just as check does" with scenarios {
+  line = "x  # \t\u{c}\u{7}\u{85}\u{202e}\u{200d} \u{1b}[2J \u{1b}[31;1m \u{1b}["
+  report = "Traceback (most recent call last):\n  File \"p.py\", line 1, in f\n    {line}\nOSError"
+  with_run(line, report, () => {
+    write_file("other", line.replace("x", "$"))
+    shown_by_check = run_command("check other -g words").stderr.lines()[1].replace("$", "x")
+    expect run_command(explain_run).stdout.lines()[1] == shown_by_check
+  })
+}
+
 test "a run isn't explained once its files have changed" with scenarios {
   (file, contents, reason) = each(
     ("p.cree", short_program + "\n", "convert it again"),

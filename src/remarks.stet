@@ -134,3 +134,22 @@ pub proof fn shows_its_place(remark: Remark, file_name: Str, text: Str, start: S
   prove line.text.bytes[..before.size] == before
   prove line.text.is_boundary(before.size)
 }
+
+// Escapes what a terminal would act on, but for line ends, tabs and colors, as `io.print_error`
+// does.
+pub fn escaped(text: Str) -> Text {
+  var safe = ""
+  for (at, c) in unicode.char_indices(text) {
+    if c.is_unsafe_to_print() and c is not '\n' | '\t' and not begins_with_color(text[at..]) {
+      for byte in text.bytes[at..at + c.utf8_size()] { safe.add("\\x{Int(byte).hex(2)}") }
+    } else {
+      safe.push_char(c)
+    }
+  }
+
+  safe
+}
+
+fn begins_with_color(text: Str) -> Bool {
+  text.starts_with("\u{1b}[") and text.get(text.skip(2, ascii_set("0123456789;:"))) == 'm'
+}
