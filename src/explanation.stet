@@ -22,19 +22,32 @@ pub fn of(
   converted: [u8],
   report: Str,
 ) -> List<Remark> {
+  // **Only a run of this very program is explained,** and only at the places of the student's
+  // steps.
+  claim if succeeds { converted == done.converted.bytes }
+  claim if succeeds {
+    any tracebacks.last_in(text) returned some(traceback) {
+      text == report and any parts_marked(steps, source, _) returned parts {
+        steps == traceback.steps.filter(step => step.file_name == tracebacks.file_name_of(path))
+          and source == done.converted
+          and every remark in result {
+            any part in parts { remark.offset == changes.origin(done.changes, part.start) }
+          }
+      }
+    }
+  }
+
   if converted != done.converted.bytes { fail Mismatch.other_conversion }
   traceback = tracebacks.last_in(report) else fail Mismatch.no_traceback
   steps = traceback.steps.filter(step => step.file_name == tracebacks.file_name_of(path))
   if steps.is_empty() { fail Mismatch.no_traceback }
 
-  lines = remarks.lines_of(done.converted)
   all = terms.terms_of(done, words)
-  parts = steps.map(step => marked_part(step, lines, all))
-  places = parts.map(part => changes.original_offset(done.changes, part.start))
+  parts = parts_marked(steps, done.converted, all)
   marked = marked_terms(parts[parts.size - 1], done.converted, all)
   raiser = raiser_of(traceback.steps[traceback.steps.size - 1], steps[steps.size - 1])
   message = messages.reword(traceback.message, Scene { program: all, marked, raiser }, words)
-  remarks_at(places, message + traceback.rest)
+  remarks_at(parts, done, message + traceback.rest)
 }
 
 // A file in the program's own folder is the student's or the teacher's, and so are its messages.
@@ -60,11 +73,18 @@ fn marked_terms(part: Part, converted: Str, all: [Term]) -> List<Term> {
   marked
 }
 
-fn remarks_at(places: [Int], message: Str) -> List<Remark> {
+fn remarks_at(parts: [Part], done: Conversion, message: Str) -> List<Remark> {
+  claim every remark in result {
+    any part in parts { remark.offset == changes.origin(done.changes, part.start) }
+  }
+
   var shown = List<Remark>()
-  for index, place in places {
-    match places.get(index + 1) {
-      some(next) => if next != place { shown.push(remarks.note(place, "called from here")) }
+  for index, part in parts {
+    place = changes.original_offset(done.changes, part.start)
+    match parts.get(index + 1) {
+      some(next) => if changes.original_offset(done.changes, next.start) != place {
+        shown.push(remarks.note(place, "called from here"))
+      }
       none => shown.push(remarks.error(place, message))
     }
   }
@@ -75,7 +95,29 @@ fn remarks_at(places: [Int], message: Str) -> List<Remark> {
 // A range of the converted text.
 data Part { start: Size, end: Size }
 
+fn parts_marked(steps: [Step], converted: Str, all: [Term]) -> List<Part> {
+  // **Each step quotes its own line,** and its place is on that line.
+  claim if succeeds {
+    result.size == steps.size and every index, step in steps {
+      quotes_line_at(step, result[index].start, remarks.lines_of(converted))
+    }
+  }
+
+  lines = remarks.lines_of(converted)
+  steps.map(step => marked_part(step, lines, all))
+}
+
+spec fn quotes_line_at(step: Step, at: Int, lines: [Line]) -> Bool {
+  step.line_number is some(number)
+    and lines.get(number - 1) is some(line)
+    and step.quote is some(quote)
+    and quote.trim_prefix("\u{feff}").trim() == line.text.trim()
+    and line.start <= at <= line.start + line.text.size
+}
+
 fn marked_part(step: Step, lines: [Line], all: [Term]) -> Part {
+  claim if succeeds { quotes_line_at(step, result.start, lines) }
+
   number = step.line_number else fail Mismatch.other_run
   line = lines.get(number - 1) else fail Mismatch.other_run
   quote = step.quote else fail Mismatch.other_run
@@ -101,7 +143,7 @@ fn marked_part(step: Step, lines: [Line], all: [Term]) -> Part {
 fn word_start(all: [Term], earliest: Int, latest: Int) -> Int? {
   near = terms.within(all, earliest, latest + 1)
   word = try near.first_where(term => {
-    term.kind == :word and (term.start >= earliest or term.end > latest)
+    term.kind == :word and (earliest <= term.start <= latest or term.start <= latest < term.end)
   })
 
   word.start

@@ -11,6 +11,8 @@ const min_size_for_slip = 3
 
 // The nearest of the entries that are wanted. A word that's an entry already has none.
 pub fn nearest(word: Str, words: Glossary, is_wanted: fn(Entry) -> Bool) -> Entry? {
+  claim if result is some(entry) { words.by_key.get(entry.key) == entry and is_wanted(entry) }
+
   if words.by_key.has(glossary.key_of(word)) { return none }
 
   typed = folded(word)
@@ -43,8 +45,22 @@ fn slips_from(typed: [Char], entry: Entry) -> Int? {
   none
 }
 
+spec fn has_one_more(long: [Char], short: [Char]) -> Bool {
+  long.size == short.size + 1
+    and any at in 0..long.size { long[..at] == short[..at] and long[at + 1..] == short[at..] }
+}
+
+spec fn has_one_changed(a: [Char], b: [Char]) -> Bool {
+  a.size == b.size and any at in 0..a.size {
+    a[..at] == b[..at] and a[at] != b[at] and a[at + 1..] == b[at + 1..]
+  }
+}
+
 // Whether one character was added, dropped or changed.
 fn is_one_slip(typed: [Char], word: [Char]) -> Bool {
+  claim result
+    == (has_one_more(typed, word) or has_one_more(word, typed) or has_one_changed(typed, word))
+
   var at = 0
   while at < typed.size and at < word.size and typed[at] == word[at] { at += 1 }
 
@@ -65,6 +81,11 @@ pub fn added_to(take refusal: Refusal, source: Str, words: Glossary) -> Refusal 
 }
 
 fn keyword_hint(source: Str, offset: Int, words: Glossary) -> Remark? {
+  // **No word is invented.**
+  claim if result is some(note) {
+    any _, entry in words.by_key { note.message == "did you mean `{entry.spelling}`?" }
+  }
+
   line = remarks.line_at(offset, remarks.lines_of(source))
   tokens = Python.tokens(source)
   was_reached = tokens.problem is none or tokens.items.any(token => token.end > line.start)

@@ -115,6 +115,13 @@ fn check_apart(output: cli.File?, others: [cli.File?]) {
 
 // The hint is added here, since `to-cree` calls `to_python` too, on text that no student wrote.
 fn python_of(source: Str, words: Glossary) -> Outcome {
+  // **A hint never changes a conversion.**
+  claim if succeeds {
+    any to_python.convert(text, _) returned outcome { text == source and result == outcome }
+  }
+
+  claim if fails { (to_python.convert never returned _) }
+
   to_python.convert(source, words) catch refusal { fail hints.added_to(refusal, source, words) }
 }
 
@@ -212,6 +219,8 @@ fn check(program: cli.File?, options: Check) {
 }
 
 fn explain(program: cli.File, converted: cli.File, report: cli.File, options: Check) {
+  claim never uses files except [files.read]
+
   words = read_glossary(options.glossary)
   input = read_input(program)
   outcome = python_of(input.text, words) catch refusal { fail input.refuse(refusal) }

@@ -15,6 +15,18 @@ const kinds_with_names: List<Text> = [
 ]
 
 pub fn reword(message: Str, scene: Scene, words: Glossary) -> Text {
+  // **The student's own message is kept,** and so is one of a kind that quotes data.
+  claim if any term in scene.marked { term.python == "raise" } { result == message }
+  claim if every kind in kinds_with_names { not message.starts_with(kind) } { result == message }
+
+  // **No word is invented.** Names are put back, and any hint is the glossary's own spelling.
+  claim result == message
+    or (any replace_names(_, _) returned reworded {
+      result == reworded or any _, entry in words.by_key {
+        result == "{reworded}. Did you mean: '{entry.spelling}'?"
+      }
+    })
+
   if not kinds_with_names.has(message.cut(':').0) or scene.is_raise() { return message }
 
   spellings = scene.spellings_for(message)
