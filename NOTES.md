@@ -1,7 +1,10 @@
 # Notes
 
 ## Open questions
-None.
+1. Should `explain` put back a name that came from a string, as in `getattr(x, "len")`? The rule for
+   names would, but rule 12 forbids it. For now rule 12 wins, in the cases given below.
+2. Should a glossary word that stayed in Cree get a hint? It wasn't translated, but the hint would only
+   repeat it. For now it gets none.
 
 ## Rules that must always hold
 1. Converting my program, and converting it back with its saved map, gives me my exact text.

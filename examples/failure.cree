@@ -1,0 +1,2 @@
+len = [1, 2]
+masinaha(akihta(len) + ᐊᑭᐦᑕ(3))
