@@ -23,7 +23,7 @@
 10. A conversion that fails never costs me the map of an earlier one.
 11. An explanation shows only lines that I wrote, and only if they became the lines that the report
     quotes.
-12. My own messages and data in an error are never translated.
+12. My own messages and data in an error are never translated, outside the limit that README.md gives.
 13. A hint offers only the glossary's own spelling, and never changes a conversion.
 
 ## Other rules
