@@ -1,10 +1,7 @@
 # Notes
 
 ## Open questions
-1. Should `explain` put back a name that came from a string, as in `getattr(x, "len")`? The rule for
-   names would, but rule 12 forbids it. For now rule 12 wins, in the cases given below.
-2. Should a glossary word that stayed in Cree get a hint? It wasn't translated, but the hint would only
-   repeat it. For now it gets none.
+None.
 
 ## Rules that must always hold
 1. Converting my program, and converting it back with its saved map, gives me my exact text.
@@ -25,6 +22,7 @@
     quotes.
 12. My own messages and data in an error are never translated, outside the limit that README.md gives.
 13. A hint offers only the glossary's own spelling, and never changes a conversion.
+14. A glossary word means the same, whichever of the two marks I type: a circumflex or a macron.
 
 ## Other rules
 - Files are UTF-8. A byte-order mark and the kind of line ends are kept. A Python version whose
@@ -38,8 +36,14 @@
   has one. A word with no entry stays in Python.
 - Words after a dot are translated too, so a glossary can name methods.
 - The code between an f-string's braces is part of the string, and is never changed.
-- Spellings are the same only where Python takes them to be (Unicode's NFKC). `â` and `ā` differ, and
-  so do capitals and small letters.
+- A spelling is an entry's if Python takes them to be the same (Unicode's NFKC), once each macron on an
+  a, e, i or o is read as a circumflex, even beside another accent. The glossary's own lines are compared
+  in that way too. Any other name is compared as Python does, even if it's one word of a phrase.
+- A glossary word that stays in Cree is written with one set of marks for each variable: those of an
+  f-string or an import that has it, or else the first that were typed. Its members and labels count as
+  one variable. So do its parameters with them, if it's ever a label, and the module's variable, if a
+  class's body both sets and reads it. A label that fills a `format` field takes the field's marks.
+- Strings and imports can't be changed, so a program is refused if they need both marks for one of those.
 - Where a glossary word has something else to mean (README.md), or one class gives a value to both
   spellings, the Python spelling is renamed wherever it refers to the student's value. A variable
   keeps its spelling if a glossary word means it and none clashes with it. If both happen, the word
@@ -81,7 +85,8 @@
   a value if its name had one spelling. So once `akihtâson` stays in Cree, `count` can't mean it.
 - A keyword in either language that's given a value is the student's name throughout, except where
   it plainly begins its own statement. `True`, `False` and `None` are never names.
-- A phrase that could also be read as the student's own variables, imports or members is refused.
+- A phrase that could also be read as the student's own variables, imports or members is refused,
+  whichever mark either has.
 - `to-cree` refuses a name that's a whole entry but comes from outside the program, such as an import.
 - Only a program's first error is reported, in Python's English, and nothing is written. A column
   counts characters as a reader sees them. A word that isn't at the error's place, such as a missing
@@ -99,6 +104,8 @@
 - A name that Python looked up stays as it is if it may have come from a string: the marked part has
   `getattr`, `eval`, `**keys` or the like, and doesn't ask for that name in code. In a library's
   `raise`, so does a name that the program has as a whole string.
+- Spellings of a glossary word that differ only in their marks are one way to write it. If the marked
+  part doesn't have the word, a message shows the program's first.
 - The words in an f-string count only where Python's marks are inside that string.
 - A word that's itself an entry gets no hint, even where it stayed in Cree. For a hint, `True`, `False`,
   `None`, `match` and `case` are keywords, and a syllabic's dot isn't an accent. `to-cree` gives none.
