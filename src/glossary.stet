@@ -20,10 +20,34 @@ fn is_syllabic(c: Char) -> Bool {
   c is '\u{1400}'..='\u{167f}' | '\u{18b0}'..='\u{18ff}' | '\u{11ab0}'..='\u{11abf}'
 }
 
-// Two spellings are the same if their keys are. A key's words are in NFKC, as Python compares
-// names, and have one space or one hyphen between them.
+// A spelling is an entry's if their keys are the same. A key has one space or one hyphen between
+// its words.
 pub fn key_of(spelling: Str) -> Text {
-  unicode.words(spelling).map(word => unicode.nfkc(word)).join(" ")
+  unicode.words(spelling).map(word => key_of_word(word)).join(" ")
+}
+
+const circumflex = '\u{302}'
+const macron = '\u{304}'
+
+// The word in NFKC, as Python compares names, with a circumflex for each long vowel's macron.
+pub fn key_of_word(word: Str) -> Text {
+  if word.is_ascii() { return word }
+
+  var key = "", is_on_vowel = false
+  for c in unicode.nfkd(word).chars {
+    key.push_char(if c == macron and is_on_vowel { circumflex } else { c })
+    if unicode.category(c) != :nonspacing_mark {
+      is_on_vowel = c.lower_ascii() is 'a' | 'e' | 'i' | 'o'
+    }
+  }
+
+  unicode.nfc(key)
+}
+
+// The words of a spelling's key, but with the marks that the spelling has.
+pub fn typed_words(spelling: Str) -> List<Text> {
+  unicode.words(spelling)
+    .flat_map(word => unicode.nfkc(word).split_in(joiners).map(part => "{part}"))
 }
 
 pub const joiners = ascii_set(" -")
@@ -80,10 +104,11 @@ pub fn Glossary.entry_for(self, python: Str, preferred: Script?) -> read Entry? 
   entries.first_where(entry => entry.script() == preferred) else entries.first()
 }
 
-pub fn Glossary.translates(self, python: Str) -> Bool {
-  claim every _, entry in @by_key { result or entry.python != python }
+// The keys that the entries' Python words would be looked up by.
+pub fn Glossary.python_keys(self) -> Set<Text> {
+  claim every _, entry in @by_key { result.has(key_of_word(entry.python)) }
 
-  @by_python.has(python)
+  Set.of(@by_python.keys().map(python => key_of_word(python)))
 }
 
 // Every single word of every entry.

@@ -33,7 +33,8 @@ spec fn comes_from(words: Glossary, lines: [Line]) -> Bool {
 spec fn is_unambiguous(entry: Entry, words: Glossary) -> Bool {
   not phrases.has_other_reading(entry, words)
     and every word in entry.key.split_in(glossary.joiners) {
-      not grammar.is_keyword(word) and every _, other in words.by_key { other.python != word }
+      not grammar.is_keyword(word)
+        and every _, other in words.by_key { glossary.key_of_word(other.python) != word }
     }
 }
 
@@ -69,14 +70,14 @@ pub fn read(text: Str) -> Glossary {
     }
   }
 
-  builtins = Set.of(Python.builtin_names())
+  python_names = words.python_keys().union(Set.of(Python.builtin_names()))
   for _, entry in words.by_key {
     invariant if problems.is_empty() {
       (every line in lines { is_obeyed(line.text, words) })
         and every key, each in words.by_key { _rest.has(key) or is_unambiguous(each, words) }
     }
 
-    if ambiguity_of(entry, words, builtins) is some(message) {
+    if ambiguity_of(entry, words, python_names) is some(message) {
       problems.push(remarks.error(lines[entry.line - 1].start, message))
     }
   }
@@ -152,13 +153,17 @@ fn add_entry(edit words: Glossary, entry: Entry) {
   }
 }
 
-fn ambiguity_of(entry: Entry, words: Glossary, builtins: Set<Text>) -> Text? {
+fn ambiguity_of(entry: Entry, words: Glossary, python_names: Set<Text>) -> Text? {
+  proved require every _, other in words.by_key {
+    python_names.has(glossary.key_of_word(other.python))
+  }
+
   claim if result is none { is_unambiguous(entry, words) }
 
-  for word in entry.key.split_in(glossary.joiners) {
+  for index, word in entry.key.split_in(glossary.joiners).list() {
     is_reserved = grammar.is_keyword(word) or grammar.is_soft_keyword(word)
-    if is_reserved or builtins.has(word) or words.translates(word) {
-      return "`{word}` is also a Python word"
+    if is_reserved or python_names.has(word) {
+      return "`{glossary.typed_words(entry.spelling)[index]}` is also a Python word"
     }
   }
 

@@ -24,6 +24,21 @@ test "one word can't have two meanings, however its accents were typed" {
   expect problems("kîspin = if\nki\u{302}spin = if") == []
 }
 
+test "lines that differ only in their marks are one entry, which is spelled as the first" {
+  expect problems("kîspin = if\nkīspin = while")
+    == ["2: `kīspin` already stands for `if`, on line 1"]
+  expect read("kīspin = if\nkîspin = if").by_key.values().map(entry => entry.spelling) == ["kīspin"]
+}
+
+test "the other mark doesn't hide an ambiguity" {
+  cree = each("nîso", "nīso")
+  expect problems("{each("", "xā ", "xā-")}{cree} = if\nbb = {each("nîso", "nīso")}")
+    == ["1: `{cree}` is also a Python word"]
+  expect problems("namôya = not\ntāpwē = True\nnamōya tâpwê = False") == [
+    "3: `namōya tâpwê` could also be read as `namôya` (`not`, line 1) and then `tāpwē` (`True`, line 2)",
+  ]
+}
+
 test "a Python word has one word in each script" {
   expect problems("aa = if\nᐊ = if\nbb = if\nᐃ = if") == [
     "3: `if` already has the word `aa`, on line 1",

@@ -7,7 +7,7 @@ fn hint_for(word: Str, glossary_text: Str = sample_text) -> Text? {
 }
 
 test "capitals and accents are ignored, however they're typed" {
-  expect hint_for(each("tapwe", "TÂPWÊ", "tāpwē", "Ta\u{302}pwe", "ｔapwe")) == "tâpwê"
+  expect hint_for(each("tapwe", "TÂPWÊ", "tápwé", "Tāpwē", "Ta\u{302}pwe", "ｔapwe")) == "tâpwê"
 }
 
 test "one character may be added, dropped or changed, but no more" {
@@ -36,7 +36,7 @@ test "the nearest wins, then a one-word entry, then the first that's listed" {
 }
 
 test "a word that's an entry has no hint" {
-  expect hint_for(each("tâpwê", "ta\u{302}pwe\u{302}", "kîspin")) is none
+  expect hint_for(each("tâpwê", "ta\u{302}pwe\u{302}", "tāpwē", "kîspin")) is none
 }
 
 // What follows the program's error.

@@ -469,3 +469,106 @@ test "a missing name gets a hint" with scenarios {
                   ^
     """)
 }
+
+const with_circumflexes = """
+  kîspin = if
+  mâka kîspin = elif
+  osîhtâ = def
+  pê-kîwê = return
+  tâpwê = True
+  namôya = not
+  masinaha = print
+  mâmawi = sum
+  """
+
+const with_macrons = """
+  kīspin = if
+  māka kīspin = elif
+  osīhtā = def
+  pē-kīwē = return
+  tāpwē = True
+  namōya = not
+  masinaha = print
+  māmawi = sum
+  Āyiman = ValueError
+  """
+
+fn check_prints(command: Str, words: Str, program: Str, stdout: Str) {
+  scenarios.run(main, autostart: false, files: [("words", words), ("p", program)], () => {
+    expect run_command("{command} p -g words --save-map map") == CommandResult { stdout }
+    write_file("out", stdout)
+    expect run_command("restore out map") == CommandResult { stdout: program }
+  })
+}
+
+test "a program may have either mark or both, whichever the glossary has" with scenarios {
+  (program, converted) = each(
+    (
+      "osīhtā f(n):\n    kīspin n > 1:\n        pē-kīwē tāpwē\n    māka kīspin namōya n:\n        pē-kīwē 0\n\nmasinaha(f(2))\n",
+      "def f(n):\n    if n > 1:\n        return True\n    elif not n:\n        return 0\n\nprint(f(2))\n",
+    ),
+    (
+      "kîspin tāpwê:\n    masinaha(1)\nmāka kîspin ta\u{304}pwe\u{304}:\n    masinaha(tâpwē)\n",
+      "if True:\n    print(1)\nelif True:\n    print(True)\n",
+    ),
+  )
+  check_prints("to-python", each(with_circumflexes, with_macrons), program, converted)
+}
+
+test "a capital may have either mark" with scenarios {
+  program = "kîspin namôya tâpwê:\n    raise Âyiman(mâmawi([1, 2]))\n"
+  check_prints(
+    "to-python",
+    with_macrons,
+    program,
+    "if not True:\n    raise ValueError(sum([1, 2]))\n",
+  )
+}
+
+test "nothing but the mark is loosened" with scenarios {
+  program = "nīso = 2  # tāpwē\nmasinaha(\"tāpwē\", tāpwē, nīso, tapwe, tápwé, Tāpwē, māsinaha)\n"
+  converted = "nīso = 2  # tāpwē\nprint(\"tāpwē\", True, nīso, tapwe, tápwé, Tāpwē, māsinaha)\n"
+  check_prints("to-python", with_circumflexes, program, converted)
+}
+
+test "to-cree writes each entry with the glossary's marks" with scenarios {
+  words = "kīspin = if\ntâpwê = True\nmāmawi = sum\n"
+  check_prints(
+    "to-cree",
+    words,
+    "if True:\n    x = sum([1])\n",
+    "kīspin tâpwê:\n    x = māmawi([1])\n",
+  )
+}
+
+test "an error has the marks that were typed at its place" with scenarios {
+  with_tool(() => {
+    write_file("lesson", "x = tâpwê\ntāpwē = 1\n")
+    stderr = "lesson:2:1: error: cannot assign to tāpwē\n  tāpwē = 1\n  ^\n"
+    expect run_command("check lesson -g words") == CommandResult { exit_code: 1, stderr }
+  })
+}
+
+test "an explanation has the marks that were typed at its place" with scenarios {
+  report = """
+    Traceback (most recent call last):
+      File "class/p.py", line 2, in <module>
+        print(True, sum())
+                    ^^^^^
+    TypeError: sum() takes at least 1 positional argument (0 given)
+    """
+
+  explained = """
+    p.cree:2:17: error: TypeError: māmawi() takes at least 1 positional argument (0 given)
+      masinaha(tāpwē, māmawi())
+                      ^
+    """
+
+  with_tool(() => {
+    write_file("words", with_circumflexes)
+    write_file("p.cree", "x = mâmawi([1])\nmasinaha(tāpwē, māmawi())\n")
+    write_file("p.py", "x = sum([1])\nprint(True, sum())\n")
+    write_file("report", report)
+    expect run_command(explain_run) == CommandResult { stdout: "{explained}\n" }
+  })
+}

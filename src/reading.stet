@@ -66,7 +66,7 @@ fn longest_entry(
   if tokens[0].kind != :word { return best }
 
   loop {
-    key.add(unicode.nfkc(source[tokens[last].start..tokens[last].end]))
+    key.add(glossary.key_of_word(source[tokens[last].start..tokens[last].end]))
     if words.by_key.get(key) is some(entry) { best = (last + 1, entry.python) }
     if not beginnings.has(key) { return best }
 
