@@ -8,9 +8,11 @@ import ./remarks
 pub fn check_strings(names: Names, items: [Item], words: Glossary) {
   parts = words.words()
   for use in names.all {
+    if not use.mention.in_string { continue }
     name = use.mention.name
-    is_cree = words.by_key.has(name) or (use.mention.role == :variable and parts.has(name))
-    if use.mention.in_string and is_cree and not names.is_own(use) {
+    key = glossary.key_of_word(name)
+    is_cree = words.by_key.has(key) or (use.mention.role == :variable and parts.has(key))
+    if is_cree and not names.is_own(use) {
       fail remarks.refusal(
         items[use.item].start,
         "strings are never translated, so Python wouldn't know `{name}` in this one. Work out the "
@@ -20,18 +22,19 @@ pub fn check_strings(names: Names, items: [Item], words: Glossary) {
   }
 }
 
-// If `kîkway` is the student's variable, `namôya kîkway` may be the phrase, or `not kîkway`.
+// If `kîkway` is the student's variable, `namôya kîkway` may be the phrase, or `not kîkway`. The
+// marks don't settle it, since the phrase means the same with either.
 pub fn check_phrases(names: Names, items: [Item], words: Glossary) {
-  variables = names.own_variable_names()
+  (variables, members) = (keys_of(names.own_variable_names()), keys_of(names.own_member_names()))
   for index, item in items {
     if item.tokens == 1 { continue }
     key = glossary.key_of(item.text)
     follows_dot = items.get(index - 1)?.text == "."
-    own = key.split_in(glossary.joiners)
-      .filter(word => variables.has(word) or (follows_dot and names.has_own_member(word)))
-
-    name = own.first() else continue
+    parts = key.split_in(glossary.joiners).list()
+    own = parts.filter(word => variables.has(word) or (follows_dot and members.has(word)))
+    first = parts.find_where(word => own.has(word)) else continue
     if is_made_of(key, piece => own.has(piece) or (piece != key and words.by_key.has(piece))) {
+      name = glossary.typed_words(item.text)[first]
       fail remarks.refusal(
         item.start,
         "`{item.text}` could be `{item.python()}`, or could have your name `{name}` in it. Choose "
@@ -40,6 +43,8 @@ pub fn check_phrases(names: Names, items: [Item], words: Glossary) {
     }
   }
 }
+
+fn keys_of(names: Set<Text>) -> Set<Text> { Set.of(names.map(name => glossary.key_of_word(name))) }
 
 // Whether the key can be cut, between its words, into pieces that all pass the test.
 fn is_made_of(key: Str, is_piece: fn(Str) -> Bool) -> Bool {

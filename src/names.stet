@@ -391,4 +391,4 @@ pub fn Names.own_variable_names(self) -> Set<Text> {
   Set.of(bindings.map(use => use.mention.name))
 }
 
-pub fn Names.has_own_member(self, name: Str) -> Bool { @own_members.has(name) }
+pub fn Names.own_member_names(self) -> Set<Text> { Set.of(@own_members.keys()) }

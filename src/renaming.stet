@@ -16,10 +16,13 @@ pub proof fn two_names_never_get_the_same_one(fresh: [u8], name: [u8], other: [u
 }
 
 // Whether the word is nowhere in the program, as Python compares names, and nowhere in the
-// glossary. That includes the program's strings, since an f-string may have names in it.
-pub spec fn is_unused(word: [u8], source: Str, words: Glossary) -> Bool {
+// glossary, with either mark. That includes the program's strings, since an f-string may have names
+// in it.
+pub spec fn is_unused(word: Str, source: Str, words: Glossary) -> Bool {
   not has_word(unicode.nfkc(source.trim_prefix("\u{feff}")), word)
-    and every key, entry in words.by_key { not has_word(key, word) and entry.python.bytes != word }
+    and every key, entry in words.by_key {
+      not has_word(key, glossary.key_of_word(word)) and entry.python != word
+    }
 }
 
 spec fn has_word(text: [u8], word: [u8]) -> Bool {
@@ -39,8 +42,14 @@ spec fn may_be_in_name(byte: u8) -> Bool {
   byte >= 128 or byte is 'a'..='z' | 'A'..='Z' | '0'..='9' | '_'
 }
 
-// A new name has an underscore, so `taken` needs only the words that have one.
-pub type Renamer { pub readonly taken: Set<Text>, chosen: Map<Text, Text> = Map() }
+// A new name has an underscore, so these need only the words that have one.
+pub type Taken { names: Set<Text>, keys: Set<Text> }
+
+pub fn Taken.has(self, word: Str) -> Bool {
+  @names.has(word) or @keys.has(glossary.key_of_word(word))
+}
+
+pub type Renamer { pub readonly taken: Taken, chosen: Map<Text, Text> = Map() }
   claim every name, fresh in @chosen { is_numbered(fresh, name) and not @taken.has(fresh) }
 
 // Whether any word that it could choose is unused.
@@ -53,20 +62,20 @@ pub spec fn Renamer.avoids(self, source: Str, words: Glossary) -> Bool {
 pub fn Renamer.new(source: Str, words: Glossary) -> Renamer {
   claim result.avoids(source, words)
 
-  var taken = Set<Text>()
+  var names = Set<Text>(), keys = Set<Text>()
   text = unicode.nfkc(source.trim_prefix("\u{feff}"))
-  add_words(edit taken, text)
+  add_words(edit names, text)
   for key, entry in words.by_key {
-    invariant has_words_of(taken, text)
+    invariant has_words_of(names, text)
     invariant every done, each in words.by_key {
-      _rest.has(done) or (has_words_of(taken, done) and taken.has(each.python))
+      _rest.has(done) or (has_words_of(keys, done) and names.has(each.python))
     }
 
-    add_words(edit taken, key)
-    taken.add(entry.python)
+    add_words(edit keys, key)
+    names.add(entry.python)
   }
 
-  Renamer { taken }
+  Renamer { taken: Taken { names, keys } }
 }
 
 spec fn has_words_of(taken: Set<Text>, text: [u8]) -> Bool {

@@ -56,7 +56,7 @@ spec fn is_listed(spelling: [u8], python: [u8], words: Glossary) -> Bool {
   any _, entry in words.by_key { entry.spelling == spelling and entry.python == python }
 }
 
-spec fn is_new_name(fresh: [u8], name: Str, source: Str, words: Glossary) -> Bool {
+spec fn is_new_name(fresh: Str, name: Str, source: Str, words: Glossary) -> Bool {
   renaming.is_numbered(fresh, unicode.nfkc(name)) and renaming.is_unused(fresh, source, words)
 }
 
@@ -103,7 +103,7 @@ fn new_names(
   }
 
   parts = words.words()
-  clashing = names.all.filter(use => parts.has(use.mention.name))
+  clashing = names.all.filter(use => parts.has(glossary.key_of_word(use.mention.name)))
 
   // A name that's only part of a phrase can stay, so long as the result reads back.
   var fixed = Set<Text>()
@@ -111,7 +111,7 @@ fn new_names(
     name = use.mention.name
     if not use.mention.in_string and names.is_own(use) { continue }
     fixed.add(name)
-    entry = words.by_key.get(name) else continue
+    entry = words.by_key.get(glossary.key_of_word(name)) else continue
     obstacle = if use.mention.in_string {
       "it's in this string, and strings are never changed"
     } else {

@@ -37,6 +37,20 @@ test "students' names don't run together into a phrase" {
   expect cree_of("pê = kîwê = 1\npê-kîwê") == "pê_1 = kîwê_1 = 1\npê_1-kîwê_1"
 }
 
+test "a name is in the glossary with either mark, and Python's two names stay two" {
+  expect cree_of("tāpwē, tâpwê = nīso, nîso = 1, True")
+    == "tāpwē_1, tâpwê_1 = nīso, nîso = 1, tâpwê"
+  expect cree_of("kīkway = 1\nx = not kīkway") == "kīkway_1 = 1\nx = namôya kīkway_1"
+  expect cree_of("import tāpwē")
+    .starts_with("1:8: error: `tāpwē` is the glossary's word for `True`")
+}
+
+test "a new name isn't an entry with the other mark" {
+  words = glossary_file.read("xâ = if\n{each("xâ_1", "xā_1")} = len")
+  name = each("xâ", "xā")
+  expect convert("{name} = 1", words, none).conversion.converted == "{name}_2 = 1"
+}
+
 test "a name that can't be renamed is refused" {
   start = "error: `kotak` is the glossary's word for `else`, and can't be renamed, since"
   expect cree_of(each("import kotak", "module.kotak", "x = fn(kotak=1)"))

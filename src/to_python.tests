@@ -241,6 +241,23 @@ test "a phrase that may have the student's name in it is refused" {
   expect python_of("def f(kîwê): pê-kîwê kîwê") == "def f(kîwê): return kîwê"
 }
 
+test "the other mark doesn't hide a glossary word in an f-string" {
+  (code, word) = each(("tāpwē", "tāpwē"), ("x.tāpwê", "tāpwê"), ("pē-kīwē", "kīwē"))
+  expect python_of("pē = f'\{{code}}'")
+    .starts_with("1:6: error: strings are never translated, so Python wouldn't know `{word}`")
+}
+
+test "nor does it hide the student's name in a phrase" {
+  (name, typed) = (each("kîkway", "kīkway"), each("kîkway", "kīkway"))
+  expect python_of("{name} = 1\nx = namōya {typed}")
+    == "2:5: error: `namōya {typed}` could be `None`, or could have your name `{typed}` in it. "
+      + "Choose another name"
+  expect convert(
+    "x.{name} = x.xb = 1\nx.{typed}-xb",
+    glossary_file.read("kîkway-xb = count"),
+  ) fails Refusal { .. }
+}
+
 test "a phrase that may have an imported name in it is refused" {
   expect python_of("from quiz import kîkway\nkîspin namôya kîkway: masinaha(0)")
     == "2:8: error: `namôya kîkway` could be `None`, or could have your name `kîkway` in it. "
