@@ -120,6 +120,15 @@ test "a renamed name is put back, and so is a phrase, and accents as they were t
     == "TypeError: f() missing 'len', 'akihta', 'namôya kîkway' and 'a\u{302}'"
 }
 
+test "a word that stayed in Cree is shown with the marks that were typed, and not Python's" {
+  expect message_at("êkwa = 1; del êkwa; «ēkwa»", "NameError: name 'êkwa' is not defined")
+    == "NameError: name 'ēkwa' is not defined"
+}
+
+test "a word's two marks are one way to write it" {
+  expect message_at("«f()»; tāpwē, tâpwê", "TypeError: 'True'") == "TypeError: 'tāpwē'"
+}
+
 test "only a whole name in single quotes, or before brackets, is put back" {
   message = "TypeError: can't len 'a.len' 'len a' \"len\" xlen() len(a) len.len() ᐊlen() 'len''len'"
   expect message_at("«akihta(a)»", message)

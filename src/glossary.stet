@@ -111,6 +111,17 @@ pub fn Glossary.python_keys(self) -> Set<Text> {
   Set.of(@by_python.keys().map(python => key_of_word(python)))
 }
 
+pub fn Glossary.is_same_entry(self, spelling: Str, other: Str) -> Bool {
+  key = key_of(spelling)
+  @by_key.has(key) and key_of(other) == key
+}
+
+// One spelling for a name that's an entry, whichever marks it has. Any other name is unchanged.
+pub fn Glossary.common_spelling(self, name: Str) -> Text {
+  key = key_of_word(name)
+  if @by_key.has(key) { key } else { name }
+}
+
 // Every single word of every entry.
 pub fn Glossary.words(self) -> Set<Text> {
   var words = Set<Text>()

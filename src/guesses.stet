@@ -1,15 +1,16 @@
 // Refuses a program in which a new spelling rests on a guess at whose a word is. Python only
 // settles that as it runs, and a wrong guess would break the program.
-import ./glossary
+import unicode
+import ./glossary { Glossary }
 import ./holders { Holders }
 import ./names { Names, Use }
 import ./reading { Item }
 import ./remarks
 
 // `spellings` has what's written in place of each item.
-pub fn check(names: Names, items: [Item], spellings: [Text?]) {
+pub fn check(names: Names, items: [Item], spellings: [Text?], words: Glossary) {
   check_members(names, items, spellings)
-  check_labels(names, items, spellings)
+  check_labels(names, items, spellings, words)
 }
 
 // Fails at a renamed member's spelling that may be for something from outside the program.
@@ -53,7 +54,7 @@ fn is_renamed(use: Use, spellings: [Text?]) -> Bool {
 
 // Fails at a label that's spelled like a parameter, and is written unlike it, if it may reach that
 // parameter by a call that can't be followed. A class's field may be a parameter too.
-fn check_labels(names: Names, items: [Item], spellings: [Text?]) {
+fn check_labels(names: Names, items: [Item], spellings: [Text?], words: Glossary) {
   labels = names.all.filter(use => use.mention.role == :label and not names.calls_own(use))
   if labels.is_empty() { return }
 
@@ -64,7 +65,7 @@ fn check_labels(names: Names, items: [Item], spellings: [Text?]) {
     is_field = mention.role == :variable and mention.action == :assigns and names.gives_member(use)
     if mention.role != :parameter and not is_field { continue }
     for holder in [names.scopes[mention.scope].name, none] {
-      written.get_or_insert((spelling_of(use, items), holder), Set())
+      written.get_or_insert((spelling_of(use, items, words), holder), Set())
         .add(use.written_name(spellings))
     }
   }
@@ -77,19 +78,23 @@ fn check_labels(names: Names, items: [Item], spellings: [Text?]) {
       some(label.mention.first_argument else continue)
     }
 
-    spelling = spelling_of(label, items)
-    parameters = written.get((spelling, holder)) else continue
+    parameters = written.get((spelling_of(label, items, words), holder)) else continue
     if parameters.any(parameter => parameter != label.written_name(spellings)) {
       fail remarks.refusal(
         items[label.item].start,
-        "your parameter `{spelling}` clashes with the glossary, but this label could be for another "
-          + "function. The parameter needs another name",
+        "your parameter `{label.as_typed(items)}` clashes with the glossary, but this label could "
+          + "be for another function. The parameter needs another name",
       )
     }
   }
 }
 
-// As the student wrote it.
-fn spelling_of(use: Use, items: [Item]) -> Text {
-  if use.mention.in_string { use.mention.name } else { glossary.key_of(items[use.item].text) }
+// As the student wrote it, apart from a glossary word's marks.
+fn spelling_of(use: Use, items: [Item], words: Glossary) -> Text {
+  typed = use.as_typed(items)
+  if use.is_translated {
+    glossary.key_of(typed)
+  } else {
+    words.common_spelling(unicode.nfkc(typed))
+  }
 }

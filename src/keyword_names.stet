@@ -1,7 +1,7 @@
 // Finds keywords that a student has used as names, such as `class` in `class = 4`. A student who
 // programs in Cree needn't know Python's keywords, and a glossary can grow to include a word that
 // an older program has as a name.
-import unicode
+import ./glossary
 import ./grammar
 import ./reading { Item }
 
@@ -13,11 +13,12 @@ pub fn find(items: [Item]) -> List<Int> {
     is_one_word = item.kind == :word and item.tokens == 1
     if not is_one_word or grammar.is_operand(item.python()) { continue }
     candidates.push(index)
-    if must_be_name(items, index) { spellings.add(unicode.nfkc(item.text)) }
+    if must_be_name(items, index) { spellings.add(glossary.key_of_word(item.text)) }
   }
 
   candidates.filter(index => {
-    spellings.has(unicode.nfkc(items[index].text)) and not begins_own_statement(items, index)
+    spellings.has(glossary.key_of_word(items[index].text))
+      and not begins_own_statement(items, index)
   })
 }
 

@@ -9,7 +9,7 @@ pub fn check_strings(names: Names, items: [Item], words: Glossary) {
   parts = words.words()
   for use in names.all {
     if not use.mention.in_string { continue }
-    name = use.mention.name
+    name = use.as_typed(items)
     key = glossary.key_of_word(name)
     is_cree = words.by_key.has(key) or (use.mention.role == :variable and parts.has(key))
     if is_cree and not names.is_own(use) {

@@ -2,6 +2,7 @@
 // outside the program.
 import unicode
 import ./conversion { Conversion }
+import ./glossary { Glossary }
 import ./order { Reads }
 import ./owners { Owners }
 import ./python { Action, Mention, Python, Scope, Tokens }
@@ -10,12 +11,18 @@ import ./remarks { Refusal }
 
 pub const module_scope = 0
 
-// One appearance of a name. `item` is the index of its word, or of the f-string that it's in.
+// One appearance of a name. `item` is the index of its word, or of the f-string that it's in. A
+// glossary word that's left in Cree has its common spelling in `mention`, so that it's one name.
 pub data Use {
   mention: Mention,
   item: Int,
   is_translated: Bool,
-  gives_value: Bool = false,  // to this spelling, and not just to the name
+  gives_value: Bool = false,      // to this spelling, and not just to the name
+  typed_in_string: Text? = none,  // the name with its own marks, if it's in an f-string
+}
+
+pub fn Use.as_typed(self, items: [Item]) -> Str {
+  if @typed_in_string is some(name) { name } else { items[@item].text }
 }
 
 // `spellings` has what's written in place of each item.
@@ -61,7 +68,7 @@ pub type Names {
 
 // `draft` is the items' program in Python, with one change for each item that differs. Fails with
 // its syntax error if it doesn't parse.
-pub fn Names.of(draft: Conversion, tokens: Tokens, items: [Item]) -> Names {
+pub fn Names.of(draft: Conversion, tokens: Tokens, items: [Item], words: Glossary) -> Names {
   outline = Python.outline(draft.converted)
     else fail Refusal { remarks: [draft.syntax_error() else panic("it didn't parse")] }
 
@@ -73,9 +80,15 @@ pub fn Names.of(draft: Conversion, tokens: Tokens, items: [Item]) -> Names {
   starts = draft.converted_offsets(items.map(item => item.start))
   var found = outline.mentions.map(mention => {
     item = starts.partition_point(start => start <= mention.offset) - 1
-    Use { mention, item, is_translated: items[item].meaning is not none }
+    Use {
+      mention: mention_in_common_spelling(mention, words),
+      item,
+      is_translated: items[item].meaning is not none,
+      typed_in_string: if mention.in_string { mention.name } else { none },
+    }
   })
 
+  owners = Owners.of(found.map(use => use.mention))
   labels = found.filter(use => not use.mention.in_string and use.is_field_label(items))
   field_labels = Set.of(labels.map(use => use.item))
   found.retain(use => not use.is_field_label(items))
@@ -88,10 +101,10 @@ pub fn Names.of(draft: Conversion, tokens: Tokens, items: [Item]) -> Names {
 
   var names = Names {
     field_labels,
-    scopes: outline.scopes,
+    scopes: outline.scopes.map(scope => scope_in_common_spelling(scope, words)),
     has_star_import: outline.has_star_import,
     builtins: Set.of(Python.builtin_names()),
-    owners: Owners.of(outline.mentions),
+    owners,
     mixed,
     reads,
   }
@@ -101,11 +114,31 @@ pub fn Names.of(draft: Conversion, tokens: Tokens, items: [Item]) -> Names {
   names
 }
 
+fn mention_in_common_spelling(take mention: Mention, words: Glossary) -> Mention {
+  mention.name = words.common_spelling(mention.name)
+  make_common(edit mention.owner, words)
+  make_common(edit mention.root, words)
+  make_common(edit mention.callee, words)
+  make_common(edit mention.first_argument, words)
+  mention
+}
+
+fn scope_in_common_spelling(take scope: Scope, words: Glossary) -> Scope {
+  make_common(edit scope.name, words)
+  make_common(edit scope.receiver, words)
+  for edit base in scope.bases { base = words.common_spelling(base) }
+  for edit root in scope.base_roots { make_common(edit root, words) }
+  scope
+}
+
+fn make_common(edit name: Text?, words: Glossary) {
+  name = name.map(typed => words.common_spelling(typed))
+}
+
 // Whether this is a label that a field names as the student wrote it, as in `"{a}".format(a=1)`.
 fn Use.is_field_label(self, items: [Item]) -> Bool {
   if @mention.fields.is_empty() { return false }
-  written = if @mention.in_string { @mention.name[..] } else { items[@item].text }
-  @mention.fields.has(unicode.nfkc(written))
+  @mention.fields.has(unicode.nfkc(@as_typed(items)))
 }
 
 fn mixed_names(all: [Use]) -> Set<Text> {
@@ -330,6 +363,13 @@ pub fn Names.scopes_searched(self, use: Use) -> List<Int> {
   })
 
   searched
+}
+
+// The scope that Python keeps a use's variable in, even if it's given a value from further inside.
+pub fn Names.scope_of_variable(self, use: Use) -> Int {
+  @look_from(use.variable(), at => {
+    (@values.has(at) or @imports.has((at.name, at.scope))) and not @declared.has(at)
+  }) else module_scope
 }
 
 // Whether a use that finds no value would go on to Python's built-in names.

@@ -24,10 +24,9 @@ pub fn check(names: Names, items: [Item], spellings: [Text?], words: Glossary) {
   written = Reading.of(names, uses.map(use => respelled(use, use.written_name(spellings))))
   for index, use in uses {
     if merged.lookup(names, index) == :own_value and written.lookup(names, index) == :nothing {
-      item = items[use.item]
-      word = if use.mention.in_string { use.mention.name[..] } else { item.text }
+      word = use.as_typed(items)
       fail remarks.refusal(
-        item.start,
+        items[use.item].start,
         "`{word}` would have nothing to refer to, since the value that it means has to be spelled "
           + "differently. Spell them alike, or choose another name",
       )

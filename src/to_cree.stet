@@ -41,9 +41,9 @@ pub fn convert(source: Str, words: Glossary, script: Script?) -> Outcome {
   tokens = Python.tokens(source)
   items = reading.items_of(source, tokens.items, Glossary())
   var notes = List<Remark>()
-  names = Names.of(unchanged, tokens, items)
+  names = Names.of(unchanged, tokens, items, Glossary())
   renamed = new_names(source, items, names, words, edit notes)
-  guesses.check(names, items, renamed)
+  guesses.check(names, items, renamed, Glossary())
 
   spellings = spellings_of(items, renamed, names.field_labels, words, script)
   cree = Conversion.respelling(source, items, spellings)

@@ -1,5 +1,4 @@
 // Turns a student's program into ordinary Python.
-import unicode
 import ./borrowed_words
 import ./clashes
 import ./conversion { Conversion, Outcome }
@@ -7,6 +6,7 @@ import ./glossary { Glossary }
 import ./guesses
 import ./hiding_definitions
 import ./keyword_names
+import ./marks
 import ./misreadings
 import ./names { Names }
 import ./python { Python, Tokens }
@@ -31,12 +31,16 @@ pub fn convert(source: Str, words: Glossary) -> Outcome {
 
   claim if succeeds { stranded_words.check returned _ and guesses.check returned _ }
 
-  // Each change writes the meaning that was found for a word, or a name that's unlike every other.
+  // Each change writes the meaning that was found for a word, or a name that's unlike every other,
+  // or the same glossary word with other marks.
   claim if succeeds {
     any reading.items_of(_, _, _) returned items {
       every change in result.conversion.changes {
         items.any(item => item.text == change.was and item.meaning == change.now)
           or renaming.is_unused(change.now, source, words)
+          or items.any(
+            item => item.text == change.was and words.is_same_entry(item.text, change.now)
+          )
       }
     }
   }
@@ -50,7 +54,7 @@ pub fn convert(source: Str, words: Glossary) -> Outcome {
   // say so.
   bound = draft.bound_spellings()
   named = own_keywords.filter(index => {
-    bound.has(unicode.nfkc(items[index].text)) or draft.names.field_labels.has(index)
+    bound.has(glossary.key_of_word(items[index].text)) or draft.names.field_labels.has(index)
   })
 
   if named.size < own_keywords.size {
@@ -76,11 +80,12 @@ pub fn convert(source: Str, words: Glossary) -> Outcome {
   misreadings.check_strings(draft.names, draft.items, words)
   misreadings.check_phrases(draft.names, draft.items, words)
   draft.rename_clashes()
-  python = Conversion.respelling(source, draft.items, draft.spellings)
+  spellings = marks.made_alike(draft.names, draft.items, draft.spellings, words)
+  python = Conversion.respelling(source, draft.items, spellings)
   if python.syntax_error() is some(error) { fail Refusal { remarks: [error] + draft.notes } }
   python.check_literals(tokens)
   stranded_words.check(draft.names, draft.items, draft.spellings, words)
-  guesses.check(draft.names, draft.items, draft.spellings)
+  guesses.check(draft.names, draft.items, draft.spellings, words)
   Outcome { conversion: python, notes: draft.notes.sorted_by(note => note.offset) }
 }
 
@@ -147,7 +152,7 @@ fn Draft.of(
   }
 
   python = Conversion.respelling(source, items, spellings)
-  names = Names.of(python, tokens, items) catch refusal {
+  names = Names.of(python, tokens, items, words) catch refusal {
     fail Refusal { remarks: refusal.remarks + notes }
   }
 
@@ -157,7 +162,7 @@ fn Draft.of(
 
 fn Draft.bound_spellings(self) -> Set<Text> {
   bindings = @names.all.filter(use => use.mention.binds())
-  Set.of(bindings.map(use => unicode.nfkc(@items[use.item].text)))
+  Set.of(bindings.map(use => glossary.key_of_word(@items[use.item].text)))
 }
 
 fn Draft.rename_clashes(edit self) {
