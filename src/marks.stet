@@ -4,7 +4,7 @@ import unicode
 import ./glossary { Glossary }
 import ./names { Names, Use, module_scope }
 import ./reading { Item }
-import ./remarks
+import ./remarks { Refusal }
 
 // `spellings` has what's written in place of each item. Fails if marks that differ can't be
 // changed.
@@ -25,7 +25,32 @@ pub fn made_alike(
     if not is_one_name(word.typed, spelling) { spellings[word.item] = spelling }
   }
 
+  for index, fields in names.field_labels {
+    if field_with_other_marks(items[index], fields, words) is some(field) {
+      spellings[index] = field
+    }
+  }
+
   spellings
+}
+
+// A label of `format` has to be spelled just as the field that it fills.
+fn field_with_other_marks(label: Item, fields: [Text], words: Glossary) -> Text? {
+  claim if succeeds and result is some(field) { words.is_same_entry(label.text, field) }
+
+  match fields.filter(field => words.is_same_entry(label.text, field)).sorted() {
+    [] => none
+    [field] => if is_one_name(label.text, field) { none } else { field }
+    [first, second, ..] => fail two_names(label, first, second)
+  }
+}
+
+fn two_names(place: Item, first: Str, second: Str) -> Refusal {
+  remarks.refusal(
+    place.start,
+    "Python would take `{first}` and `{second}` for two names, and strings and imports are never "
+      + "changed. Type the same marks in both",
+  )
 }
 
 spec fn only_marks_differ(before: [Text?], after: [Text?], items: [Item], words: Glossary) -> Bool {
@@ -109,11 +134,7 @@ fn choose(kept: [Word], items: [Item]) -> Map<Group, Text> {
     if not word.is_fixed { continue }
     spelling = chosen.get_or_insert(word.group, word.typed)
     if not is_one_name(word.typed, spelling) {
-      fail remarks.refusal(
-        items[word.item].start,
-        "Python would take `{word.typed}` and `{spelling}` for two names, and strings and imports "
-          + "are never changed. Type the same marks in both",
-      )
+      fail two_names(items[word.item], word.typed, spelling)
     }
   }
 

@@ -91,3 +91,17 @@ test "a refusal names a word with the marks at its place" {
   expect python_of(template.replace("@", here).replace("~", elsewhere))
     .starts_with(start.replace("@", here))
 }
+
+test "a label takes the marks of the field that it fills" {
+  check_made_alike("'\{@}'.format(~=1)", each(("wîhowin", "wīhowin"), ("êkwa", "ēkwa")))
+  expect python_of("'\{wîhowin}'.format(wīhowin=wīhowin), '\{wīhowin}'.format(wîhowin=1)")
+    == "'\{wîhowin}'.format(wîhowin=name), '\{wīhowin}'.format(wīhowin=1)"
+  expect python_of("'\{nîso}'.format(nīso=1)") == "'\{nîso}'.format(nīso=1)"
+}
+
+test "a label that can't take its field's marks is refused" {
+  expect python_of("'\{wīhowin} \{wîhowin}'.format(wîhowin=1)")
+    .starts_with("1:30: error: Python would take `wîhowin` and `wīhowin` for two names")
+  expect python_of("f\"\{'\{wîhowin}'.format(wīhowin=1)}\"")
+    .starts_with("1:1: error: strings are never translated, so Python wouldn't know `wīhowin`")
+}

@@ -45,7 +45,8 @@ fn Use.variable(self) -> Variable {
 // the glossary.
 pub type Names {
   pub readonly all: List<Use> = [],
-  pub readonly field_labels: Set<Int>,  // by item, and left out of `all`, since they never change
+  // The fields of each one's string, by item. These are left out of `all`, and never translated.
+  pub readonly field_labels: Map<Int, List<Text>>,
   pub readonly scopes: List<Scope>,
   pub readonly has_star_import: Bool,
   pub readonly builtins: Set<Text>,
@@ -89,9 +90,9 @@ pub fn Names.of(draft: Conversion, tokens: Tokens, items: [Item], words: Glossar
   })
 
   owners = Owners.of(found.map(use => use.mention))
-  labels = found.filter(use => not use.mention.in_string and use.is_field_label(items))
-  field_labels = Set.of(labels.map(use => use.item))
-  found.retain(use => not use.is_field_label(items))
+  labels = found.filter(use => not use.mention.in_string and use.is_field_label(items, words))
+  field_labels = Map.of(labels, use => (use.item, use.mention.fields))
+  found.retain(use => not use.is_field_label(items, words))
 
   mixed = mixed_names(found)
   var reads = Reads()
@@ -136,9 +137,12 @@ fn make_common(edit name: Text?, words: Glossary) {
 }
 
 // Whether this is a label that a field names as the student wrote it, as in `"{a}".format(a=1)`.
-fn Use.is_field_label(self, items: [Item]) -> Bool {
+// A glossary word may have other marks, unless it's in an f-string, where they can't be changed.
+fn Use.is_field_label(self, items: [Item], words: Glossary) -> Bool {
   if @mention.fields.is_empty() { return false }
-  @mention.fields.has(unicode.nfkc(@as_typed(items)))
+  typed = @as_typed(items)
+  @mention.fields.has(unicode.nfkc(typed))
+    or (not @mention.in_string and @mention.fields.any(field => words.is_same_entry(typed, field)))
 }
 
 fn mixed_names(all: [Use]) -> Set<Text> {

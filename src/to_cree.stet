@@ -63,7 +63,7 @@ spec fn is_new_name(fresh: Str, name: Str, source: Str, words: Glossary) -> Bool
 fn spellings_of(
   items: [Item],
   renamed: [Text?],
-  field_labels: Set<Int>,
+  field_labels: Map<Int, List<Text>>,
   words: Glossary,
   script: Script?,
 ) -> List<Text?> {

@@ -156,7 +156,7 @@ fn Draft.of(
     fail Refusal { remarks: refusal.remarks + notes }
   }
 
-  for index in names.field_labels { spellings[index] = none }
+  for index, _ in names.field_labels { spellings[index] = none }
   Draft { items, spellings, names, renamer, notes }
 }
 
