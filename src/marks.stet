@@ -117,20 +117,14 @@ fn tied_to_members(names: Names, uses: [Use]) -> Set<Group> {
 fn choose(kept: [Word], items: [Item]) -> Map<Group, Text> {
   // **No spelling is invented,** and none is at odds with a string or an import.
   claim if succeeds {
-    every group, spelling in result {
-      any word in kept { word.group == group and word.typed == spelling }
-    }
-  }
-
-  claim if succeeds {
-    every word in kept {
-      result.get(word.group) is some(spelling)
-        and if word.is_fixed { is_one_name(word.typed, spelling) }
-    }
+    are_typed(result, kept) and every word in kept { is_served(word, result) }
   }
 
   var chosen = Map<Group, Text>()
-  for word in kept {
+  for index, word in kept {
+    invariant are_typed(chosen, kept)
+    invariant every each in kept[..index] { not each.is_fixed or is_served(each, chosen) }
+
     if not word.is_fixed { continue }
     spelling = chosen.get_or_insert(word.group, word.typed)
     if not is_one_name(word.typed, spelling) {
@@ -138,9 +132,25 @@ fn choose(kept: [Word], items: [Item]) -> Map<Group, Text> {
     }
   }
 
-  for word in kept {
+  for index, word in kept {
+    invariant are_typed(chosen, kept)
+    invariant every i, each in kept {
+      if each.is_fixed or i < index { is_served(each, chosen) }
+    }
+
     if not chosen.has(word.group) { chosen[word.group] = word.typed }
   }
 
   chosen
+}
+
+spec fn are_typed(chosen: Map<Group, Text>, kept: [Word]) -> Bool {
+  every group, spelling in chosen {
+    any word in kept { word.group == group and word.typed == spelling }
+  }
+}
+
+spec fn is_served(word: Word, chosen: Map<Group, Text>) -> Bool {
+  chosen.get(word.group) is some(spelling)
+    and if word.is_fixed { unicode.nfkc(word.typed) == unicode.nfkc(spelling) }
 }

@@ -125,6 +125,8 @@ fn mention_in_common_spelling(take mention: Mention, words: Glossary) -> Mention
 }
 
 fn scope_in_common_spelling(take scope: Scope, words: Glossary) -> Scope {
+  claim result.parent == (old scope).parent
+
   make_common(edit scope.name, words)
   make_common(edit scope.receiver, words)
   for edit base in scope.bases { base = words.common_spelling(base) }

@@ -42,7 +42,8 @@ spec fn may_be_in_name(byte: u8) -> Bool {
   byte >= 128 or byte is 'a'..='z' | 'A'..='Z' | '0'..='9' | '_'
 }
 
-// A new name has an underscore, so these need only the words that have one.
+// A new name has an underscore, so `names` needs only those that have one. `keys` has every word of
+// the glossary's keys.
 pub type Taken { names: Set<Text>, keys: Set<Text> }
 
 pub fn Taken.has(self, word: Str) -> Bool {
@@ -64,29 +65,33 @@ pub fn Renamer.new(source: Str, words: Glossary) -> Renamer {
 
   var names = Set<Text>(), keys = Set<Text>()
   text = unicode.nfkc(source.trim_prefix("\u{feff}"))
-  add_words(edit names, text)
+  add_words(edit names, text, :with_underscore)
   for key, entry in words.by_key {
-    invariant has_words_of(names, text)
+    invariant has_words_of(names, text, :with_underscore)
     invariant every done, each in words.by_key {
-      _rest.has(done) or (has_words_of(keys, done) and names.has(each.python))
+      _rest.has(done) or (has_words_of(keys, done, :every_word) and names.has(each.python))
     }
 
-    add_words(edit keys, key)
+    add_words(edit keys, key, :every_word)
     names.add(entry.python)
   }
 
   Renamer { taken: Taken { names, keys } }
 }
 
-spec fn has_words_of(taken: Set<Text>, text: [u8]) -> Bool {
+type Wanted = every_word | with_underscore
+
+fn Wanted.includes(self, word: [u8]) -> Bool { self == :every_word or word.has('_') }
+
+spec fn has_words_of(taken: Set<Text>, text: [u8], wanted: Wanted) -> Bool {
   every word: Text {
-    if word.has('_') and has_word(text, word) { taken.has(word) }
+    if wanted.includes(word) and has_word(text, word) { taken.has(word) }
   }
 }
 
-fn add_words(edit taken: Set<Text>, text: Str) {
+fn add_words(edit taken: Set<Text>, text: Str, wanted: Wanted) {
   claim every word in old taken { taken.has(word) }
-  claim has_words_of(taken, text)
+  claim has_words_of(taken, text, wanted)
 
   var start = 0
   for end in 0..text.size + 1 {
@@ -94,7 +99,7 @@ fn add_words(edit taken: Set<Text>, text: Str) {
     invariant every i in start..end { i < text.size and may_be_in_name(text[i]) }
     invariant every word: Text {
       every at in 0..end - word.size {
-        if word.has('_')
+        if wanted.includes(word)
             and is_word_at(text, at, at + word.size)
             and text[at..at + word.size] == word {
           taken.has(word)
@@ -104,7 +109,7 @@ fn add_words(edit taken: Set<Text>, text: Str) {
 
     if end < text.size and not separators.has(text[end]) { continue }
     word = text[start..end]
-    if word.has('_') { taken.add(word) }
+    if wanted.includes(word) { taken.add(word) }
     start = end + 1
   }
 }
