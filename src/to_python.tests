@@ -850,3 +850,24 @@ test "a label that Python can't take as it's written is refused, if a field name
     ..,
   }
 }
+
+test "the word for `self` still tells a member's owner, once it's in an f-string" {
+  expect noted("""
+    class Dog:
+        def __init__(niya, wîhowin):
+            niya.wîhowin = wîhowin
+        def __str__(niya):
+            return f"\{niya.wîhowin}"
+    d = Dog("Rex")
+    print(d, d.name)
+    """)
+    == stranded("7:12", "name")
+
+  source = """
+    class A:
+        def __init__(niya):
+            niya.name, niya.wîhowin, niya.age = "Ann", "Bo", 3
+            print(f"\{niya.age}", niya.name, niya.wîhowin)
+    """
+  expect bare(source) == source.replace("name", "name_1").replace("wîhowin", "name")
+}
