@@ -23,6 +23,8 @@ None.
 12. My own messages and data in an error are never translated, outside the limit that README.md gives.
 13. A hint offers only the glossary's own spelling, and never changes a conversion.
 14. A glossary word means the same, whichever of the two marks I type: a circumflex or a macron.
+15. My class is accepted or refused alike, and runs alike, whether I write `self` or the glossary's word
+    for it throughout. The limit is a phrase for `self`, which can't be in an f-string.
 
 ## Other rules
 - Files are UTF-8. A byte-order mark and the kind of line ends are kept. A Python version whose

@@ -7,6 +7,7 @@ import ./reading { Item }
 
 // The items, by index, of each word that's given a value and would do harm if it were translated.
 // A word that's ever called is left out, since `akihta = akihta(x)` means Python's function too.
+// An f-string can still have a method's first parameter that's called, as `cls` is.
 pub fn find(names: Names, items: [Item]) -> List<Int> {
   var in_strings = Set<Text>(), used_in_python = Set<Text>()
   for use in names.all {
@@ -25,17 +26,21 @@ pub fn find(names: Names, items: [Item]) -> List<Int> {
   }
 
   candidates = names.all.filter(use => use.is_translated and items[use.item].tokens == 1)
-  var harmful = Set<Text>(), called = Set<Text>()
+  var hiding = Set<Text>(), shown = Set<Text>(), called = Set<Text>(), functions = Set<Text>()
   for use in candidates {
     mention = use.mention
     key = glossary.key_of(items[use.item].text)
-    if items.get(use.item + 1)?.text == "(" { called.add(key) }
+    if items.get(use.item + 1)?.text == "(" {
+      called.add(key)
+      if not names.is_receiver(use) { functions.add(key) }
+    }
+
     if not use.gives_value or mention.role == :imported { continue }
-    hides = mention.role != :attribute and used_in_python.has(mention.name)
-    if hides or in_strings.has(key) { harmful.add(key) }
+    if mention.role != :attribute and used_in_python.has(mention.name) { hiding.add(key) }
+    if in_strings.has(key) { shown.add(key) }
   }
 
-  borrowed = harmful.difference(called)
+  borrowed = hiding.difference(called).union(shown.difference(functions))
   candidates
     .filter(use => use.mention.role != :variable or names.home_of(use) is not none)
     .map(use => use.item)

@@ -82,7 +82,11 @@ pub fn Names.of(draft: Conversion, tokens: Tokens, items: [Item], words: Glossar
   var found = outline.mentions.map(mention => {
     item = starts.partition_point(start => start <= mention.offset) - 1
     Use {
-      mention: mention_in_common_spelling(mention, words),
+      mention: with_self_in_python(
+        mention_in_common_spelling(mention, words),
+        outline.scopes,
+        words,
+      ),
       item,
       is_translated: items[item].meaning is not none,
       typed_in_string: if mention.in_string { mention.name } else { none },
@@ -121,6 +125,18 @@ fn mention_in_common_spelling(take mention: Mention, words: Glossary) -> Mention
   make_common(edit mention.root, words)
   make_common(edit mention.callee, words)
   make_common(edit mention.first_argument, words)
+  mention
+}
+
+// In a class, the word for `self` or `cls` tells a member's owner even if it stays in Cree.
+fn with_self_in_python(take mention: Mention, scopes: [Scope], words: Glossary) -> Mention {
+  if mention.owner is some(owner)
+      and words.by_key.get(owner) is some(entry)
+      and entry.python is "self" | "cls"
+      and scopes[class_around(scopes, mention.scope)].is_class {
+    mention.owner = entry.python
+  }
+
   mention
 }
 
@@ -264,9 +280,11 @@ pub fn Names.shares_class(self, use: Use) -> Bool {
 }
 
 // The nearest class's scope, or else the module's.
-pub fn Names.class_around(self, scope: Int) -> Int {
+pub fn Names.class_around(self, scope: Int) -> Int { class_around(@scopes, scope) }
+
+fn class_around(scopes: [Scope], scope: Int) -> Int {
   var at = scope
-  while not @scopes[at].is_class and @scopes[at].parent is some(parent) { at = parent }
+  while not scopes[at].is_class and scopes[at].parent is some(parent) { at = parent }
   at
 }
 
@@ -347,6 +365,11 @@ pub fn Names.bypasses_parameter(self, use: Use) -> Bool {
     and @declaration_of(use) is not none
     and @own_parameters.get(use.mention.name) is some(functions)
     and functions.has(use.mention.scope)
+}
+
+// Whether the use refers to a method's first parameter.
+pub fn Names.is_receiver(self, use: Use) -> Bool {
+  @home_of(use) is some(home) and @scopes[home].receiver == use.mention.name
 }
 
 // The nearest import that a use can see, in either spelling.
