@@ -337,6 +337,7 @@ const stand_ins = """
   mâmawi = sum
   wîhowin = name
   itasinâsowin = color
+  itwêwin = str
   """
 
 // The Python and then its notes, or else why it was refused.
@@ -870,4 +871,10 @@ test "the word for `self` still tells a member's owner, once it's in an f-string
             print(f"\{niya.age}", niya.name, niya.wîhowin)
     """
   expect bare(source) == source.replace("name", "name_1").replace("wîhowin", "name")
+}
+
+test "a word that an f-string shows is still Python's above its first value" {
+  rest = "itwêwin = \"tânisi\"\nprint(f\"\{itwêwin}\")\n"
+  expect noted("masinaha(list(map(itwêwin, [1, 2])))\n{rest}")
+    == "print(list(map(str, [1, 2])))\n{rest}{own_note("2:1", "itwêwin", "str")}"
 }
