@@ -79,6 +79,9 @@ None.
   program writes its built-in or imported name in Python. One that's called stays only where its value
   would hide that name, and if one parameter stays, they all do. A program is refused if that value is
   named by a phrase, or is a module's variable that's called from a function or a comprehension.
+- Above the first value that a module or a class gives it, a built-in or imported name is still
+  Python's, in either spelling. That includes a class's body, but not a loop that gives the value. An
+  f-string there can't have the glossary's word for it.
 - A call in an f-string keeps a variable or a parameter in Cree only where it would hide that name,
   which may be one from `import *`. So `to-cree` refuses `def f(len): f"{len(x)}"`.
 - For `import *`, a Python spelling is set or updated only where that reaches the same variable, so

@@ -12,7 +12,10 @@ pub fn check_strings(names: Names, items: [Item], words: Glossary) {
     name = use.as_typed(items)
     key = glossary.key_of_word(name)
     is_cree = words.by_key.has(key) or (use.mention.role == :variable and parts.has(key))
-    if is_cree and not names.is_own(use) {
+    is_still_pythons = words.by_key.get(key) is some(entry)
+      and names.may_be_outside(entry.python)
+      and names.is_above_its_values(use)
+    if is_still_pythons or (is_cree and not names.is_own(use)) {
       fail remarks.refusal(
         items[use.item].start,
         "strings are never translated, so Python wouldn't know `{name}` in this one. Work out the "

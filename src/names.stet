@@ -54,6 +54,7 @@ pub type Names {
   mixed: Set<Text>,  // written in both spellings
   reads: Reads,  // of those names
   values: Map<Variable, List<Mention>> = Map(),  // those given one, and where if they're mixed
+  seen_from: Map<Variable, Size> = Map(),  // the first offset that may see one of its values
   locals: Set<Variable> = Set(),  // bound in a function that doesn't declare it
   updated: Set<Variable> = Set(),  // searched by an update for a value in the other spelling
   called: Set<(Text, Bool)> = Set(),  // each name, and whether it's under a glossary word
@@ -253,7 +254,11 @@ fn Names.add_binding(edit self, use: Use) {
     if @is_function(target.scope) and @declaration_of(use) is none { @locals.add(target) }
     if use.gives_value {
       edit bindings = @values.get_or_insert(target, [])
-      if @mixed.has(mention.name) and mention.role != :imported { bindings.push(mention) }
+      if mention.role != :imported {
+        if @mixed.has(mention.name) { bindings.push(mention) }
+        edit first = @seen_from.get_or_insert(target, mention.seen_from)
+        first = min(first, mention.seen_from)
+      }
     }
   }
 
@@ -325,8 +330,44 @@ pub fn Names.home_of(self, use: Use) -> Int? {
   if not use.is_variable() { return none }
   skips_own_scope = @is_too_early(use)
   @look_from(use.variable(), at => {
-    @values.has(at) and not (skips_own_scope and at.scope == use.mention.scope)
+    @values.has(at)
+      and not (skips_own_scope and at.scope == use.mention.scope)
+      and not (@may_be_outside(at.name) and @runs_before_values(use.mention, at))
   })
+}
+
+// Whether a name may mean something that the program didn't give it.
+pub fn Names.may_be_outside(self, name: Str) -> Bool {
+  @has_star_import or @builtins.has(name) or @owners.imported.has(name)
+}
+
+// Whether a variable of a module or a class is read before it can have any value. A class's body
+// runs where it stands, but a function's may run at any time.
+fn Names.runs_before_values(self, reading: Mention, variable: Variable) -> Bool {
+  require reading.scope < @scopes.size
+  claim never panics
+  claim terminates
+
+  first = @seen_from.get(variable) else return false
+  if reading.action != :reads or reading.offset >= first { return false }
+
+  var scope = reading.scope
+  while not @is_function(scope) {
+    decreases scope
+
+    if scope == variable.scope { return true }
+    scope = @scopes[scope].parent else break
+  }
+
+  false
+}
+
+// Whether a variable is read above every value that it could see in its own spelling.
+pub fn Names.is_above_its_values(self, use: Use) -> Bool {
+  use.is_variable()
+    and @look_from(use.variable(), at => {
+      @values.has(at) and not @runs_before_values(use.mention, at)
+    }) is none
 }
 
 // Whether the use surely comes before every value that its scope gives to its spelling, so that it

@@ -26,7 +26,7 @@ def outline_of(tree, program):
 
     # This is a loop because a long chain of operators is deeper than Python can recurse.
     while walk.pending:
-        node, walk.scope, walk.string_start, walk.branch, walk.statement = walk.pending.pop()
+        node, walk.scope, walk.string_start, walk.branch, walk.statement, walk.loop_start = walk.pending.pop()
         if isinstance(node, ast.stmt):
             walk.statement = node
         walk.add_names(node)
@@ -122,6 +122,7 @@ class Walk:
         self.called = set()
         self.scope, self.string_start = MODULE_SCOPE, None
         self.branch, self.statement = None, None
+        self.loop_start = len(program.encoded)  # of the outermost loop in any scope, if there's one
 
     def start(self, node):
         return self.program.offset(node.lineno, node.col_offset)
@@ -131,7 +132,7 @@ class Walk:
 
     def add(
         self, name, role, start, skip=0, action=Action.reads, scope=None, bound_at=None,
-        is_called=False, dotted=None, callee=None, first_argument=None, fields=(),
+        is_called=False, dotted=None, callee=None, first_argument=None, fields=(), is_bare=False,
     ):
         """ast has no place for most names, so `name` is found `skip` words after `start`."""
         in_string = self.string_start is not None
@@ -142,9 +143,10 @@ class Walk:
             offset = next(itertools.islice(words, skip, None)).start()
         scope = self.scope if scope is None else scope
         bound_at = offset if bound_at is None or in_string else bound_at
+        seen_from = len(self.program.encoded) if is_bare else min(bound_at, self.loop_start)
         owner, root = owner_and_root(dotted)
         mention = Mention(
-            name, offset, role, action, scope, self.branch, bound_at, in_string, is_called,
+            name, offset, role, action, scope, self.branch, bound_at, seen_from, in_string, is_called,
             owner, root, callee, first_argument, list(fields),
         )
         self.mentions.append(mention)
@@ -164,7 +166,8 @@ class Walk:
             case ast.For(iter=value) | ast.AsyncFor(iter=value) | ast.Assign(value=value) | ast.AnnAssign(value=value):
                 bound_at = value and self.end(value)
         action = self.target_actions.get(node, Action.assigns)
-        self.add(name, role, start, action=action, bound_at=bound_at, dotted=node, callee=callee)
+        is_bare = isinstance(self.statement, ast.AnnAssign) and not self.statement.value
+        self.add(name, role, start, action=action, bound_at=bound_at, dotted=node, callee=callee, is_bare=is_bare)
 
     def add_names(self, node):
         match node:
@@ -245,7 +248,8 @@ class Walk:
                 self.add(alias.asname, Role.variable, self.start(alias), skip=len(path) + 1, action=Action.imports)
 
     def push(self, nodes, scope, branch=None):
-        self.pending.extend((node, scope, self.string_start, branch, self.statement) for node in nodes if node)
+        context = scope, self.string_start, branch, self.statement, self.loop_start
+        self.pending.extend((node, *context) for node in nodes if node)
 
     def branch_of(self, node, part):
         # The test of `a if b else c` runs before the code on its left, as a loop's last line may.
@@ -268,6 +272,8 @@ class Walk:
         outer, inner, scope = list(ast.iter_child_nodes(node)), [], None
         if isinstance(node, ast.JoinedStr) and self.string_start is None:
             self.string_start = self.start(node)
+        elif isinstance(node, (*LOOPS, ast.IfExp)) and self.string_start is None:
+            self.loop_start = min(self.loop_start, self.end(node.iter) if hasattr(node, "iter") else self.start(node))
         elif isinstance(node, ast.arg):
             outer = []
         elif isinstance(node, ast.NamedExpr):

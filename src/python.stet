@@ -41,6 +41,7 @@ pub data Mention {
   scope: Size,      // where it's written, whatever `global` says
   branch: Branch?,  // the innermost of that scope
   bound_at: Size,   // for a binding, the offset at which it takes effect
+  seen_from: Size,  // and the first that may run after that, as the top of a loop around it may
   in_string: Bool,
   is_called: Bool,
   owner: Text?,           // for an attribute, the last name before the dot

@@ -35,12 +35,17 @@ LATER_VALUES = [
     "W = 5\nprint(«W»)",
     "W = P(-5)\nprint(«W»)",
     "W = max([-5], key=W) if True else 0\nprint(«W»)",
-    "for W in map(W, [-5]):\n    print(«W»)",
-    "for n in [1, 2]:\n    if n > 1:\n        print(«W», W)\n    W = n",
     "print([(W := n) for n in [5]], «W»)",
     "def give():\n    global W\n    W = 5\ngive()\nprint(«W», W)",
     "class K:\n    W = max([-5], key=W)\n    print(W)\nprint(«K.W»)",
     "import typing\nclass K(typing.NamedTuple):\n    W: W\n    n: W\nprint(«K(5, 6).W»)",
+]
+
+# After an import of P, these may count as updates of it, which leave the word no value of its own to show.
+UPDATES = [
+    "for n in [1, 2]:\n    if n > 1:\n        print(«W», W)\n    W = n",
+    "for W in map(W, [-5]):\n    print(«W»)",
+    "W = max([-5], key=W)\nprint(«W»)",
 ]
 
 
@@ -63,11 +68,19 @@ def check_accepted(program):
     assert not refusal, f"{program}\n\n{refusal}"
 
 
+def check_unknown_in_string(program):
+    assert "strings are never translated" in (refusal_of(program) or ""), program
+
+
 use_glossary(*(f"{cree} = {python}" for python, cree in WORDS.items()))
-for (python_word, origin), value in itertools.product(ORIGINS, LATER_VALUES):
+for (python_word, origin), value in itertools.product(ORIGINS, LATER_VALUES + UPDATES):
+    may_be_update = "import P" in origin and value in UPDATES
     for use in EARLY_USES:
-        check_accepted(spelled(f"{origin}{use}\n{value}", python_word))
+        program = spelled(f"{origin}{use}\n{value}", python_word)
+        if may_be_update and refusal_of(program):
+            check_unknown_in_string(program)
+        else:
+            check_accepted(program)
 
     # Between the braces, the word can't be made Python's.
-    program = spelled(f"{origin}print(«list(map(W, [-1]))»)\n{value}", python_word)
-    assert "strings are never translated" in refusal_of(program), program
+    check_unknown_in_string(spelled(f"{origin}print(«list(map(W, [-1]))»)\n{value}", python_word))
