@@ -878,3 +878,15 @@ test "a word that an f-string shows is still Python's above its first value" {
   expect noted("masinaha(list(map(itwêwin, [1, 2])))\n{rest}")
     == "print(list(map(str, [1, 2])))\n{rest}{own_note("2:1", "itwêwin", "str")}"
 }
+
+test "a variable in an f-string stays in Cree, though its word is called after a dot" {
+  source = """
+    akihtâson = "banana".akihtâson("a")
+    print(f"\{akihtâson}")
+    def ones(xs):
+        akihtâson = xs.akihtâson(1)
+        print(f"\{akihtâson}")
+    """
+  expect noted(source)
+    == source.replace(".akihtâson", ".count") + own_note("1:1", "akihtâson", "count")
+}
