@@ -10,7 +10,7 @@ import re
 
 from running import convert, printed_by, use_glossary
 
-WORDS = {"abs": "xabs", "fabs": "xfâbs"}
+WORDS = {"abs": "xabs", "fabs": "xfâbs", "count": "akihtâson"}
 
 # The ways for a word to mean something before the program gives it a value.
 ORIGINS = [
@@ -46,6 +46,28 @@ UPDATES = [
     "for n in [1, 2]:\n    if n > 1:\n        print(«W», W)\n    W = n",
     "for W in map(W, [-5]):\n    print(«W»)",
     "W = max([-5], key=W)\nprint(«W»)",
+]
+
+# Calls of the word after a dot, and whether the owner is plainly a string, a collection or an import.
+METHOD_CALLS = [
+    ("n = 'banana'.W('a')", True),
+    ("xs = [1, 1]\nn = xs.W(1)", True),
+    ("import itertools\nn = next(itertools.W(4))", True),
+    ("def ones(xs):\n    return xs.W(1)\nn = ones([1, 1])", False),
+    ("n = 'a b a'.split().W('a')", False),
+    ("class Bag:\n    def W(self):\n        return 7\nn = Bag().W() + Bag().P()", False),
+    ("class Bag(list):\n    def ones(self):\n        return self.W(1) + super().W(1)\nn = Bag([1]).ones()", False),
+]
+VARIABLES = [
+    "W = n\nprint(«W»)",
+    "def show():\n    W = n\n    W += 1\n    print(«W», W)\nshow()",
+    "def show(W):\n    print(«W»)\nshow(W=n)",
+    "print([«W» for W in [n]])",
+    "class K:\n    def __init__(self, W):\n        self.W = «W»\nprint(K(W=n).W)",
+]
+MEMBERS = [
+    "class K:\n    W = n\nprint(«K.W»)",
+    "class K:\n    def __init__(self, W):\n        self.W = W\nprint(«K(n).W»)",
 ]
 
 
@@ -84,3 +106,8 @@ for (python_word, origin), value in itertools.product(ORIGINS, LATER_VALUES + UP
 
     # Between the braces, the word can't be made Python's.
     check_unknown_in_string(spelled(f"{origin}print(«list(map(W, [-1]))»)\n{value}", python_word))
+
+# A member that stayed in Cree would take with it any call whose owner isn't plain.
+for (call, is_plain), value in itertools.product(METHOD_CALLS, VARIABLES + MEMBERS):
+    check = check_accepted if is_plain or value in VARIABLES else check_unknown_in_string
+    check(spelled(f"{call}\n{value}", "count"))
