@@ -79,6 +79,9 @@ None.
   program writes its built-in or imported name in Python. One that's called stays only where its value
   would hide that name, and if one parameter stays, they all do. A program is refused if that value is
   named by a phrase, or is a module's variable that's called from a function or a comprehension.
+- A method of the same word doesn't stop a variable from staying in Cree for an f-string. The word's
+  members are then translated, so an f-string can't have one, unless each call is plainly a string's, a
+  collection's or an import's.
 - Above the first value that a module or a class gives it, a built-in or imported name is still
   Python's, in either spelling. That includes a class's body, but not a loop that gives the value. An
   f-string there can't have the glossary's word for it.

@@ -2,47 +2,76 @@
 // normally translated like any other, but that would spoil `akihta = len(x)`, by hiding Python's
 // `len`, and `f"{akihta}"`, whose name can't change.
 import ./glossary
-import ./names { Names }
+import ./names { Names, Use }
 import ./reading { Item }
 
-// The items, by index, of each word that's given a value and would do harm if it were translated.
-// A word that's ever called is left out, since `akihta = akihta(x)` means Python's function too.
-// An f-string can still have a method's first parameter that's called, as `cls` is.
-pub fn find(names: Names, items: [Item]) -> List<Int> {
-  var in_strings = Set<Text>(), used_in_python = Set<Text>()
+// The items, by index, of each word whose value would hide a name that's written in Python. A word
+// that's ever called is left out, since `akihta = akihta(x)` means Python's function too.
+pub fn that_hide(names: Names, items: [Item]) -> List<Int> {
+  var used_in_python = Set<Text>()
   for use in names.all {
     mention = use.mention
-    if mention.in_string {
-      in_strings.add(mention.name)
-    } else if not use.is_translated and not names.is_own(use) {
-      is_builtin = mention.role == :variable
-        and names.builtins.has(mention.name)
-        and not names.is_running_total(use)
-      if (is_builtin and not mention.binds() and names.sees_builtins(use))
-          or mention.action == :imports {
-        used_in_python.add(mention.name)
-      }
+    if mention.in_string or use.is_translated or names.is_own(use) { continue }
+    is_builtin = mention.role == :variable
+      and names.builtins.has(mention.name)
+      and not names.is_running_total(use)
+    if (is_builtin and not mention.binds() and names.sees_builtins(use))
+        or mention.action == :imports {
+      used_in_python.add(mention.name)
     }
   }
 
-  candidates = names.all.filter(use => use.is_translated and items[use.item].tokens == 1)
-  var hiding = Set<Text>(), shown = Set<Text>(), called = Set<Text>(), functions = Set<Text>()
-  for use in candidates {
-    mention = use.mention
-    key = glossary.key_of(items[use.item].text)
-    if items.get(use.item + 1)?.text == "(" {
-      called.add(key)
-      if not names.is_receiver(use) { functions.add(key) }
-    }
+  hiding = keys_where(names, items, use => {
+    holds_value(use) and use.mention.role != :attribute and used_in_python.has(use.mention.name)
+  })
 
-    if not use.gives_value or mention.role == :imported { continue }
-    if mention.role != :attribute and used_in_python.has(mention.name) { hiding.add(key) }
-    if in_strings.has(key) { shown.add(key) }
-  }
+  if hiding.is_empty() { return [] }
+  called = keys_where(names, items, use => is_called(use, items))
+  uses_of(names, items, hiding.difference(called)).map(use => use.item)
+}
 
-  borrowed = hiding.difference(called).union(shown.difference(functions))
-  candidates
-    .filter(use => use.mention.role != :variable or names.home_of(use) is not none)
+// The same for each word that holds a value and is in an f-string. A call of a method doesn't
+// count, nor does one of its first parameter, such as `cls`.
+pub fn in_strings(names: Names, items: [Item]) -> List<Int> {
+  quoted = Set.of(names.all.filter(use => use.mention.in_string).map(use => use.mention.name))
+  shown = keys_where(names, items, holds_value).intersection(quoted)
+  if shown.is_empty() { return [] }
+  functions = keys_where(names, items, use => {
+    is_called(use, items) and not names.is_member(use) and not names.is_receiver(use)
+  })
+
+  // A member that stays in Cree does so after every dot, so for these, only variables stay.
+  methods = keys_where(names, items, use => {
+    is_called(use, items) and names.is_member(use) and not names.owners.is_outside(use.mention)
+  })
+
+  uses_of(names, items, shown.difference(functions))
+    .filter(use => not (names.is_member(use) and methods.has(key_of(use, items))))
     .map(use => use.item)
-    .filter(index => borrowed.has(glossary.key_of(items[index].text)))
+}
+
+fn is_word(use: Use, items: [Item]) -> Bool { use.is_translated and items[use.item].tokens == 1 }
+
+fn is_called(use: Use, items: [Item]) -> Bool { items.get(use.item + 1)?.text == "(" }
+
+fn holds_value(use: Use) -> Bool { use.gives_value and use.mention.role != :imported }
+
+fn key_of(use: Use, items: [Item]) -> Text { glossary.key_of(items[use.item].text) }
+
+fn keys_where(names: Names, items: [Item], passes: fn(Use) -> Bool) -> Set<Text> {
+  var keys = Set<Text>()
+  for use in names.all {
+    if is_word(use, items) and passes(use) { keys.add(key_of(use, items)) }
+  }
+
+  keys
+}
+
+// A variable that finds no value of the student's is left out.
+fn uses_of(names: Names, items: [Item], keys: Set<Text>) -> List<Use> {
+  names.all.filter(use => {
+    is_word(use, items)
+      and keys.has(key_of(use, items))
+      and (use.mention.role != :variable or names.home_of(use) is not none)
+  })
 }

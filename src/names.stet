@@ -413,6 +413,11 @@ pub fn Names.is_receiver(self, use: Use) -> Bool {
   @home_of(use) is some(home) and @scopes[home].receiver == use.mention.name
 }
 
+// Whether the use is after a dot, or refers to a variable of a class's body.
+pub fn Names.is_member(self, use: Use) -> Bool {
+  use.mention.role == :attribute or (@home_of(use) is some(home) and @scopes[home].is_class)
+}
+
 // The nearest import that a use can see, in either spelling.
 pub fn Names.import_seen_by(self, use: Use) -> Use? {
   require use.mention.scope < @scopes.size

@@ -66,7 +66,8 @@ pub fn convert(source: Str, words: Glossary) -> Outcome {
 
   // A borrowed word is kept only where it refers to the student's value, which takes a trial to
   // see.
-  borrowed = borrowed_words.find(draft.names, draft.items)
+  borrowed = borrowed_words.that_hide(draft.names, draft.items)
+    + borrowed_words.in_strings(draft.names, draft.items)
   if not borrowed.is_empty() {
     trial = Draft.of(source, tokens, items, own_keywords + borrowed, words).names
     own = Set.of(trial.all.filter(use => trial.is_own(use)).map(use => use.item))
