@@ -338,6 +338,7 @@ const stand_ins = """
   wîhowin = name
   itasinâsowin = color
   itwêwin = str
+  iskwâyâc = end
   """
 
 // The Python and then its notes, or else why it was refused.
@@ -889,4 +890,35 @@ test "a variable in an f-string stays in Cree, though its word is called after a
     """
   expect noted(source)
     == source.replace(".akihtâson", ".count") + own_note("1:1", "akihtâson", "count")
+}
+
+test "a label for an outside base's method isn't renamed with the student's parameter" {
+  expect bare("""
+    import threading
+    class Runner(threading.Thread):
+        def __init__(self, name):
+            super().__init__(name=name)
+            wîhowin = name.upper()
+    masinaha(Runner(name="Ann").name)
+    """)
+    == """
+      import threading
+      class Runner(threading.Thread):
+          def __init__(self, name_1):
+              super().__init__(name=name_1)
+              name = name_1.upper()
+      print(Runner(name_1="Ann").name)
+      """
+}
+
+test "a label for a built-in doesn't stay in Cree with the parameter of a method of its name" {
+  source = """
+    class Trip:
+        def __init__(self, iskwâyâc):
+            self.iskwâyâc = iskwâyâc
+        def print(self):
+            print(f"to \{self.iskwâyâc}", iskwâyâc="!")
+    Trip(iskwâyâc="home").print()
+    """
+  expect bare(source) == source.replace("iskwâyâc=\"!\"", "end=\"!\"")
 }
