@@ -65,6 +65,8 @@ None.
   program is refused. A member of a string, a collection or an import is never taken for the
   student's, where that's plain, as in `[].x`, `a.x` after `a = []`, or `math.x`. Nor is a label in a
   call of one.
+- A label is for an outside function if `a` in `a(x=1)` or `a.b(x=1)` means a built-in or an import at
+  that place, whatever else the program calls `a`.
 - A label can't follow its parameter's new spelling if what's called has no name, as in `fs[0](x=1)`,
   or is given the function as its first argument, as in `partial(f, x=1)`. The program is refused,
   even if the label would find another parameter. That goes for a class's field too.

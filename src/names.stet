@@ -55,14 +55,16 @@ pub type Names {
   reads: Reads,  // of those names
   values: Map<Variable, List<Mention>> = Map(),  // those given one, and where if they're mixed
   seen_from: Map<Variable, Size> = Map(),  // the first offset that may see one of its values
+  made: Set<Variable> = Set(),  // given a value other than by an import
   locals: Set<Variable> = Set(),  // bound in a function that doesn't declare it
   updated: Set<Variable> = Set(),  // searched by an update for a value in the other spelling
   called: Set<(Text, Bool)> = Set(),  // each name, and whether it's under a glossary word
   declared: Map<Variable, Action> = Map(),
-  imports: Map<(Text, Int), Use> = Map(),       // by name and scope
+  imports: Map<(Text, Int), Use> = Map(),  // by name and scope
   own_parameters: Map<Text, Set<Int>> = Map(),  // each with the functions that have it
-  own_members: Map<Text, Set<Int>> = Map(),     // each with the classes that have it
-  defined: Set<Text> = Set(),                   // bound by either spelling
+  own_members: Map<Text, Set<Int>> = Map(),  // each with the classes that have it
+  defined: Set<Text> = Set(),  // bound by either spelling
+  outside_heads: Set<(Text, Size)> = Set(),  // the labels' heads that plainly aren't the student's
 }
   claim python.are_nested(@scopes)
   claim every use in @all { use.mention.scope < @scopes.size }
@@ -117,6 +119,7 @@ pub fn Names.of(draft: Conversion, tokens: Tokens, items: [Item], words: Glossar
 
   for use in take found { names.add(use) }
   names.updated = names.updated_variables()
+  names.outside_heads = names.heads_from_outside()
   names
 }
 
@@ -253,6 +256,7 @@ fn Names.add_binding(edit self, use: Use) {
   if mention.role != :attribute {
     if @is_function(target.scope) and @declaration_of(use) is none { @locals.add(target) }
     if use.gives_value {
+      if mention.action != :imports { @made.add(target) }
       edit bindings = @values.get_or_insert(target, [])
       if mention.role != :imported {
         if @mixed.has(mention.name) { bindings.push(mention) }
@@ -498,6 +502,34 @@ pub fn Names.calls_own(self, label: Use) -> Bool {
   label.mention.callee is some(callee)
     and @defined.has(callee)
     and not @owners.is_outside(label.mention)
+    and not (head_of(label.mention) is some(head) and @outside_heads.has(head))
+}
+
+// The name and the offset of `a`, for a label in `a(x=1)` or `a.b(x=1)`.
+fn head_of(label: Mention) -> (Text, Size)? {
+  offset = try label.head
+  (try (label.root else label.callee), offset)
+}
+
+fn Names.heads_from_outside(self) -> Set<(Text, Size)> {
+  heads = Set.of(@all.filter_map(use => use.mention.head))
+  outside = @all.filter(use => {
+    use.mention.role == :variable and heads.has(use.mention.offset) and @is_from_outside(use)
+  })
+
+  Set.of(outside.map(use => (use.mention.name, use.mention.offset)))
+}
+
+// Whether a variable means a built-in or an import, going by what can be seen from its place.
+fn Names.is_from_outside(self, use: Use) -> Bool {
+  if @home_of(use) is some(scope) { return not @made.has(Variable { ..use.variable(), scope }) }
+
+  // In these places, even a built-in name means the value that its other spelling was given.
+  other = Use { ..use, is_translated: not use.is_translated }
+  may_be_joined = use.mention.in_string or @is_running_total(use) or @is_receiver(other)
+  if may_be_joined and @home_of(other) is not none { return false }
+  @import_seen_by(use) is not none
+    or ((@has_star_import or @builtins.has(use.mention.name)) and @sees_builtins(use))
 }
 
 // The names that the program gives a value or imports, in the student's own spelling.

@@ -132,7 +132,7 @@ class Walk:
 
     def add(
         self, name, role, start, skip=0, action=Action.reads, scope=None, bound_at=None,
-        is_called=False, dotted=None, callee=None, first_argument=None, fields=(), is_bare=False,
+        is_called=False, dotted=None, callee=None, head=None, first_argument=None, fields=(), is_bare=False,
     ):
         """ast has no place for most names, so `name` is found `skip` words after `start`."""
         in_string = self.string_start is not None
@@ -147,7 +147,7 @@ class Walk:
         owner, root = owner_and_root(dotted)
         mention = Mention(
             name, offset, role, action, scope, self.branch, bound_at, seen_from, in_string, is_called,
-            owner, root, callee, first_argument, list(fields),
+            owner, root, callee, head, first_argument, list(fields),
         )
         self.mentions.append(mention)
 
@@ -227,11 +227,20 @@ class Walk:
 
         called = name_of(callee)
         first = name_of(node.args[0]) if getattr(node, "args", None) else None
-        fields = fields_filled_by(callee)
+        fields, head = fields_filled_by(callee), self.head_of(callee)
         for keyword in node.keywords:
             if keyword.arg:
-                start = self.start(keyword)
-                self.add(keyword.arg, Role.label, start, dotted=callee, callee=called, first_argument=first, fields=fields)
+                self.add(
+                    keyword.arg, Role.label, self.start(keyword),
+                    dotted=callee, callee=called, head=head, first_argument=first, fields=fields,
+                )
+
+    def head_of(self, callee):
+        """The offset of the mention of `a`, for `a` or `a.b`."""
+        match callee:
+            case (ast.Name() as head) | ast.Attribute(value=ast.Name() as head):
+                return self.start(head) if self.string_start is None else self.string_start
+        return None
 
     def add_imports(self, node):
         if getattr(node, "module", None):

@@ -47,6 +47,7 @@ pub data Mention {
   owner: Text?,           // for an attribute, the last name before the dot
   root: Text?,            // and the first, if there are only names and dots before it
   callee: Text?,          // for a label, or a name that's set to a call, the last name called
+  head: Size?,            // for a label in `a(x=1)` or `a.b(x=1)`, the offset of `a`
   first_argument: Text?,  // for a label, the last name of its call's first argument
   fields: List<Text>,     // for a label in `"{a}".format(…)`, the names in that string, in NFKC
 }
