@@ -1,6 +1,7 @@
 // Refuses a program in which a new spelling rests on a guess at whose a word is. Python only
 // settles that as it runs, and a wrong guess would break the program.
 import unicode
+import ./classes
 import ./glossary { Glossary }
 import ./holders { Holders }
 import ./names { Names, Use }
@@ -23,7 +24,7 @@ fn check_members(names: Names, items: [Item], spellings: [Text?]) {
   renamed = Set.of(members.map(use => use.mention.name))
   uses = names.all.filter(use => renamed.has(use.mention.name))
   holders = Holders.of(names, uses, (_, _) => false)
-  extending = holders.classes_with_outside_members(names)
+  extending = classes.with_outside_members(names)
   for use in uses {
     mention = use.mention
     if use.is_translated { continue }

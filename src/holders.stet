@@ -1,5 +1,6 @@
 // Finds the function that a label belongs to, and the class that an attribute does. Python settles
 // that as it runs, so this goes by the names of functions and classes, and may not know.
+import ./classes
 import ./names { Names, Use }
 
 // A function with a parameter of some name, or a class with a member of it.
@@ -12,7 +13,6 @@ pub data Holder {
 pub type Holders {
   by_scope: Map<(Text, Int), Holder> = Map(),  // without what a class inherits
   by_name: Map<Text, Set<Holder>> = Map(),
-  scopes_named: Map<Text, List<Int>> = Map(),
   initializers: Map<Int, Int> = Map(),  // the scope of each class's `__init__`
 }
 
@@ -20,14 +20,14 @@ pub type Holders {
 pub fn Holders.of(names: Names, uses: [Use], renames: fn(Text, Int) -> Bool) -> Holders {
   var holders = Holders {}
   for index, scope in names.scopes {
-    name = scope.name else continue
-    holders.scopes_named.get_or_insert(name, []).push(index)
-    if name == "__init__" and scope.parent is some(class) { holders.initializers[class] = index }
+    if scope.name == "__init__" and scope.parent is some(class) {
+      holders.initializers[class] = index
+    }
   }
 
   for use in uses {
     name = use.mention.name
-    for scope in holders.scopes_given(names, use) {
+    for scope in scopes_given(names, use) {
       blank = Holder { is_parameter: names.is_function(scope), is_renamed: false, has_word: false }
       edit holder = holders.by_scope.get_or_insert((name, scope), blank)
       if use.is_translated {
@@ -47,10 +47,10 @@ pub fn Holders.of(names: Names, uses: [Use], renames: fn(Text, Int) -> Bool) -> 
 }
 
 // The function that the use gives a parameter, or the classes that it gives a member.
-fn Holders.scopes_given(self, names: Names, use: Use) -> List<Int> {
+fn scopes_given(names: Names, use: Use) -> List<Int> {
   mention = use.mention
   if not use.gives_value { return [] }
-  if mention.role == :attribute { return @classes_of(names, use) }
+  if mention.role == :attribute { return classes.of_owner(names, use) }
   if mention.role == :parameter or names.scopes[mention.scope].is_class {
     [mention.scope]
   } else {
@@ -58,73 +58,16 @@ fn Holders.scopes_given(self, names: Names, use: Use) -> List<Int> {
   }
 }
 
-fn Holders.classes_named(self, names: Names, name: Text?) -> List<Int> {
-  scopes = @scopes_named.get(name else return []) else return []
-  scopes.filter(scope => names.scopes[scope].is_class)
-}
-
-// The classes that an attribute's owner may have. That's known for `self.x`, `A.x` and `A().x`, and
-// for `a.x` if `a` is only ever set as in `a = A()`.
-fn Holders.classes_of(self, names: Names, attribute: Use) -> List<Int> {
-  owner = attribute.mention.owner else return []
-  if owner is "self" | "cls" {
-    class = names.class_around(attribute.mention.scope)
-    return if names.scopes[class].is_class { [class] } else { [] }
-  }
-
-  named = @classes_named(names, owner)
-  if not named.is_empty() { return named }
-  makers = names.owners.makers.get(owner) else return []
-  made = makers.map(maker => @classes_named(names, maker))
-  if made.any(classes => classes.is_empty()) { [] } else { made.flat_map(classes => classes) }
-}
-
-// A scope, and then each of the program's classes that it inherits from.
-fn Holders.lineage(self, names: Names, scope: Int) -> List<Int> {
-  var found: List<Int> = [scope], next = 0
-  while next < found.size {
-    for base in names.scopes[found[next]].bases {
-      for class in @classes_named(names, base) { found.push_unique(class) }
-    }
-
-    next += 1
-  }
-
-  found
-}
-
-// The classes that have a base from outside the program, at any remove, and those that they inherit
-// from.
-pub fn Holders.classes_with_outside_members(self, names: Names) -> Set<Int> {
-  var found = Set<Int>()
-  for class, scope in names.scopes {
-    if not scope.is_class { continue }
-    lineage = @lineage(names, class)
-    if lineage.any(each => @has_outside_base(names, each)) { found.extend(lineage) }
-  }
-
-  found
-}
-
-// Every class has `object` as a base, whether or not it says so.
-fn Holders.has_outside_base(self, names: Names, class: Int) -> Bool {
-  names.scopes[class].base_roots.any(root => {
-    name = root else return true
-    is_own = @classes_named(names, name).any(other => other != class)
-    names.owners.imported.has(name) or not (is_own or name == "object")
-  })
-}
-
 // Whether an attribute's class is known, and either has that member or has none from outside.
 pub fn Holders.is_own_member(self, names: Names, attribute: Use, extending: Set<Int>) -> Bool {
-  classes = @classes_of(names, attribute)
-  not classes.is_empty() and classes.all(class => {
+  owners = classes.of_owner(names, attribute)
+  not owners.is_empty() and owners.all(class => {
     not extending.has(class) or @holder_at(names, attribute.mention.name, class) is not none
   })
 }
 
 fn Holders.holder_at(self, names: Names, name: Text, scope: Int) -> Holder? {
-  parts = @lineage(names, scope).filter_map(each => @by_scope.get((name, each)))
+  parts = classes.lineage_of(names, scope).filter_map(each => @by_scope.get((name, each)))
   Holder {
     is_parameter: (try parts.first()).is_parameter,
     is_renamed: parts.any(part => part.is_renamed),
@@ -136,12 +79,12 @@ fn Holders.holder_at(self, names: Names, name: Text, scope: Int) -> Holder? {
 pub fn Holders.known_for(self, names: Names, use: Use) -> List<Holder> {
   name = use.mention.name
   if use.mention.role == :attribute {
-    return @classes_of(names, use).filter_map(class => @holder_at(names, name, class))
+    return classes.of_owner(names, use).filter_map(class => @holder_at(names, name, class))
   }
 
-  called = @scopes_named.get(use.mention.callee else return []) else return []
+  called = names.scopes_named.get(use.mention.callee else return []) else return []
   called.filter_map(scope => {
-    initializers = @lineage(names, scope).filter_map(class => @initializers.get(class))
+    initializers = classes.lineage_of(names, scope).filter_map(class => @initializers.get(class))
     parameters = initializers.filter_map(each => @by_scope.get((name, each)))
     parameters.first() else @holder_at(names, name, scope)
   })

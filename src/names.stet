@@ -48,6 +48,7 @@ pub type Names {
   // The fields of each one's string, by item. These are left out of `all`, and never translated.
   pub readonly field_labels: Map<Int, List<Text>>,
   pub readonly scopes: List<Scope>,
+  pub readonly scopes_named: Map<Text, List<Int>> = Map(),
   pub readonly has_star_import: Bool,
   pub readonly builtins: Set<Text>,
   pub readonly owners: Owners,
@@ -115,6 +116,11 @@ pub fn Names.of(draft: Conversion, tokens: Tokens, items: [Item], words: Glossar
     owners,
     mixed,
     reads,
+  }
+
+  for index in 0..names.scopes.size {
+    name = names.scopes[index].name else continue
+    names.scopes_named.get_or_insert(name, []).push(index)
   }
 
   for use in take found { names.add(use) }

@@ -1,0 +1,60 @@
+// Tells which of the program's classes an object has, and what those inherit from. It goes by their
+// names, and gives a class as its scope.
+import ./names { Names, Use }
+
+pub fn named(names: Names, name: Text?) -> List<Int> {
+  scopes = names.scopes_named.get(name else return []) else return []
+  scopes.filter(scope => names.scopes[scope].is_class)
+}
+
+// The classes that an attribute's owner may have. That's known for `self.x`, `A.x` and `A().x`, and
+// for `a.x` if `a` is only ever set as in `a = A()`.
+pub fn of_owner(names: Names, attribute: Use) -> List<Int> {
+  owner = attribute.mention.owner else return []
+  if owner is "self" | "cls" {
+    class = names.class_around(attribute.mention.scope)
+    return if names.scopes[class].is_class { [class] } else { [] }
+  }
+
+  classes = named(names, owner)
+  if not classes.is_empty() { return classes }
+  makers = names.owners.makers.get(owner) else return []
+  made = makers.map(maker => named(names, maker))
+  if made.any(each => each.is_empty()) { [] } else { made.flat_map(each => each) }
+}
+
+// A scope, and then each of the program's classes that it inherits from.
+pub fn lineage_of(names: Names, scope: Int) -> List<Int> {
+  var found: List<Int> = [scope], next = 0
+  while next < found.size {
+    for base in names.scopes[found[next]].bases {
+      for class in named(names, base) { found.push_unique(class) }
+    }
+
+    next += 1
+  }
+
+  found
+}
+
+// The classes that have a base from outside the program, at any remove, and those that they inherit
+// from.
+pub fn with_outside_members(names: Names) -> Set<Int> {
+  var found = Set<Int>()
+  for class, scope in names.scopes {
+    if not scope.is_class { continue }
+    lineage = lineage_of(names, class)
+    if lineage.any(each => has_outside_base(names, each)) { found.extend(lineage) }
+  }
+
+  found
+}
+
+// Every class has `object` as a base, whether or not it says so.
+fn has_outside_base(names: Names, class: Int) -> Bool {
+  names.scopes[class].base_roots.any(root => {
+    name = root else return true
+    is_own = named(names, name).any(other => other != class)
+    names.owners.imported.has(name) or not (is_own or name == "object")
+  })
+}
