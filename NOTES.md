@@ -25,6 +25,8 @@ None.
 14. A glossary word means the same, whichever of the two marks I type: a circumflex or a macron.
 15. My class is accepted or refused alike, and runs alike, whether I write `self` or the glossary's word
     for it throughout. The limit is a phrase for `self`, which can't be in an f-string.
+16. A label for a function that's plainly not mine is never respelled to suit my parameter. README.md's
+    Limits give the calls in which that isn't plain.
 
 ## Other rules
 - Files are UTF-8. A byte-order mark and the kind of line ends are kept. A Python version whose
@@ -67,6 +69,12 @@ None.
   call of one.
 - A label is for an outside function if `a` in `a(x=1)` or `a.b(x=1)` means a built-in or an import at
   that place, whatever else the program calls `a`.
+- A label in a call through `super()` is for the next method that has such a parameter, in Python's
+  order of bases, for the class and for each that inherits from it. If none of the program's has, it's an
+  outside base's. It can't be told if an outside base may come first. A base that's a variable or an
+  expression, or whose name is defined twice, may be any class.
+- A call of a class, or of a method whose owner can be told, is followed in the same way. There, the
+  student's method is taken to win over an outside base's.
 - A label can't follow its parameter's new spelling if what's called has no name, as in `fs[0](x=1)`,
   or is given the function as its first argument, as in `partial(f, x=1)`. The program is refused,
   even if the label would find another parameter. That goes for a class's field too.

@@ -11,7 +11,7 @@ pub fn named(names: Names, name: Text?) -> List<Int> {
 // for `a.x` if `a` is only ever set as in `a = A()`.
 pub fn of_owner(names: Names, attribute: Use) -> List<Int> {
   owner = attribute.mention.owner else return []
-  if owner is "self" | "cls" {
+  if attribute.mention.follows_self() {
     class = names.class_around(attribute.mention.scope)
     return if names.scopes[class].is_class { [class] } else { [] }
   }

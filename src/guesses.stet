@@ -3,6 +3,7 @@
 import unicode
 import ./classes
 import ./glossary { Glossary }
+import ./grammar
 import ./holders { Holders }
 import ./names { Names, Use }
 import ./reading { Item }
@@ -12,6 +13,7 @@ import ./remarks
 pub fn check(names: Names, items: [Item], spellings: [Text?], words: Glossary) {
   check_members(names, items, spellings)
   check_labels(names, items, spellings, words)
+  check_super(names, items, spellings, words)
 }
 
 // Fails at a renamed member's spelling that may be for something from outside the program.
@@ -85,6 +87,22 @@ fn check_labels(names: Names, items: [Item], spellings: [Text?], words: Glossary
         items[label.item].start,
         "your parameter `{label.as_typed(items)}` clashes with the glossary, but this label could "
           + "be for another function. The parameter needs another name",
+      )
+    }
+  }
+}
+
+// Fails at a label that isn't in Python's spelling, if `super()` may take it outside the program.
+// No outside function has a keyword for a parameter.
+fn check_super(names: Names, items: [Item], spellings: [Text?], words: Glossary) {
+  for label in names.all {
+    if not label.reach.is_untold() { continue }
+    python = label.merged_name(words)
+    if label.written_name(spellings) != python and grammar.is_operand(python) {
+      fail remarks.refusal(
+        items[label.item].start,
+        "your parameter `{label.as_typed(items)}` clashes with the glossary, but `super()` could "
+          + "reach your method or one from outside the program. The parameter needs another name",
       )
     }
   }

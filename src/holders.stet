@@ -82,6 +82,12 @@ pub fn Holders.known_for(self, names: Names, use: Use) -> List<Holder> {
     return classes.of_owner(names, use).filter_map(class => @holder_at(names, name, class))
   }
 
+  // A label that was followed has to suit every method that it may reach.
+  if not use.reach.scopes.is_empty() {
+    reached = use.reach.scopes.filter_map(scope => @holder_at(names, name, scope))
+    return if reached.size == use.reach.scopes.size { reached } else { [] }
+  }
+
   called = names.scopes_named.get(use.mention.callee else return []) else return []
   called.filter_map(scope => {
     initializers = classes.lineage_of(names, scope).filter_map(class => @initializers.get(class))

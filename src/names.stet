@@ -6,6 +6,7 @@ import ./glossary { Glossary }
 import ./order { Reads }
 import ./owners { Owners }
 import ./python { Action, Mention, Python, Scope, Tokens }
+import ./reaches { Reach }
 import ./reading { Item }
 import ./remarks { Refusal }
 
@@ -19,10 +20,16 @@ pub data Use {
   is_translated: Bool,
   gives_value: Bool = false,      // to this spelling, and not just to the name
   typed_in_string: Text? = none,  // the name with its own marks, if it's in an f-string
+  reach: Reach = Reach {},        // for a label
 }
 
 pub fn Use.as_typed(self, items: [Item]) -> Str {
   if @typed_in_string is some(name) { name } else { items[@item].text }
+}
+
+// The name in Python's spelling, even if it's a glossary word that's left in Cree.
+pub fn Use.merged_name(self, words: Glossary) -> Str {
+  if words.by_key.get(@mention.name) is some(entry) { entry.python } else { @mention.name }
 }
 
 // `spellings` has what's written in place of each item.
@@ -126,6 +133,7 @@ pub fn Names.of(draft: Conversion, tokens: Tokens, items: [Item], words: Glossar
   for use in take found { names.add(use) }
   names.updated = names.updated_variables()
   names.outside_heads = names.heads_from_outside()
+  for index, reach in reaches.find(names, words) { names.all[index].reach = reach }
   names
 }
 
@@ -134,6 +142,7 @@ fn mention_in_common_spelling(take mention: Mention, words: Glossary) -> Mention
   make_common(edit mention.owner, words)
   make_common(edit mention.root, words)
   make_common(edit mention.callee, words)
+  make_common(edit mention.super_class, words)
   make_common(edit mention.first_argument, words)
   mention
 }
@@ -155,7 +164,7 @@ fn scope_in_common_spelling(take scope: Scope, words: Glossary) -> Scope {
 
   make_common(edit scope.name, words)
   make_common(edit scope.receiver, words)
-  for edit base in scope.bases { base = words.common_spelling(base) }
+  for edit base in scope.bases { make_common(edit base, words) }
   for edit root in scope.base_roots { make_common(edit root, words) }
   scope
 }
@@ -509,6 +518,7 @@ pub fn Names.calls_own(self, label: Use) -> Bool {
     and @defined.has(callee)
     and not @owners.is_outside(label.mention)
     and not (head_of(label.mention) is some(head) and @outside_heads.has(head))
+    and not label.reach.is_outside()
 }
 
 // The name and the offset of `a`, for a label in `a(x=1)` or `a.b(x=1)`.

@@ -66,6 +66,14 @@ def owner_and_root(node):
     return last_name(node.value) or literal_type(node.value), root_of(node)
 
 
+def super_class_of(callee):
+    """`A` for `super(A, self).f`."""
+    match callee:
+        case ast.Attribute(value=ast.Call(func=ast.Name(id="super"), args=[first, *_])):
+            return name_of(first)
+    return None
+
+
 def fields_filled_by(callee):
     """`a`, `b` and `c` for `"{a.x} {b:{c}}".format`."""
     match callee:
@@ -131,8 +139,8 @@ class Walk:
         return self.program.offset(node.end_lineno, node.end_col_offset)
 
     def add(
-        self, name, role, start, skip=0, action=Action.reads, scope=None, bound_at=None,
-        is_called=False, dotted=None, callee=None, head=None, first_argument=None, fields=(), is_bare=False,
+        self, name, role, start, skip=0, action=Action.reads, scope=None, bound_at=None, is_bare=False,
+        is_called=False, dotted=None, callee=None, head=None, super_class=None, first_argument=None, fields=(),
     ):
         """ast has no place for most names, so `name` is found `skip` words after `start`."""
         in_string = self.string_start is not None
@@ -147,7 +155,7 @@ class Walk:
         owner, root = owner_and_root(dotted)
         mention = Mention(
             name, offset, role, action, scope, self.branch, bound_at, seen_from, in_string, is_called,
-            owner, root, callee, head, first_argument, list(fields),
+            owner, root, callee, head, super_class, first_argument, list(fields),
         )
         self.mentions.append(mention)
 
@@ -231,8 +239,8 @@ class Walk:
         for keyword in node.keywords:
             if keyword.arg:
                 self.add(
-                    keyword.arg, Role.label, self.start(keyword),
-                    dotted=callee, callee=called, head=head, first_argument=first, fields=fields,
+                    keyword.arg, Role.label, self.start(keyword), dotted=callee,
+                    callee=called, head=head, super_class=super_class_of(callee), first_argument=first, fields=fields,
                 )
 
     def head_of(self, callee):
@@ -266,7 +274,7 @@ class Walk:
         return Branch(self.end(part[-1]), max(loop_end, self.branch.loop_end if self.branch else 0))
 
     def new_scope(self, node):
-        bases = [name for name in map(last_name, getattr(node, "bases", [])) if name]
+        bases = [last_name(base) for base in getattr(node, "bases", [])]
         roots = [root_of(base) for base in getattr(node, "bases", [])]
         receiver = receiver_of(node) if self.scopes[self.scope].is_class else None
         is_class, name = isinstance(node, ast.ClassDef), getattr(node, "name", None)

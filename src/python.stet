@@ -48,6 +48,7 @@ pub data Mention {
   root: Text?,            // and the first, if there are only names and dots before it
   callee: Text?,          // for a label, or a name that's set to a call, the last name called
   head: Size?,            // for a label in `a(x=1)` or `a.b(x=1)`, the offset of `a`
+  super_class: Text?,     // for a label in `super(A, self).f(x=1)`, `A`
   first_argument: Text?,  // for a label, the last name of its call's first argument
   fields: List<Text>,     // for a label in `"{a}".format(…)`, the names in that string, in NFKC
 }
@@ -56,11 +57,13 @@ pub fn Mention.binds(self) -> Bool {
   @action is not :reads | :declares_global | :declares_nonlocal
 }
 
+pub fn Mention.follows_self(self) -> Bool { @owner is some("self" | "cls") }
+
 pub data Scope {
   parent: Size?,
   is_class: Bool,
   name: Text?,              // a function's or a class's
-  bases: List<Text>,        // the last name of each base class
+  bases: List<Text?>,       // the last name of each base class
   base_roots: List<Text?>,  // and the first, if it has only names and dots
   receiver: Text?,          // a method's first parameter, unless the method is static
 }

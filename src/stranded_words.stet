@@ -14,13 +14,13 @@ import ./remarks
 pub fn check(names: Names, items: [Item], spellings: [Text?], words: Glossary) {
   var split = Set<Text>()  // the names that aren't written in Python's spelling throughout
   for use in names.all {
-    name = merged_name(use, words)
+    name = use.merged_name(words)
     if name != use.written_name(spellings) { split.add(name) }
   }
 
   if split.is_empty() { return }
-  uses = names.all.filter(use => split.has(merged_name(use, words)))
-  merged = Reading.of(names, uses.map(use => respelled(use, merged_name(use, words))))
+  uses = names.all.filter(use => split.has(use.merged_name(words)))
+  merged = Reading.of(names, uses.map(use => respelled(use, use.merged_name(words))))
   written = Reading.of(names, uses.map(use => respelled(use, use.written_name(spellings))))
   for index, use in uses {
     if merged.lookup(names, index) == :own_value and written.lookup(names, index) == :nothing {
@@ -34,16 +34,12 @@ pub fn check(names: Names, items: [Item], spellings: [Text?], words: Glossary) {
   }
 }
 
-fn merged_name(use: Use, words: Glossary) -> Str {
-  if words.by_key.get(use.mention.name) is some(entry) { entry.python } else { use.mention.name }
-}
-
 // In a class's body, `x += 1` reads a variable from outside and makes a member of it.
 fn respelled(use: Use, name: Str) -> Use {
   mention = use.mention
   gives_value = mention.action is :assigns | :defines | :imports
     or (mention.action == :updates and mention.role == :variable)
-  Use { mention: Mention { ..mention, name }, item: use.item, is_translated: false, gives_value }
+  Use { ..use, mention: Mention { ..mention, name }, is_translated: false, gives_value }
 }
 
 // `unknown` is also for a word that needs no value, or that may find one outside the program.

@@ -336,6 +336,7 @@ const stand_ins = """
   masinaha = print
   mâmawi = sum
   wîhowin = name
+  ᐑᐦᐅᐏᐣ = name
   itasinâsowin = color
   itwêwin = str
   iskwâyâc = end
@@ -921,4 +922,60 @@ test "a label for a built-in doesn't stay in Cree with the parameter of a method
     Trip(iskwâyâc="home").print()
     """
   expect bare(source) == source.replace("iskwâyâc=\"!\"", "end=\"!\"")
+}
+
+test "a label has to suit the method that it reaches, and not just another of that name" {
+  start = "class A:\n def f(s, name): 0\nclass B(A):\n def f(s, wîhowin): f'\{wîhowin}'; "
+  call = each("super().f(", "A.f(s, ", "A().f(")
+  expect noted("{start}{call}wîhowin=1)") == stranded("4:{35 + call.size}", "wîhowin")
+}
+
+test "a label is refused if `super()` may reach either kind of method" {
+  source = "class A:\n def f(s, max): mihcêt\nclass B(dict, A):\n def g(s): super().f(max=1)"
+  expect noted(source)
+    == "4:22: error: your parameter `max` clashes with the glossary, but `super()` could reach your "
+      + "method or one from outside the program. The parameter needs another name"
+}
+
+test "a label for a built-in class's method isn't renamed" {
+  expect bare("class A(OSError):\n def __init__(s, max): OSError.__init__(s, max=mihcêt)")
+    == "class A(OSError):\n def __init__(s, max_1): OSError.__init__(s, max=max)"
+}
+
+fn split_name(place: Str, other: Str, shown: Str) -> Text {
+  "{place}: error: `{other}` and `{shown}` are one name, but `{shown}` stays in Cree for an "
+    + "f-string, so Python would take them for two. Spell them alike, or choose another name"
+}
+
+test "an f-string doesn't split a name that's given a value in two spellings" {
+  expect noted("wîhowin = 'a'\nᐑᐦᐅᐏᐣ = 'b'\nmasinaha(f'\{wîhowin}')")
+    == split_name("2:1", "ᐑᐦᐅᐏᐣ", "wîhowin")
+  expect noted("""
+    class Dog:
+        def __init__(self):
+            self.name = "Ann"
+    d = Dog()
+    d.wîhowin = "Bo"
+    masinaha(f"\{d.wîhowin}", d.name)
+    """)
+    == split_name("3:14", "name", "wîhowin")
+}
+
+test "separate variables, and members of unrelated classes, may be spelled differently" {
+  source = """
+    def f(wîhowin):
+        return f"\{wîhowin}"
+    def g(ᐑᐦᐅᐏᐣ):
+        return ᐑᐦᐅᐏᐣ
+    class Dog:
+        def __init__(self):
+            self.name = "Ann"
+    class Cat:
+        def __init__(self):
+            self.wîhowin = "Bo"
+    d = Dog()
+    c = Cat()
+    print(f(1), g(2), d.name, f"\{c.wîhowin}")
+    """
+  expect bare(source) == source.replace("ᐑᐦᐅᐏᐣ", "name")
 }
