@@ -27,6 +27,8 @@ None.
     for it throughout. The limit is a phrase for `self`, which can't be in an f-string.
 16. A label for a function that's plainly not mine is never respelled to suit my parameter. README.md's
     Limits give the calls in which that isn't plain.
+17. Showing my name in an f-string never changes what the rest of my program does, outside the limits
+    that README.md gives. It runs the same, or it's refused.
 
 ## Other rules
 - Files are UTF-8. A byte-order mark and the kind of line ends are kept. A Python version whose
@@ -101,6 +103,10 @@ None.
   another function's `color` doesn't count. A static method's first parameter is like any other.
 - A program is refused if a word would surely be left with nothing to refer to, though it would find
   a value if its name had one spelling. So once `akihtâson` stays in Cree, `count` can't mean it.
+- A name is split if, with no f-string, two of its spellings would be one variable, or one member of a
+  class or its heirs. It's refused even if the f-string shows another value of that word, or the program
+  would happen to work. If the other spelling is only updated or read, the error is there. If both are in
+  f-strings, the one that comes first in the program counts as the f-string's.
 - A keyword in either language that's given a value is the student's name throughout, except where
   it plainly begins its own statement. `True`, `False` and `None` are never names.
 - A phrase that could also be read as the student's own variables, imports or members is refused,

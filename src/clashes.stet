@@ -55,6 +55,9 @@ pub fn find(names: Names, items: [Item]) -> List<Use> {
   renamed.sorted_by(use => use.is_translated)
 }
 
+// The names that get a number wherever the student gives them to a member in Python's spelling.
+pub fn renamed_members(names: Names) -> Set<Text> { Clashes.of(names).in_members }
+
 spec fn is_variable(use: Use) -> Bool { use.mention.role is :variable | :parameter }
 
 // Whether `word` is a glossary word that can see the variable that `own` spells in Python.

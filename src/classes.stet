@@ -18,7 +18,11 @@ pub fn of_owner(names: Names, attribute: Use) -> List<Int> {
 
   classes = named(names, owner)
   if not classes.is_empty() { return classes }
-  makers = names.owners.makers.get(owner) else return []
+  made_by(names, names.owners.makers.get(owner) else return [])
+}
+
+// The classes that are called by those names. It's empty unless all of them are classes.
+pub fn made_by(names: Names, makers: Set<Text?>) -> List<Int> {
   made = makers.map(maker => named(names, maker))
   if made.any(each => each.is_empty()) { [] } else { made.flat_map(each => each) }
 }

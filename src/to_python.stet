@@ -13,6 +13,7 @@ import ./python { Python, Tokens }
 import ./reading { Item }
 import ./remarks { Refusal, Remark }
 import ./renaming { Renamer }
+import ./split_names { Reason }
 import ./stranded_words
 
 pub fn convert(source: Str, words: Glossary) -> Outcome {
@@ -30,6 +31,9 @@ pub fn convert(source: Str, words: Glossary) -> Outcome {
   }
 
   claim if succeeds { stranded_words.check returned _ and guesses.check returned _ }
+
+  // Nor if an f-string was found to split a name.
+  claim if succeeds { split_names.first returned none }
 
   // Each change writes the meaning that was found for a word, or a name that's unlike every other,
   // or the same glossary word with other marks.
@@ -62,24 +66,31 @@ pub fn convert(source: Str, words: Glossary) -> Outcome {
     draft = Draft.of(source, tokens, items, own_keywords, words)
   }
 
-  var own_words = Set.of(hiding_definitions.find(draft.names, draft.items))
+  var kept =
+    Map.of(hiding_definitions.find(draft.names, draft.items), index => (index, Reason.would_hide))
 
   // A borrowed word is kept only where it refers to the student's value, which takes a trial to
   // see.
-  borrowed = borrowed_words.that_hide(draft.names, draft.items)
-    + borrowed_words.in_strings(draft.names, draft.items)
+  hiding = borrowed_words.that_hide(draft.names, draft.items)
+  borrowed = hiding + borrowed_words.in_strings(draft.names, draft.items)
   if not borrowed.is_empty() {
     trial = Draft.of(source, tokens, items, own_keywords + borrowed, words).names
     own = Set.of(trial.all.filter(use => trial.is_own(use)).map(use => use.item))
-    own_words.extend(borrowed.filter(index => own.has(index)))
+    for at, index in borrowed {
+      if own.has(index) and not kept.has(index) {
+        kept[index] = if at < hiding.size { :would_hide } else { :for_string }
+      }
+    }
   }
 
-  if not own_words.is_empty() {
-    draft = Draft.of(source, tokens, items, own_keywords + own_words.keys().sorted(), words)
+  split = split_names.first(draft.names, draft.items, kept, words)
+  if not kept.is_empty() {
+    draft = Draft.of(source, tokens, items, own_keywords + kept.keys().sorted(), words)
   }
 
   misreadings.check_strings(draft.names, draft.items, words)
   misreadings.check_phrases(draft.names, draft.items, words)
+  if split is some(found) and found.has_two_values { fail Refusal { remarks: [found.error] } }
   draft.rename_clashes()
   spellings = marks.made_alike(draft.names, draft.items, draft.spellings, words)
   python = Conversion.respelling(source, draft.items, spellings)
@@ -87,6 +98,9 @@ pub fn convert(source: Str, words: Glossary) -> Outcome {
   python.check_literals(tokens)
   stranded_words.check(draft.names, draft.items, draft.spellings, words)
   guesses.check(draft.names, draft.items, draft.spellings, words)
+
+  // Any other split is reported last, since a word with nothing to refer to is the plainer reason.
+  if split is some(found) { fail Refusal { remarks: [found.error] } }
   Outcome { conversion: python, notes: draft.notes.sorted_by(note => note.offset) }
 }
 

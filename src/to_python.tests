@@ -770,7 +770,6 @@ test "a word isn't refused if it may find a value, or had none to find" {
     "import count\ncount",
     "from x import *\ncount",
     "[].count(1), x.count, g(count=1)",
-    "def f(): global count; x and count; count = 1",
     "def f():\n def g(): nonlocal count; count = 1\n g(); count; count = 2",
     "for x in y:\n class A: x and count\n count = 1",
     "def f(): count; count = 1",
@@ -978,4 +977,30 @@ test "separate variables, and members of unrelated classes, may be spelled diffe
     print(f(1), g(2), d.name, f"\{c.wîhowin}")
     """
   expect bare(source) == source.replace("ᐑᐦᐅᐏᐣ", "name")
+}
+
+test "nor does an f-string part a name from an update, or from a word that would find another value" {
+  (source, place, other, shown) = each(
+    (
+      "akihtâson = 0\nf'\{akihtâson}'\ndef f(): global count; x and count; count = 1",
+      "3:37",
+      "count",
+      "akihtâson",
+    ),
+    ("mâmawi = 0\nsum += 1\nf'\{mâmawi}'", "2:1", "sum", "mâmawi"),
+    ("name = 1\nwîhowin = 2\nᐑᐦᐅᐏᐣ, f'\{wîhowin}'", "3:1", "ᐑᐦᐅᐏᐣ", "wîhowin"),
+    (
+      "class A:\n def f(self): self.name\nclass B(A): wîhowin = 1\nf'\{B.wîhowin}'",
+      "2:20",
+      "name",
+      "wîhowin",
+    ),
+    ("try: from x import wîhowin\nexcept: wîhowin = 1\nf'\{wîhowin}'", "1:20", "name", "wîhowin"),
+  )
+  expect noted(source) == split_name(place, other, shown)
+}
+
+test "spellings that differ only in their marks aren't split" {
+  expect bare("wîhowin = 1\nwīhowin = 2\nf'\{wîhowin}'\ndef f(ᐑᐦᐅᐏᐣ): 0")
+    == "wîhowin = 1\nwîhowin = 2\nf'\{wîhowin}'\ndef f(name): 0"
 }

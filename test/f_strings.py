@@ -185,7 +185,9 @@ while len(refused) < int(os.environ.get("ROUNDS", 120)):
     first, *rest = chooser.choice(STEPS)
     letters = chooser.choice(["WWWS", "WWWP", "WWSP"])
     program = re.sub("E", lambda _: chooser.choice(letters), "\n".join([first, *chooser.sample(rest, 3)]))
-    program = spelled(program, chooser.choice(["count", "abs"]))
+
+    # README.md's Limits have what a built-in name means between the braces, in Python's spelling.
+    program = spelled(program, chooser.choice(["count", "abs"])).replace("«abs»", "«xabs»")
     plain, _ = convert(without_strings(program))
     if "«" in program and plain and "Error" not in printed_by(plain):
         refused.append(bool(refusal_of(program)))
