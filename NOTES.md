@@ -10,17 +10,19 @@ None.
 4. The command never invents a Cree word. Each one that it writes comes from the glossary.
 5. My own names never get mixed up with the glossary's words, or with Python's, outside the limits
    that README.md gives.
-6. An error points to the place in the text that I wrote.
+6. An error points to the place in the text that I wrote. The limit is an f-string that's joined to
+   earlier strings, where it points to the first.
 7. The command never writes over the files that it was given to read.
-8. Renaming never leaves one of my words with nothing to refer to, when my program defines it. There
-   are two limits. One is `import *`. The other is that a function, a comprehension or a loop is taken
-   to see a value even if it may run before that value is given.
+8. Renaming never leaves one of my words with nothing to refer to, when my program defines it. The
+   limits are in README.md: `import *`, a value that's taken to be there before it's given or after it's
+   skipped or deleted, a name in another file, and a string, a member or a label that isn't followed.
 9. A function that I define under a Cree word never takes over a built-in or imported name that I
    wrote in Python, outside a string. `import *` counts as importing it.
 10. A conversion that fails never costs me the map of an earlier one.
 11. An explanation shows only lines that I wrote, and only if they became the lines that the report
     quotes.
-12. My own messages and data in an error are never translated, outside the limit that README.md gives.
+12. My own messages and data in an error are never translated, outside the limits that README.md gives:
+    a library's message, a worker process, and a name from a string that's off the marked line.
 13. A hint offers only the glossary's own spelling, and never changes a conversion.
 14. A glossary word means the same, whichever of the two marks I type: a circumflex or a macron.
 15. My class is accepted or refused alike, and runs alike, whether I write `self` or the glossary's word
@@ -74,7 +76,7 @@ None.
 - A label in a call through `super()` is for the next method that has such a parameter, in Python's
   order of bases, for the class and for each that inherits from it. If none of the program's has, it's an
   outside base's. It can't be told if an outside base may come first. A base that's a variable or an
-  expression, or whose name is defined twice, may be any class.
+  expression may be any class. One that's defined twice is the later, unless that may be skipped.
 - A call of a class, or of a method whose owner can be told, is followed in the same way. There, the
   student's method is taken to win over an outside base's.
 - A label can't follow its parameter's new spelling if what's called has no name, as in `fs[0](x=1)`,
@@ -108,7 +110,8 @@ None.
   would happen to work. If the other spelling is only updated or read, the error is there. If both are in
   f-strings, the one that comes first in the program counts as the f-string's.
 - A keyword in either language that's given a value is the student's name throughout, except where
-  it plainly begins its own statement. `True`, `False` and `None` are never names.
+  it plainly begins its own statement, or in the places that README.md's Limits give. `True`, `False`
+  and `None` are never names.
 - A phrase that could also be read as the student's own variables, imports or members is refused,
   whichever mark either has.
 - `to-cree` refuses a name that's a whole entry but comes from outside the program, such as an import.

@@ -1,4 +1,6 @@
 # Reviews
+Since these were written, the first review's bugs 1 and 6 and the second's bugs 1 and 2 have been mended,
+and a name that an f-string would split is refused. The other findings stand, and are in README.md's Limits.
 
 ## 2027-01-07, at 736fa08
 **Tried, with no fault found**

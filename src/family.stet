@@ -68,11 +68,14 @@ fn base_of(names: Names, class: Int, index: Int, variables: Set<Text>) -> Ancest
   others = classes.named(names, root).filter(other => other != class)
   if others.is_empty() { return :outside(name) }
   if name != root or names.owners.imported.has(root) { return :unknown }
+  if others is [only] { return :own(only) }
 
-  // Two functions may each have a class of this name.
-  beside = others.filter(other => names.scopes[other].parent == scope.parent)
-  match (beside, others) {
-    ([base], _) | (_, [base]) => :own(base)
-    else => :unknown
-  }
+  // A lesson may define a class again, and two functions may each have one of this name.
+  earlier = others.filter(other => {
+    names.scopes[other].parent == scope.parent and names.scopes[other].start < scope.start
+  })
+
+  latest = earlier.max_by(other => names.scopes[other].start) else return :unknown
+  may_be_skipped = names.scopes[latest].branch is some(branch) and branch.end <= scope.start
+  if may_be_skipped { :unknown } else { :own(latest) }
 }

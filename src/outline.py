@@ -124,7 +124,7 @@ class Walk:
     def __init__(self, program):
         self.program = program
         self.pending, self.mentions = [], []
-        self.scopes = [Scope(None, False, None, [], [], None)]
+        self.scopes = [Scope(None, 0, None, False, None, [], [], None)]
         self.comprehensions, self.has_star_import = set(), False
         self.target_actions = {}  # for each target that does other than assign
         self.called = set()
@@ -137,6 +137,10 @@ class Walk:
 
     def end(self, node):
         return self.program.offset(node.end_lineno, node.end_col_offset)
+
+    def offset_of(self, node):
+        """Whatever is in an f-string has the string's place."""
+        return self.start(node) if self.string_start is None else self.string_start
 
     def add(
         self, name, role, start, skip=0, action=Action.reads, scope=None, bound_at=None, is_bare=False,
@@ -244,10 +248,10 @@ class Walk:
                 )
 
     def head_of(self, callee):
-        """The offset of the mention of `a`, for `a` or `a.b`."""
+        """The offset of `a`, for `a` or `a.b`."""
         match callee:
             case (ast.Name() as head) | ast.Attribute(value=ast.Name() as head):
-                return self.start(head) if self.string_start is None else self.string_start
+                return self.offset_of(head)
         return None
 
     def add_imports(self, node):
@@ -278,7 +282,7 @@ class Walk:
         roots = [root_of(base) for base in getattr(node, "bases", [])]
         receiver = receiver_of(node) if self.scopes[self.scope].is_class else None
         is_class, name = isinstance(node, ast.ClassDef), getattr(node, "name", None)
-        self.scopes.append(Scope(self.scope, is_class, name, bases, roots, receiver))
+        self.scopes.append(Scope(self.scope, self.offset_of(node), self.branch, is_class, name, bases, roots, receiver))
         return len(self.scopes) - 1
 
     def push_children(self, node):

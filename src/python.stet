@@ -61,6 +61,8 @@ pub fn Mention.follows_self(self) -> Bool { @owner is some("self" | "cls") }
 
 pub data Scope {
   parent: Size?,
+  start: Size,
+  branch: Branch?,  // the innermost of its parent's
   is_class: Bool,
   name: Text?,              // a function's or a class's
   bases: List<Text?>,       // the last name of each base class

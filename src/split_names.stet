@@ -5,6 +5,7 @@ import ./classes
 import ./family { Family }
 import ./glossary { Glossary }
 import ./names { Names, Use }
+import ./order { Reads }
 import ./python { Mention }
 import ./reading { Item }
 import ./remarks { Remark }
@@ -32,9 +33,7 @@ pub fn first(names: Names, items: [Item], kept: Map<Int, Reason>, words: Glossar
   var splits = List<Split>()
   for (name, scope), group in groups {
     // A renamed member is another name than one that the glossary's word gives a value.
-    is_apart = names.scopes[scope].is_class
-      and renamed.has(name)
-      and group.any(part => part.use.is_translated and part.use.gives_value)
+    is_apart = names.scopes[scope].is_class and renamed.has(name) and gives_word_own_value(group)
     joined = group.filter(part => {
       (part.use.is_translated or not is_apart) and not is_replaced_import(part, group, items)
     })
@@ -78,6 +77,18 @@ fn parts_of(names: Names, items: [Item], kept: Map<Int, Reason>, words: Glossary
 
   parts.retain(part => spellings.get(part.use.mention.name)?.size != 1)
   parts
+}
+
+// A value that needs the old one is only an update, even if it's an f-string that reads the old
+// one.
+fn gives_word_own_value(group: [Part]) -> Bool {
+  var reads = Reads()
+  for part in group { reads.add(part.use.mention, part.use.is_translated) }
+  group.any(part => {
+    part.use.is_translated
+      and part.use.gives_value
+      and not reads.come_before(part.use.mention, true)
+  })
 }
 
 // An imported word is always translated. That's no split if the same word surely gets a new value.

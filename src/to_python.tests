@@ -1004,3 +1004,17 @@ test "spellings that differ only in their marks aren't split" {
   expect bare("wîhowin = 1\nwīhowin = 2\nf'\{wîhowin}'\ndef f(ᐑᐦᐅᐏᐣ): 0")
     == "wîhowin = 1\nwîhowin = 2\nf'\{wîhowin}'\ndef f(name): 0"
 }
+
+test "`super()` reaches the latest class of that name, unless its definition may be skipped" {
+  (base, heir) =
+    ("class A:\n  def f(s, max): mihcêt\n", "class B(A):\n def g(s): super().f(max=1)\n")
+  source = "class A(dict): 0\n{base}{heir}class A(dict): 0"
+  expect bare(source) == source.replace("max", "max_1").replace("mihcêt", "max")
+  expect noted("class A(dict): 0\nif x:\n {base}{heir}").starts_with("6:22: error: your parameter")
+}
+
+test "a member that an f-string reads before it's set is the one in Python's spelling" {
+  start = "class A:\n def f(self): self.name = 1\n def g(self): "
+  rest = each("self.wîhowin = f'\{self.wîhowin}!'", "f'\{self.wîhowin}'; self.wîhowin = 2")
+  expect noted(start + rest) == split_name("2:20", "name", "wîhowin")
+}
