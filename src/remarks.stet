@@ -79,6 +79,7 @@ pub fn lines_of(text: Str) -> List<Line> {
     start += size + if text[start + size..].starts_with("\r\n") { 2 } else { 1 }
   }
 
+  // The rest of the text is the last line.
   proof no_line_begins(text, start, text.size)
   lines.push(Line { start, text: text[start..] })
   lines
