@@ -1018,3 +1018,96 @@ test "a member that an f-string reads before it's set is the one in Python's spe
   rest = each("self.wîhowin = f'\{self.wîhowin}!'", "f'\{self.wîhowin}'; self.wîhowin = 2")
   expect noted(start + rest) == split_name("2:20", "name", "wîhowin")
 }
+
+fn unknown_in_string(place: Str, word: Str) -> Text {
+  "{place}: error: strings are never translated, so Python wouldn't know `{word}` in this one. Work "
+    + "out the value before the string, under a name of your own"
+}
+
+test "an f-string can't show a function's translated variable, though the function stays in Cree" {
+  expect noted("""
+    def mâmawi(xs):
+        mâmawi = 0
+        for x in xs:
+            mâmawi += x
+        print(f"total \{mâmawi}")
+        return mâmawi
+    print(mâmawi([1, 2]) == sum([1, 2]))
+    """)
+    == unknown_in_string("5:11", "mâmawi")
+}
+
+test "nor a translated parameter, though the module's variable stays in Cree" {
+  expect noted("""
+    def show(mihcêt):
+        print(f"best \{mihcêt}")
+    mihcêt = mihcêt(1, 2)
+    show(max(mihcêt, 7))
+    """)
+    == unknown_in_string("2:11", "mihcêt")
+}
+
+test "nor a comprehension's translated variable, with either mark" {
+  expect noted("""
+    mâmawi = mâmawi([1, 2])
+    print(mâmawi, sum([3]))
+    print([f"\{māmawi}" for mâmawi in [7]])
+    """)
+    == unknown_in_string("3:8", "māmawi")
+}
+
+test "nor a class's translated variable, where the word stands for an import" {
+  expect noted("""
+    from turtle import forward
+    def pimohtê(n):
+        forward(2 * n)
+    pimohtê(5)
+    class Walk:
+        pimohtê = 3
+        print(f"\{pimohtê} steps")
+    """)
+    == unknown_in_string("7:11", "pimohtê")
+}
+
+test "an inner variable that no f-string shows is still translated" {
+  expect bare("""
+    def mâmawi(xs):
+        return 0
+    def show(mâmawi):
+        masinaha(mâmawi)
+    show(7)
+    masinaha(f"\{mâmawi([1, 2])}", sum([1, 2]))
+    """)
+    == """
+      def mâmawi(xs):
+          return 0
+      def show(sum):
+          print(sum)
+      show(7)
+      print(f"\{mâmawi([1, 2])}", sum([1, 2]))
+      """
+}
+
+test "an f-string shows its own variable or function, if that stays in Cree" {
+  variables = """
+    mâmawi = sum([1, 2])
+    def show(mâmawi):
+        masinaha(f"total \{mâmawi}")
+    show(7)
+    masinaha(f"\{mâmawi}")
+    """
+  function = """
+    def mâmawi(xs):
+        total = 0
+        for x in xs:
+            total += x
+        masinaha(f"total \{total}")
+        return total
+    def show():
+        masinaha(f"\{mâmawi([1, 2])}")
+    show()
+    masinaha(sum([1, 2]))
+    """
+  source = each(variables, function)
+  expect bare(source) == source.replace("masinaha", "print")
+}
