@@ -31,6 +31,9 @@ None.
     Limits give the calls in which that isn't plain.
 17. Showing my name in an f-string never changes what the rest of my program does, outside the limits
     that README.md gives. It runs the same, or it's refused.
+18. A glossary word in my f-string never shows another variable's value in place of the one that I meant,
+    outside the limits that README.md gives. The program runs as it does without the f-string, or it's
+    refused.
 
 ## Other rules
 - Files are UTF-8. A byte-order mark and the kind of line ends are kept. A Python version whose
@@ -109,6 +112,11 @@ None.
   class or its heirs. It's refused even if the f-string shows another value of that word, or the program
   would happen to work. If the other spelling is only updated or read, the error is there. If both are in
   f-strings, the one that comes first in the program counts as the f-string's.
+- An f-string's word is also refused if it means a variable in the other script or in Python's spelling,
+  unless it would look past that one outside the string too. If that splits a name, or leaves a word with
+  nothing to refer to, the error says so instead.
+- In a class's body, an f-string above the class's own value means the variable outside, unless one loop
+  in that body holds them both.
 - A keyword in either language that's given a value is the student's name throughout, except where
   it plainly begins its own statement, or in the places that README.md's Limits give. `True`, `False`
   and `None` are never names.

@@ -1,28 +1,36 @@
 // Refuses programs that Python would accept, but that wouldn't do what the student meant.
 import ./glossary { Glossary }
-import ./names { Names }
+import ./names { Names, Use }
 import ./reading { Item }
-import ./remarks
+import ./remarks { Refusal }
+import ./shown_words { Miss }
 
-// A glossary word between an f-string's braces isn't translated, so Python wouldn't know it.
-pub fn check_strings(names: Names, items: [Item], words: Glossary) {
+// A glossary word between an f-string's braces isn't translated, so Python wouldn't know it. A miss
+// of a variable in another spelling isn't enough here, since there may be a plainer reason.
+pub fn check_strings(names: Names, items: [Item], missed: [Miss], words: Glossary) {
   parts = words.words()
-  for use in names.all {
-    if not use.mention.in_string { continue }
-    name = use.as_typed(items)
-    key = glossary.key_of_word(name)
+  unknown = names.all.filter(use => {
+    if not use.mention.in_string { return false }
+    key = glossary.key_of_word(use.as_typed(items))
     is_cree = words.by_key.has(key) or (use.mention.role == :variable and parts.has(key))
     is_still_pythons = words.by_key.get(key) is some(entry)
       and names.may_be_outside(entry.python)
       and names.is_above_its_values(use)
-    if is_still_pythons or (is_cree and not names.is_own(use)) {
-      fail remarks.refusal(
-        items[use.item].start,
-        "strings are never translated, so Python wouldn't know `{name}` in this one. Work out the "
-          + "value before the string, under a name of your own",
-      )
-    }
+    is_still_pythons or (is_cree and not names.is_own(use))
+  })
+
+  first = (unknown + missed.map(miss => miss.use)).min_by(use => use.item) else return
+  if not unknown.is_empty() or missed.any(miss => miss.is_spelled_alike) {
+    fail unknown_in_string(first, items)
   }
+}
+
+pub fn unknown_in_string(use: Use, items: [Item]) -> Refusal {
+  remarks.refusal(
+    items[use.item].start,
+    "strings are never translated, so Python wouldn't know `{use.as_typed(items)}` in this one. "
+      + "Work out the value before the string, under a name of your own",
+  )
 }
 
 // If `kîkway` is the student's variable, `namôya kîkway` may be the phrase, or `not kîkway`. The

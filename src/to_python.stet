@@ -13,6 +13,7 @@ import ./python { Python, Tokens }
 import ./reading { Item }
 import ./remarks { Refusal, Remark }
 import ./renaming { Renamer }
+import ./shown_words
 import ./split_names { Reason }
 import ./stranded_words
 
@@ -34,6 +35,9 @@ pub fn convert(source: Str, words: Glossary) -> Outcome {
 
   // Nor if an f-string was found to split a name.
   claim if succeeds { split_names.first returned none }
+
+  // Nor if a word in one was found to miss the variable that it means.
+  claim if succeeds { shown_words.missed returned [] }
 
   // Each change writes the meaning that was found for a word, or a name that's unlike every other,
   // or the same glossary word with other marks.
@@ -84,11 +88,12 @@ pub fn convert(source: Str, words: Glossary) -> Outcome {
   }
 
   split = split_names.first(draft.names, draft.items, kept, words)
+  missed = shown_words.missed(draft.names, draft.items, kept, hiding, words)
   if not kept.is_empty() {
     draft = Draft.of(source, tokens, items, own_keywords + kept.keys().sorted(), words)
   }
 
-  misreadings.check_strings(draft.names, draft.items, words)
+  misreadings.check_strings(draft.names, draft.items, missed, words)
   misreadings.check_phrases(draft.names, draft.items, words)
   if split is some(found) and found.has_two_values { fail Refusal { remarks: [found.error] } }
   draft.rename_clashes()
@@ -99,8 +104,9 @@ pub fn convert(source: Str, words: Glossary) -> Outcome {
   stranded_words.check(draft.names, draft.items, draft.spellings, words)
   guesses.check(draft.names, draft.items, draft.spellings, words)
 
-  // Any other split is reported last, since a word with nothing to refer to is the plainer reason.
+  // Any other split or miss is last, since a word with nothing to refer to is the plainer reason.
   if split is some(found) { fail Refusal { remarks: [found.error] } }
+  if missed.first() is some(miss) { fail misreadings.unknown_in_string(miss.use, draft.items) }
   Outcome { conversion: python, notes: draft.notes.sorted_by(note => note.offset) }
 }
 

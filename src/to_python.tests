@@ -1111,3 +1111,56 @@ test "an f-string shows its own variable or function, if that stays in Cree" {
   source = each(variables, function)
   expect bare(source) == source.replace("masinaha", "print")
 }
+
+const hiding_function = "def mâmawi(): 0\nsum(x)\n"
+
+test "the error is at the first f-string whose word Python wouldn't know, for either reason" {
+  (missed, unknown) = ("lambda mâmawi: f'\{mâmawi}'\n", "f'\{mihcêt}'\n")
+  expect noted(hiding_function + missed + unknown) == unknown_in_string("3:16", "mâmawi")
+  expect noted(hiding_function + unknown + missed) == unknown_in_string("3:1", "mihcêt")
+  expect noted(hiding_function + missed + missed) == unknown_in_string("3:16", "mâmawi")
+}
+
+test "an f-string's word is looked for as it would be outside the string" {
+  (rest, place) = each(
+    ("def f(mâmawi):\n def g(): f'\{mâmawi}'", "4:11"),
+    ("def f():\n f'\{mâmawi}'\n def mâmawi(): 0", "4:2"),
+    ("def f():\n mâmawi = 0\n def g():\n  nonlocal mâmawi\n  f'\{mâmawi}'", "7:3"),
+    ("def f(mâmawi): f'\{[mâmawi for x in y]}'", "3:16"),
+    ("def f(mâmawi): f'\{x:\{mâmawi}}'", "3:16"),
+    ("def f(mâmawi): f'\{(mâmawi := mâmawi + 1)}'", "3:16"),
+    ("def f():\n from x import mâmawi\n f'\{mâmawi()}'", "5:2"),
+    ("class A:\n for x in y:\n  f'\{mâmawi}'\n  mâmawi = x", "5:3"),
+  )
+  expect noted(hiding_function + rest) == unknown_in_string(place, "mâmawi")
+}
+
+test "a translated variable that an f-string doesn't mean is no reason to refuse it" {
+  rest = each(
+    "def f(mâmawi=f'\{mâmawi}'): 0",
+    "[0 for mâmawi in f'\{mâmawi}']",
+    "class A: mâmawi = f'\{mâmawi}' if x else 0",
+    "for x in y:\n class A:\n  f'\{mâmawi}'\n  mâmawi = x",
+    "class A:\n mâmawi = 1\n def f(self): f'\{mâmawi}'",
+    "def f(mâmawi):\n def g():\n  global mâmawi\n  f'\{mâmawi}'",
+    "def f(mâmawi): f'\{[mâmawi for mâmawi in x]} \{(lambda mâmawi: mâmawi)(1)}'",
+    "def f(sum): f'\{mâmawi}'",
+  )
+  expect bare(hiding_function + rest).starts_with(hiding_function)
+}
+
+test "an f-string can't show a class's variable that's translated for a method of the same word" {
+  expect noted("akihtâson = x.akihtâson()\nclass A:\n akihtâson = 2\n f'\{akihtâson}'")
+    == unknown_in_string("4:2", "akihtâson")
+}
+
+test "nor a running total that's in Python's spelling" {
+  expect noted("akihtâson = 0\ndef f(count):\n akihtâson += 1\n f'\{akihtâson}'")
+    == unknown_in_string("4:2", "akihtâson")
+}
+
+test "nor a variable in the other script, unless the word looks past it outside the string too" {
+  rest = "from x import name\ndef f(ᐑᐦᐅᐏᐣ): f'\{wîhowin}'"
+  expect noted("def wîhowin(): 0\n{rest}") == unknown_in_string("3:15", "wîhowin")
+  expect bare("wîhowin = 0\n{rest}, wîhowin") == "wîhowin = 0\n{rest}, wîhowin"
+}

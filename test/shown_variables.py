@@ -19,7 +19,7 @@ WORDS = {"abs": ("xâbs", "xābs", "ᐊ"), "fabs": ("xfâbs", "xfābs", "ᐊᐊ"
 # What the word stands for, and a line that writes that in Python, so that a value may have to stay in Cree.
 ORIGINS = [
     ("abs", "", "print(P(-1))"),
-    ("abs", "", 'print(f"{P(-1)}")'),
+    ("abs", "", 'f"{P(-1)}"'),
     ("fabs", "from math import P", "print(P(-1))"),
     ("fabs", "from math import *", "print(P(-1))"),
     ("count", "", "print([1].P(1))"),
@@ -63,8 +63,9 @@ def draw(chooser):
 
 
 def shown_by(python):
-    """A function or a class is printed with its name, which depends on whether it stays in Cree."""
-    return re.sub(r"<(function|class) .*?>(?!\.)", r"<\1>", re.sub(r" at 0x\w+", "", printed_by(python)))
+    """Leaves out an object's address, and the name of a function or a class, which may stay in Cree."""
+    spellings = "|".join(itertools.chain(WORDS, *WORDS.values()))
+    return re.sub(rf"(?<!built-in function )\b({spellings})\b| at 0x\w+", "", printed_by(python))
 
 
 def first_translated(program, plain):
@@ -85,11 +86,14 @@ def is_accepted(program, letters, is_called):
     report = f"{program}\n\n{shown_by(plain)}\n{refusal or python}\n\n{python and shown_by(python)}"
     assert refusal or shown_by(python) == shown_by(plain), report
 
-    # Strings that differ in their marks or their script have other reasons to be refused.
+    # A word may stay in Cree and yet mean a variable in the other script, or an import, which doesn't.
     place = first_translated(program, plain)
+    if "S" in letters or (place is None and "import x" in program):
+        return not refusal
+
     if place is None:
-        assert not refusal or (letters != "W" and "strings are never translated" not in refusal), report
-    elif is_called and "S" not in letters:  # A word that's never called stays in Cree for the string.
+        assert not refusal or (letters == "WM" and "Type the same marks" in refusal), report
+    elif is_called:  # A word that's never called stays in Cree for the string.
         assert (refusal or "").startswith(place + "strings are never translated"), report
     return not refusal
 

@@ -1,0 +1,86 @@
+// Finds the glossary words in f-strings that would miss the variable that they mean. Python would
+// go on to any other of the same word that stays in Cree, and show that one's value.
+import ./glossary { Glossary }
+import ./names { Names, Use }
+import ./python { Mention }
+import ./reading { Item }
+import ./split_names { Reason }
+
+// It's spelled alike if what it means is given a value under the same entry.
+pub data Miss { use: Use, is_spelled_alike: Bool }
+
+// `names` is the program with every word translated, and `kept` has the items that won't be.
+// `hiding` is what `borrowed_words.that_hide` found.
+pub fn missed(
+  names: Names,
+  items: [Item],
+  kept: Map<Int, Reason>,
+  hiding: [Int],
+  words: Glossary,
+) -> List<Miss> {
+  shown = names.all.filter(use => {
+    use.mention.in_string and use.mention.role == :variable and words.by_key.has(use.mention.name)
+  })
+
+  if shown.is_empty() { return [] }
+  variables = Variables.of(names, items, kept)
+
+  // Outside a string too, these stay in Cree and look past a variable in the other script.
+  called = Set.of(shown.filter(use => use.mention.is_called).map(use => use.mention.name))
+  apart = Set.of(hiding.map(index => glossary.key_of(items[index].text))).difference(called)
+
+  shown.filter_map(use => {
+    if variables.may_be_translated_at(use.mention) { return Miss { use, is_spelled_alike: true } }
+    meant = names.home_of(outside_string(use, words))
+
+    // A keyword that's a name is never translated, nor is a variable made between the braces.
+    if names.home_of(use) is some(own) and own > (meant else -1) { return none }
+
+    scope = meant else return Miss { use, is_spelled_alike: false }
+    variable = Variable { key: use.mention.name, scope }
+    is_spelled_alike = variables.all.has(variable)
+    stays = if is_spelled_alike { variables.in_cree.has(variable) } else { apart.has(variable.key) }
+    if stays { none } else { Miss { use, is_spelled_alike } }
+  })
+}
+
+// The word as it would be read at the same place, if it weren't in a string.
+fn outside_string(use: Use, words: Glossary) -> Use {
+  mention = Mention { ..use.mention, name: use.merged_name(words) }
+  Use { ..use, mention, is_translated: true }
+}
+
+data Variable { key: Text, scope: Int }
+
+// Those that are given a value under a glossary word.
+type Variables {
+  all: Set<Variable> = Set(),
+  in_cree: Set<Variable> = Set(),
+  in_loops: Set<(Variable, Size)> = Set(),  // each with the end of a loop that gives it one
+}
+
+fn Variables.of(names: Names, items: [Item], kept: Map<Int, Reason>) -> Variables {
+  var variables = Variables {}
+  for use in names.all {
+    if not use.is_translated or not use.gives_value { continue }
+    scope = names.home_of(use) else continue
+    variable = Variable { key: glossary.key_of(items[use.item].text), scope }
+    variables.all.add(variable)
+    if kept.has(use.item) { variables.in_cree.add(variable) }
+    if end_of_loop(use.mention) is some(end) { variables.in_loops.add((variable, end)) }
+  }
+
+  variables
+}
+
+// In a class's body, a word may mean an outer variable on a loop's first turn, and the class's own
+// on the next.
+fn Variables.may_be_translated_at(self, word: Mention) -> Bool {
+  variable = Variable { key: word.name, scope: word.scope }
+  end_of_loop(word) is some(end) and @in_loops.has((variable, end)) and not @in_cree.has(variable)
+}
+
+fn end_of_loop(mention: Mention) -> Size? {
+  branch = try mention.branch
+  if branch.loop_end > 0 { branch.loop_end } else { none }
+}
