@@ -1164,3 +1164,17 @@ test "nor a variable in the other script, unless the word looks past it outside 
   expect noted("def wîhowin(): 0\n{rest}") == unknown_in_string("3:15", "wîhowin")
   expect bare("wîhowin = 0\n{rest}, wîhowin") == "wîhowin = 0\n{rest}, wîhowin"
 }
+
+test "an f-string can't show an import under its word, though a later value stays in Cree" {
+  (source, place) = each(
+    ("def f(pimohtê):\n from x import pimohtê\n f'\{pimohtê}'\n pimohtê = 1", "3:2"),
+    ("pimohtê = 0\nfrom x import pimohtê\npimohtê = f'\{pimohtê}'", "3:11"),
+    ("pimohtê = 0\nclass A:\n from x import pimohtê\n f'\{pimohtê}'\n pimohtê = 1", "4:2"),
+  )
+  expect noted(source) == unknown_in_string(place, "pimohtê")
+}
+
+test "it can show a value from before that import, or after it" {
+  source = "pimohtê = 0\nf'\{pimohtê}'\nfrom x import pimohtê\npimohtê = 1\nf'\{pimohtê}'"
+  expect bare(source) == source.replace("import pimohtê", "import forward")
+}

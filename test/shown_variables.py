@@ -28,7 +28,7 @@ CALLS = ["E(-2)", "if False: E(-2)", "if False: (lambda x: x.E())"]
 OUTER_VALUES = ["E = N", "def E(x):\n    return N", "E = lambda x: N", "class E:\n    def __init__(self, x): pass"]
 VALUES = OUTER_VALUES + [
     "E = N", "E += N", "E = E + N", "for E in [N]: pass", "(E := N)", "import math as E", "from math import E",
-    "for n in [0, 1]:\n    if n: print(«E»)\n    E = N",
+    "for n in [0, 1]:\n    if n: print(«E»)\n    E = N", "from math import E\nprint(«E»)\nE = N",
 ]
 SHOWS = [
     "print(«E»)", "print(«E»)", "print(«E»)", "print(«E(-3)»)", "print(E)", "print([«E» for E in [N]])",
