@@ -57,7 +57,12 @@ type Variables {
   all: Set<Variable> = Set(),
   in_cree: Set<Variable> = Set(),
   in_loops: Set<(Variable, Size)> = Set(),  // each with the end of a loop that gives it one
+  imported: Map<Variable, List<Span>> = Map(),  // from each import to the next value
 }
+
+data Span { start: Size, end: Size? = none }
+
+fn Span.has(self, offset: Size) -> Bool { @start < offset < (@end else Int.max_value()) }
 
 fn Variables.of(names: Names, items: [Item], kept: Map<Int, Reason>) -> Variables {
   var variables = Variables {}
@@ -68,15 +73,31 @@ fn Variables.of(names: Names, items: [Item], kept: Map<Int, Reason>) -> Variable
     variables.all.add(variable)
     if kept.has(use.item) { variables.in_cree.add(variable) }
     if end_of_loop(use.mention) is some(end) { variables.in_loops.add((variable, end)) }
+    if edit variables.imported.get(variable) is some(spans) {
+      edit last = spans[spans.size - 1]
+      if last.end is none { last.end = use.mention.bound_at }
+    }
+
+    if use.mention.role == :imported and use.mention.branch is none {
+      variables.imported.get_or_insert(variable, []).push(Span { start: use.mention.offset })
+    }
   }
 
   variables
 }
 
-// In a class's body, a word may mean an outer variable on a loop's first turn, and the class's own
-// on the next.
+// Whether the word may get a translated value from its own scope, whichever variable it's taken
+// for.
 fn Variables.may_be_translated_at(self, word: Mention) -> Bool {
   variable = Variable { key: word.name, scope: word.scope }
+
+  // An import is translated even if the variable's other values stay in Cree.
+  if @imported.get(variable) is some(spans) and spans.any(span => span.has(word.offset)) {
+    return true
+  }
+
+  // In a class's body, a word may mean an outer variable on a loop's first turn, and the class's own
+  // on the next.
   end_of_loop(word) is some(end) and @in_loops.has((variable, end)) and not @in_cree.has(variable)
 }
 
