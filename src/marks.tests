@@ -56,6 +56,10 @@ test "the marks in an f-string or an import win" {
   expect python_of("êkwa = 0\nfrom m import ēkwa") == "ēkwa = 0\nfrom m import ēkwa"
 }
 
+test "a word that stays in Cree for two reasons is still one name with either mark" {
+  check_made_alike("def f(@): return ~, f'\{@}'\nsum(x)", ("mâmawi", "māmawi"))
+}
+
 test "each variable keeps its own marks, and so does another module's name" {
   source = each(
     "def f(wîhowin): f'\{wîhowin}'\nwīhowin = 1\nf'\{wīhowin}'",
