@@ -88,5 +88,8 @@ for scene in SCENES:
         check(scene, word)
         check(f"def scene():\n{textwrap.indent(scene, '    ')}\nscene()", word)
 
+    # A call of the built-in elsewhere gives the word a second reason to stay in Cree.
+    check(f"def scene():\n{textwrap.indent(scene, '    ')}\nscene()\nprint(P(-1))", "tâpwê")
+
 large = "".join(f"def f{n}(W):\n    W += 1\n    return f'{{W}}'\nprint(f{n}(1))\n" for n in range(3000))
 assert outcome_of(re.sub("W", lambda _: mixed("tâpwê"), large)) == "2\n" * 3000
