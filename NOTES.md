@@ -118,7 +118,7 @@ None.
 - In a class's body, an f-string above the class's own value means the variable outside, unless one loop
   in that body holds them both.
 - An import under a glossary word is always translated. So an f-string below it, in the same body, can't
-  have that word until it's given a new value.
+  have that word until it may have been given a new value.
 - A keyword in either language that's given a value is the student's name throughout, except where
   it plainly begins its own statement, or in the places that README.md's Limits give. `True`, `False`
   and `None` are never names.

@@ -56,7 +56,8 @@ data Variable { key: Text, scope: Int }
 type Variables {
   all: Set<Variable> = Set(),
   in_cree: Set<Variable> = Set(),
-  in_loops: Set<(Variable, Size)> = Set(),  // each with the end of a loop that gives it one
+  in_loops: Set<(Variable, Size)> = Set(),      // each with the end of a loop that gives it one
+  set_from_inside: Set<Variable> = Set(),       // by a function, which may run at any time
   imported: Map<Variable, List<Span>> = Map(),  // from each import to the next value
 }
 
@@ -72,6 +73,7 @@ fn Variables.of(names: Names, items: [Item], kept: Map<Int, Reason>) -> Variable
     variable = Variable { key: glossary.key_of(items[use.item].text), scope }
     variables.all.add(variable)
     if kept.has(use.item) { variables.in_cree.add(variable) }
+    if use.mention.scope != scope { variables.set_from_inside.add(variable) }
     if end_of_loop(use.mention) is some(end) { variables.in_loops.add((variable, end)) }
     if edit variables.imported.get(variable) is some(spans) {
       edit last = spans[spans.size - 1]
@@ -91,14 +93,16 @@ fn Variables.of(names: Names, items: [Item], kept: Map<Int, Reason>) -> Variable
 fn Variables.may_be_translated_at(self, word: Mention) -> Bool {
   variable = Variable { key: word.name, scope: word.scope }
 
-  // An import is translated even if the variable's other values stay in Cree.
-  if @imported.get(variable) is some(spans) and spans.any(span => span.has(word.offset)) {
-    return true
+  // In a class's body, a word may mean an outer variable on a loop's first turn, and the class's
+  // own on the next.
+  if end_of_loop(word) is some(end) and @in_loops.has((variable, end)) {
+    return not @in_cree.has(variable)
   }
 
-  // In a class's body, a word may mean an outer variable on a loop's first turn, and the class's own
-  // on the next.
-  end_of_loop(word) is some(end) and @in_loops.has((variable, end)) and not @in_cree.has(variable)
+  // An import is translated even if the variable's other values stay in Cree.
+  not @set_from_inside.has(variable)
+    and @imported.get(variable) is some(spans)
+    and spans.any(span => span.has(word.offset))
 }
 
 fn end_of_loop(mention: Mention) -> Size? {

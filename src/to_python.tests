@@ -1175,6 +1175,10 @@ test "an f-string can't show an import under its word, though a later value stay
 }
 
 test "it can show a value from before that import, or after it" {
-  source = "pimohtê = 0\nf'\{pimohtê}'\nfrom x import pimohtê\npimohtê = 1\nf'\{pimohtê}'"
+  source = each(
+    "pimohtê = 0\nf'\{pimohtê}'\nfrom x import pimohtê\npimohtê = 1\nf'\{pimohtê}'",
+    "from x import pimohtê\nfor n in y:\n if n: f'\{pimohtê}'\n pimohtê = n",
+    "def f():\n global pimohtê\n pimohtê = 1\nfrom x import pimohtê\nf(), f'\{pimohtê}'\npimohtê = 2",
+  )
   expect bare(source) == source.replace("import pimohtê", "import forward")
 }

@@ -87,14 +87,14 @@ def is_accepted(program, letters, is_called):
     assert refusal or shown_by(python) == shown_by(plain), report
 
     # A word may stay in Cree and yet mean a variable in the other script, or an import, which doesn't.
-    place = first_translated(program, plain)
-    if "S" in letters or (place is None and "import x" in program):
+    place, has_import = first_translated(program, plain), "import x" in program
+    if "S" in letters:
         return not refusal
 
-    if place is None:
+    if place and is_called:  # A word that's never called stays in Cree for the string.
+        assert f"{'' if has_import else place}strings are never translated" in (refusal or ""), report
+    elif not place and not has_import:
         assert not refusal or (letters == "WM" and "Type the same marks" in refusal), report
-    elif is_called:  # A word that's never called stays in Cree for the string.
-        assert (refusal or "").startswith(place + "strings are never translated"), report
     return not refusal
 
 
@@ -106,3 +106,8 @@ while len(accepted) < int(os.environ.get("ROUNDS", 150)):
     if "«" in program and (answer := is_accepted(program, letters, is_called)) is not None:
         accepted.append(answer)
 assert 0.2 < sum(accepted) / len(accepted) < 0.8, f"{sum(accepted)} of {len(accepted)} were accepted"
+
+large = "def xâbs(): pass\nabs(1)\n" + "class K:\n    print(«xâbs»)\n    xâbs = 1\n" * 300
+large += "def f():\n    print(«xâbs»)\n" * 3000 + "def f(xâbs):\n    print($«xâbs»)"
+_, refusal = convert(re.sub(r"\$?«(.*?)»", r'f"{\1}"', large))
+assert refusal.startswith(place_of_dollar(large) + "strings are never translated"), refusal
