@@ -78,7 +78,7 @@ pub fn convert(source: Str, words: Glossary) -> Outcome {
   hiding = borrowed_words.that_hide(draft.names, draft.items)
   borrowed = hiding + borrowed_words.in_strings(draft.names, draft.items)
   if not borrowed.is_empty() {
-    trial = Draft.of(source, tokens, items, own_keywords + borrowed, words).names
+    trial = Draft.of(source, tokens, items, own_keywords + Set.of(borrowed).keys(), words).names
     own = Set.of(trial.all.filter(use => trial.is_own(use)).map(use => use.item))
     for at, index in borrowed {
       if own.has(index) and not kept.has(index) {
@@ -142,7 +142,7 @@ spec fn respells(
   }
 }
 
-// `own_words` has the index of each keyword or glossary word that's to be read as a name.
+// `own_words` has the index, just once, of each keyword or glossary word that's read as a name.
 fn Draft.of(
   source: Str,
   tokens: Tokens,
