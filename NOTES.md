@@ -113,8 +113,8 @@ None.
   would happen to work. If the other spelling is only updated or read, the error is there. If both are in
   f-strings, the one that comes first in the program counts as the f-string's.
 - An f-string's word is also refused if it means a variable in the other script or in Python's spelling,
-  unless it would look past that one outside the string too. If that splits a name, or leaves a word with
-  nothing to refer to, the error says so instead.
+  unless it would look past that one outside the string too. An error of another kind comes before this
+  one, such as a name that's split, or a word with nothing to refer to.
 - In a class's body, an f-string above the class's own value means the variable outside, unless one loop
   in that body holds them both.
 - An import under a glossary word is always translated. So an f-string below it, in the same body, can't

@@ -4,6 +4,9 @@
 `«x»` is `f"{x}"` in one version, and `format(x, "")` in the other. W is a glossary word, M is the same with
 the other mark, S is the same in syllabics, and P is its Python spelling. E is any of the first three.
 Each N is another number, and B is a scope's body.
+
+Thousands of rounds may fail at two rare programs that the documents allow: a class inside a function, in
+README.md's Limits, and an error about marks that comes before one about P's variable, in NOTES.md.
 """
 
 import itertools
