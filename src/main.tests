@@ -572,3 +572,88 @@ test "an explanation has the marks that were typed at its place" with scenarios 
     expect run_command(explain_run) == CommandResult { stdout: "{explained}\n" }
   })
 }
+
+const with_both_scripts = """
+  kîspin = if
+  ᑮᐢᐱᐣ = if
+  masinaha = print
+  ᒪᓯᓇᐦᐊ = print
+  akihta = len
+  mihcêt = max
+  ᒥᐦᒉᐟ = max
+  akihtâson = count
+  wîhowin = name
+  """
+
+// With no `stdout`, the program has to be refused.
+fn check_remark(command: Str, program: Str, remark: Str, stdout: Str = "") {
+  with_tool(() => {
+    write_file("words", with_both_scripts)
+    write_file("p", program)
+    result = run_command("{command} p -g words")
+    expect result.exit_code == if stdout.is_empty() { 1 } else { 0 }
+    expect result.stdout == stdout and result.stderr.starts_with(remark)
+  })
+}
+
+test "a glossary's phrase is refused if it's also two entries, with other marks" with scenarios {
+  with_tool(() => {
+    write_file("words", "namôya = not\ntâpwê = True\nnamôya tāpwē = False\n")
+    result = run_command("check -g words")
+    expect result.exit_code == 1 and result.stdout == ""
+    expect result.stderr.starts_with("words:3:1: error: `namôya tāpwē` could also be read as")
+  })
+}
+
+test "to-cree renames a name that's an entry in the script that it isn't writing" with scenarios {
+  check_remark(
+    "to-cree --script syllabics",
+    "masinaha = \"if\"  # print\nif len(masinaha):\n    print(masinaha)\n",
+    "p:1:1: note: your name `masinaha` is written as `masinaha_1`",
+    stdout: "masinaha_1 = \"if\"  # print\nᑮᐢᐱᐣ akihta(masinaha_1):\n    ᒪᓯᓇᐦᐊ(masinaha_1)\n",
+  )
+}
+
+test "a keyword's new name avoids a comment's word, and a field keeps its label" with scenarios {
+  check_remark(
+    "to-python",
+    "class = [1]  # class_1\nmasinaha(\"\{akihta}\".format(akihta=akihta(class)))\n",
+    "p:1:1: note: your name `class` is written as `class_2`",
+    stdout: "class_2 = [1]  # class_1\nprint(\"\{akihta}\".format(akihta=len(class_2)))\n",
+  )
+}
+
+test "the other script still means the built-in, once a variable stays in Cree" with scenarios {
+  check_remark(
+    "to-python",
+    "ᒥᐦᒉᐟ = 7\nmasinaha(max(ᒥᐦᒉᐟ, 1), mihcêt(2, 3))\n",
+    "p:1:1: note: `ᒥᐦᒉᐟ` is read as your own name",
+    stdout: "ᒥᐦᒉᐟ = 7\nprint(max(ᒥᐦᒉᐟ, 1), max(2, 3))\n",
+  )
+}
+
+test "a program whose names would go wrong is refused, and nothing is printed" with scenarios {
+  (program, error) = each(
+    (
+      "wîhowin = \"a\"\nmasinaha(f\"\{wîhowin}\")\nmasinaha(f\"\{wīhowin}\")\n",
+      "p:3:10: error: Python would take `wīhowin` and `wîhowin` for two names",
+    ),
+    (
+      "wîhowin = \"a\"\nmasinaha(f\"\{wîhowin}\")\nmasinaha(name)\n",
+      "p:3:10: error: `name` would have nothing to refer to",
+    ),
+    (
+      "class Bag(list):\n    pass\nclass Sack(Bag):\n    def count(self):\n        return 1\n"
+        + "    def akihtâson(self):\n        return 2\n",
+      "p:4:9: error: your member `count` clashes with the glossary, but a base class from outside "
+        + "the program",
+    ),
+    (
+      "import threading\nclass Pet:\n    def __init__(self, name):\n        wîhowin = name\n"
+        + "class Dog(threading.Thread, Pet):\n    def __init__(self):\n"
+        + "        super().__init__(name=\"a\")\n",
+      "p:7:26: error: your parameter `name` clashes with the glossary, but `super()` could reach",
+    ),
+  )
+  check_remark("to-python", program, error)
+}
