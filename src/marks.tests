@@ -1,23 +1,12 @@
-import ./glossary_file
-import ./helpers { headlines }
-import ./to_python
+import ./helpers { python_of }
 
-const glossary_text = "mâmawi = sum\nwīhowin = name\nêkwa = and\nnamôya kîkway = None"
-
-// The Python, or else why it was refused.
-fn python_of(source: Str) -> Text {
-  outcome = to_python.convert(source, glossary_file.read(glossary_text)) catch refusal {
-    return headlines(source, refusal.remarks[..1])
-  }
-
-  outcome.conversion.converted
-}
+const marked_words = "mâmawi = sum\nwīhowin = name\nêkwa = and\nnamôya kîkway = None"
 
 // In the template, `@` is the word with the marks that win, and `~` is the word with the others.
 fn check_made_alike(template: Str, spellings: (Str, Str)) {
   (winner, other) = each(spellings, (spellings.1, spellings.0))
   source = template.replace("@", winner)
-  expect python_of(source.replace("~", other)) == source.replace("~", winner)
+  expect python_of(marked_words, source.replace("~", other)) == source.replace("~", winner)
 }
 
 test "a word that stays in Cree gets the first marks that were typed" {
@@ -53,7 +42,7 @@ test "the marks in an f-string or an import win" {
     "class A:\n def f(self): self.~ = f'\{self.@}'",
   )
   check_made_alike(template, each(("wîhowin", "wīhowin"), ("êkwa", "ēkwa")))
-  expect python_of("êkwa = 0\nfrom m import ēkwa") == "ēkwa = 0\nfrom m import ēkwa"
+  expect python_of(marked_words, "êkwa = 0\nfrom m import ēkwa") == "ēkwa = 0\nfrom m import ēkwa"
 }
 
 test "a word that stays in Cree for two reasons is still one name with either mark" {
@@ -67,7 +56,7 @@ test "each variable keeps its own marks, and so does another module's name" {
     "māmawi = sum(x)\nma\u{304}mawi",
     "êkwa = 0\nfrom m import ēkwa as x",
   )
-  expect python_of(source) == source
+  expect python_of(marked_words, source) == source
 }
 
 test "a name that's no entry is written as it was typed, so two of them stay two" {
@@ -76,11 +65,11 @@ test "a name that's no entry is written as it was typed, so two of them stay two
     "kîkway, kīkway = 1, 2",
     "def f(nîso): 0\nfs[0](nīso=1)",
   )
-  expect python_of(source) == source
+  expect python_of(marked_words, source) == source
 }
 
 test "a program is refused if its strings have one variable with both marks" {
-  expect python_of("wîhowin = 1\nf'\{wîhowin}'\nx = f'\{wīhowin}'")
+  expect python_of(marked_words, "wîhowin = 1\nf'\{wîhowin}'\nx = f'\{wīhowin}'")
     == "3:5: error: Python would take `wīhowin` and `wîhowin` for two names, and strings and "
       + "imports are never changed. Type the same marks in both"
 }
@@ -92,20 +81,22 @@ test "a refusal names a word with the marks at its place" {
     ("def f(sum): ~ = f'\{@}'", "1:22: error: `@` would have nothing"),
   )
   (here, elsewhere) = each(("mâmawi", "māmawi"), ("māmawi", "mâmawi"))
-  expect python_of(template.replace("@", here).replace("~", elsewhere))
+  expect python_of(marked_words, template.replace("@", here).replace("~", elsewhere))
     .starts_with(start.replace("@", here))
 }
 
 test "a label takes the marks of the field that it fills" {
   check_made_alike("'\{@}'.format(~=1)", each(("wîhowin", "wīhowin"), ("êkwa", "ēkwa")))
-  expect python_of("'\{wîhowin}'.format(wīhowin=wīhowin), '\{wīhowin}'.format(wîhowin=1)")
-    == "'\{wîhowin}'.format(wîhowin=name), '\{wīhowin}'.format(wīhowin=1)"
-  expect python_of("'\{nîso}'.format(nīso=1)") == "'\{nîso}'.format(nīso=1)"
+  expect python_of(
+    marked_words,
+    "'\{wîhowin}'.format(wīhowin=wīhowin), '\{wīhowin}'.format(wîhowin=1)",
+  ) == "'\{wîhowin}'.format(wîhowin=name), '\{wīhowin}'.format(wīhowin=1)"
+  expect python_of(marked_words, "'\{nîso}'.format(nīso=1)") == "'\{nîso}'.format(nīso=1)"
 }
 
 test "a label that can't take its field's marks is refused" {
-  expect python_of("'\{wīhowin} \{wîhowin}'.format(wîhowin=1)")
+  expect python_of(marked_words, "'\{wīhowin} \{wîhowin}'.format(wîhowin=1)")
     .starts_with("1:30: error: Python would take `wîhowin` and `wīhowin` for two names")
-  expect python_of("f\"\{'\{wîhowin}'.format(wīhowin=1)}\"")
+  expect python_of(marked_words, "f\"\{'\{wîhowin}'.format(wīhowin=1)}\"")
     .starts_with("1:1: error: strings are never translated, so Python wouldn't know `wīhowin`")
 }
