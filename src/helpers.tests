@@ -48,3 +48,12 @@ pub fn headlines(source: Str, list: [Remark]) -> Text {
   lines = remarks.lines_of(source)
   list.map(remark => "{remark.show("", lines).cut('\n').0[1..]}").join("\n")
 }
+
+pub fn own_note(place: Str, word: Str, python: Str) -> Text {
+  "{place}: note: `{word}` is read as your own name here, and not as `{python}`"
+}
+
+pub fn stranded(place: Str, word: Str) -> Text {
+  "{place}: error: `{word}` would have nothing to refer to, since the value that it means has to be "
+    + "spelled differently. Spell them alike, or choose another name"
+}

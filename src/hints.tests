@@ -57,7 +57,7 @@ test "a syntax error has a note at the first word of its line that's near a keyw
   expect notes_for("xmach x:\n case 1: 0") == "1:1: note: did you mean `xmatch`?"
 }
 
-test "so has an error that tokenize or the compiler finds" {
+test "an error that tokenize or the compiler finds has a note at a word that's near a keyword" {
   expect notes_for("if x:\n    y\n  kotakk: 0") == "3:3: note: did you mean `kotak`?"
   expect notes_for("x = (tapwe") == "1:6: note: did you mean `tâpwê`?"
   expect notes_for("return tapwe") == "1:8: note: did you mean `tâpwê`?"

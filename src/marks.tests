@@ -22,7 +22,7 @@ test "a word that stays in Cree gets the first marks that were typed" {
   check_made_alike(template, ("mâmawi", each("māmawi", "ma\u{304}mawi")))
 }
 
-test "so does a keyword that's used as a name" {
+test "a keyword that's used as a name gets the first marks that were typed" {
   template = each(
     "@ = 1\nprint(~ + 1)",
     "x.@ = 1\nx.~",
