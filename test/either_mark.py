@@ -4,15 +4,13 @@
 In a scene, W is a glossary word and P is its Python spelling. The last program is very large.
 """
 
-import contextlib
-import io
 import os
-import pathlib
 import random
 import re
-import subprocess
 import textwrap
 import unicodedata
+
+from running import convert, error_kind, printed_by, use_glossary
 
 WORDS = {"tâpwê": "abs", "Âyîman": "count", "ahpô": "or"}
 SCENES = [
@@ -47,18 +45,10 @@ def mixed(word):
 
 def outcome_of(source):
     """What the converted program prints, or else where and why it's refused."""
-    pathlib.Path("program").write_text(source, encoding="utf-8")
-    result = subprocess.run([os.environ["PROGRAM"], "to-python", "program", "-g", "words"], capture_output=True)
-    assert result.returncode in (0, 1), f"{source}\n{result.stderr.decode()}"
-    if result.returncode == 1:
-        return unicodedata.normalize("NFD", result.stderr.decode()).replace("\u0304", "\u0302").splitlines()[0]
-
-    with contextlib.redirect_stdout(io.StringIO()) as output:
-        try:
-            exec(result.stdout.decode(), {})
-        except Exception as error:
-            print(type(error).__name__)
-    return re.sub(r"<.*>", "<object>", output.getvalue())
+    python, refusal = convert(source)
+    if refusal:
+        return unicodedata.normalize("NFD", refusal).replace("\u0304", "\u0302")
+    return re.sub(r"<.*>", "<object>", printed_by(python, error_kind))
 
 
 def strings_disagree(source):
@@ -82,7 +72,7 @@ def check(scene, word):
 
 
 chooser = random.Random(1)
-pathlib.Path("words").write_text("".join(f"{mixed(cree)} = {python}\n" for cree, python in WORDS.items()), encoding="utf-8")
+use_glossary(*(f"{mixed(cree)} = {python}" for cree, python in WORDS.items()))
 for scene in SCENES:
     for word in WORDS:
         check(scene, word)

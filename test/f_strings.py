@@ -10,7 +10,7 @@ import os
 import random
 import re
 
-from running import convert, place_of_dollar, printed_by, use_glossary
+from running import convert, error_kind, must_convert, place_of_dollar, printed_by, use_glossary
 
 WORDS = {"abs": ("xabs", "ᐊ"), "fabs": ("xfâbs", "ᐊᐊ"), "count": ("akihtâson", "ᐊᑭᐦᑖᓱᐣ")}
 
@@ -137,10 +137,9 @@ def without_strings(program):
 
 def refusal_of(program):
     """Why the version with f-strings is refused. If it isn't, it has to print what the other does."""
-    plain, refusal = convert(without_strings(program))
-    assert plain and "Error" not in printed_by(plain), f"{program}\n\n{refusal or printed_by(plain)}"
+    expected = printed_by(must_convert(without_strings(program)))
     shown, refusal = convert(re.sub("«(.*?)»", r'f"{\1}"', program))
-    assert refusal or printed_by(shown) == printed_by(plain), f"{program}\n\n{shown}\n\n{printed_by(shown)}"
+    assert refusal or printed_by(shown) == expected, f"{program}\n\n{shown}\n\n{printed_by(shown)}"
     return refusal
 
 
@@ -189,6 +188,6 @@ while len(refused) < int(os.environ.get("ROUNDS", 120)):
     # README.md's Limits have what a built-in name means between the braces, in Python's spelling.
     program = spelled(program, chooser.choice(["count", "abs"])).replace("«abs»", "«xabs»")
     plain, _ = convert(without_strings(program))
-    if "«" in program and plain and "Error" not in printed_by(plain):
+    if "«" in program and plain and "Error" not in printed_by(plain, error_kind):
         refused.append(bool(refusal_of(program)))
 assert 0 < sum(refused) < len(refused) * 0.8, f"{sum(refused)} of {len(refused)} were refused"

@@ -11,6 +11,8 @@ import re
 import subprocess
 import sys
 
+from running import output_of, use_glossary
+
 if not (3, 11, 7) <= sys.version_info < (3, 12):
     print("skipped, since explain reads the reports of Python 3.11")
     sys.exit()
@@ -50,18 +52,12 @@ FILLERS = [
 ]
 
 
-def run(*arguments):
-    result = subprocess.run([os.environ["PROGRAM"], *arguments, "-g", "words"], capture_output=True)
-    assert result.returncode == 0, result.stderr.decode()
-    return result.stdout.decode()
-
-
 def explained(source):
     pathlib.Path("p.cree").write_bytes(source.encode())
-    run("to-python", "p.cree", "-o", "p.py")
+    output_of("to-python", "p.cree", "-o", "p.py", "-g", "words")
     with open("report", "wb") as report:
         subprocess.run([sys.executable, "-X", "utf8", "p.py"], stdout=report, stderr=report)
-    return run("explain", "p.cree", "p.py", "report")
+    return output_of("explain", "p.cree", "p.py", "report", "-g", "words").decode()
 
 
 def check(template, message, filler, filler_width, start, line_end):
@@ -82,8 +78,7 @@ def check(template, message, filler, filler_width, start, line_end):
     assert re.fullmatch("".join(expected), actual), f"{source!r}\n{actual}"
 
 
-entries = (f"{cree} = {python}\n" for python, spellings in WORDS.items() for cree in spellings)
-pathlib.Path("words").write_text("".join(entries), encoding="utf-8")
+use_glossary(*(f"{cree} = {python}" for python, spellings in WORDS.items() for cree in spellings))
 chooser = random.Random(1)
 STARTS = ["", "\ufeff\n", "masinaha('Name? ', end='')\n", "'''\nᐊ'''\n\n"]
 for failure in FAILURES:

@@ -7,10 +7,10 @@ name is, the program has to be refused at that word, which is marked with a doll
 """
 
 import itertools
-import os
 import pathlib
-import subprocess
 import sys
+
+from running import must_convert, must_refuse, place_of_dollar, printed_by, use_glossary
 
 HELPER = "max = 7\nclass Thing:\n    max = 7\ndef show(max):\n    return max\n"
 HELPER += "class Base:\n    def run(self):\n        return self.max()\n"
@@ -96,43 +96,35 @@ CALLS = [
 ]
 
 
-def convert(command, source):
-    pathlib.Path("program").write_text(source, encoding="utf-8")
-    return subprocess.run([os.environ["PROGRAM"], command, "program", "-g", "words"], capture_output=True, text=True)
-
-
 def check_prints(source, expected):
-    result = convert("to-python", source)
-    assert result.returncode == 0, f"{source}\n{result.stderr}"
-    run = subprocess.run([sys.executable, "-c", result.stdout], capture_output=True, text=True)
-    assert run.stdout == expected, f"{source}\n\n{result.stdout}\n\n{run.stdout}{run.stderr}"
+    python = must_convert(source)
+    printed = printed_by(python)
+    assert printed == expected, f"{source}\n\n{python}\n\n{printed}"
 
 
 def check_refused(command, marked):
-    before = marked[: marked.index("$")].split("\n")
-    result = convert(command, marked.replace("$", ""))
-    start = f"program:{len(before)}:{len(before[-1]) + 1}: error: "
-    is_refused = result.returncode == 1 and result.stderr.startswith(start) and "needs another name" in result.stderr
-    assert is_refused, f"{marked}\n\n{result.stdout}{result.stderr}"
+    refusal = must_refuse(marked.replace("$", ""), command)
+    assert refusal.startswith(place_of_dollar(marked)) and "needs another name" in refusal, f"{marked}\n\n{refusal}"
 
 
-pathlib.Path("words").write_text("mihcêt = max\n", encoding="utf-8")
+use_glossary("mihcêt = max")
 pathlib.Path("helper.py").write_text(HELPER)
+sys.path.append(".")
 for own, outside, spelling in itertools.product(TO_PYTHON, OUTSIDE, ["max", "mihcêt"]):
     check_prints(f"{own}\n{outside.replace('E', spelling)}", "1\n7\n")
 
 # A module's member that's spelled like a glossary word can neither be renamed nor be left in Cree.
 for own, outside in itertools.product(TO_CREE, OUTSIDE):
     source = f"{own}\n{outside.replace('E', 'mihcêt')}"
-    result = convert("to-cree", source)
-    assert result.returncode == 1 and "it comes from outside the program" in result.stderr, f"{source}\n\n{result.stdout}"
+    refusal = must_refuse(source, "to-cree")
+    assert "it comes from outside the program" in refusal, f"{source}\n\n{refusal}"
 
 for command, name, own in RENAMED:
     for rest in UNTOLD:
         check_refused(command, f"{own}\n{rest.replace('N', name)}")
     for rest in TOLD:
         source = f"{own}\n{rest.replace('N', name)}"
-        check_prints(source if command == "to-python" else convert(command, source).stdout, "1\n")
+        check_prints(source if command == "to-python" else must_convert(source, command), "1\n")
 
 for (parameter, body, is_respelled), (call, is_followed) in itertools.product(FUNCTIONS, CALLS):
     *start, last = call.replace("E", parameter).split("\n")
@@ -140,9 +132,8 @@ for (parameter, body, is_respelled), (call, is_followed) in itertools.product(FU
     if is_followed or not is_respelled:
         check_prints(source, "1\n")
     else:
-        result = convert("to-python", source)
-        message = f"error: `{parameter}` would have nothing to refer to"
-        assert result.returncode == 1 and message in result.stderr, f"{source}\n\n{result.stdout}"
+        refusal = must_refuse(source)
+        assert f"error: `{parameter}` would have nothing to refer to" in refusal, f"{source}\n\n{refusal}"
 
 # It's no better that the label would still find a parameter, or a field.
 for call in (call for call, is_followed in CALLS if not is_followed):

@@ -9,15 +9,13 @@ O is a built-in or imported name that's written in Python, and G is the glossary
 An f-string changes which words are translated, so some programs print through one.
 """
 
-import contextlib
-import io
 import itertools
 import os
-import pathlib
 import random
 import re
-import subprocess
 import textwrap
+
+from running import convert, printed_by, use_glossary
 
 WORDS = {"count": "akihtâson", "forward": "ᐱᒧᐦᑌ", "abs": "xabs", "fabs": "ᐊᐊ"}
 
@@ -151,15 +149,6 @@ def fill(scenes, spell):
     return re.sub(r"\b[PWECOG]\b", lambda match: spell(match[0]), program)
 
 
-def printed_by(source):
-    with contextlib.redirect_stdout(io.StringIO()) as output:
-        try:
-            exec(source, {})
-        except Exception as error:
-            print(repr(error))
-    return output.getvalue()
-
-
 def with_strings(scene):
     """Has one of the scene's calls of print go through an f-string."""
     call = chooser.choice(list(re.finditer(r"(?m)print\((.*)\)$", scene)) or [None])
@@ -178,21 +167,19 @@ def check(scenes, python_word, may_refuse=False):
     cree = WORDS[python_word]
     choices = {"P": [python_word], "W": [cree], "E": [python_word, cree], "C": [cree], "O": [python_word], "G": [cree]}
     source = fill(scenes, lambda letter: chooser.choice(choices[letter]))
-    pathlib.Path("program").write_text(source, encoding="utf-8")
-    result = subprocess.run([os.environ["PROGRAM"], "to-python", "program", "-g", "words"], capture_output=True)
-    if may_refuse and result.returncode == 1:
-        check_refusal(source, result.stderr.decode())
+    python, refusal = convert(source)
+    if refusal:
+        assert may_refuse, f"{source}\n{refusal}"
+        check_refusal(source, refusal)
         return False
-    assert result.returncode == 0, f"{source}\n{result.stderr.decode()}"
 
-    python = result.stdout.decode()
     model = {"P": "one", "W": "one", "E": "one", "C": "two", "O": python_word, "G": python_word}
-    expected = printed_by(fill(scenes, model.get))
-    assert "Error" not in expected and printed_by(python) == expected, f"{source}\n\n{python}\n\n{printed_by(python)}"
+    actual, expected = printed_by(python, repr), printed_by(fill(scenes, model.get), repr)
+    assert "Error" not in expected and actual == expected, f"{source}\n\n{python}\n\n{actual}"
     return True
 
 
-pathlib.Path("words").write_text("".join(f"{cree} = {python}\n" for python, cree in WORDS.items()), encoding="utf-8")
+use_glossary(*(f"{cree} = {python}" for python, cree in WORDS.items()))
 chooser = random.Random(1)
 for _ in range(int(os.environ.get("ROUNDS", 12))):
     for top in TOP_SCENES:

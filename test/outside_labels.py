@@ -11,7 +11,7 @@ import pathlib
 import re
 import sys
 
-from running import convert, place_of_dollar, printed_by, use_glossary
+from running import must_convert, must_refuse, place_of_dollar, printed_by, use_glossary
 
 HELPER = """
 def show(end): print("function", end)
@@ -87,14 +87,13 @@ def filled(program, parameter, reason, label):
 
 def check_runs(program, source):
     expected = printed_by(filled(program, "end", "pass", "end").replace("masinaha", "print"))
-    python, refusal = convert(source)
-    assert not refusal, f"{source}\n\n{refusal}"
+    python = must_convert(source)
     assert "Error" not in expected and printed_by(python) == expected, f"{source}\n\n{python}\n\n{printed_by(python)}"
 
 
 def check_refused(marked, command="to-python"):
-    python, refusal = convert(marked.replace("$", ""), command)
-    assert refusal and refusal.startswith(place_of_dollar(marked)), f"{marked}\n\n{python or refusal}"
+    refusal = must_refuse(marked.replace("$", ""), command)
+    assert refusal.startswith(place_of_dollar(marked)), f"{marked}\n\n{refusal}"
 
 
 use_glossary("iskwâyâc = end", "masinaha = print")

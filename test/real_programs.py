@@ -7,23 +7,17 @@ It takes every tenth module, or every Nth if it's given N.
 import builtins
 import io
 import keyword
-import os
 import pathlib
-import subprocess
 import sys
 import sysconfig
 import tokenize
+
+from running import output_of, use_glossary
 
 
 def made_up_word(number):
     """A third are single words, a third are phrases and a third have hyphens. None is real Cree."""
     return chr(0x1431 + number) + ["", " ", "-"][number % 3] + "ᙯᙯ"
-
-
-def run(*arguments):
-    result = subprocess.run([os.environ["PROGRAM"], *arguments], capture_output=True)
-    assert result.returncode == 0, result.stderr.decode()
-    return result.stdout
 
 
 def literals(source):
@@ -33,22 +27,21 @@ def literals(source):
 
 def check(source):
     pathlib.Path("original").write_bytes(source)
-    run("to-cree", "original", "-g", "words", "-o", "cree", "--save-map", "to-cree.map")
+    output_of("to-cree", "original", "-g", "words", "-o", "cree", "--save-map", "to-cree.map")
     cree = pathlib.Path("cree").read_bytes()
-    assert run("restore", "cree", "to-cree.map") == source
+    assert output_of("restore", "cree", "to-cree.map") == source
     if sys.version_info < (3, 12):  # Later versions of tokenize look inside f-strings.
         assert literals(cree) == literals(source)
         tokens = tokenize.tokenize(io.BytesIO(cree).readline)
         assert not any(token.type == tokenize.NAME and token.string in python_words for token in tokens)
 
-    run("to-python", "cree", "-g", "words", "-o", "python", "--save-map", "to-python.map")
+    output_of("to-python", "cree", "-g", "words", "-o", "python", "--save-map", "to-python.map")
     assert pathlib.Path("python").read_bytes() == source
-    assert run("restore", "python", "to-python.map") == cree
+    assert output_of("restore", "python", "to-python.map") == cree
 
 
 python_words = {*keyword.kwlist, *keyword.softkwlist, *dir(builtins), "self", "append", "os"}
-lines = [f"{made_up_word(number)} = {word}\n" for number, word in enumerate(sorted(python_words))]
-pathlib.Path("words").write_text("".join(lines), encoding="utf-8")
+use_glossary(*(f"{made_up_word(number)} = {word}" for number, word in enumerate(sorted(python_words))))
 
 modules = sorted(pathlib.Path(sysconfig.get_path("stdlib")).glob("*.py"))
 assert modules

@@ -5,13 +5,11 @@ In the templates, A, B and C are the student's names, and a word after a dollar 
 The model gives the student's names spellings that can't clash with anything.
 """
 
-import contextlib
-import io
 import os
-import pathlib
 import random
 import re
-import subprocess
+
+from running import must_convert, printed_by, use_glossary
 
 WORDS = {
     "len": "ᐊ", "sum": "ᐃ ᐃᐃ", "max": "xa-xb", "count": "xcount", "print": "ᐅ", "if": "xif",
@@ -36,26 +34,13 @@ def fill(template, names, words):
     return re.sub(r"\$(\w+)|\b[ABC]\b", lambda m: words.get(m[1], m[1]) if m[1] else names["ABC".index(m[0])], template)
 
 
-def printed_by(source):
-    with contextlib.redirect_stdout(io.StringIO()) as output:
-        exec(source, {})
-    return output.getvalue()
-
-
-def convert(command, source):
-    pathlib.Path("program").write_text(source, encoding="utf-8")
-    result = subprocess.run([os.environ["PROGRAM"], command, "program", "-g", "words"], capture_output=True)
-    assert result.returncode == 0, f"{source}\n{result.stderr.decode()}"
-    return result.stdout.decode()
-
-
-pathlib.Path("words").write_text("".join(f"{cree} = {python}\n" for python, cree in WORDS.items()), encoding="utf-8")
+use_glossary(*(f"{cree} = {python}" for python, cree in WORDS.items()))
 chooser = random.Random(1)
 for template in TEMPLATES:
     expected = printed_by(fill(template, ["a", "b", "c"], {}))
     for _ in range(int(os.environ.get("ROUNDS", 8))):
-        python = convert("to-python", fill(template, chooser.sample(CREE_NAMES, 3), WORDS))
+        python = must_convert(fill(template, chooser.sample(CREE_NAMES, 3), WORDS))
         assert printed_by(python) == expected, python
 
-        cree = convert("to-cree", fill(template, chooser.sample(PYTHON_NAMES, 3), {}))
-        assert printed_by(convert("to-python", cree)) == expected, cree
+        cree = must_convert(fill(template, chooser.sample(PYTHON_NAMES, 3), {}), "to-cree")
+        assert printed_by(must_convert(cree)) == expected, cree

@@ -15,7 +15,7 @@ import random
 import re
 import textwrap
 
-from running import convert, place_of_dollar, printed_by, use_glossary
+from running import convert, error_kind, place_of_dollar, printed_by, use_glossary
 
 WORDS = {"abs": ("xâbs", "xābs", "ᐊ"), "fabs": ("xfâbs", "xfābs", "ᐊᐊ"), "count": ("xcôunt", "xcōunt", "ᐊᐊᐊ")}
 
@@ -68,7 +68,7 @@ def draw(chooser):
 def shown_by(python):
     """Leaves out an object's address, and the name of a function or a class, which may stay in Cree."""
     spellings = "|".join(itertools.chain(WORDS, *WORDS.values()))
-    return re.sub(rf"(?<!built-in function )\b({spellings})\b| at 0x\w+", "", printed_by(python))
+    return re.sub(rf"(?<!built-in function )\b({spellings})\b| at 0x\w+", "", printed_by(python, error_kind))
 
 
 def first_translated(program, plain):

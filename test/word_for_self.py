@@ -9,7 +9,7 @@ import os
 import random
 import re
 
-from running import convert, printed_by, use_glossary
+from running import convert, error_kind, printed_by, use_glossary
 
 SETTERS = [
     "self.E = 1",
@@ -52,7 +52,7 @@ def draw():
 
 def outcome_of(source):
     python, refusal = convert(source)
-    return refusal or printed_by(python)
+    return refusal or printed_by(python, error_kind)
 
 
 use_glossary("niya = self", "ᓂᔭᓂᔭ = self", "xcl = cls", "wîhowin = name", "ᐑᐦᐅᐏᐣ = name")
