@@ -75,10 +75,10 @@ fn check_labels(names: Names, items: [Item], spellings: [Text?], words: Glossary
 
   for label in labels {
     // An outside function may pass its labels on, as `partial(step, n=1)` does.
-    holder = if label.mention.callee is none {
+    holder = if label.mention.call?.callee is none {
       none
     } else {
-      some(label.mention.first_argument else continue)
+      some(label.mention.call?.first_argument else continue)
     }
 
     parameters = written.get((spelling_of(label, items, words), holder)) else continue

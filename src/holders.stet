@@ -88,7 +88,7 @@ pub fn Holders.known_for(self, names: Names, use: Use) -> List<Holder> {
     return if reached.size == use.reach.scopes.size { reached } else { [] }
   }
 
-  called = names.scopes_named.get(use.mention.callee else return []) else return []
+  called = names.scopes_named.get(use.mention.call?.callee else return []) else return []
   called.filter_map(scope => {
     initializers = classes.lineage_of(names, scope).filter_map(class => @initializers.get(class))
     parameters = initializers.filter_map(each => @by_scope.get((name, each)))

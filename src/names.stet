@@ -106,7 +106,7 @@ pub fn Names.of(draft: Conversion, tokens: Tokens, items: [Item], words: Glossar
 
   owners = Owners.of(found.map(use => use.mention))
   labels = found.filter(use => not use.mention.in_string and use.is_field_label(items, words))
-  field_labels = Map.of(labels, use => (use.item, use.mention.fields))
+  field_labels = Map.of(labels, use => (use.item, copy (use.mention.call?.fields else [])))
   found.retain(use => not use.is_field_label(items, words))
 
   mixed = mixed_names(found)
@@ -141,9 +141,13 @@ fn mention_in_common_spelling(take mention: Mention, words: Glossary) -> Mention
   mention.name = words.common_spelling(mention.name)
   make_common(edit mention.owner, words)
   make_common(edit mention.root, words)
-  make_common(edit mention.callee, words)
-  make_common(edit mention.super_class, words)
-  make_common(edit mention.first_argument, words)
+  make_common(edit mention.maker, words)
+  if edit mention.call is some(call) {
+    make_common(edit call.callee, words)
+    make_common(edit call.super_class, words)
+    make_common(edit call.first_argument, words)
+  }
+
   mention
 }
 
@@ -176,10 +180,11 @@ fn make_common(edit name: Text?, words: Glossary) {
 // Whether this is a label that a field names as the student wrote it, as in `"{a}".format(a=1)`.
 // A glossary word may have other marks, unless it's in an f-string, where they can't be changed.
 fn Use.is_field_label(self, items: [Item], words: Glossary) -> Bool {
-  if @mention.fields.is_empty() { return false }
+  call = @mention.call else return false
+  if call.fields.is_empty() { return false }
   typed = @as_typed(items)
-  @mention.fields.has(unicode.nfkc(typed))
-    or (not @mention.in_string and @mention.fields.any(field => words.is_same_entry(typed, field)))
+  call.fields.has(unicode.nfkc(typed))
+    or (not @mention.in_string and call.fields.any(field => words.is_same_entry(typed, field)))
 }
 
 fn mixed_names(all: [Use]) -> Set<Text> {
@@ -514,7 +519,7 @@ pub fn Names.is_own(self, use: Use) -> Bool {
 
 // Whether a label is in a call of something that the program defines.
 pub fn Names.calls_own(self, label: Use) -> Bool {
-  label.mention.callee is some(callee)
+  label.mention.call?.callee is some(callee)
     and @defined.has(callee)
     and not @owners.is_outside(label.mention)
     and not (head_of(label.mention) is some(head) and @outside_heads.has(head))
@@ -523,12 +528,12 @@ pub fn Names.calls_own(self, label: Use) -> Bool {
 
 // The name and the offset of `a`, for a label in `a(x=1)` or `a.b(x=1)`.
 fn head_of(label: Mention) -> (Text, Size)? {
-  offset = try label.head
-  (try (label.root else label.callee), offset)
+  call = try label.call
+  (try (label.root else call.callee), try call.head)
 }
 
 fn Names.heads_from_outside(self) -> Set<(Text, Size)> {
-  heads = Set.of(@all.filter_map(use => use.mention.head))
+  heads = Set.of(@all.filter_map(use => use.mention.call?.head))
   outside = @all.filter(use => {
     use.mention.role == :variable and heads.has(use.mention.offset) and @is_from_outside(use)
   })

@@ -6,8 +6,9 @@ import itertools
 import re
 import string
 import unicodedata
+from collections import namedtuple
 
-from stet import Action, Branch, Mention, Outline, Role, Scope
+from stet import Action, Branch, Call, Mention, Outline, Role, Scope
 
 MODULE_SCOPE = 0
 COMMENT_OR_WORD = re.compile(rb"#[^\r\n]*|([\w\x80-\xff]+)")
@@ -19,21 +20,31 @@ LITERAL_TYPES = {
     ast.Dict: "dict", ast.DictComp: "dict", ast.Tuple: "tuple", ast.JoinedStr: "str",
 }
 
+# What's around a node. `string_start` is that of the outermost f-string, if there's one. `loop_start` is
+# that of the outermost loop in any scope, or else the program's end.
+Context = namedtuple("Context", "scope branch statement string_start loop_start")
+
+# What a mention does with its name. By default it does so at its own place, and in the scope that it's in.
+# A bare one is an annotation with no value.
+Effect = namedtuple("Effect", "action scope bound_at maker is_bare", defaults=[None, None, None, False])
+READS = Effect(Action.reads)
+ASSIGNS = Effect(Action.assigns)
+IMPORTS = Effect(Action.imports)
+
 
 def outline_of(tree, program):
     walk = Walk(program)
-    walk.push([tree], MODULE_SCOPE)
+    walk.push([tree], walk.context)
 
     # This is a loop because a long chain of operators is deeper than Python can recurse.
     while walk.pending:
-        node, walk.scope, walk.string_start, walk.branch, walk.statement, walk.loop_start = walk.pending.pop()
-        if isinstance(node, ast.stmt):
-            walk.statement = node
+        node, context = walk.pending.pop()
+        walk.context = context._replace(statement=node) if isinstance(node, ast.stmt) else context
         walk.add_names(node)
         walk.push_children(node)
 
     mentions = sorted(walk.mentions, key=lambda mention: mention.offset)
-    return Outline(mentions, walk.scopes, walk.has_star_import)
+    return Outline(mentions=mentions, scopes=walk.scopes, has_star_import=walk.has_star_import)
 
 
 def name_of(node):
@@ -123,14 +134,17 @@ def parts_to_skip(node):
 class Walk:
     def __init__(self, program):
         self.program = program
-        self.pending, self.mentions = [], []
-        self.scopes = [Scope(None, 0, None, False, None, [], [], None)]
+        self.pending = []  # the nodes still to visit, each with its context
+        self.mentions = []
+        self.scopes = [
+            Scope(parent=None, start=0, branch=None, is_class=False, name=None, bases=[], base_roots=[], receiver=None)
+        ]
         self.comprehensions, self.has_star_import = set(), False
         self.target_actions = {}  # for each target that does other than assign
         self.called = set()
-        self.scope, self.string_start = MODULE_SCOPE, None
-        self.branch, self.statement = None, None
-        self.loop_start = len(program.encoded)  # of the outermost loop in any scope, if there's one
+        self.context = Context(
+            scope=MODULE_SCOPE, branch=None, statement=None, string_start=None, loop_start=len(program.encoded)
+        )
 
     def start(self, node):
         return self.program.offset(node.lineno, node.col_offset)
@@ -140,92 +154,101 @@ class Walk:
 
     def offset_of(self, node):
         """Whatever is in an f-string has the string's place."""
-        return self.start(node) if self.string_start is None else self.string_start
+        return self.start(node) if self.context.string_start is None else self.context.string_start
 
-    def add(
-        self, name, role, start, skip=0, action=Action.reads, scope=None, bound_at=None, is_bare=False,
-        is_called=False, dotted=None, callee=None, head=None, super_class=None, first_argument=None, fields=(),
-    ):
-        """ast has no place for most names, so `name` is found `skip` words after `start`."""
-        in_string = self.string_start is not None
-        if in_string:
-            offset = self.string_start
-        else:
-            words = (match for match in COMMENT_OR_WORD.finditer(self.program.encoded, start) if match[1])
-            offset = next(itertools.islice(words, skip, None)).start()
-        scope = self.scope if scope is None else scope
-        bound_at = offset if bound_at is None or in_string else bound_at
-        seen_from = len(self.program.encoded) if is_bare else min(bound_at, self.loop_start)
+    def word_at(self, start, skip=0):
+        """ast has no place for most names, so this finds the one that's `skip` words after `start`."""
+        if self.context.string_start is not None:
+            return self.context.string_start
+        words = (match for match in COMMENT_OR_WORD.finditer(self.program.encoded, start) if match[1])
+        return next(itertools.islice(words, skip, None)).start()
+
+    def add(self, name, role, offset, effect=READS, *, is_called=False, dotted=None, call=None):
+        context = self.context
+        in_string = context.string_start is not None
+        bound_at = offset if effect.bound_at is None or in_string else effect.bound_at
         owner, root = owner_and_root(dotted)
         mention = Mention(
-            name, offset, role, action, scope, self.branch, bound_at, seen_from, in_string, is_called,
-            owner, root, callee, head, super_class, first_argument, list(fields),
+            name=name,
+            offset=offset,
+            role=role,
+            action=effect.action,
+            scope=context.scope if effect.scope is None else effect.scope,
+            branch=context.branch,
+            bound_at=bound_at,
+            seen_from=len(self.program.encoded) if effect.is_bare else min(bound_at, context.loop_start),
+            in_string=in_string,
+            is_called=is_called,
+            owner=owner,
+            root=root,
+            maker=effect.maker,
+            call=call,
         )
         self.mentions.append(mention)
 
-    def add_operand(self, node, name, role, start):
+    def add_operand(self, node, name, role, offset):
         if not isinstance(node.ctx, ast.Store):
-            return self.add(name, role, start, is_called=node in self.called, dotted=node)
+            return self.add(name, role, offset, is_called=node in self.called, dotted=node)
 
-        bound_at = callee = None
-        match self.statement:
-            case _ if self.scope in self.comprehensions:
+        bound_at = maker = None
+        match self.context.statement:
+            case _ if self.context.scope in self.comprehensions:
                 bound_at = 0
             case ast.Assign(value=ast.Call() as value, targets=targets) if node in targets:
-                bound_at, callee = self.end(value), last_name(value)
+                bound_at, maker = self.end(value), last_name(value)
             case ast.Assign(value=value, targets=targets) if node in targets:
-                bound_at, callee = self.end(value), literal_type(value)
+                bound_at, maker = self.end(value), literal_type(value)
             case ast.For(iter=value) | ast.AsyncFor(iter=value) | ast.Assign(value=value) | ast.AnnAssign(value=value):
                 bound_at = value and self.end(value)
         action = self.target_actions.get(node, Action.assigns)
-        is_bare = isinstance(self.statement, ast.AnnAssign) and not self.statement.value
-        self.add(name, role, start, action=action, bound_at=bound_at, dotted=node, callee=callee, is_bare=is_bare)
+        is_bare = isinstance(self.context.statement, ast.AnnAssign) and not self.context.statement.value
+        self.add(name, role, offset, Effect(action, bound_at=bound_at, maker=maker, is_bare=is_bare), dotted=node)
 
     def add_names(self, node):
         match node:
             case ast.Name(id=name):
-                self.add_operand(node, name, Role.variable, self.start(node))
+                self.add_operand(node, name, Role.variable, self.word_at(self.start(node)))
             case ast.Attribute(attr=name):
-                self.add_operand(node, name, Role.attribute, self.end(node.value))
+                self.add_operand(node, name, Role.attribute, self.word_at(self.end(node.value)))
             case ast.Assign(targets=targets, value=ast.Lambda()):
                 self.target_actions.update(dict.fromkeys(targets, Action.defines))
             case ast.AnnAssign(target=target, value=ast.Lambda()):
                 self.target_actions[target] = Action.defines
             case ast.AugAssign(target=target):
                 self.target_actions[target] = Action.updates
-            case ast.AnnAssign(target=target, value=None) if not self.scopes[self.scope].is_class:
+            case ast.AnnAssign(target=target, value=None) if not self.scopes[self.context.scope].is_class:
                 self.target_actions[target] = Action.annotates  # In a class, it may be a field.
             case ast.arg(arg=name):
-                self.add(name, Role.parameter, self.start(node), action=Action.assigns)
+                self.add(name, Role.parameter, self.word_at(self.start(node)), ASSIGNS)
             case ast.FunctionDef(name=name) | ast.AsyncFunctionDef(name=name) | ast.ClassDef(name=name):
-                skip = 2 if isinstance(node, ast.AsyncFunctionDef) else 1
-                self.add(name, Role.variable, self.start(node), skip, Action.defines, bound_at=self.end(node))
+                offset = self.word_at(self.start(node), skip=2 if isinstance(node, ast.AsyncFunctionDef) else 1)
+                self.add(name, Role.variable, offset, Effect(Action.defines, bound_at=self.end(node)))
             case ast.ExceptHandler(name=str(name)):
-                self.add(name, Role.variable, self.end(node.type), skip=1, action=Action.assigns)
+                self.add(name, Role.variable, self.word_at(self.end(node.type), skip=1), ASSIGNS)
             case ast.NamedExpr(target=target):
-                scope = self.scope
+                scope = self.context.scope
                 while scope in self.comprehensions:
                     scope = self.scopes[scope].parent
                 action = Action.defines if isinstance(node.value, ast.Lambda) else Action.assigns
-                start = self.start(target)
-                self.add(target.id, Role.variable, start, action=action, scope=scope, bound_at=self.end(node))
+                effect = Effect(action, scope=scope, bound_at=self.end(node))
+                self.add(target.id, Role.variable, self.word_at(self.start(target)), effect)
             case ast.Global(names=names) | ast.Nonlocal(names=names):
                 action = Action.declares_global if isinstance(node, ast.Global) else Action.declares_nonlocal
                 for index, name in enumerate(names):
-                    self.add(name, Role.variable, self.start(node), skip=1 + index, action=action)
+                    self.add(name, Role.variable, self.word_at(self.start(node), skip=1 + index), Effect(action))
             case ast.Call(func=callee) | ast.MatchClass(cls=callee):
                 self.called.add(callee)
                 self.add_labels(node, callee)
             case ast.Import() | ast.ImportFrom():
                 self.add_imports(node)
             case ast.MatchAs(name=str(name), pattern=ast.pattern() as pattern):
-                self.add(name, Role.variable, self.end(pattern), skip=1, action=Action.assigns)
+                self.add(name, Role.variable, self.word_at(self.end(pattern), skip=1), ASSIGNS)
             case ast.MatchMapping(rest=str(name), patterns=[*_, last]):
-                self.add(name, Role.variable, self.end(last), action=Action.assigns)
+                self.add(name, Role.variable, self.word_at(self.end(last)), ASSIGNS)
             case ast.MatchAs(name=str(name)) | ast.MatchStar(name=str(name)) | ast.MatchMapping(rest=str(name)):
-                self.add(name, Role.variable, self.start(node), action=Action.assigns)
+                self.add(name, Role.variable, self.word_at(self.start(node)), ASSIGNS)
             case _ if isinstance(node, getattr(ast, "type_param", ())):  # from Python 3.12
-                self.add(node.name, Role.variable, self.start(node), action=Action.assigns)
+                self.add(node.name, Role.variable, self.word_at(self.start(node)), ASSIGNS)
 
         if isinstance(node, ast.ClassDef):
             self.add_labels(node, None)
@@ -234,18 +257,22 @@ class Walk:
         if isinstance(node, ast.MatchClass):
             before = [node.cls, *node.patterns][-1:] + node.kwd_patterns
             for name, previous in zip(node.kwd_attrs, before):
-                self.add(name, Role.attribute, self.end(previous), dotted=ast.Attribute(node.cls, name))
+                self.add(name, Role.attribute, self.word_at(self.end(previous)), dotted=ast.Attribute(node.cls, name))
             return
 
-        called = name_of(callee)
-        first = name_of(node.args[0]) if getattr(node, "args", None) else None
-        fields, head = fields_filled_by(callee), self.head_of(callee)
-        for keyword in node.keywords:
-            if keyword.arg:
-                self.add(
-                    keyword.arg, Role.label, self.start(keyword), dotted=callee,
-                    callee=called, head=head, super_class=super_class_of(callee), first_argument=first, fields=fields,
-                )
+        labels = [keyword for keyword in node.keywords if keyword.arg]
+        if not labels:
+            return
+
+        call = Call(
+            callee=name_of(callee),
+            head=self.head_of(callee),
+            super_class=super_class_of(callee),
+            first_argument=name_of(node.args[0]) if getattr(node, "args", None) else None,
+            fields=list(fields_filled_by(callee)),
+        )
+        for label in labels:
+            self.add(label.arg, Role.label, self.word_at(self.start(label)), dotted=callee, call=call)
 
     def head_of(self, callee):
         """The offset of `a`, for `a` or `a.b`."""
@@ -257,32 +284,39 @@ class Walk:
     def add_imports(self, node):
         if getattr(node, "module", None):
             for index, name in enumerate(node.module.split(".")):
-                self.add(name, Role.imported, self.start(node), skip=1 + index)
+                self.add(name, Role.imported, self.word_at(self.start(node), skip=1 + index))
 
         for alias in node.names:
             self.has_star_import |= alias.name == "*"
             path = [] if alias.name == "*" else alias.name.split(".")
             for index, name in enumerate(path):
-                action = Action.imports if index == 0 and not alias.asname else Action.reads
-                self.add(name, Role.imported, self.start(alias), skip=index, action=action)
+                effect = IMPORTS if index == 0 and not alias.asname else READS
+                self.add(name, Role.imported, self.word_at(self.start(alias), skip=index), effect)
             if alias.asname:
-                self.add(alias.asname, Role.variable, self.start(alias), skip=len(path) + 1, action=Action.imports)
+                self.add(alias.asname, Role.variable, self.word_at(self.start(alias), skip=len(path) + 1), IMPORTS)
 
-    def push(self, nodes, scope, branch=None):
-        context = scope, self.string_start, branch, self.statement, self.loop_start
-        self.pending.extend((node, *context) for node in nodes if node)
+    def push(self, nodes, context):
+        self.pending.extend((node, context) for node in nodes if node)
 
     def branch_of(self, node, part):
         # The test of `a if b else c` runs before the code on its left, as a loop's last line may.
         loop_end = self.end(node) if isinstance(node, (*LOOPS, ast.IfExp)) else 0
-        return Branch(self.end(part[-1]), max(loop_end, self.branch.loop_end if self.branch else 0))
+        around = self.context.branch
+        return Branch(end=self.end(part[-1]), loop_end=max(loop_end, around.loop_end if around else 0))
 
     def new_scope(self, node):
-        bases = [last_name(base) for base in getattr(node, "bases", [])]
-        roots = [root_of(base) for base in getattr(node, "bases", [])]
-        receiver = receiver_of(node) if self.scopes[self.scope].is_class else None
-        is_class, name = isinstance(node, ast.ClassDef), getattr(node, "name", None)
-        self.scopes.append(Scope(self.scope, self.offset_of(node), self.branch, is_class, name, bases, roots, receiver))
+        bases = getattr(node, "bases", [])
+        scope = Scope(
+            parent=self.context.scope,
+            start=self.offset_of(node),
+            branch=self.context.branch,
+            is_class=isinstance(node, ast.ClassDef),
+            name=getattr(node, "name", None),
+            bases=[last_name(base) for base in bases],
+            base_roots=[root_of(base) for base in bases],
+            receiver=receiver_of(node) if self.scopes[self.context.scope].is_class else None,
+        )
+        self.scopes.append(scope)
         return len(self.scopes) - 1
 
     def push_children(self, node):
@@ -291,10 +325,11 @@ class Walk:
             return  # These are most of the nodes, and have no names below them.
 
         outer, inner, scope = list(ast.iter_child_nodes(node)), [], None
-        if isinstance(node, ast.JoinedStr) and self.string_start is None:
-            self.string_start = self.start(node)
-        elif isinstance(node, (*LOOPS, ast.IfExp)) and self.string_start is None:
-            self.loop_start = min(self.loop_start, self.end(node.iter) if hasattr(node, "iter") else self.start(node))
+        if isinstance(node, ast.JoinedStr) and self.context.string_start is None:
+            self.context = self.context._replace(string_start=self.start(node))
+        elif isinstance(node, (*LOOPS, ast.IfExp)) and self.context.string_start is None:
+            start = self.end(node.iter) if hasattr(node, "iter") else self.start(node)
+            self.context = self.context._replace(loop_start=min(self.context.loop_start, start))
         elif isinstance(node, ast.arg):
             outer = []
         elif isinstance(node, ast.NamedExpr):
@@ -314,8 +349,9 @@ class Walk:
             self.comprehensions.add(scope)
 
         inside = set(inner)
-        for part in filter(None, parts_to_skip(node) if self.string_start is None else []):
-            self.push(part, self.scope, self.branch_of(node, part))
+        for part in filter(None, parts_to_skip(node) if self.context.string_start is None else []):
+            self.push(part, self.context._replace(branch=self.branch_of(node, part)))
             inside.update(part)
-        self.push((child for child in outer if child not in inside), self.scope, self.branch)
-        self.push(inner, scope)
+        self.push((child for child in outer if child not in inside), self.context)
+        if inner:
+            self.push(inner, self.context._replace(scope=scope, branch=None))

@@ -12,7 +12,7 @@ pub fn Owners.of(mentions: [Mention]) -> Owners {
   var owners = Owners {}
   for mention in mentions {
     if not mention.binds() { continue }
-    owners.makers.get_or_insert(mention.name, Set()).add(mention.callee)
+    owners.makers.get_or_insert(mention.name, Set()).add(mention.maker)
     if mention.action == :imports {
       owners.imported.add(mention.name)
     } else if mention.role != :attribute {

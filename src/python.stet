@@ -31,7 +31,7 @@ pub type Action =
 // as far as `loop_end`, which is otherwise 0.
 pub data Branch { end: Size, loop_end: Size }
 
-// In `owner` and `callee`, a literal such as `[]` counts as a call of its type. A label has the
+// In `owner` and `maker`, a literal such as `[]` counts as a call of its type. A label has the
 // `owner` and the `root` of the method that's called, and the `x` in `case A(x=1)` counts as `A.x`.
 pub data Mention {
   name: Text,    // in NFKC
@@ -44,13 +44,19 @@ pub data Mention {
   seen_from: Size,  // and the first that may run after that, as the top of a loop around it may
   in_string: Bool,
   is_called: Bool,
-  owner: Text?,           // for an attribute, the last name before the dot
-  root: Text?,            // and the first, if there are only names and dots before it
-  callee: Text?,          // for a label, or a name that's set to a call, the last name called
-  head: Size?,            // for a label in `a(x=1)` or `a.b(x=1)`, the offset of `a`
-  super_class: Text?,     // for a label in `super(A, self).f(x=1)`, `A`
-  first_argument: Text?,  // for a label, the last name of its call's first argument
-  fields: List<Text>,     // for a label in `"{a}".format(…)`, the names in that string, in NFKC
+  owner: Text?,  // for an attribute, the last name before the dot
+  root: Text?,   // and the first, if there are only names and dots before it
+  maker: Text?,  // for a name that's set to a call, the last name called
+  call: Call?,   // for a label
+}
+
+// The call that a label is in.
+pub data Call {
+  callee: Text?,          // the last name called, unless what's called has no name
+  head: Size?,            // in `a(x=1)` or `a.b(x=1)`, the offset of `a`
+  super_class: Text?,     // in `super(A, self).f(x=1)`, `A`
+  first_argument: Text?,  // its last name
+  fields: List<Text>,     // in `"{a}".format(…)`, the names in that string, in NFKC
 }
 
 pub fn Mention.binds(self) -> Bool {

@@ -21,7 +21,7 @@ pub fn find(names: Names, words: Glossary) -> Map<Int, Reach> {
   methods = Methods.of(names, words)
   for index, use in names.all {
     if not may_be_own_label(names, use) { continue }
-    method = use.mention.callee else panic("the student's function has a name")
+    method = use.mention.call?.callee else panic("the student's function has a name")
     wanted = Wanted { method, parameter: use.merged_name(words) }
     if calls_through_super(names, use) {
       reaches[index] = methods.through_super(names, use, wanted)
@@ -81,7 +81,7 @@ fn Methods.of(names: Names, words: Glossary) -> Methods {
 // `super()` searches the rest of the object's line, and the object may be of any heir.
 fn Methods.through_super(self, names: Names, label: Use, wanted: Wanted) -> Reach {
   class = names.class_around(label.mention.scope)
-  skipped = classes.named(names, label.mention.super_class)
+  skipped = classes.named(names, label.mention.call?.super_class)
   var search = Search {}
   for heir in @family.heirs_of(class) {
     line = @family.line_of(heir)

@@ -135,7 +135,7 @@ fn Places.of(names: Names) -> Places {
   for use in names.all {
     if use.is_translated or not use.mention.binds() or use.mention.role == :attribute { continue }
     variable = (use.mention.name, names.scope_of_variable(use))
-    places.makers.get_or_insert(variable, Set()).add(use.mention.callee)
+    places.makers.get_or_insert(variable, Set()).add(use.mention.maker)
   }
 
   places

@@ -5,7 +5,7 @@ import ./glossary { Glossary }
 import ./holders { Holder, Holders }
 import ./names { Names, Use, module_scope }
 import ./order
-import ./python { Mention }
+import ./python { Call, Mention }
 import ./reading { Item }
 import ./remarks
 
@@ -103,10 +103,11 @@ fn Reading.holders_of(self, names: Names, use: Use) -> List<Holder> {
   if names.calls_own(use) { return @holders.known_for(names, use) }
 
   // What's called has no name, as in `steps[0](n=1)`, so it may be any of them.
-  if mention.callee is none { return @holders.possible_for(use) }
+  call = mention.call else panic("a label is in a call")
+  if call.callee is none { return @holders.possible_for(use) }
 
   // An outside function may pass its labels on, as `partial(step, n=1)` does.
-  passed_on = Mention { ..mention, callee: mention.first_argument }
+  passed_on = Mention { ..mention, call: Call { ..call, callee: call.first_argument } }
   @holders.known_for(names, Use { ..use, mention: passed_on })
 }
 
