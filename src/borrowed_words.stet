@@ -1,7 +1,8 @@
 // Finds glossary words that a student has taken as names for their own values. Such a word is
 // normally translated like any other, but that would spoil `akihta = len(x)`, by hiding Python's
 // `len`, and `f"{akihta}"`, whose name can't change.
-import ./glossary
+//
+// Here a word counts as called if a bracket follows it, so `def akihta(` makes it a function's.
 import ./names { Names, Use }
 import ./reading { Item }
 
@@ -26,7 +27,7 @@ pub fn that_hide(names: Names, items: [Item]) -> List<Int> {
   })
 
   if hiding.is_empty() { return [] }
-  called = keys_where(names, items, use => is_called(use, items))
+  called = keys_where(names, items, use => use.is_before_bracket(items))
   uses_of(names, items, hiding.difference(called)).map(use => use.item)
 }
 
@@ -37,31 +38,29 @@ pub fn in_strings(names: Names, items: [Item]) -> List<Int> {
   shown = keys_where(names, items, holds_value).intersection(quoted)
   if shown.is_empty() { return [] }
   functions = keys_where(names, items, use => {
-    is_called(use, items) and not names.is_member(use) and not names.is_receiver(use)
+    use.is_before_bracket(items) and not names.is_member(use) and not names.is_receiver(use)
   })
 
   // A member that stays in Cree does so after every dot, so for these, only variables stay.
   methods = keys_where(names, items, use => {
-    is_called(use, items) and names.is_member(use) and not names.owners.is_outside(use.mention)
+    use.is_before_bracket(items)
+      and names.is_member(use)
+      and not names.owners.is_outside(use.mention)
   })
 
   uses_of(names, items, shown.difference(functions))
-    .filter(use => not (names.is_member(use) and methods.has(key_of(use, items))))
+    .filter(use => not (names.is_member(use) and methods.has(use.key(items))))
     .map(use => use.item)
 }
 
 fn is_word(use: Use, items: [Item]) -> Bool { use.is_translated and items[use.item].tokens == 1 }
 
-fn is_called(use: Use, items: [Item]) -> Bool { items.get(use.item + 1)?.text == "(" }
-
 fn holds_value(use: Use) -> Bool { use.gives_value and use.mention.role != :imported }
-
-fn key_of(use: Use, items: [Item]) -> Text { glossary.key_of(items[use.item].text) }
 
 fn keys_where(names: Names, items: [Item], passes: fn(Use) -> Bool) -> Set<Text> {
   var keys = Set<Text>()
   for use in names.all {
-    if is_word(use, items) and passes(use) { keys.add(key_of(use, items)) }
+    if is_word(use, items) and passes(use) { keys.add(use.key(items)) }
   }
 
   keys
@@ -71,7 +70,7 @@ fn keys_where(names: Names, items: [Item], passes: fn(Use) -> Bool) -> Set<Text>
 fn uses_of(names: Names, items: [Item], keys: Set<Text>) -> List<Use> {
   names.all.filter(use => {
     is_word(use, items)
-      and keys.has(key_of(use, items))
+      and keys.has(use.key(items))
       and (use.mention.role != :variable or names.home_of(use) is not none)
   })
 }

@@ -212,7 +212,7 @@ fn Clashes.renamed_among(self, names: Names, uses: [Use], items: [Item]) -> List
   }
 
   if uses.is_empty() { return [] }
-  holders = Holders.of(names, uses, (name, scope) => @renames(names, name, scope))
+  holders = Holders.with_renames(names, uses, (name, scope) => @renames(names, name, scope))
   uses.filter(use => {
     if use.mention.role is not :label | :attribute { return @renames_variable(names, use) }
     @renames_by_holder(names, holders, use) else fail remarks.refusal(

@@ -140,6 +140,7 @@ test "a running total at the top level is one name" {
 test "a word is still the built-in name if it's called, or isn't updated within its reach" {
   source = each(
     "max = 0\nmihcêt = mihcêt(max, 1)",
+    "max = 0\nmihcêt = (mihcêt)(max, 1)",
     "max = 0\nmihcêt: int\nmap(mihcêt, x)",
     "max = 0\nx.mihcêt += 1\nmap(mihcêt, x)",
   )

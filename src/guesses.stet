@@ -25,7 +25,7 @@ fn check_members(names: Names, items: [Item], spellings: [Text?]) {
   if members.is_empty() { return }
   renamed = Set.of(members.map(use => use.mention.name))
   uses = names.all.filter(use => renamed.has(use.mention.name))
-  holders = Holders.of(names, uses, (_, _) => false)
+  holders = Holders.of(names, uses)
   extending = classes.with_outside_members(names)
   for use in uses {
     mention = use.mention

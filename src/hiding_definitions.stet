@@ -1,6 +1,5 @@
 // Finds the functions, classes, variables and parameters that have to stay in Cree. If `def mihcêt`
 // became `def max`, it would take the place of Python's `max` wherever the student wrote that.
-import ./glossary
 import ./names { Names, Use, module_scope }
 import ./order
 import ./reading { Item }
@@ -30,9 +29,9 @@ pub fn find(names: Names, items: [Item]) -> List<Int> {
       items.get(each.item) is some(item)
         and names.home_of(each) is some(home)
         and (if names.scopes[home].is_class {
-          members.has(glossary.key_of(item.text))
+          members.has(item.key())
         } else {
-          hiding.has((glossary.key_of(item.text), home))
+          hiding.has((item.key(), home))
         })
     }
 
@@ -45,7 +44,7 @@ pub fn find(names: Names, items: [Item]) -> List<Int> {
       )
     }
 
-    key = glossary.key_of(item.text)
+    key = item.key()
     home = names.home_of(definition) else panic("only a definition with a home can hide a name")
     if names.scopes[home].is_class { members.add(key) } else { hiding.add((key, home)) }
   }
@@ -58,7 +57,7 @@ pub fn find(names: Names, items: [Item]) -> List<Int> {
   labels = Set.of(parameters.map(((key, _)) => key))
   kept = names.all.filter(use => {
     if not use.is_translated or use.mention.role == :imported { return false }
-    key = glossary.key_of(items[use.item].text)
+    key = use.key(items)
     if use.mention.role == :attribute {
       return members.has(key) and not names.owners.is_outside(use.mention)
     }
@@ -76,11 +75,10 @@ pub fn find(names: Names, items: [Item]) -> List<Int> {
 // The key and the scope of each parameter that's spelled like one of those among `definitions`.
 fn parameters_like(names: Names, items: [Item], definitions: [Use]) -> Set<(Text, Int)> {
   hiding = definitions.filter(use => use.mention.role == :parameter)
-  keys = Set.of(hiding.map(use => glossary.key_of(items[use.item].text)))
+  keys = Set.of(hiding.map(use => use.key(items)))
   all = names.all.filter(use => use.is_translated and use.mention.role == :parameter)
-  places = all
-    .filter(use => may_follow(names, use))
-    .map(use => (glossary.key_of(items[use.item].text), Int(use.mention.scope)))
+  places =
+    all.filter(use => may_follow(names, use)).map(use => (use.key(items), Int(use.mention.scope)))
   Set.of(places.filter(((key, _)) => keys.has(key)))
 }
 
@@ -99,8 +97,9 @@ fn check_calls(names: Names, items: [Item], kept: [Use]) {
   functions = in_module.filter(use => use.mention.action is :defines | :imports)
   callable = Set.of(functions.map(use => use.mention.name))
   for use in in_module {
-    is_called = items.get(use.item + 1)?.text == "("
-    if is_called and use.mention.scope != module_scope and not callable.has(use.mention.name) {
+    if use.is_before_bracket(items)
+        and use.mention.scope != module_scope
+        and not callable.has(use.mention.name) {
       item = items[use.item]
       fail remarks.refusal(
         item.start,

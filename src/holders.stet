@@ -16,8 +16,14 @@ pub type Holders {
   initializers: Map<Int, Int> = Map(),  // the scope of each class's `__init__`
 }
 
-// `uses` has every use of the names that will be asked about. `renames` takes a name and a scope.
-pub fn Holders.of(names: Names, uses: [Use], renames: fn(Text, Int) -> Bool) -> Holders {
+// For a caller that only asks which functions and classes have a name, so none counts as renamed.
+// `uses` has every use of the names that will be asked about.
+pub fn Holders.of(names: Names, uses: [Use]) -> Holders {
+  Holders.with_renames(names, uses, (_, _) => false)
+}
+
+// `renames` says whether the student's spelling of a name gets a number in a scope.
+pub fn Holders.with_renames(names: Names, uses: [Use], renames: fn(Text, Int) -> Bool) -> Holders {
   var holders = Holders {}
   for index, scope in names.scopes {
     if scope.name == "__init__" and scope.parent is some(class) {

@@ -113,3 +113,13 @@ test "a phrase that holds a value is refused, if it would hide a name" {
     remarks: [remark],
   } and remark.message.starts_with("`xa-xb` would hide `max`")
 }
+
+test "a word is taken for a function's by the bracket after it, and not by a call" {
+  expect python_of(name_words, "def mihcêt(x): 0\nf'\{mihcêt}'")
+    .starts_with("2:1: error: strings are never translated")
+  source = each(
+    "mihcêt = g\n(mihcêt)(1)\nf'\{mihcêt}'",
+    "def f(x): (mihcêt)(x)\nmihcêt = g\nmax(mihcêt, 1)",
+  )
+  expect python_of(name_words, source) == source
+}

@@ -39,7 +39,7 @@ pub fn check_phrases(names: Names, items: [Item], words: Glossary) {
   (variables, members) = (keys_of(names.own_variable_names()), keys_of(names.own_member_names()))
   for index, item in items {
     if item.tokens == 1 { continue }
-    key = glossary.key_of(item.text)
+    key = item.key()
     follows_dot = items.get(index - 1)?.text == "."
     parts = key.split_in(glossary.joiners).list()
     own = parts.filter(word => variables.has(word) or (follows_dot and members.has(word)))

@@ -27,9 +27,22 @@ pub fn Use.as_typed(self, items: [Item]) -> Str {
   if @typed_in_string is some(name) { name } else { items[@item].text }
 }
 
+// The glossary's key for a word that isn't in an f-string.
+pub fn Use.key(self, items: [Item]) -> Text { items[@item].key() }
+
+// Whether a word that isn't in an f-string looks like a function's. Unlike `Mention.is_called`,
+// this is true in `def f(x)` and `class f(A)`, and false in `(f)(x)`.
+pub fn Use.is_before_bracket(self, items: [Item]) -> Bool { items.get(@item + 1)?.text == "(" }
+
 // The name in Python's spelling, even if it's a glossary word that's left in Cree.
 pub fn Use.merged_name(self, words: Glossary) -> Str {
   if words.by_key.get(@mention.name) is some(entry) { entry.python } else { @mention.name }
+}
+
+// A glossary word in an f-string, as it would be read at the same place outside the string.
+pub fn Use.outside_string(self, words: Glossary) -> Use {
+  mention = Mention { ..@mention, name: @merged_name(words) }
+  Use { ..self, mention, is_translated: true }
 }
 
 // `spellings` has what's written in place of each item.

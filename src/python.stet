@@ -43,11 +43,11 @@ pub data Mention {
   bound_at: Size,   // for a binding, the offset at which it takes effect
   seen_from: Size,  // and the first that may run after that, as the top of a loop around it may
   in_string: Bool,
-  is_called: Bool,
-  owner: Text?,  // for an attribute, the last name before the dot
-  root: Text?,   // and the first, if there are only names and dots before it
-  maker: Text?,  // for a name that's set to a call, the last name called
-  call: Call?,   // for a label
+  is_called: Bool,  // as in `f(x)`, `(f)(x)` or `case f(x)`, but not `def f(x)`
+  owner: Text?,     // for an attribute, the last name before the dot
+  root: Text?,      // and the first, if there are only names and dots before it
+  maker: Text?,     // for a name that's set to a call, the last name called
+  call: Call?,      // for a label
 }
 
 // The call that a label is in.

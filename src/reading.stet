@@ -17,6 +17,8 @@ pub fn Item.python(self) -> Str {
   if @meaning is some(word) { word } else { @text }
 }
 
+pub fn Item.key(self) -> Text { glossary.key_of(@text) }
+
 pub spec fn are_cut_from(items: [Item], source: [u8]) -> Bool {
   every item in items {
     item.start <= item.end <= source.size and item.text == source[item.start..item.end]

@@ -27,11 +27,11 @@ pub fn missed(
 
   // Outside a string too, these stay in Cree and look past a variable in the other script.
   called = Set.of(shown.filter(use => use.mention.is_called).map(use => use.mention.name))
-  apart = Set.of(hiding.map(index => glossary.key_of(items[index].text))).difference(called)
+  apart = Set.of(hiding.map(index => items[index].key())).difference(called)
 
   shown.filter_map(use => {
     if variables.may_be_translated_at(use.mention) { return Miss { use, is_spelled_alike: true } }
-    meant = names.home_of(outside_string(use, words))
+    meant = names.home_of(use.outside_string(words))
 
     // A keyword that's a name is never translated, nor is a variable made between the braces.
     if names.home_of(use) is some(own) and own > (meant else -1) { return none }
@@ -42,12 +42,6 @@ pub fn missed(
     stays = if is_spelled_alike { variables.in_cree.has(variable) } else { apart.has(variable.key) }
     if stays { none } else { Miss { use, is_spelled_alike } }
   })
-}
-
-// The word as it would be read at the same place, if it weren't in a string.
-fn outside_string(use: Use, words: Glossary) -> Use {
-  mention = Mention { ..use.mention, name: use.merged_name(words) }
-  Use { ..use, mention, is_translated: true }
 }
 
 data Variable { key: Text, scope: Int }
@@ -70,7 +64,7 @@ fn Variables.of(names: Names, items: [Item], kept: Map<Int, Reason>) -> Variable
   for use in names.all {
     if not use.is_translated or not use.gives_value { continue }
     scope = names.home_of(use) else continue
-    variable = Variable { key: glossary.key_of(items[use.item].text), scope }
+    variable = Variable { key: use.key(items), scope }
     variables.all.add(variable)
     if kept.has(use.item) { variables.in_cree.add(variable) }
     if use.mention.scope != scope { variables.set_from_inside.add(variable) }

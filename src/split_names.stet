@@ -53,7 +53,7 @@ fn parts_of(names: Names, items: [Item], kept: Map<Int, Reason>, words: Glossary
   var keys = Set<Text>(), meanings = Set<Text>()
   for index, reason in kept {
     if reason != :for_string { continue }
-    keys.add(glossary.key_of(items[index].text))
+    keys.add(items[index].key())
     meanings.add(items[index].python())
   }
 
@@ -62,11 +62,10 @@ fn parts_of(names: Names, items: [Item], kept: Map<Int, Reason>, words: Glossary
     name = use.mention.name
     if meanings.has(name) {
       reason = kept.get(use.item)
-      cree = reason.map(_ => glossary.key_of(items[use.item].text))
+      cree = reason.map(_ => use.key(items))
       parts.push(Part { use, cree, would_hide: reason == Reason.would_hide })
     } else if keys.has(name) and names.home_of(use) is none {
-      mention = Mention { ..use.mention, name: use.merged_name(words) }
-      parts.push(Part { use: Use { ..use, mention, is_translated: true }, cree: name })
+      parts.push(Part { use: use.outside_string(words), cree: name })
     }
   }
 
@@ -96,7 +95,7 @@ fn is_replaced_import(part: Part, group: [Part], items: [Item]) -> Bool {
   imported = part.use.mention
   imported.role == :imported and group.any(later => {
     later.gives_value()
-      and later.cree == glossary.key_of(items[part.use.item].text)
+      and later.cree == part.use.key(items)
       and later.use.mention.offset > imported.offset
       and imported.branch is none
   })

@@ -56,7 +56,7 @@ type Reading {
 }
 
 fn Reading.of(names: Names, take uses: List<Use>) -> Reading {
-  holders = Holders.of(names, uses, (_, _) => false)
+  holders = Holders.of(names, uses)
   var reading = Reading { uses: [], holders }
   for use in take uses { reading.add(use) }
   reading
