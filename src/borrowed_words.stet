@@ -3,7 +3,8 @@
 // `len`, and `f"{akihta}"`, whose name can't change.
 //
 // Here a word counts as called if a bracket follows it, so `def akihta(` makes it a function's.
-import ./names { Names, Use }
+import ./name_uses { Use }
+import ./names { Names }
 import ./reading { Item }
 
 // The items, by index, of each word whose value would hide a name that's written in Python. A word

@@ -1,6 +1,7 @@
 // Decides where a glossary word and its Python spelling are two names, and what's renamed for that.
 import ./holders { Holder, Holders }
-import ./names { Names, Use }
+import ./name_uses { Use }
+import ./names { Names }
 import ./reading { Item }
 import ./remarks
 
@@ -62,7 +63,7 @@ spec fn is_variable(use: Use) -> Bool { use.mention.role is :variable | :paramet
 
 // Whether `word` is a glossary word that can see the variable that `own` spells in Python.
 spec fn sees(names: Names, word: Use, own: Use) -> Bool {
-  require word.mention.scope < names.scopes.size and own.mention.scope < names.scopes.size
+  require word.mention.scope < names.scopes.all.size and own.mention.scope < names.scopes.all.size
 
   word.is_translated
     and is_variable(word)
@@ -75,7 +76,7 @@ spec fn sees(names: Names, word: Use, own: Use) -> Bool {
 
 // These are README.md's cases. An `import x as name` that is the variable isn't something else.
 spec fn has_other_meaning(names: Names, word: Use) -> Bool {
-  require word.mention.scope < names.scopes.size
+  require word.mention.scope < names.scopes.all.size
 
   (names.builtins.has(word.mention.name)
       and names.sees_builtins(word)
@@ -97,7 +98,7 @@ type Clashes {
 
 // Whether the student's variable is marked for renaming, if the word sees it and means another.
 spec fn Clashes.separates(self, names: Names, word: Use) -> Bool {
-  require word.mention.scope < names.scopes.size
+  require word.mention.scope < names.scopes.all.size
 
   if word.is_translated
       and names.own_home_of(word) is some(home)
@@ -105,7 +106,7 @@ spec fn Clashes.separates(self, names: Names, word: Use) -> Bool {
     name = word.mention.name
     @names.has(name)
       and @apart.has((name, home))
-      and (names.scopes.get(home)?.is_class == false or @in_members.has(name))
+      and (names.scopes.all.get(home)?.is_class == false or @in_members.has(name))
   }
 }
 
@@ -135,7 +136,7 @@ fn Clashes.of(names: Names) -> Clashes {
 }
 
 fn Clashes.add_word(edit self, names: Names, word: Use) {
-  proved require word.mention.scope < names.scopes.size
+  proved require word.mention.scope < names.scopes.all.size
   claim @separates(names, word)
   claim every name in old @names { @names.has(name) }
   claim every name in old @in_members { @in_members.has(name) }
@@ -165,7 +166,7 @@ fn Clashes.add_word(edit self, names: Names, word: Use) {
 
   @names.add(name)
   @apart.add((name, home))
-  if names.scopes[home].is_class { @in_members.add(name) }
+  if names.scopes.is_class(home) { @in_members.add(name) }
 }
 
 // Whether a glossary word means the student's variable that it sees.
@@ -198,7 +199,7 @@ fn Clashes.is_lost_import(self, names: Names, use: Use) -> Bool {
 }
 
 fn Clashes.renamed_among(self, names: Names, uses: [Use], items: [Item]) -> List<Use> {
-  proved require every use in uses { use.mention.scope < names.scopes.size }
+  proved require every use in uses { use.mention.scope < names.scopes.all.size }
   claim if succeeds {
     every use in result {
       uses.has(use) and if is_variable(use) { @renames_variable(names, use) }
@@ -225,12 +226,12 @@ fn Clashes.renamed_among(self, names: Names, uses: [Use], items: [Item]) -> List
 
 // Whether the student's variable, parameter or member of that scope gets a number.
 fn Clashes.renames(self, names: Names, name: Text, scope: Int) -> Bool {
-  if names.scopes[scope].is_class { return @in_members.has(name) }
+  if names.scopes.is_class(scope) { return @in_members.has(name) }
   @apart.has((name, scope)) or not @joined.has((name, scope))
 }
 
 fn Clashes.renames_variable(self, names: Names, use: Use) -> Bool {
-  require use.mention.scope < names.scopes.size
+  require use.mention.scope < names.scopes.all.size
   claim never panics
   claim terminates
 

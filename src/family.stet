@@ -13,9 +13,9 @@ pub fn Family.of(names: Names) -> Family {
     if is_set { some(use.mention.name) } else { none }
   }))
 
-  bases = List.filled_by(names.scopes.size, class => bases_of(names, class, variables))
+  bases = List.filled_by(names.scopes.all.size, class => bases_of(names, class, variables))
   var family = Family {}
-  for class, scope in names.scopes {
+  for class, scope in names.scopes.all {
     if not scope.is_class { continue }
     var line = List<Ancestor>(), seen = Set<Ancestor>()
     add_after_bases(:own(class), bases, edit line, edit seen)
@@ -57,25 +57,25 @@ fn add_after_bases(
 // `object` is left out, since its methods take no labels.
 fn bases_of(names: Names, class: Int, variables: Set<Text>) -> List<Ancestor> {
   List
-    .filled_by(names.scopes[class].bases.size, index => base_of(names, class, index, variables))
+    .filled_by(names.scopes.all[class].bases.size, index => base_of(names, class, index, variables))
     .filter(base => base is not :outside("object"))
 }
 
 fn base_of(names: Names, class: Int, index: Int, variables: Set<Text>) -> Ancestor {
-  scope = names.scopes[class]
+  scope = names.scopes.all[class]
   (some(root), some(name)) = (scope.base_roots[index], scope.bases[index]) else return :unknown
   if variables.has(root) { return :unknown }
-  others = classes.named(names, root).filter(other => other != class)
+  others = names.scopes.classes_named(root).filter(other => other != class)
   if others.is_empty() { return :outside(name) }
   if name != root or names.owners.imported.has(root) { return :unknown }
   if others is [only] { return :own(only) }
 
   // A lesson may define a class again, and two functions may each have one of this name.
   earlier = others.filter(other => {
-    names.scopes[other].parent == scope.parent and names.scopes[other].start < scope.start
+    names.scopes.all[other].parent == scope.parent and names.scopes.all[other].start < scope.start
   })
 
-  latest = earlier.max_by(other => names.scopes[other].start) else return :unknown
-  may_be_skipped = names.scopes[latest].branch is some(branch) and branch.end <= scope.start
+  latest = earlier.max_by(other => names.scopes.all[other].start) else return :unknown
+  may_be_skipped = names.scopes.all[latest].branch is some(branch) and branch.end <= scope.start
   if may_be_skipped { :unknown } else { :own(latest) }
 }

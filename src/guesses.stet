@@ -5,7 +5,8 @@ import ./classes
 import ./glossary { Glossary }
 import ./grammar
 import ./holders { Holders }
-import ./names { Names, Use }
+import ./name_uses { Use }
+import ./names { Names }
 import ./reading { Item }
 import ./remarks
 
@@ -67,7 +68,7 @@ fn check_labels(names: Names, items: [Item], spellings: [Text?], words: Glossary
     mention = use.mention
     is_field = mention.role == :variable and mention.action == :assigns and names.gives_member(use)
     if mention.role != :parameter and not is_field { continue }
-    for holder in [names.scopes[mention.scope].name, none] {
+    for holder in [names.scopes.all[mention.scope].name, none] {
       written.get_or_insert((spelling_of(use, items, words), holder), Set())
         .add(use.written_name(spellings))
     }

@@ -1,9 +1,11 @@
 // Finds the functions, classes, variables and parameters that have to stay in Cree. If `def mihcêt`
 // became `def max`, it would take the place of Python's `max` wherever the student wrote that.
-import ./names { Names, Use, module_scope }
+import ./name_uses { Use }
+import ./names { Names }
 import ./order
 import ./reading { Item }
 import ./remarks
+import ./scopes { module_scope }
 
 // The items, by index, that refer to such a definition. Fails if one is named by a phrase, or if a
 // call may not mean it.
@@ -28,7 +30,7 @@ pub fn find(names: Names, items: [Item]) -> List<Int> {
     invariant every each in definitions[..index] {
       items.get(each.item) is some(item)
         and names.home_of(each) is some(home)
-        and (if names.scopes[home].is_class {
+        and (if names.scopes.is_class(home) {
           members.has(item.key())
         } else {
           hiding.has((item.key(), home))
@@ -46,7 +48,7 @@ pub fn find(names: Names, items: [Item]) -> List<Int> {
 
     key = item.key()
     home = names.home_of(definition) else panic("only a definition with a home can hide a name")
-    if names.scopes[home].is_class { members.add(key) } else { hiding.add((key, home)) }
+    if names.scopes.is_class(home) { members.add(key) } else { hiding.add((key, home)) }
   }
 
   if hiding.is_empty() and members.is_empty() { return [] }
@@ -64,7 +66,7 @@ pub fn find(names: Names, items: [Item]) -> List<Int> {
 
     if use.mention.role == :label { return labels.has(key) and names.calls_own(use) }
     home = names.home_of(use) else return false
-    if names.scopes[home].is_class { return members.has(key) }
+    if names.scopes.is_class(home) { return members.has(key) }
     hiding.has((key, home)) or parameters.has((key, home))
   })
 
@@ -86,7 +88,7 @@ fn parameters_like(names: Names, items: [Item], definitions: [Use]) -> Set<(Text
 // bring.
 fn may_follow(names: Names, parameter: Use) -> Bool {
   name = parameter.mention.name
-  names.scopes[parameter.mention.scope].receiver != name
+  names.scopes.all[parameter.mention.scope].receiver != name
     or names.builtins.has(name)
     or names.owners.imported.has(name)
 }
@@ -119,7 +121,8 @@ fn check_calls(names: Names, items: [Item], kept: [Use]) {
 // - A variable counts against what `import *` may bring if that spelling is never set or updated,
 //   unless it's a method's first parameter.
 spec fn would_hide(names: Names, definition: Use, outside: Use, searched: [Int]) -> Bool {
-  require definition.mention.scope < names.scopes.size and outside.mention.scope < names.scopes.size
+  require definition.mention.scope < names.scopes.all.size
+    and outside.mention.scope < names.scopes.all.size
 
   definition.is_translated
     and (definition.gives_value or definition.mention.action == :defines)
@@ -130,7 +133,7 @@ spec fn would_hide(names: Names, definition: Use, outside: Use, searched: [Int])
     and names.home_of(definition) is some(home)
     and searched.has(home)
     and if definition.mention.action == :defines {
-      not (names.scopes[home].is_class
+      not (names.scopes.is_class(home)
         and order.always_precedes(outside.mention, definition.mention))
     } else {
       (outside.mention.in_string or not names.is_own(outside))
@@ -138,14 +141,14 @@ spec fn would_hide(names: Names, definition: Use, outside: Use, searched: [Int])
           or names.import_seen_by(outside) is not none
           or (names.has_star_import
             and not names.is_set_or_updated(outside)
-            and names.scopes[home].receiver != outside.mention.name))
-        and (names.is_function(home)
+            and names.scopes.all[home].receiver != outside.mention.name))
+        and (names.scopes.is_function(home)
           or not order.always_precedes(outside.mention, definition.mention))
     }
 }
 
 spec fn is_pythons(names: Names, use: Use) -> Bool {
-  require use.mention.scope < names.scopes.size
+  require use.mention.scope < names.scopes.all.size
 
   mention = use.mention
   imported = names.import_seen_by(use)
@@ -161,7 +164,8 @@ spec fn is_pythons(names: Names, use: Use) -> Bool {
 }
 
 spec fn refers_to(names: Names, items: [Item], word: Use, definition: Use) -> Bool {
-  require definition.mention.scope < names.scopes.size and word.mention.scope < names.scopes.size
+  require definition.mention.scope < names.scopes.all.size
+    and word.mention.scope < names.scopes.all.size
 
   word.is_translated
     and word.mention.role == :variable
@@ -172,7 +176,7 @@ spec fn refers_to(names: Names, items: [Item], word: Use, definition: Use) -> Bo
 }
 
 fn definitions_that_hide(names: Names) -> List<Use> {
-  claim every definition in result { definition.mention.scope < names.scopes.size }
+  claim every definition in result { definition.mention.scope < names.scopes.all.size }
   claim every definition in names.all {
     every outside in names.all {
       if names.scopes_searched(outside) returns searched
@@ -208,12 +212,12 @@ type Definitions = Map<(Text, Int), List<Use>>
 // Whether each of the program's definitions is in one or the other.
 spec fn are_all_kept(names: Names, definitions: Definitions, hiding: [Use]) -> Bool {
   (every _, found in definitions {
-    every use in found { use.mention.scope < names.scopes.size }
+    every use in found { use.mention.scope < names.scopes.all.size }
   }) and every use in names.all { hiding.has(use) or is_filed(names, definitions, use) }
 }
 
 spec fn is_filed(names: Names, definitions: Definitions, use: Use) -> Bool {
-  require use.mention.scope < names.scopes.size
+  require use.mention.scope < names.scopes.all.size
 
   if is_definition(use) and names.home_of(use) is some(home) {
     definitions.get((use.mention.name, home)) is some(found) and found.has(use)
@@ -232,7 +236,7 @@ fn definitions_of(names: Names) -> Definitions {
   var definitions: Definitions = Map()
   for index, use in names.all {
     invariant every _, found in definitions {
-      every each in found { each.mention.scope < names.scopes.size }
+      every each in found { each.mention.scope < names.scopes.all.size }
     }
 
     invariant every each in names.all[..index] { is_filed(names, definitions, each) }
@@ -253,11 +257,11 @@ fn take_hiding(
   edit definitions: Definitions,
   edit hiding: List<Use>,
 ) {
-  proved require outside.mention.scope < names.scopes.size
+  proved require outside.mention.scope < names.scopes.all.size
   proved require are_all_kept(names, definitions, hiding)
-  proved require every each in hiding { each.mention.scope < names.scopes.size }
+  proved require every each in hiding { each.mention.scope < names.scopes.all.size }
   claim are_all_kept(names, definitions, hiding)
-  claim every each in hiding { each.mention.scope < names.scopes.size }
+  claim every each in hiding { each.mention.scope < names.scopes.all.size }
   claim every each in old hiding { hiding.has(each) }
   claim every each in names.all {
     if would_hide(names, each, outside, searched) { hiding.has(each) }
@@ -278,8 +282,8 @@ fn take_hiding(
 
 // Whether any of these definitions, which have their home in that scope, would hide the name.
 fn is_hidden_by(names: Names, outside: Use, definitions: [Use], scope: Int) -> Bool {
-  proved require outside.mention.scope < names.scopes.size
-  proved require every each in definitions { each.mention.scope < names.scopes.size }
+  proved require outside.mention.scope < names.scopes.all.size
+  proved require every each in definitions { each.mention.scope < names.scopes.all.size }
   claim every each in definitions {
     if would_hide(names, each, outside, [scope]) { result }
   }
@@ -291,11 +295,11 @@ fn is_hidden_by(names: Names, outside: Use, definitions: [Use], scope: Int) -> B
   is_known = is_builtin or names.import_seen_by(outside) is not none
   is_from_star = names.has_star_import
     and not names.is_set_or_updated(outside)
-    and names.scopes[scope].receiver != mention.name
+    and names.scopes.all[scope].receiver != mention.name
 
   // A class's body runs once, so a method can't hide a name that's used above it. Nor can a
   // module's variable.
-  (is_class, is_function) = (names.scopes[scope].is_class, names.is_function(scope))
+  (is_class, is_function) = (names.scopes.is_class(scope), names.scopes.is_function(scope))
   definitions.any(each => {
     if mention.in_string and each.mention.action != :assigns { return false }
     is_above = order.always_precedes(mention, each.mention)
@@ -307,7 +311,7 @@ fn is_hidden_by(names: Names, outside: Use, definitions: [Use], scope: Int) -> B
 // Whether this is a built-in or imported name that's written in Python, which in an f-string takes
 // a call. Any name that the program gives no value may have come from an `import *`.
 fn is_outside_name(names: Names, use: Use) -> Bool {
-  proved require use.mention.scope < names.scopes.size
+  proved require use.mention.scope < names.scopes.all.size
   claim result == is_pythons(names, use)
 
   mention = use.mention

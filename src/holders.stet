@@ -1,7 +1,8 @@
 // Finds the function that a label belongs to, and the class that an attribute does. Python settles
 // that as it runs, so this goes by the names of functions and classes, and may not know.
 import ./classes
-import ./names { Names, Use }
+import ./name_uses { Use }
+import ./names { Names }
 
 // A function with a parameter of some name, or a class with a member of it.
 pub data Holder {
@@ -25,7 +26,7 @@ pub fn Holders.of(names: Names, uses: [Use]) -> Holders {
 // `renames` says whether the student's spelling of a name gets a number in a scope.
 pub fn Holders.with_renames(names: Names, uses: [Use], renames: fn(Text, Int) -> Bool) -> Holders {
   var holders = Holders {}
-  for index, scope in names.scopes {
+  for index, scope in names.scopes.all {
     if scope.name == "__init__" and scope.parent is some(class) {
       holders.initializers[class] = index
     }
@@ -34,7 +35,12 @@ pub fn Holders.with_renames(names: Names, uses: [Use], renames: fn(Text, Int) ->
   for use in uses {
     name = use.mention.name
     for scope in scopes_given(names, use) {
-      blank = Holder { is_parameter: names.is_function(scope), is_renamed: false, has_word: false }
+      blank = Holder {
+        is_parameter: names.scopes.is_function(scope),
+        is_renamed: false,
+        has_word: false,
+      }
+
       edit holder = holders.by_scope.get_or_insert((name, scope), blank)
       if use.is_translated {
         holder.has_word = true
@@ -57,7 +63,7 @@ fn scopes_given(names: Names, use: Use) -> List<Int> {
   mention = use.mention
   if not use.gives_value { return [] }
   if mention.role == :attribute { return classes.of_owner(names, use) }
-  if mention.role == :parameter or names.scopes[mention.scope].is_class {
+  if mention.role == :parameter or names.scopes.is_class(mention.scope) {
     [mention.scope]
   } else {
     []
@@ -94,8 +100,7 @@ pub fn Holders.known_for(self, names: Names, use: Use) -> List<Holder> {
     return if reached.size == use.reach.scopes.size { reached } else { [] }
   }
 
-  called = names.scopes_named.get(use.mention.call?.callee else return []) else return []
-  called.filter_map(scope => {
+  names.scopes.named(use.mention.call?.callee).filter_map(scope => {
     initializers = classes.lineage_of(names, scope).filter_map(class => @initializers.get(class))
     parameters = initializers.filter_map(each => @by_scope.get((name, each)))
     parameters.first() else @holder_at(names, name, scope)

@@ -2,9 +2,11 @@
 // are one name, but Python would take them for two.
 import unicode
 import ./glossary { Glossary }
-import ./names { Names, Use, module_scope }
+import ./name_uses { Use }
+import ./names { Names }
 import ./reading { Item }
 import ./remarks { Refusal }
+import ./scopes { module_scope }
 
 // `spellings` has what's written in place of each item. Fails if marks that differ can't be
 // changed.
@@ -94,7 +96,7 @@ fn kept_words(names: Names, items: [Item], words: Glossary) -> List<Word> {
 fn home_of(names: Names, use: Use) -> Int? {
   if use.mention.role is :attribute | :label { return none }
   home = names.scope_of_variable(use)
-  if names.scopes[home].is_class { none } else { home }
+  if names.scopes.is_class(home) { none } else { home }
 }
 
 // A label may mean a parameter, and in a class's body, `x = x` reads the module's variable.

@@ -1,6 +1,7 @@
 // Refuses programs that Python would accept, but that wouldn't do what the student meant.
 import ./glossary { Glossary }
-import ./names { Names, Use }
+import ./name_uses { Use }
+import ./names { Names }
 import ./reading { Item }
 import ./remarks { Refusal }
 import ./shown_words { Miss }

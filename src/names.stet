@@ -1,54 +1,17 @@
 // Finds what each name refers to, and tells a student's own names from those that mean something
 // outside the program.
 import unicode
+import ./common_spelling
 import ./conversion { Conversion }
 import ./glossary { Glossary }
+import ./name_uses { Use }
 import ./order { Reads }
 import ./owners { Owners }
-import ./python { Action, Mention, Python, Scope, Tokens }
+import ./python { Action, Mention, Python, Tokens }
 import ./reaches { Reach }
 import ./reading { Item }
 import ./remarks { Refusal }
-
-pub const module_scope = 0
-
-// One appearance of a name. `item` is the index of its word, or of the f-string that it's in. A
-// glossary word that's left in Cree has its common spelling in `mention`, so that it's one name.
-pub data Use {
-  mention: Mention,
-  item: Int,
-  is_translated: Bool,
-  gives_value: Bool = false,      // to this spelling, and not just to the name
-  typed_in_string: Text? = none,  // the name with its own marks, if it's in an f-string
-  reach: Reach = Reach {},        // for a label
-}
-
-pub fn Use.as_typed(self, items: [Item]) -> Str {
-  if @typed_in_string is some(name) { name } else { items[@item].text }
-}
-
-// The glossary's key for a word that isn't in an f-string.
-pub fn Use.key(self, items: [Item]) -> Text { items[@item].key() }
-
-// Whether a word that isn't in an f-string looks like a function's. Unlike `Mention.is_called`,
-// this is true in `def f(x)` and `class f(A)`, and false in `(f)(x)`.
-pub fn Use.is_before_bracket(self, items: [Item]) -> Bool { items.get(@item + 1)?.text == "(" }
-
-// The name in Python's spelling, even if it's a glossary word that's left in Cree.
-pub fn Use.merged_name(self, words: Glossary) -> Str {
-  if words.by_key.get(@mention.name) is some(entry) { entry.python } else { @mention.name }
-}
-
-// A glossary word in an f-string, as it would be read at the same place outside the string.
-pub fn Use.outside_string(self, words: Glossary) -> Use {
-  mention = Mention { ..@mention, name: @merged_name(words) }
-  Use { ..self, mention, is_translated: true }
-}
-
-// `spellings` has what's written in place of each item.
-pub fn Use.written_name(self, spellings: [Text?]) -> Str {
-  if spellings[@item] is some(spelling) { spelling } else { @mention.name }
-}
+import ./scopes { Scopes, module_scope }
 
 // A name in one scope, either as the student spelled it or under a word from the glossary.
 data Variable { name: Text, is_translated: Bool, scope: Int }
@@ -57,8 +20,8 @@ fn Variable.other_spelling(self) -> Variable {
   Variable { ..self, is_translated: not @is_translated }
 }
 
-fn Use.variable(self) -> Variable {
-  Variable { name: @mention.name, is_translated: @is_translated, scope: @mention.scope }
+fn variable_of(use: Use) -> Variable {
+  Variable { name: use.mention.name, is_translated: use.is_translated, scope: use.mention.scope }
 }
 
 // The `own_` fields hold only what the student bound by its own spelling, and not by a word from
@@ -67,8 +30,7 @@ pub type Names {
   pub readonly all: List<Use> = [],
   // The fields of each one's string, by item. These are left out of `all`, and never translated.
   pub readonly field_labels: Map<Int, List<Text>>,
-  pub readonly scopes: List<Scope>,
-  pub readonly scopes_named: Map<Text, List<Int>> = Map(),
+  pub readonly scopes: Scopes,
   pub readonly has_star_import: Bool,
   pub readonly builtins: Set<Text>,
   pub readonly owners: Owners,
@@ -87,9 +49,8 @@ pub type Names {
   defined: Set<Text> = Set(),  // bound by either spelling
   outside_heads: Set<(Text, Size)> = Set(),  // the labels' heads that plainly aren't the student's
 }
-  claim python.are_nested(@scopes)
-  claim every use in @all { use.mention.scope < @scopes.size }
-  claim every _, use in @imports { use.mention.scope < @scopes.size }
+  claim every use in @all { use.mention.scope < @scopes.all.size }
+  claim every _, use in @imports { use.mention.scope < @scopes.all.size }
 
 // `draft` is the items' program in Python, with one change for each item that differs. Fails with
 // its syntax error if it doesn't parse.
@@ -103,24 +64,12 @@ pub fn Names.of(draft: Conversion, tokens: Tokens, items: [Item], words: Glossar
   }
 
   starts = draft.converted_offsets(items.map(item => item.start))
-  var found = outline.mentions.map(mention => {
-    item = starts.partition_point(start => start <= mention.offset) - 1
-    Use {
-      mention: with_self_in_python(
-        mention_in_common_spelling(mention, words),
-        outline.scopes,
-        words,
-      ),
-      item,
-      is_translated: items[item].meaning is not none,
-      typed_in_string: if mention.in_string { mention.name } else { none },
-    }
-  })
-
+  scopes = Scopes.of(outline.scopes.map(scope => common_spelling.of_scope(scope, words)))
+  var found = name_uses.find(outline.mentions, scopes, items, starts, words)
   owners = Owners.of(found.map(use => use.mention))
-  labels = found.filter(use => not use.mention.in_string and use.is_field_label(items, words))
+  labels = found.filter(use => not use.mention.in_string and is_field_label(use, items, words))
   field_labels = Map.of(labels, use => (use.item, copy (use.mention.call?.fields else [])))
-  found.retain(use => not use.is_field_label(items, words))
+  found.retain(use => not is_field_label(use, items, words))
 
   mixed = mixed_names(found)
   var reads = Reads()
@@ -130,17 +79,12 @@ pub fn Names.of(draft: Conversion, tokens: Tokens, items: [Item], words: Glossar
 
   var names = Names {
     field_labels,
-    scopes: outline.scopes.map(scope => scope_in_common_spelling(scope, words)),
+    scopes,
     has_star_import: outline.has_star_import,
     builtins: Set.of(Python.builtin_names()),
     owners,
     mixed,
     reads,
-  }
-
-  for index in 0..names.scopes.size {
-    name = names.scopes[index].name else continue
-    names.scopes_named.get_or_insert(name, []).push(index)
   }
 
   for use in take found { names.add(use) }
@@ -150,54 +94,14 @@ pub fn Names.of(draft: Conversion, tokens: Tokens, items: [Item], words: Glossar
   names
 }
 
-fn mention_in_common_spelling(take mention: Mention, words: Glossary) -> Mention {
-  mention.name = words.common_spelling(mention.name)
-  make_common(edit mention.owner, words)
-  make_common(edit mention.root, words)
-  make_common(edit mention.maker, words)
-  if edit mention.call is some(call) {
-    make_common(edit call.callee, words)
-    make_common(edit call.super_class, words)
-    make_common(edit call.first_argument, words)
-  }
-
-  mention
-}
-
-// In a class, the word for `self` or `cls` tells a member's owner even if it stays in Cree.
-fn with_self_in_python(take mention: Mention, scopes: [Scope], words: Glossary) -> Mention {
-  if mention.owner is some(owner)
-      and words.by_key.get(owner) is some(entry)
-      and entry.python is "self" | "cls"
-      and scopes[class_around(scopes, mention.scope)].is_class {
-    mention.owner = entry.python
-  }
-
-  mention
-}
-
-fn scope_in_common_spelling(take scope: Scope, words: Glossary) -> Scope {
-  claim result.parent == (old scope).parent
-
-  make_common(edit scope.name, words)
-  make_common(edit scope.receiver, words)
-  for edit base in scope.bases { make_common(edit base, words) }
-  for edit root in scope.base_roots { make_common(edit root, words) }
-  scope
-}
-
-fn make_common(edit name: Text?, words: Glossary) {
-  name = name.map(typed => words.common_spelling(typed))
-}
-
 // Whether this is a label that a field names as the student wrote it, as in `"{a}".format(a=1)`.
 // A glossary word may have other marks, unless it's in an f-string, where they can't be changed.
-fn Use.is_field_label(self, items: [Item], words: Glossary) -> Bool {
-  call = @mention.call else return false
+fn is_field_label(use: Use, items: [Item], words: Glossary) -> Bool {
+  call = use.mention.call else return false
   if call.fields.is_empty() { return false }
-  typed = @as_typed(items)
+  typed = use.as_typed(items)
   call.fields.has(unicode.nfkc(typed))
-    or (not @mention.in_string and call.fields.any(field => words.is_same_entry(typed, field)))
+    or (not use.mention.in_string and call.fields.any(field => words.is_same_entry(typed, field)))
 }
 
 fn mixed_names(all: [Use]) -> Set<Text> {
@@ -210,14 +114,14 @@ fn mixed_names(all: [Use]) -> Set<Text> {
 }
 
 fn Names.add(edit self, take use: Use) {
-  proved require use.mention.scope < @scopes.size
-  claim @scopes == old @scopes
+  proved require use.mention.scope < @scopes.all.size
+  claim identical(@scopes, old @scopes)
 
   match use.mention.action {
     :reads => if use.mention.is_called and use.mention.role == :variable {
       @called.add((use.mention.name, use.is_translated))
     }
-    :declares_global | :declares_nonlocal => @declared[use.variable()] = use.mention.action
+    :declares_global | :declares_nonlocal => @declared[variable_of(use)] = use.mention.action
     :assigns | :defines | :updates | :annotates | :imports => {
       use.gives_value = not @is_update(use) and (use.is_translated or use.mention.role != :imported)
       @add_binding(use)
@@ -242,7 +146,7 @@ fn Names.is_update(self, use: Use) -> Bool {
   }
 
   // In a module or a class, `max = max(x)` may read a value from outside, and make a new one.
-  is_same_variable = @is_function(target.scope)
+  is_same_variable = @scopes.is_function(target.scope)
     or @values.has(target.other_spelling())
     or @imports.has((target.name, target.scope))
   is_same_variable
@@ -258,36 +162,32 @@ fn Names.updated_variables(self) -> Set<Variable> {
   for use in @all {
     is_update = use.mention.action is :assigns | :updates and not use.gives_value
     if not is_update or @home_of(use) is not none or use.mention.role != :variable { continue }
-    for scope in @scopes_searched(use) { updated.add(Variable { ..use.variable(), scope }) }
+    for scope in @scopes_searched(use) { updated.add(Variable { ..variable_of(use), scope }) }
   }
 
   updated
 }
 
-pub fn Names.is_function(self, scope: Int) -> Bool {
-  scope != module_scope and not @scopes[scope].is_class
-}
-
 fn Names.declaration_of(self, use: Use) -> Action? {
-  if use.mention.role == :attribute { none } else { @declared.get(use.variable()) }
+  if use.mention.role == :attribute { none } else { @declared.get(variable_of(use)) }
 }
 
 // The variable that a binding sets.
 fn Names.target_of(self, use: Use) -> Variable {
   is_global = @declaration_of(use) == Action.declares_global
-  Variable { ..use.variable(), scope: if is_global { module_scope } else { use.mention.scope } }
+  Variable { ..variable_of(use), scope: if is_global { module_scope } else { use.mention.scope } }
 }
 
 fn Names.add_binding(edit self, use: Use) {
-  proved require use.mention.scope < @scopes.size
-  claim @scopes == old @scopes
+  proved require use.mention.scope < @scopes.all.size
+  claim identical(@scopes, old @scopes)
 
   mention = use.mention
   target = @target_of(use)
   if mention.action == :imports { @imports[(mention.name, target.scope)] = use }
   if mention.role != :imported { @defined.add(mention.name) }
   if mention.role != :attribute {
-    if @is_function(target.scope) and @declaration_of(use) is none { @locals.add(target) }
+    if @scopes.is_function(target.scope) and @declaration_of(use) is none { @locals.add(target) }
     if use.gives_value {
       if mention.action != :imports { @made.add(target) }
       edit bindings = @values.get_or_insert(target, [])
@@ -305,43 +205,34 @@ fn Names.add_binding(edit self, use: Use) {
   }
 
   if @gives_member(use) {
-    class = @class_around(mention.scope)
+    class = @scopes.class_around(mention.scope)
     @own_members.get_or_insert(mention.name, Set()).add(class)
   }
 }
 
 pub fn Names.gives_member(self, use: Use) -> Bool {
-  use.gives_value and (use.mention.role == :attribute or @scopes[@target_of(use).scope].is_class)
+  use.gives_value and (use.mention.role == :attribute or @scopes.is_class(@target_of(use).scope))
 }
 
 // Whether this gives a value to a member that its class also has under the student's spelling.
 pub fn Names.shares_class(self, use: Use) -> Bool {
   @gives_member(use)
     and @own_members.get(use.mention.name) is some(classes)
-    and classes.has(@class_around(use.mention.scope))
-}
-
-// The nearest class's scope, or else the module's.
-pub fn Names.class_around(self, scope: Int) -> Int { class_around(@scopes, scope) }
-
-fn class_around(scopes: [Scope], scope: Int) -> Int {
-  var at = scope
-  while not scopes[at].is_class and scopes[at].parent is some(parent) { at = parent }
-  at
+    and classes.has(@scopes.class_around(use.mention.scope))
 }
 
 // The nearest scope that passes the test, of those in which the variable is looked for. As in
 // Python, a class's variables can't be seen from the functions inside it, and a function's
 // variable hides whatever is outside, even if its only value came from the other spelling.
 fn Names.look_from(self, start: Variable, is_found: fn(Variable) -> Bool) -> Int? {
-  require 0 <= start.scope < @scopes.size
-  claim if result is some(scope) { 0 <= scope < @scopes.size }
+  require 0 <= start.scope < @scopes.all.size
+  claim if result is some(scope) { 0 <= scope < @scopes.all.size }
 
   var at = copy start, is_local = false
   loop {
     decreases at.scope
 
-    if at.scope == start.scope or not @scopes[at.scope].is_class {
+    if at.scope == start.scope or not @scopes.is_class(at.scope) {
       if @declared.get(at) == Action.declares_global { at.scope = module_scope }
       if is_found(at) { return at.scope }
       is_local = is_local or @locals.has(at)
@@ -349,24 +240,20 @@ fn Names.look_from(self, start: Variable, is_found: fn(Variable) -> Bool) -> Int
       is_local = is_local or @declared.get(at) == Action.declares_nonlocal
     }
 
-    at.scope = try @scopes[at.scope].parent
+    at.scope = try @scopes.all[at.scope].parent
   }
-}
-
-fn Use.is_variable(self) -> Bool {
-  @mention.role is :variable | :parameter or @mention.action == :imports
 }
 
 // The scope of the value that a use would find, of those that were given to its own spelling.
 pub fn Names.home_of(self, use: Use) -> Int? {
-  require use.mention.scope < @scopes.size
-  claim if result is some(scope) { 0 <= scope < @scopes.size }
+  require use.mention.scope < @scopes.all.size
+  claim if result is some(scope) { 0 <= scope < @scopes.all.size }
   claim never panics
   claim terminates
 
   if not use.is_variable() { return none }
   skips_own_scope = @is_too_early(use)
-  @look_from(use.variable(), at => {
+  @look_from(variable_of(use), at => {
     @values.has(at)
       and not (skips_own_scope and at.scope == use.mention.scope)
       and not (@may_be_outside(at.name) and @runs_before_values(use.mention, at))
@@ -381,7 +268,7 @@ pub fn Names.may_be_outside(self, name: Str) -> Bool {
 // Whether a variable of a module or a class is read before it can have any value. A class's body
 // runs where it stands, but a function's may run at any time.
 fn Names.runs_before_values(self, reading: Mention, variable: Variable) -> Bool {
-  require reading.scope < @scopes.size
+  require reading.scope < @scopes.all.size
   claim never panics
   claim terminates
 
@@ -389,11 +276,11 @@ fn Names.runs_before_values(self, reading: Mention, variable: Variable) -> Bool 
   if reading.action != :reads or reading.offset >= first { return false }
 
   var scope = reading.scope
-  while not @is_function(scope) {
+  while not @scopes.is_function(scope) {
     decreases scope
 
     if scope == variable.scope { return true }
-    scope = @scopes[scope].parent else break
+    scope = @scopes.all[scope].parent else break
   }
 
   false
@@ -402,7 +289,7 @@ fn Names.runs_before_values(self, reading: Mention, variable: Variable) -> Bool 
 // Whether a variable is read above every value that it could see in its own spelling.
 pub fn Names.is_above_its_values(self, use: Use) -> Bool {
   use.is_variable()
-    and @look_from(use.variable(), at => {
+    and @look_from(variable_of(use), at => {
       @values.has(at) and not @runs_before_values(use.mention, at)
     }) is none
 }
@@ -415,23 +302,23 @@ fn Names.is_too_early(self, use: Use) -> Bool {
     return false
   }
 
-  variable = use.variable()
+  variable = variable_of(use)
   bindings = @values.get(variable) else return false
   not bindings.is_empty()
-    and (not @is_function(mention.scope) or @values.has(variable.other_spelling()))
+    and (not @scopes.is_function(mention.scope) or @values.has(variable.other_spelling()))
     and bindings.all(binding => order.precedes(mention, binding))
 }
 
 // The scope of the value that a use would find, of those that were given to the student's spelling.
 pub fn Names.own_home_of(self, use: Use) -> Int? {
-  require use.mention.scope < @scopes.size
-  claim if result is some(scope) { 0 <= scope < @scopes.size }
+  require use.mention.scope < @scopes.all.size
+  claim if result is some(scope) { 0 <= scope < @scopes.all.size }
   claim never panics
   claim terminates
 
   if not use.is_translated or not use.is_variable() { return @home_of(use) }
 
-  own = use.variable().other_spelling()
+  own = variable_of(use).other_spelling()
   if @values.has(own) and not @bypasses_parameter(use) { return own.scope }
   @look_from(@target_of(use).other_spelling(), at => at != own and @values.has(at))
 }
@@ -447,29 +334,29 @@ pub fn Names.bypasses_parameter(self, use: Use) -> Bool {
 
 // Whether the use refers to a method's first parameter.
 pub fn Names.is_receiver(self, use: Use) -> Bool {
-  @home_of(use) is some(home) and @scopes[home].receiver == use.mention.name
+  @home_of(use) is some(home) and @scopes.all[home].receiver == use.mention.name
 }
 
 // Whether the use is after a dot, or refers to a variable of a class's body.
 pub fn Names.is_member(self, use: Use) -> Bool {
-  use.mention.role == :attribute or (@home_of(use) is some(home) and @scopes[home].is_class)
+  use.mention.role == :attribute or (@home_of(use) is some(home) and @scopes.is_class(home))
 }
 
 // The nearest import that a use can see, in either spelling.
 pub fn Names.import_seen_by(self, use: Use) -> Use? {
-  require use.mention.scope < @scopes.size
-  claim if result is some(seen) { seen.mention.scope < @scopes.size }
+  require use.mention.scope < @scopes.all.size
+  claim if result is some(seen) { seen.mention.scope < @scopes.all.size }
   claim never panics
   claim terminates
 
-  scope = try @look_from(use.variable(), at => @imports.has((at.name, at.scope)))
+  scope = try @look_from(variable_of(use), at => @imports.has((at.name, at.scope)))
   @imports.get((use.mention.name, scope))
 }
 
 // The scopes in which a use is looked for, as far as the one that has its value or its import.
 pub fn Names.scopes_searched(self, use: Use) -> List<Int> {
   var searched = List<Int>()
-  _ = @look_from(use.variable(), at => {
+  _ = @look_from(variable_of(use), at => {
     searched.push(at.scope)
     @values.has(at) or @imports.has((at.name, at.scope))
   })
@@ -479,43 +366,43 @@ pub fn Names.scopes_searched(self, use: Use) -> List<Int> {
 
 // The scope that Python keeps a use's variable in, even if it's given a value from further inside.
 pub fn Names.scope_of_variable(self, use: Use) -> Int {
-  @look_from(use.variable(), at => {
+  @look_from(variable_of(use), at => {
     (@values.has(at) or @imports.has((at.name, at.scope))) and not @declared.has(at)
   }) else module_scope
 }
 
 // Whether a use that finds no value would go on to Python's built-in names.
 pub fn Names.sees_builtins(self, use: Use) -> Bool {
-  require use.mention.scope < @scopes.size
+  require use.mention.scope < @scopes.all.size
   claim never panics
   claim terminates
 
-  @look_from(use.variable(), at => at.scope == module_scope) is not none
+  @look_from(variable_of(use), at => at.scope == module_scope) is not none
 }
 
 // Whether the program ever sets or updates the variable that a use looks for, in that spelling.
 pub fn Names.is_set_or_updated(self, use: Use) -> Bool {
-  require use.mention.scope < @scopes.size
+  require use.mention.scope < @scopes.all.size
   claim never panics
   claim terminates
 
-  @look_from(use.variable(), at => @values.has(at) or @updated.has(at)) is not none
+  @look_from(variable_of(use), at => @values.has(at) or @updated.has(at)) is not none
 }
 
 // Whether the use's spelling is never called, and updates a value that the other spelling was
 // given. It then means that value, even if it's also a built-in name.
 pub fn Names.is_running_total(self, use: Use) -> Bool {
-  require use.mention.scope < @scopes.size
+  require use.mention.scope < @scopes.all.size
   claim never panics
   claim terminates
 
   not @called.has((use.mention.name, use.is_translated))
-    and @look_from(use.variable(), at => @updated.has(at)) is not none
+    and @look_from(variable_of(use), at => @updated.has(at)) is not none
 }
 
 // Whether the use refers to something that the student named, so that it's theirs to rename.
 pub fn Names.is_own(self, use: Use) -> Bool {
-  require use.mention.scope < @scopes.size
+  require use.mention.scope < @scopes.all.size
   claim never panics
   claim terminates
 
@@ -556,7 +443,7 @@ fn Names.heads_from_outside(self) -> Set<(Text, Size)> {
 
 // Whether a variable means a built-in or an import, going by what can be seen from its place.
 fn Names.is_from_outside(self, use: Use) -> Bool {
-  if @home_of(use) is some(scope) { return not @made.has(Variable { ..use.variable(), scope }) }
+  if @home_of(use) is some(scope) { return not @made.has(Variable { ..variable_of(use), scope }) }
 
   // In these places, even a built-in name means the value that its other spelling was given.
   other = Use { ..use, is_translated: not use.is_translated }

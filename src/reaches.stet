@@ -3,7 +3,8 @@
 import ./classes
 import ./family { Ancestor, Family }
 import ./glossary { Glossary }
-import ./names { Names, Use }
+import ./name_uses { Use }
+import ./names { Names }
 
 // `scopes` has the methods that may take a label, or the classes if it's for a field. With none of
 // those and nothing outside, the label wasn't followed.
@@ -40,7 +41,7 @@ fn may_be_own_label(names: Names, use: Use) -> Bool {
 fn calls_through_super(names: Names, label: Use) -> Bool {
   owner = label.mention.owner else return false
   is_saved = names.owners.makers.get(owner) is some(makers) and makers.all(each => each == "super")
-  (owner == "super" or is_saved) and names.scopes[names.class_around(label.mention.scope)].is_class
+  (owner == "super" or is_saved) and names.scopes.is_in_class(label.mention.scope)
 }
 
 // The parameter is in Python's spelling, however it's written.
@@ -57,7 +58,7 @@ type Methods {
 fn Methods.of(names: Names, words: Glossary) -> Methods {
   var methods = Methods { family: Family.of(names) }
   for use in names.all {
-    (mention, scope) = (use.mention, names.scopes[use.mention.scope])
+    (mention, scope) = (use.mention, names.scopes.all[use.mention.scope])
     if not mention.binds() { continue }
     if mention.role == :attribute {
       methods.stored.add(mention.name)
@@ -68,7 +69,7 @@ fn Methods.of(names: Names, words: Glossary) -> Methods {
     } else if mention.role == :parameter
         and scope.name is some(method)
         and scope.parent is some(class)
-        and names.scopes[class].is_class {
+        and names.scopes.is_class(class) {
       methods.defined.add((method, class))
       wanted = Wanted { method, parameter: use.merged_name(words) }
       methods.takers.get_or_insert(wanted, Map()).get_or_insert(class, []).push(mention.scope)
@@ -80,8 +81,8 @@ fn Methods.of(names: Names, words: Glossary) -> Methods {
 
 // `super()` searches the rest of the object's line, and the object may be of any heir.
 fn Methods.through_super(self, names: Names, label: Use, wanted: Wanted) -> Reach {
-  class = names.class_around(label.mention.scope)
-  skipped = classes.named(names, label.mention.call?.super_class)
+  class = names.scopes.class_around(label.mention.scope)
+  skipped = names.scopes.classes_named(label.mention.call?.super_class)
   var search = Search {}
   for heir in @family.heirs_of(class) {
     line = @family.line_of(heir)
@@ -92,7 +93,7 @@ fn Methods.through_super(self, names: Names, label: Use, wanted: Wanted) -> Reac
 
   if search.is_vague {
     heirs = @family.heirs_of(class)
-    for other, _ in names.scopes {
+    for other, _ in names.scopes.all {
       if heirs.has(other) { continue }
       search.scopes.extend(@takers_in(other, wanted))
       if @has_field(other, wanted) { search.scopes.add(other) }
@@ -115,7 +116,7 @@ fn Methods.through_class(self, names: Names, label: Use, wanted: Wanted) -> Reac
 
     if @stored.has(wanted.method) or search.passed_method { return none }
   } else {
-    [class] = classes.named(names, wanted.method) else return none
+    [class] = names.scopes.classes_named(wanted.method) else return none
     for method in ["__init__", "__new__"] {
       if not search.scopes.is_empty() { break }
       @search_line(@family.line_of(class), Wanted { ..wanted, method }, edit search)

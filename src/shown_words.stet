@@ -1,7 +1,8 @@
 // Finds the glossary words in f-strings that would miss the variable that they mean. Python would
 // go on to any other of the same word that stays in Cree, and show that one's value.
 import ./glossary { Glossary }
-import ./names { Names, Use }
+import ./name_uses { Use }
+import ./names { Names }
 import ./python { Mention }
 import ./reading { Item }
 import ./split_names { Reason }

@@ -4,7 +4,8 @@ import ./clashes
 import ./classes
 import ./family { Family }
 import ./glossary { Glossary }
-import ./names { Names, Use }
+import ./name_uses { Use }
+import ./names { Names }
 import ./order { Reads }
 import ./python { Mention }
 import ./reading { Item }
@@ -33,7 +34,7 @@ pub fn first(names: Names, items: [Item], kept: Map<Int, Reason>, words: Glossar
   var splits = List<Split>()
   for (name, scope), group in groups {
     // A renamed member is another name than one that the glossary's word gives a value.
-    is_apart = names.scopes[scope].is_class and renamed.has(name) and gives_word_own_value(group)
+    is_apart = names.scopes.is_class(scope) and renamed.has(name) and gives_word_own_value(group)
     joined = group.filter(part => {
       (part.use.is_translated or not is_apart) and not is_replaced_import(part, group, items)
     })
@@ -151,7 +152,7 @@ fn Places.of_use(self, names: Names, use: Use) -> List<Int> {
   word = Use { ..use, is_translated: not is_member }
   home = names.home_of(word) else return []
   scope = names.scope_of_variable(Use { ..word, mention: Mention { ..use.mention, scope: home } })
-  if names.scopes[scope].is_class { copy @family.heirs_of(scope) } else { [scope] }
+  if names.scopes.is_class(scope) { copy @family.heirs_of(scope) } else { [scope] }
 }
 
 // Between an f-string's braces, Python's spelling is the only way to write a built-in name.
@@ -163,7 +164,7 @@ fn has_meaning_of_its_own(names: Names, use: Use) -> Bool {
 
 fn Places.of_attribute(self, names: Names, use: Use) -> List<Int> {
   mention = use.mention
-  is_class = mention.follows_self() or not classes.named(names, mention.owner).is_empty()
+  is_class = mention.follows_self() or not names.scopes.classes_named(mention.owner).is_empty()
   owners = if not is_class and @makers_of_owner(names, use) is some(makers) {
     classes.made_by(names, makers)
   } else {

@@ -3,11 +3,13 @@
 // looks variables up by itself, so that a slip in names.stet or clashes.stet is refused here.
 import ./glossary { Glossary }
 import ./holders { Holder, Holders }
-import ./names { Names, Use, module_scope }
+import ./name_uses { Use }
+import ./names { Names }
 import ./order
 import ./python { Call, Mention }
 import ./reading { Item }
 import ./remarks
+import ./scopes { module_scope }
 
 // Fails at the first word that finds one of the program's values in the second reading, and surely
 // finds nothing in the first. `spellings` has what's written in place of each item.
@@ -115,7 +117,7 @@ fn Reading.lookup_variable(self, names: Names, word: Mention) -> Found {
   var scope = word.scope, runs_in_place = true, skips_to_module = false
   loop {
     variable = (word.name, scope)
-    is_class = names.scopes[scope].is_class
+    is_class = names.scopes.is_class(scope)
     if scope == module_scope or (not skips_to_module and (scope == word.scope or not is_class)) {
       skips_to_module = @globals.has(variable)
       if @values.get(variable) is some(values) {
@@ -123,7 +125,7 @@ fn Reading.lookup_variable(self, names: Names, word: Mention) -> Found {
           return :own_value
         }
 
-        if names.is_function(scope) {
+        if names.scopes.is_function(scope) {
           return if @set_from_inside.has(word.name) { :unknown } else { :nothing }
         }
 
@@ -133,7 +135,7 @@ fn Reading.lookup_variable(self, names: Names, word: Mention) -> Found {
     }
 
     runs_in_place = runs_in_place and is_class
-    scope = names.scopes[scope].parent else break
+    scope = names.scopes.all[scope].parent else break
   }
 
   if names.has_star_import or names.builtins.has(word.name) { :unknown } else { :nothing }
