@@ -1,27 +1,5 @@
-// Tells which of the program's classes an object has, and what those inherit from. It goes by their
-// names, and gives a class as its scope.
-import ./name_uses { Use }
+// Tells what the program's classes inherit from. It goes by their names.
 import ./names { Names }
-
-// The classes that an attribute's owner may have. That's known for `self.x`, `A.x` and `A().x`, and
-// for `a.x` if `a` is only ever set as in `a = A()`.
-pub fn of_owner(names: Names, attribute: Use) -> List<Int> {
-  owner = attribute.mention.owner else return []
-  if attribute.mention.follows_self() {
-    class = names.scopes.class_around(attribute.mention.scope)
-    return if names.scopes.is_class(class) { [class] } else { [] }
-  }
-
-  classes = names.scopes.classes_named(owner)
-  if not classes.is_empty() { return classes }
-  made_by(names, names.owners.makers.get(owner) else return [])
-}
-
-// The classes that are called by those names. It's empty unless all of them are classes.
-pub fn made_by(names: Names, makers: Set<Text?>) -> List<Int> {
-  made = makers.map(maker => names.scopes.classes_named(maker))
-  if made.any(each => each.is_empty()) { [] } else { made.flat_map(each => each) }
-}
 
 // A scope, and then each of the program's classes that it inherits from.
 pub fn lineage_of(names: Names, scope: Int) -> List<Int> {

@@ -62,7 +62,7 @@ pub fn Holders.with_renames(names: Names, uses: [Use], renames: fn(Text, Int) ->
 fn scopes_given(names: Names, use: Use) -> List<Int> {
   mention = use.mention
   if not use.gives_value { return [] }
-  if mention.role == :attribute { return classes.of_owner(names, use) }
+  if mention.role == :attribute { return names.owners.classes_of(use.mention, names.scopes) }
   if mention.role == :parameter or names.scopes.is_class(mention.scope) {
     [mention.scope]
   } else {
@@ -72,7 +72,7 @@ fn scopes_given(names: Names, use: Use) -> List<Int> {
 
 // Whether an attribute's class is known, and either has that member or has none from outside.
 pub fn Holders.is_own_member(self, names: Names, attribute: Use, extending: Set<Int>) -> Bool {
-  owners = classes.of_owner(names, attribute)
+  owners = names.owners.classes_of(attribute.mention, names.scopes)
   not owners.is_empty() and owners.all(class => {
     not extending.has(class) or @holder_at(names, attribute.mention.name, class) is not none
   })
@@ -91,7 +91,8 @@ fn Holders.holder_at(self, names: Names, name: Text, scope: Int) -> Holder? {
 pub fn Holders.known_for(self, names: Names, use: Use) -> List<Holder> {
   name = use.mention.name
   if use.mention.role == :attribute {
-    return classes.of_owner(names, use).filter_map(class => @holder_at(names, name, class))
+    return names.owners.classes_of(use.mention, names.scopes)
+      .filter_map(class => @holder_at(names, name, class))
   }
 
   // A label that was followed has to suit every method that it may reach.

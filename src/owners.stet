@@ -1,8 +1,11 @@
 // Tells what's known about the thing before a dot, from how the program gives values to its name.
+import ./makers { Makers }
 import ./python { Mention }
+import ./scopes { Scopes }
 
 pub type Owners {
-  pub readonly makers: Map<Text, Set<Text?>> = Map(),  // for each name, what its bindings call
+  // By name alone, so a name's variables and members count as one, in any scope and any spelling.
+  pub readonly makers: Makers<Text> = Makers(),
   pub readonly imported: Set<Text> = Set(),
   assigned: Set<Text> = Set(),  // the variables that get a value in any other way
   filled: Set<Text> = Set(),    // `a`, if the program sets `a.b` or `a.b.c`
@@ -12,7 +15,7 @@ pub fn Owners.of(mentions: [Mention]) -> Owners {
   var owners = Owners {}
   for mention in mentions {
     if not mention.binds() { continue }
-    owners.makers.get_or_insert(mention.name, Set()).add(mention.maker)
+    owners.makers.add(mention.name, mention)
     if mention.action == :imports {
       owners.imported.add(mention.name)
     } else if mention.role != :attribute {
@@ -23,6 +26,19 @@ pub fn Owners.of(mentions: [Mention]) -> Owners {
   }
 
   owners
+}
+
+// The program's classes that the owner may have. That's known for `self.x`, `A.x` and `A().x`, and
+// for `a.x` if `a` is only ever set as in `a = A()`.
+pub fn Owners.classes_of(self, mention: Mention, scopes: Scopes) -> List<Int> {
+  owner = mention.owner else return []
+  if mention.follows_self() {
+    class = scopes.class_around(mention.scope)
+    return if scopes.is_class(class) { [class] } else { [] }
+  }
+
+  classes = scopes.classes_named(owner)
+  if classes.is_empty() { @makers.classes_of(owner, scopes) } else { classes }
 }
 
 // Whether an attribute, or the method that a label is passed to, plainly isn't the student's.
@@ -42,8 +58,7 @@ fn Owners.is_imported(self, mention: Mention) -> Bool {
 // only ever set as in `a = []`.
 fn Owners.is_builtin(self, mention: Mention) -> Bool {
   owner = mention.owner else return false
-  makers = @makers.get(owner) else return @is_builtin_type(owner)
-  makers.all(maker => maker is some(name) and @is_builtin_type(name))
+  @is_builtin_type(owner) or @makers.are_all(owner, maker => @is_builtin_type(maker))
 }
 
 fn Owners.is_builtin_type(self, name: Str) -> Bool {

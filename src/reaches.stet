@@ -1,6 +1,5 @@
 // Follows a label to the method that takes it, where the call shows which class is searched. That's
 // so in `A(x=1)`, in `super().f(x=1)`, and after a dot whose owner can be told.
-import ./classes
 import ./family { Ancestor, Family }
 import ./glossary { Glossary }
 import ./name_uses { Use }
@@ -40,7 +39,7 @@ fn may_be_own_label(names: Names, use: Use) -> Bool {
 
 fn calls_through_super(names: Names, label: Use) -> Bool {
   owner = label.mention.owner else return false
-  is_saved = names.owners.makers.get(owner) is some(makers) and makers.all(each => each == "super")
+  is_saved = names.owners.makers.are_all(owner, maker => maker == "super")
   (owner == "super" or is_saved) and names.scopes.is_in_class(label.mention.scope)
 }
 
@@ -107,7 +106,7 @@ fn Methods.through_super(self, names: Names, label: Use, wanted: Wanted) -> Reac
 fn Methods.through_class(self, names: Names, label: Use, wanted: Wanted) -> Reach? {
   var search = Search {}
   if label.mention.owner is not none {
-    [class] = classes.of_owner(names, label) else return none
+    [class] = names.owners.classes_of(label.mention, names.scopes) else return none
     for heir in @family.heirs_of(class) {
       if heir == class or label.mention.follows_self() {
         @search_line(@family.line_of(heir), wanted, edit search)

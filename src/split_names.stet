@@ -1,9 +1,9 @@
 // Finds the names that an f-string would split in two. A word that's in one stays in Cree, and so
 // parts from the other spellings that it would have been one name with.
 import ./clashes
-import ./classes
 import ./family { Family }
 import ./glossary { Glossary }
+import ./makers { Makers }
 import ./name_uses { Use }
 import ./names { Names }
 import ./order { Reads }
@@ -127,7 +127,9 @@ fn split_of(parts: [Part], items: [Item], words: Glossary) -> Split? {
 
 type Places {
   family: Family,
-  makers: Map<(Text, Int), Set<Text?>> = Map(),  // for each variable, what its bindings call
+  // By name and scope. This tells more owners than `Owners.makers` does, since another function's
+  // variable of the same name doesn't count. Nor does a member, or a glossary word's variable.
+  makers: Makers<(Text, Int)> = Makers(),
 }
 
 fn Places.of(names: Names) -> Places {
@@ -135,7 +137,7 @@ fn Places.of(names: Names) -> Places {
   for use in names.all {
     if use.is_translated or not use.mention.binds() or use.mention.role == :attribute { continue }
     variable = (use.mention.name, names.scope_of_variable(use))
-    places.makers.get_or_insert(variable, Set()).add(use.mention.maker)
+    places.makers.add(variable, use.mention)
   }
 
   places
@@ -165,10 +167,10 @@ fn has_meaning_of_its_own(names: Names, use: Use) -> Bool {
 fn Places.of_attribute(self, names: Names, use: Use) -> List<Int> {
   mention = use.mention
   is_class = mention.follows_self() or not names.scopes.classes_named(mention.owner).is_empty()
-  owners = if not is_class and @makers_of_owner(names, use) is some(makers) {
-    classes.made_by(names, makers)
+  owners = if not is_class and @owner_variable(names, use) is some(variable) {
+    @makers.classes_of(variable, names.scopes)
   } else {
-    classes.of_owner(names, use)
+    names.owners.classes_of(use.mention, names.scopes)
   }
 
   // A variable that's reused for several classes may well be read in each one's own spelling.
@@ -176,10 +178,11 @@ fn Places.of_attribute(self, names: Names, use: Use) -> List<Int> {
   if is_class { owners.flat_map(class => copy @family.heirs_of(class)) } else { owners }
 }
 
-// What the very variable before the dot is set to, whatever others of its name are.
-fn Places.makers_of_owner(self, names: Names, attribute: Use) -> read Set<Text?>? {
+// The name and the scope of the variable before the dot, if the program sets it.
+fn Places.owner_variable(self, names: Names, attribute: Use) -> (Text, Int)? {
   name = try attribute.mention.root
   if attribute.mention.owner != name { return none }
   owner = Use { ..attribute, mention: Mention { ..attribute.mention, name }, is_translated: false }
-  @makers.get((name, names.scope_of_variable(owner)))
+  variable = (name, names.scope_of_variable(owner))
+  if @makers.has(variable) { variable } else { none }
 }
