@@ -1,7 +1,7 @@
 // Refuses a program in which a new spelling rests on a guess at whose a word is. Python only
 // settles that as it runs, and a wrong guess would break the program.
 import unicode
-import ./classes
+import ./family
 import ./glossary { Glossary }
 import ./grammar
 import ./holders { Holders }
@@ -27,7 +27,7 @@ fn check_members(names: Names, items: [Item], spellings: [Text?]) {
   renamed = Set.of(members.map(use => use.mention.name))
   uses = names.all.filter(use => renamed.has(use.mention.name))
   holders = Holders.of(names, uses)
-  extending = classes.with_outside_members(names)
+  extending = family.with_outside_members(names.scopes, names.owners)
   for use in uses {
     mention = use.mention
     if use.is_translated { continue }

@@ -1,6 +1,6 @@
 // Finds the function that a label belongs to, and the class that an attribute does. Python settles
 // that as it runs, so this goes by the names of functions and classes, and may not know.
-import ./classes
+import ./family
 import ./name_uses { Use }
 import ./names { Names }
 
@@ -79,7 +79,8 @@ pub fn Holders.is_own_member(self, names: Names, attribute: Use, extending: Set<
 }
 
 fn Holders.holder_at(self, names: Names, name: Text, scope: Int) -> Holder? {
-  parts = classes.lineage_of(names, scope).filter_map(each => @by_scope.get((name, each)))
+  parts =
+    family.possible_lineage(names.scopes, scope).filter_map(each => @by_scope.get((name, each)))
   Holder {
     is_parameter: (try parts.first()).is_parameter,
     is_renamed: parts.any(part => part.is_renamed),
@@ -102,7 +103,8 @@ pub fn Holders.known_for(self, names: Names, use: Use) -> List<Holder> {
   }
 
   names.scopes.named(use.mention.call?.callee).filter_map(scope => {
-    initializers = classes.lineage_of(names, scope).filter_map(class => @initializers.get(class))
+    initializers =
+      family.possible_lineage(names.scopes, scope).filter_map(class => @initializers.get(class))
     parameters = initializers.filter_map(each => @by_scope.get((name, each)))
     parameters.first() else @holder_at(names, name, scope)
   })

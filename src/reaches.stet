@@ -55,7 +55,7 @@ type Methods {
 }
 
 fn Methods.of(names: Names, words: Glossary) -> Methods {
-  var methods = Methods { family: Family.of(names) }
+  var methods = Methods { family: Family.of(names.all, names.scopes, names.owners) }
   for use in names.all {
     (mention, scope) = (use.mention, names.scopes.all[use.mention.scope])
     if not mention.binds() { continue }

@@ -133,7 +133,7 @@ type Places {
 }
 
 fn Places.of(names: Names) -> Places {
-  var places = Places { family: Family.of(names) }
+  var places = Places { family: Family.of(names.all, names.scopes, names.owners) }
   for use in names.all {
     if use.is_translated or not use.mention.binds() or use.mention.role == :attribute { continue }
     variable = (use.mention.name, names.scope_of_variable(use))
