@@ -15,9 +15,9 @@ pub fn that_hide(names: Names, items: [Item]) -> List<Int> {
     mention = use.mention
     if mention.in_string or use.is_translated or names.is_own(use) { continue }
     is_builtin = mention.role == :variable
-      and names.builtins.has(mention.name)
-      and not names.is_running_total(use)
-    if (is_builtin and not mention.binds() and names.sees_builtins(use))
+      and names.variables.builtins.has(mention.name)
+      and not names.variables.is_running_total(use)
+    if (is_builtin and not mention.binds() and names.variables.sees_builtins(use))
         or mention.action == :imports {
       used_in_python.add(mention.name)
     }
@@ -39,18 +39,20 @@ pub fn in_strings(names: Names, items: [Item]) -> List<Int> {
   shown = keys_where(names, items, holds_value).intersection(quoted)
   if shown.is_empty() { return [] }
   functions = keys_where(names, items, use => {
-    use.is_before_bracket(items) and not names.is_member(use) and not names.is_receiver(use)
+    use.is_before_bracket(items)
+      and not names.variables.is_member(use)
+      and not names.variables.is_receiver(use)
   })
 
   // A member that stays in Cree does so after every dot, so for these, only variables stay.
   methods = keys_where(names, items, use => {
     use.is_before_bracket(items)
-      and names.is_member(use)
+      and names.variables.is_member(use)
       and not names.owners.is_outside(use.mention)
   })
 
   uses_of(names, items, shown.difference(functions))
-    .filter(use => not (names.is_member(use) and methods.has(use.key(items))))
+    .filter(use => not (names.variables.is_member(use) and methods.has(use.key(items))))
     .map(use => use.item)
 }
 
@@ -72,6 +74,6 @@ fn uses_of(names: Names, items: [Item], keys: Set<Text>) -> List<Use> {
   names.all.filter(use => {
     is_word(use, items)
       and keys.has(use.key(items))
-      and (use.mention.role != :variable or names.home_of(use) is not none)
+      and (use.mention.role != :variable or names.variables.home_of(use) is not none)
   })
 }

@@ -29,7 +29,10 @@ pub fn find(names: Names, items: [Item]) -> List<Use> {
 
   // A variable in Python's spelling that the program gave no value, such as a built-in, is kept.
   claim every use in names.all {
-    if succeeds and is_variable(use) and not use.is_translated and names.home_of(use) is none {
+    if succeeds
+        and is_variable(use)
+        and not use.is_translated
+        and names.variables.home_of(use) is none {
       not result.has(use)
     }
   }
@@ -70,21 +73,22 @@ spec fn sees(names: Names, word: Use, own: Use) -> Bool {
     and not own.is_translated
     and is_variable(own)
     and own.mention.name == word.mention.name
-    and names.home_of(own) is some(home)
-    and names.own_home_of(word) == home
+    and names.variables.home_of(own) is some(home)
+    and names.variables.own_home_of(word) == home
 }
 
 // These are README.md's cases. An `import x as name` that is the variable isn't something else.
 spec fn has_other_meaning(names: Names, word: Use) -> Bool {
   require word.mention.scope < names.scopes.all.size
 
-  (names.builtins.has(word.mention.name)
-      and names.sees_builtins(word)
-      and not names.is_running_total(word))
-    or (names.import_seen_by(word) is some(seen)
-      and not (names.is_own(seen) and names.home_of(seen) == names.own_home_of(word)))
-    or names.home_of(word) is not none
-    or names.has_star_import
+  (names.variables.builtins.has(word.mention.name)
+      and names.variables.sees_builtins(word)
+      and not names.variables.is_running_total(word))
+    or (names.variables.import_seen_by(word) is some(seen)
+      and not (names.is_own(seen)
+        and names.variables.home_of(seen) == names.variables.own_home_of(word)))
+    or names.variables.home_of(word) is not none
+    or names.variables.has_star_import
 }
 
 // A variable of the student's is given by its name and its scope.
@@ -101,7 +105,7 @@ spec fn Clashes.separates(self, names: Names, word: Use) -> Bool {
   require word.mention.scope < names.scopes.all.size
 
   if word.is_translated
-      and names.own_home_of(word) is some(home)
+      and names.variables.own_home_of(word) is some(home)
       and has_other_meaning(names, word) {
     name = word.mention.name
     @names.has(name)
@@ -143,17 +147,17 @@ fn Clashes.add_word(edit self, names: Names, word: Use) {
   claim every variable in old @apart { @apart.has(variable) }
 
   name = word.mention.name
-  if names.shares_class(word) {
+  if names.variables.shares_class(word) {
     @names.add(name)
     @in_members.add(name)
   }
 
-  if names.bypasses_parameter(word) {
+  if names.variables.bypasses_parameter(word) {
     @names.add(name)
     @apart.add((name, word.mention.scope))
   }
 
-  home = names.own_home_of(word) else return
+  home = names.variables.own_home_of(word) else return
   if is_joined(names, word) {
     @joined.add((name, home))
     return
@@ -171,30 +175,30 @@ fn Clashes.add_word(edit self, names: Names, word: Use) {
 
 // Whether a glossary word means the student's variable that it sees.
 fn is_joined(names: Names, word: Use) -> Bool {
-  home = names.own_home_of(word) else return false
+  home = names.variables.own_home_of(word) else return false
   not has_other_value(names, word)
-    and (names.import_seen_by(word) is none or alias_home(names, word) == home)
+    and (names.variables.import_seen_by(word) is none or alias_home(names, word) == home)
 }
 
 fn has_other_value(names: Names, word: Use) -> Bool {
-  names.has_star_import
-    or names.home_of(word) is not none
-    or (names.builtins.has(word.mention.name)
-      and names.sees_builtins(word)
-      and not names.is_running_total(word))
+  names.variables.has_star_import
+    or names.variables.home_of(word) is not none
+    or (names.variables.builtins.has(word.mention.name)
+      and names.variables.sees_builtins(word)
+      and not names.variables.is_running_total(word))
 }
 
 // `import x as name` is the program's own value for that name, which a word may mean too.
 fn alias_home(names: Names, word: Use) -> Int? {
-  alias = try names.import_seen_by(word)
-  if names.is_own(alias) { names.home_of(alias) } else { none }
+  alias = try names.variables.import_seen_by(word)
+  if names.is_own(alias) { names.variables.home_of(alias) } else { none }
 }
 
 // Whether the use imports a name that's being renamed, and that has to keep its spelling.
 fn Clashes.is_lost_import(self, names: Names, use: Use) -> Bool {
   if use.mention.action != :imports or use.is_translated { return false }
   if use.mention.role == :imported { return true }
-  alias = (use.mention.name, names.home_of(use) else return false)
+  alias = (use.mention.name, names.variables.home_of(use) else return false)
   @hidden_aliases.has(alias) and @apart.has(alias)
 }
 
@@ -236,7 +240,7 @@ fn Clashes.renames_variable(self, names: Names, use: Use) -> Bool {
   claim terminates
 
   (names.is_own(use) or (use.is_translated and is_joined(names, use)))
-    and names.own_home_of(use) is some(home)
+    and names.variables.own_home_of(use) is some(home)
     and @renames(names, use.mention.name, home)
 }
 

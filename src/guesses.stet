@@ -20,7 +20,8 @@ pub fn check(names: Names, items: [Item], spellings: [Text?], words: Glossary) {
 // Fails at a renamed member's spelling that may be for something from outside the program.
 fn check_members(names: Names, items: [Item], spellings: [Text?]) {
   members = names.all.filter(use => {
-    is_renamed(use, spellings) and (use.mention.role == :attribute or names.gives_member(use))
+    is_renamed(use, spellings)
+      and (use.mention.role == :attribute or names.variables.gives_member(use))
   })
 
   if members.is_empty() { return }
@@ -66,7 +67,8 @@ fn check_labels(names: Names, items: [Item], spellings: [Text?], words: Glossary
   var written = Map<(Text, Text?), Set<Text>>()
   for use in names.all {
     mention = use.mention
-    is_field = mention.role == :variable and mention.action == :assigns and names.gives_member(use)
+    is_field =
+      mention.role == :variable and mention.action == :assigns and names.variables.gives_member(use)
     if mention.role != :parameter and not is_field { continue }
     for holder in [names.scopes.all[mention.scope].name, none] {
       written.get_or_insert((spelling_of(use, items, words), holder), Set())

@@ -15,7 +15,7 @@ pub fn find(names: Names, items: [Item]) -> List<Int> {
   claim every definition in names.all {
     every outside in names.all {
       if succeeds
-          and names.scopes_searched(outside) returns searched
+          and names.variables.scopes_searched(outside) returns searched
           and would_hide(names, definition, outside, searched) {
         result.has(definition.item) and every word in names.all {
           if refers_to(names, items, word, definition) { result.has(word.item) }
@@ -29,7 +29,7 @@ pub fn find(names: Names, items: [Item]) -> List<Int> {
   for index, definition in definitions {
     invariant every each in definitions[..index] {
       items.get(each.item) is some(item)
-        and names.home_of(each) is some(home)
+        and names.variables.home_of(each) is some(home)
         and (if names.scopes.is_class(home) {
           members.has(item.key())
         } else {
@@ -47,7 +47,8 @@ pub fn find(names: Names, items: [Item]) -> List<Int> {
     }
 
     key = item.key()
-    home = names.home_of(definition) else panic("only a definition with a home can hide a name")
+    home = names.variables.home_of(definition)
+      else panic("only a definition with a home can hide a name")
     if names.scopes.is_class(home) { members.add(key) } else { hiding.add((key, home)) }
   }
 
@@ -65,7 +66,7 @@ pub fn find(names: Names, items: [Item]) -> List<Int> {
     }
 
     if use.mention.role == :label { return labels.has(key) and names.calls_own(use) }
-    home = names.home_of(use) else return false
+    home = names.variables.home_of(use) else return false
     if names.scopes.is_class(home) { return members.has(key) }
     hiding.has((key, home)) or parameters.has((key, home))
   })
@@ -89,13 +90,13 @@ fn parameters_like(names: Names, items: [Item], definitions: [Use]) -> Set<(Text
 fn may_follow(names: Names, parameter: Use) -> Bool {
   name = parameter.mention.name
   names.scopes.all[parameter.mention.scope].receiver != name
-    or names.builtins.has(name)
+    or names.variables.builtins.has(name)
     or names.owners.imported.has(name)
 }
 
 // A function may call the word before the module has set its variable, and mean Python's function.
 fn check_calls(names: Names, items: [Item], kept: [Use]) {
-  in_module = kept.filter(use => names.home_of(use) == module_scope)
+  in_module = kept.filter(use => names.variables.home_of(use) == module_scope)
   functions = in_module.filter(use => use.mention.action is :defines | :imports)
   callable = Set.of(functions.map(use => use.mention.name))
   for use in in_module {
@@ -130,17 +131,18 @@ spec fn would_hide(names: Names, definition: Use, outside: Use, searched: [Int])
     and definition.mention.name == outside.mention.name
     and is_pythons(names, outside)
     and (not outside.mention.in_string or definition.mention.action == :assigns)
-    and names.home_of(definition) is some(home)
+    and names.variables.home_of(definition) is some(home)
     and searched.has(home)
     and if definition.mention.action == :defines {
       not (names.scopes.is_class(home)
         and order.always_precedes(outside.mention, definition.mention))
     } else {
       (outside.mention.in_string or not names.is_own(outside))
-        and ((names.builtins.has(outside.mention.name) and not names.is_running_total(outside))
-          or names.import_seen_by(outside) is not none
-          or (names.has_star_import
-            and not names.is_set_or_updated(outside)
+        and ((names.variables.builtins.has(outside.mention.name)
+            and not names.variables.is_running_total(outside))
+          or names.variables.import_seen_by(outside) is not none
+          or (names.variables.has_star_import
+            and not names.variables.is_set_or_updated(outside)
             and names.scopes.all[home].receiver != outside.mention.name))
         and (names.scopes.is_function(home)
           or not order.always_precedes(outside.mention, definition.mention))
@@ -151,16 +153,19 @@ spec fn is_pythons(names: Names, use: Use) -> Bool {
   require use.mention.scope < names.scopes.all.size
 
   mention = use.mention
-  imported = names.import_seen_by(use)
+  imported = names.variables.import_seen_by(use)
   is_read = mention.role == :variable and mention.action == :reads
-  is_alias = imported is some(seen) and names.home_of(use) == names.home_of(seen)
-  may_be_builtin =
-    (names.builtins.has(mention.name) or names.has_star_import) and names.sees_builtins(use)
+  is_alias =
+    imported is some(seen) and names.variables.home_of(use) == names.variables.home_of(seen)
+  may_be_builtin = (names.variables.builtins.has(mention.name) or names.variables.has_star_import)
+    and names.variables.sees_builtins(use)
   not use.is_translated
     and (not mention.in_string or mention.is_called)
     and (mention.action == :imports
       or (is_read and is_alias)
-      or (is_read and names.home_of(use) is none and (imported is not none or may_be_builtin)))
+      or (is_read
+        and names.variables.home_of(use) is none
+        and (imported is not none or may_be_builtin)))
 }
 
 spec fn refers_to(names: Names, items: [Item], word: Use, definition: Use) -> Bool {
@@ -169,7 +174,7 @@ spec fn refers_to(names: Names, items: [Item], word: Use, definition: Use) -> Bo
 
   word.is_translated
     and word.mention.role == :variable
-    and names.home_of(word) == names.home_of(definition)
+    and names.variables.home_of(word) == names.variables.home_of(definition)
     and items.get(word.item) is some(a)
     and items.get(definition.item) is some(b)
     and a.text == b.text
@@ -179,7 +184,7 @@ fn definitions_that_hide(names: Names) -> List<Use> {
   claim every definition in result { definition.mention.scope < names.scopes.all.size }
   claim every definition in names.all {
     every outside in names.all {
-      if names.scopes_searched(outside) returns searched
+      if names.variables.scopes_searched(outside) returns searched
           and would_hide(names, definition, outside, searched) {
         result.has(definition)
       }
@@ -192,7 +197,7 @@ fn definitions_that_hide(names: Names) -> List<Use> {
   for index, use in names.all {
     invariant every definition in names.all {
       every outside in names.all[..index] {
-        if names.scopes_searched(outside) returns searched
+        if names.variables.scopes_searched(outside) returns searched
             and would_hide(names, definition, outside, searched) {
           hiding.has(definition)
         }
@@ -200,7 +205,7 @@ fn definitions_that_hide(names: Names) -> List<Use> {
     }
 
     if not defined.has(use.mention.name) or not is_outside_name(names, use) { continue }
-    take_hiding(names, use, names.scopes_searched(use), edit definitions, edit hiding)
+    take_hiding(names, use, names.variables.scopes_searched(use), edit definitions, edit hiding)
   }
 
   hiding.sorted_by(use => use.item)
@@ -219,7 +224,7 @@ spec fn are_all_kept(names: Names, definitions: Definitions, hiding: [Use]) -> B
 spec fn is_filed(names: Names, definitions: Definitions, use: Use) -> Bool {
   require use.mention.scope < names.scopes.all.size
 
-  if is_definition(use) and names.home_of(use) is some(home) {
+  if is_definition(use) and names.variables.home_of(use) is some(home) {
     definitions.get((use.mention.name, home)) is some(found) and found.has(use)
   }
 }
@@ -241,7 +246,7 @@ fn definitions_of(names: Names) -> Definitions {
 
     invariant every each in names.all[..index] { is_filed(names, definitions, each) }
 
-    if is_definition(use) and names.home_of(use) is some(home) {
+    if is_definition(use) and names.variables.home_of(use) is some(home) {
       definitions.get_or_insert((use.mention.name, home), []).push(use)
     }
   }
@@ -291,10 +296,11 @@ fn is_hidden_by(names: Names, outside: Use, definitions: [Use], scope: Int) -> B
   // The name in `import x as name` can be renamed, unless it's in a string.
   mention = outside.mention
   is_fixed = mention.in_string or not names.is_own(outside)
-  is_builtin = names.builtins.has(mention.name) and not names.is_running_total(outside)
-  is_known = is_builtin or names.import_seen_by(outside) is not none
-  is_from_star = names.has_star_import
-    and not names.is_set_or_updated(outside)
+  is_builtin =
+    names.variables.builtins.has(mention.name) and not names.variables.is_running_total(outside)
+  is_known = is_builtin or names.variables.import_seen_by(outside) is not none
+  is_from_star = names.variables.has_star_import
+    and not names.variables.is_set_or_updated(outside)
     and names.scopes.all[scope].receiver != mention.name
 
   // A class's body runs once, so a method can't hide a name that's used above it. Nor can a
@@ -319,9 +325,12 @@ fn is_outside_name(names: Names, use: Use) -> Bool {
   if mention.action == :imports { return true }
   if mention.role != :variable or mention.action != :reads { return false }
 
-  home = names.home_of(use)
-  if names.import_seen_by(use) is some(seen) { return home is none or home == names.home_of(seen) }
+  home = names.variables.home_of(use)
+  if names.variables.import_seen_by(use) is some(seen) {
+    return home is none or home == names.variables.home_of(seen)
+  }
+
   home is none
-    and names.sees_builtins(use)
-    and (names.builtins.has(mention.name) or names.has_star_import)
+    and names.variables.sees_builtins(use)
+    and (names.variables.builtins.has(mention.name) or names.variables.has_star_import)
 }

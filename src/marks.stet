@@ -95,7 +95,7 @@ fn kept_words(names: Names, items: [Item], words: Glossary) -> List<Word> {
 // A variable's function or module. It's none for a member or a label.
 fn home_of(names: Names, use: Use) -> Int? {
   if use.mention.role is :attribute | :label { return none }
-  home = names.scope_of_variable(use)
+  home = names.variables.scope_of_variable(use)
   if names.scopes.is_class(home) { none } else { home }
 }
 

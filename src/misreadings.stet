@@ -15,8 +15,8 @@ pub fn check_strings(names: Names, items: [Item], missed: [Miss], words: Glossar
     key = glossary.key_of_word(use.as_typed(items))
     is_cree = words.by_key.has(key) or (use.mention.role == :variable and parts.has(key))
     is_still_pythons = words.by_key.get(key) is some(entry)
-      and names.may_be_outside(entry.python)
-      and names.is_above_its_values(use)
+      and names.variables.may_be_outside(entry.python)
+      and names.variables.is_above_its_values(use)
     is_still_pythons or (is_cree and not names.is_own(use))
   })
 

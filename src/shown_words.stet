@@ -24,7 +24,7 @@ pub fn missed(
   })
 
   if shown.is_empty() { return [] }
-  variables = Variables.of(names, items, kept)
+  variables = WordVariables.of(names, items, kept)
 
   // Outside a string too, these stay in Cree and look past a variable in the other script.
   called = Set.of(shown.filter(use => use.mention.is_called).map(use => use.mention.name))
@@ -32,10 +32,10 @@ pub fn missed(
 
   shown.filter_map(use => {
     if variables.may_be_translated_at(use.mention) { return Miss { use, is_spelled_alike: true } }
-    meant = names.home_of(use.outside_string(words))
+    meant = names.variables.home_of(use.outside_string(words))
 
     // A keyword that's a name is never translated, nor is a variable made between the braces.
-    if names.home_of(use) is some(own) and own > (meant else -1) { return none }
+    if names.variables.home_of(use) is some(own) and own > (meant else -1) { return none }
 
     scope = meant else return Miss { use, is_spelled_alike: false }
     variable = Variable { key: use.mention.name, scope }
@@ -48,7 +48,7 @@ pub fn missed(
 data Variable { key: Text, scope: Int }
 
 // Those that are given a value under a glossary word.
-type Variables {
+type WordVariables {
   all: Set<Variable> = Set(),
   in_cree: Set<Variable> = Set(),
   in_loops: Set<(Variable, Size)> = Set(),      // each with the end of a loop that gives it one
@@ -60,11 +60,11 @@ data Span { start: Size, end: Size? = none }
 
 fn Span.has(self, offset: Size) -> Bool { @start < offset < (@end else Int.max_value()) }
 
-fn Variables.of(names: Names, items: [Item], kept: Map<Int, Reason>) -> Variables {
-  var variables = Variables {}
+fn WordVariables.of(names: Names, items: [Item], kept: Map<Int, Reason>) -> WordVariables {
+  var variables = WordVariables {}
   for use in names.all {
     if not use.is_translated or not use.gives_value { continue }
-    scope = names.home_of(use) else continue
+    scope = names.variables.home_of(use) else continue
     variable = Variable { key: use.key(items), scope }
     variables.all.add(variable)
     if kept.has(use.item) { variables.in_cree.add(variable) }
@@ -85,7 +85,7 @@ fn Variables.of(names: Names, items: [Item], kept: Map<Int, Reason>) -> Variable
 
 // Whether the word may get a translated value from its own scope, whichever variable it's taken
 // for.
-fn Variables.may_be_translated_at(self, word: Mention) -> Bool {
+fn WordVariables.may_be_translated_at(self, word: Mention) -> Bool {
   variable = Variable { key: word.name, scope: word.scope }
 
   // In a class's body, a word may mean an outer variable on a loop's first turn, and the class's

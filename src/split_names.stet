@@ -65,7 +65,7 @@ fn parts_of(names: Names, items: [Item], kept: Map<Int, Reason>, words: Glossary
       reason = kept.get(use.item)
       cree = reason.map(_ => use.key(items))
       parts.push(Part { use, cree, would_hide: reason == Reason.would_hide })
-    } else if keys.has(name) and names.home_of(use) is none {
+    } else if keys.has(name) and names.variables.home_of(use) is none {
       parts.push(Part { use: use.outside_string(words), cree: name })
     }
   }
@@ -136,7 +136,7 @@ fn Places.of(names: Names) -> Places {
   var places = Places { family: Family.of(names.all, names.scopes, names.owners) }
   for use in names.all {
     if use.is_translated or not use.mention.binds() or use.mention.role == :attribute { continue }
-    variable = (use.mention.name, names.scope_of_variable(use))
+    variable = (use.mention.name, names.variables.scope_of_variable(use))
     places.makers.add(variable, use.mention)
   }
 
@@ -149,19 +149,23 @@ fn Places.of_use(self, names: Names, use: Use) -> List<Int> {
   if use.mention.role == :attribute { return @of_attribute(names, use) }
 
   // Python's spelling means the glossary word's variable, if it has nothing else to mean.
-  is_member = not use.is_translated and names.is_member(use)
+  is_member = not use.is_translated and names.variables.is_member(use)
   if not use.is_translated and not is_member and has_meaning_of_its_own(names, use) { return [] }
   word = Use { ..use, is_translated: not is_member }
-  home = names.home_of(word) else return []
-  scope = names.scope_of_variable(Use { ..word, mention: Mention { ..use.mention, scope: home } })
+  home = names.variables.home_of(word) else return []
+  scope = names.variables.scope_of_variable(Use {
+    ..word,
+    mention: Mention { ..use.mention, scope: home },
+  })
+
   if names.scopes.is_class(scope) { copy @family.heirs_of(scope) } else { [scope] }
 }
 
 // Between an f-string's braces, Python's spelling is the only way to write a built-in name.
 fn has_meaning_of_its_own(names: Names, use: Use) -> Bool {
-  names.home_of(use) is not none
-    or names.import_seen_by(use) is not none
-    or (use.mention.in_string and names.builtins.has(use.mention.name))
+  names.variables.home_of(use) is not none
+    or names.variables.import_seen_by(use) is not none
+    or (use.mention.in_string and names.variables.builtins.has(use.mention.name))
 }
 
 fn Places.of_attribute(self, names: Names, use: Use) -> List<Int> {
@@ -183,6 +187,6 @@ fn Places.owner_variable(self, names: Names, attribute: Use) -> (Text, Int)? {
   name = try attribute.mention.root
   if attribute.mention.owner != name { return none }
   owner = Use { ..attribute, mention: Mention { ..attribute.mention, name }, is_translated: false }
-  variable = (name, names.scope_of_variable(owner))
+  variable = (name, names.variables.scope_of_variable(owner))
   if @makers.has(variable) { variable } else { none }
 }

@@ -138,7 +138,11 @@ fn Reading.lookup_variable(self, names: Names, word: Mention) -> Found {
     scope = names.scopes.all[scope].parent else break
   }
 
-  if names.has_star_import or names.builtins.has(word.name) { :unknown } else { :nothing }
+  if names.variables.has_star_import or names.variables.builtins.has(word.name) {
+    :unknown
+  } else {
+    :nothing
+  }
 }
 
 // Whether a variable of that scope may have this value by the time that the word is read. The word

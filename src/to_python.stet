@@ -207,7 +207,7 @@ fn Draft.rename_clashes(edit self) {
       )
     }
 
-    if name.starts_with("__") and name.ends_with("__") and @names.gives_member(use) {
+    if name.starts_with("__") and name.ends_with("__") and @names.variables.gives_member(use) {
       fail remarks.refusal(
         start,
         "your name `{name}` has to change, since {reason}, but Python looks for it by that name. "
