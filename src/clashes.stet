@@ -248,7 +248,7 @@ fn Clashes.renames_variable(self, names: Names, use: Use) -> Bool {
 fn Clashes.renames_by_holder(self, names: Names, holders: Holders, use: Use) -> Bool? {
   is_label = use.mention.role == :label
   may_be_own = if use.is_translated {
-    not is_label or names.calls_own(use)
+    not is_label or names.labels.calls_own(use)
   } else {
     names.is_own(use)
   }

@@ -60,7 +60,7 @@ fn is_renamed(use: Use, spellings: [Text?]) -> Bool {
 // Fails at a label that's spelled like a parameter, and is written unlike it, if it may reach that
 // parameter by a call that can't be followed. A class's field may be a parameter too.
 fn check_labels(names: Names, items: [Item], spellings: [Text?], words: Glossary) {
-  labels = names.all.filter(use => use.mention.role == :label and not names.calls_own(use))
+  labels = names.all.filter(use => use.mention.role == :label and not names.labels.calls_own(use))
   if labels.is_empty() { return }
 
   // How each spelling is written out, in the function or class of some name, and in any at all.
@@ -99,7 +99,8 @@ fn check_labels(names: Names, items: [Item], spellings: [Text?], words: Glossary
 // No outside function has a keyword for a parameter.
 fn check_super(names: Names, items: [Item], spellings: [Text?], words: Glossary) {
   for label in names.all {
-    if not label.reach.is_untold() { continue }
+    reach = names.labels.reach_of(label) else continue
+    if not reach.is_untold() { continue }
     python = label.merged_name(words)
     if label.written_name(spellings) != python and grammar.is_operand(python) {
       fail remarks.refusal(

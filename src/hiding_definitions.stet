@@ -65,7 +65,7 @@ pub fn find(names: Names, items: [Item]) -> List<Int> {
       return members.has(key) and not names.owners.is_outside(use.mention)
     }
 
-    if use.mention.role == :label { return labels.has(key) and names.calls_own(use) }
+    if use.mention.role == :label { return labels.has(key) and names.labels.calls_own(use) }
     home = names.variables.home_of(use) else return false
     if names.scopes.is_class(home) { return members.has(key) }
     hiding.has((key, home)) or parameters.has((key, home))

@@ -97,9 +97,9 @@ pub fn Holders.known_for(self, names: Names, use: Use) -> List<Holder> {
   }
 
   // A label that was followed has to suit every method that it may reach.
-  if not use.reach.scopes.is_empty() {
-    reached = use.reach.scopes.filter_map(scope => @holder_at(names, name, scope))
-    return if reached.size == use.reach.scopes.size { reached } else { [] }
+  if names.labels.reach_of(use) is some(reach) and not reach.scopes.is_empty() {
+    reached = reach.scopes.filter_map(scope => @holder_at(names, name, scope))
+    return if reached.size == reach.scopes.size { reached } else { [] }
   }
 
   names.scopes.named(use.mention.call?.callee).filter_map(scope => {

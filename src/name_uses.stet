@@ -2,19 +2,18 @@
 import ./common_spelling
 import ./glossary { Glossary }
 import ./python { Mention }
-import ./reaches { Reach }
 import ./reading { Item }
 import ./scopes { Scopes }
 
 // One appearance of a name. `item` is the index of its word, or of the f-string that it's in. A
 // glossary word that's left in Cree has its common spelling in `mention`, so that it's one name.
 pub data Use {
+  id: Int,  // unlike that of any other use in the program
   mention: Mention,
   item: Int,
   is_translated: Bool,
   gives_value: Bool = false,      // to this spelling, and not just to the name
   typed_in_string: Text? = none,  // the name with its own marks, if it's in an f-string
-  reach: Reach = Reach {},        // for a label
 }
 
 // `starts` has each item's offset in the text that the mentions are from.
@@ -28,9 +27,11 @@ pub fn find(
   proved require every mention in mentions { mention.scope < scopes.all.size }
   claim every use in result { use.mention.scope < scopes.all.size }
 
-  mentions.map(mention => {
+  List.filled_by(mentions.size, id => {
+    mention = mentions[id]
     item = starts.partition_point(start => start <= mention.offset) - 1
     Use {
+      id,
       mention: common_spelling.of_mention(mention, scopes, words),
       item,
       is_translated: items[item].meaning is not none,

@@ -1,5 +1,6 @@
 // Tells what's known about the thing before a dot, from how the program gives values to its name.
 import ./makers { Makers }
+import ./name_uses { Use }
 import ./python { Mention }
 import ./scopes { Scopes }
 
@@ -11,9 +12,10 @@ pub type Owners {
   filled: Set<Text> = Set(),    // `a`, if the program sets `a.b` or `a.b.c`
 }
 
-pub fn Owners.of(mentions: [Mention]) -> Owners {
+pub fn Owners.of(all: [Use]) -> Owners {
   var owners = Owners {}
-  for mention in mentions {
+  for use in all {
+    mention = use.mention
     if not mention.binds() { continue }
     owners.makers.add(mention.name, mention)
     if mention.action == :imports {

@@ -3,7 +3,8 @@
 import ./family { Ancestor, Family }
 import ./glossary { Glossary }
 import ./name_uses { Use }
-import ./names { Names }
+import ./owners { Owners }
+import ./scopes { Scopes }
 
 // `scopes` has the methods that may take a label, or the classes if it's for a field. With none of
 // those and nothing outside, the label wasn't followed.
@@ -13,40 +14,12 @@ pub fn Reach.is_outside(self) -> Bool { @may_be_outside and @scopes.is_empty() }
 
 pub fn Reach.is_untold(self) -> Bool { @may_be_outside and not @scopes.is_empty() }
 
-// The reach of each label that can be followed, by its index in `names.all`.
-pub fn find(names: Names, words: Glossary) -> Map<Int, Reach> {
-  var reaches = Map<Int, Reach>()
-  if not names.all.any(use => may_be_own_label(names, use)) { return reaches }
-
-  methods = Methods.of(names, words)
-  for index, use in names.all {
-    if not may_be_own_label(names, use) { continue }
-    method = use.mention.call?.callee else panic("the student's function has a name")
-    wanted = Wanted { method, parameter: use.merged_name(words) }
-    if calls_through_super(names, use) {
-      reaches[index] = methods.through_super(names, use, wanted)
-    } else if methods.through_class(names, use, wanted) is some(reach) {
-      reaches[index] = reach
-    }
-  }
-
-  reaches
-}
-
-fn may_be_own_label(names: Names, use: Use) -> Bool {
-  use.mention.role == :label and names.calls_own(use)
-}
-
-fn calls_through_super(names: Names, label: Use) -> Bool {
-  owner = label.mention.owner else return false
-  is_saved = names.owners.makers.are_all(owner, maker => maker == "super")
-  (owner == "super" or is_saved) and names.scopes.is_in_class(label.mention.scope)
-}
-
 // The parameter is in Python's spelling, however it's written.
 data Wanted { method: Text, parameter: Text }
 
-type Methods {
+pub type Methods {
+  scopes: read Scopes,
+  owners: read Owners,
   family: Family,
   takers: Map<Wanted, Map<Int, List<Int>>> = Map(),  // for each class, its methods that are so
   defined: Set<(Text, Int)> = Set(),                 // each `def`, with its class
@@ -54,10 +27,12 @@ type Methods {
   stored: Set<Text> = Set(),                         // set after a dot
 }
 
-fn Methods.of(names: Names, words: Glossary) -> Methods {
-  var methods = Methods { family: Family.of(names.all, names.scopes, names.owners) }
-  for use in names.all {
-    (mention, scope) = (use.mention, names.scopes.all[use.mention.scope])
+pub fn Methods.of(all: [Use], scopes: Scopes, owners: Owners, words: Glossary) -> Methods {
+  from scopes, owners
+
+  var methods = Methods { scopes, owners, family: Family.of(all, scopes, owners) }
+  for use in all {
+    (mention, scope) = (use.mention, scopes.all[use.mention.scope])
     if not mention.binds() { continue }
     if mention.role == :attribute {
       methods.stored.add(mention.name)
@@ -68,7 +43,7 @@ fn Methods.of(names: Names, words: Glossary) -> Methods {
     } else if mention.role == :parameter
         and scope.name is some(method)
         and scope.parent is some(class)
-        and names.scopes.is_class(class) {
+        and scopes.is_class(class) {
       methods.defined.add((method, class))
       wanted = Wanted { method, parameter: use.merged_name(words) }
       methods.takers.get_or_insert(wanted, Map()).get_or_insert(class, []).push(mention.scope)
@@ -78,10 +53,23 @@ fn Methods.of(names: Names, words: Glossary) -> Methods {
   methods
 }
 
+pub fn Methods.reach_of(self, label: Use, words: Glossary) -> Reach {
+  method = label.mention.call?.callee else panic("the student's function has a name")
+  wanted = Wanted { method, parameter: label.merged_name(words) }
+  if @is_through_super(label) { return @through_super(label, wanted) }
+  @through_class(label, wanted) else Reach {}
+}
+
+fn Methods.is_through_super(self, label: Use) -> Bool {
+  owner = label.mention.owner else return false
+  is_saved = @owners.makers.are_all(owner, maker => maker == "super")
+  (owner == "super" or is_saved) and @scopes.is_in_class(label.mention.scope)
+}
+
 // `super()` searches the rest of the object's line, and the object may be of any heir.
-fn Methods.through_super(self, names: Names, label: Use, wanted: Wanted) -> Reach {
-  class = names.scopes.class_around(label.mention.scope)
-  skipped = names.scopes.classes_named(label.mention.call?.super_class)
+fn Methods.through_super(self, label: Use, wanted: Wanted) -> Reach {
+  class = @scopes.class_around(label.mention.scope)
+  skipped = @scopes.classes_named(label.mention.call?.super_class)
   var search = Search {}
   for heir in @family.heirs_of(class) {
     line = @family.line_of(heir)
@@ -92,7 +80,7 @@ fn Methods.through_super(self, names: Names, label: Use, wanted: Wanted) -> Reac
 
   if search.is_vague {
     heirs = @family.heirs_of(class)
-    for other, _ in names.scopes.all {
+    for other, _ in @scopes.all {
       if heirs.has(other) { continue }
       search.scopes.extend(@takers_in(other, wanted))
       if @has_field(other, wanted) { search.scopes.add(other) }
@@ -103,10 +91,10 @@ fn Methods.through_super(self, names: Names, label: Use, wanted: Wanted) -> Reac
 }
 
 // The label is for an outside base only if none of the program's classes could take it.
-fn Methods.through_class(self, names: Names, label: Use, wanted: Wanted) -> Reach? {
+fn Methods.through_class(self, label: Use, wanted: Wanted) -> Reach? {
   var search = Search {}
   if label.mention.owner is not none {
-    [class] = names.owners.classes_of(label.mention, names.scopes) else return none
+    [class] = @owners.classes_of(label.mention, @scopes) else return none
     for heir in @family.heirs_of(class) {
       if heir == class or label.mention.follows_self() {
         @search_line(@family.line_of(heir), wanted, edit search)
@@ -115,7 +103,7 @@ fn Methods.through_class(self, names: Names, label: Use, wanted: Wanted) -> Reac
 
     if @stored.has(wanted.method) or search.passed_method { return none }
   } else {
-    [class] = names.scopes.classes_named(wanted.method) else return none
+    [class] = @scopes.classes_named(wanted.method) else return none
     for method in ["__init__", "__new__"] {
       if not search.scopes.is_empty() { break }
       @search_line(@family.line_of(class), Wanted { ..wanted, method }, edit search)

@@ -1,6 +1,6 @@
 // Checks that a finished translation leaves no word with nothing to refer to. It reads the program
 // twice by Python's own rules: as it's written out, and as if each name had only one spelling. It
-// looks variables up by itself, so that a slip in names.stet or clashes.stet is refused here.
+// looks variables up by itself, so that a slip in variables.stet or clashes.stet is refused here.
 import ./glossary { Glossary }
 import ./holders { Holder, Holders }
 import ./name_uses { Use }
@@ -102,7 +102,7 @@ fn Reading.holders_of(self, names: Names, use: Use) -> List<Holder> {
     return if names.owners.is_outside(mention) { [] } else { @holders.known_for(names, use) }
   }
 
-  if names.calls_own(use) { return @holders.known_for(names, use) }
+  if names.labels.calls_own(use) { return @holders.known_for(names, use) }
 
   // What's called has no name, as in `steps[0](n=1)`, so it may be any of them.
   call = mention.call else panic("a label is in a call")
