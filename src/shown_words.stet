@@ -1,24 +1,17 @@
 // Finds the glossary words in f-strings that would miss the variable that they mean. Python would
 // go on to any other of the same word that stays in Cree, and show that one's value.
 import ./glossary { Glossary }
+import ./kept_words { Kept }
 import ./name_uses { Use }
 import ./names { Names }
 import ./python { Mention }
 import ./reading { Item }
-import ./split_names { Reason }
 
 // It's spelled alike if what it means is given a value under the same entry.
 pub data Miss { use: Use, is_spelled_alike: Bool }
 
 // `names` is the program with every word translated, and `kept` has the items that won't be.
-// `hiding` is what `borrowed_words.that_hide` found.
-pub fn missed(
-  names: Names,
-  items: [Item],
-  kept: Map<Int, Reason>,
-  hiding: [Int],
-  words: Glossary,
-) -> List<Miss> {
+pub fn missed(names: Names, items: [Item], kept: Kept, words: Glossary) -> List<Miss> {
   shown = names.all.filter(use => {
     use.mention.in_string and use.mention.role == :variable and words.by_key.has(use.mention.name)
   })
@@ -28,7 +21,7 @@ pub fn missed(
 
   // Outside a string too, these stay in Cree and look past a variable in the other script.
   called = Set.of(shown.filter(use => use.mention.is_called).map(use => use.mention.name))
-  apart = Set.of(hiding.map(index => items[index].key())).difference(called)
+  apart = Set.of(kept.borrowed_that_hide.map(index => items[index].key())).difference(called)
 
   shown.filter_map(use => {
     if variables.may_be_translated_at(use.mention) { return Miss { use, is_spelled_alike: true } }
@@ -60,14 +53,14 @@ data Span { start: Size, end: Size? = none }
 
 fn Span.has(self, offset: Size) -> Bool { @start < offset < (@end else Int.max_value()) }
 
-fn WordVariables.of(names: Names, items: [Item], kept: Map<Int, Reason>) -> WordVariables {
+fn WordVariables.of(names: Names, items: [Item], kept: Kept) -> WordVariables {
   var variables = WordVariables {}
   for use in names.all {
     if not use.is_translated or not use.gives_value { continue }
     scope = names.variables.home_of(use) else continue
     variable = Variable { key: use.key(items), scope }
     variables.all.add(variable)
-    if kept.has(use.item) { variables.in_cree.add(variable) }
+    if kept.reasons.has(use.item) { variables.in_cree.add(variable) }
     if use.mention.scope != scope { variables.set_from_inside.add(variable) }
     if end_of_loop(use.mention) is some(end) { variables.in_loops.add((variable, end)) }
     if edit variables.imported.get(variable) is some(spans) {

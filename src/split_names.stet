@@ -4,6 +4,7 @@ import ./clashes
 import ./family { Family }
 import ./glossary { Glossary }
 import ./makers { Makers }
+import ./kept_words { Kept, Reason }
 import ./name_uses { Use }
 import ./names { Names }
 import ./order { Reads }
@@ -13,12 +14,9 @@ import ./remarks { Remark }
 
 pub data Split { error: Remark, has_two_values: Bool }
 
-// Why a word stays in Cree. It's for a string only if it would otherwise be translated.
-pub type Reason = would_hide | for_string
-
 // `names` is the program with every word translated, and `kept` has the items that won't be.
 // Returns the first split in which both spellings are given a value, or else the first of all.
-pub fn first(names: Names, items: [Item], kept: Map<Int, Reason>, words: Glossary) -> Split? {
+pub fn first(names: Names, items: [Item], kept: Kept, words: Glossary) -> Split? {
   parts = parts_of(names, items, kept, words)
   if parts.is_empty() { return none }
 
@@ -50,9 +48,9 @@ data Part { use: Use, cree: Text?, would_hide: Bool = false }
 
 // The uses, in any spelling, of each word that stays in Cree for a string. A word is left out if
 // it's written out in just one way.
-fn parts_of(names: Names, items: [Item], kept: Map<Int, Reason>, words: Glossary) -> List<Part> {
+fn parts_of(names: Names, items: [Item], kept: Kept, words: Glossary) -> List<Part> {
   var keys = Set<Text>(), meanings = Set<Text>()
-  for index, reason in kept {
+  for index, reason in kept.reasons {
     if reason != :for_string { continue }
     keys.add(items[index].key())
     meanings.add(items[index].python())
@@ -62,7 +60,7 @@ fn parts_of(names: Names, items: [Item], kept: Map<Int, Reason>, words: Glossary
   for use in names.all {
     name = use.mention.name
     if meanings.has(name) {
-      reason = kept.get(use.item)
+      reason = kept.reasons.get(use.item)
       cree = reason.map(_ => use.key(items))
       parts.push(Part { use, cree, would_hide: reason == Reason.would_hide })
     } else if keys.has(name) and names.variables.home_of(use) is none {
