@@ -4,13 +4,25 @@ import ./conversion { Conversion }
 import ./glossary { Glossary }
 import ./keyword_names
 import ./names { Names }
-import ./python { Tokens }
+import ./python { Python, Tokens }
 import ./reading { Item }
 import ./remarks { Refusal, Remark }
 import ./renaming { Renamer }
 
 // A student's program, as it's read with a glossary.
-pub data Program { source: Str, tokens: Tokens, items: List<Item>, words: read Glossary }
+pub type Program {
+  pub readonly source: Str,
+  pub readonly words: read Glossary,
+  pub readonly tokens: Tokens,
+  pub readonly items: List<Item>,
+}
+  claim reading.are_cut_from(@items, @source)
+
+pub fn Program.of(source: Str, words: Glossary) -> Program {
+  tokens = Python.tokens(source)
+  items = reading.items_of(source, tokens.items, words)
+  Program { source, words, tokens, items }
+}
 
 // A translation that parses, which it has to before the student's own names can be told apart.
 pub type Draft {
@@ -47,7 +59,6 @@ spec fn respells(
 
 // Translates every glossary word, apart from the keywords that the student uses as names.
 pub fn Draft.translated(program: Program) -> Draft {
-  proved require reading.are_cut_from(program.items, program.source)
   claim if succeeds { result.is_of(program) }
 
   keywords = keyword_names.find(program.items)
@@ -65,7 +76,7 @@ pub fn Draft.translated(program: Program) -> Draft {
 
 // The same draft, with these items left in Cree too.
 pub fn Draft.keeping(take self, program: Program, kept: [Int]) -> Draft {
-  proved require reading.are_cut_from(program.items, program.source) and @is_of(program)
+  proved require @is_of(program)
   claim if succeeds { result.is_of(program) }
 
   if kept.is_empty() { self } else { Draft.of(program, @own_words + kept) }
@@ -74,7 +85,6 @@ pub fn Draft.keeping(take self, program: Program, kept: [Int]) -> Draft {
 // `own_words` has no item's index twice.
 pub fn Draft.of(program: Program, own_words: [Int]) -> Draft {
   from program
-  proved require reading.are_cut_from(program.items, program.source)
   claim if succeeds { result.is_of(program) }
 
   Program { source, tokens, words, .. } = program

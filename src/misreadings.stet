@@ -1,16 +1,45 @@
-// Refuses programs that Python would accept, but that wouldn't do what the student meant.
+// Finds why Python would accept a program, but wouldn't do what the student meant. faults.stet says
+// which reason is reported.
+import ./drafts { Draft }
+import ./faults { Fault }
 import ./glossary { Glossary }
+import ./kept_words { Kept }
 import ./name_uses { Use }
 import ./names { Names }
 import ./reading { Item }
-import ./remarks { Refusal }
+import ./remarks
 import ./shown_words { Miss }
+import ./split_names
 
-// A glossary word between an f-string's braces isn't translated, so Python wouldn't know it. A miss
-// of a variable in another spelling isn't enough here, since there may be a plainer reason.
-pub fn check_strings(names: Names, items: [Item], missed: [Miss], words: Glossary) {
+// What's lost by leaving some words in Cree. It only shows while they're all still translated.
+pub data Losses { split: Fault?, missed: List<Miss> }
+
+pub fn Losses.of(translated: Draft, kept: Kept, words: Glossary) -> Losses {
+  Losses {
+    split: split_names.first(translated.names, translated.items, kept, words),
+    missed: shown_words.missed(translated.names, translated.items, kept, words),
+  }
+}
+
+// `draft` has those words in Cree.
+pub fn first(draft: Draft, losses: Losses, words: Glossary) -> Fault? {
+  claim if result is none { losses.split is none and losses.missed.is_empty() }
+
+  unknown = unknown_in_strings(draft.names, draft.items, words)
+  missed = unknown.map(use => Miss { use, kind: :unknown_word }) + losses.missed
+  found = [
+    fault_of_misses(missed, draft.items),
+    first_unclear_phrase(draft.names, draft.items, words),
+    losses.split,
+  ]
+
+  faults.first(found.filter_map(fault => fault))
+}
+
+// A glossary word between an f-string's braces isn't translated, so Python wouldn't know it.
+fn unknown_in_strings(names: Names, items: [Item], words: Glossary) -> List<Use> {
   parts = words.words()
-  unknown = names.all.filter(use => {
+  names.all.filter(use => {
     if not use.mention.in_string { return false }
     key = glossary.key_of_word(use.as_typed(items))
     is_cree = words.by_key.has(key) or (use.mention.role == :variable and parts.has(key))
@@ -19,24 +48,21 @@ pub fn check_strings(names: Names, items: [Item], missed: [Miss], words: Glossar
       and names.variables.is_above_its_values(use)
     is_still_pythons or (is_cree and not names.is_own(use))
   })
-
-  first = (unknown + missed.map(miss => miss.use)).min_by(use => use.item) else return
-  if not unknown.is_empty() or missed.any(miss => miss.is_spelled_alike) {
-    fail unknown_in_string(first, items)
-  }
 }
 
-pub fn unknown_in_string(use: Use, items: [Item]) -> Refusal {
-  remarks.refusal(
-    items[use.item].start,
+// They count as one fault, with the first of their kinds and the first of their places.
+fn fault_of_misses(missed: [Miss], items: [Item]) -> Fault? {
+  kind = (try missed.min_by(miss => Int(miss.kind))).kind
+  use = (try missed.min_by(miss => miss.use.item)).use
+  message =
     "strings are never translated, so Python wouldn't know `{use.as_typed(items)}` in this one. "
-      + "Work out the value before the string, under a name of your own",
-  )
+      + "Work out the value before the string, under a name of your own"
+  Fault { kind, error: remarks.error(items[use.item].start, message) }
 }
 
 // If `kîkway` is the student's variable, `namôya kîkway` may be the phrase, or `not kîkway`. The
 // marks don't settle it, since the phrase means the same with either.
-pub fn check_phrases(names: Names, items: [Item], words: Glossary) {
+fn first_unclear_phrase(names: Names, items: [Item], words: Glossary) -> Fault? {
   (variables, members) = (keys_of(names.own_variable_names()), keys_of(names.own_member_names()))
   for index, item in items {
     if item.tokens == 1 { continue }
@@ -47,13 +73,14 @@ pub fn check_phrases(names: Names, items: [Item], words: Glossary) {
     first = parts.find_where(word => own.has(word)) else continue
     if is_made_of(key, piece => own.has(piece) or (piece != key and words.by_key.has(piece))) {
       name = glossary.typed_words(item.text)[first]
-      fail remarks.refusal(
-        item.start,
+      message =
         "`{item.text}` could be `{item.python()}`, or could have your name `{name}` in it. Choose "
-          + "another name",
-      )
+          + "another name"
+      return Fault { kind: :unclear_phrase, error: remarks.error(item.start, message) }
     }
   }
+
+  none
 }
 
 fn keys_of(names: Set<Text>) -> Set<Text> { Set.of(names.map(name => glossary.key_of_word(name))) }

@@ -1,6 +1,6 @@
-// Phrases that could be read in two ways.
+// Phrases that could be read in two ways, and which error a program with several gets.
 import ./glossary_file
-import ./helpers { python_of, sample_words }
+import ./helpers { name_words, python_of, sample_words }
 import ./remarks { Refusal }
 import ./to_python
 
@@ -77,5 +77,29 @@ test "a phrase is refused just when its words can be names, however they got the
 
   for other in ["import x.xb", "from xb import x", "from x import xb as y", "f(xb=1)", "s.xb = 1"] {
     expect with_phrases("{other}\nxnot xb") == "{other}\nNone"
+  }
+}
+
+// Each is a program with one error, and part of its message. An earlier one wins.
+const rival_errors: List<(Text, Text)> = [
+  ("def a(): f'\{masinaha}'", "wouldn't know `masinaha`"),
+  ("def b(xa, xb): xa-xb", "could have your name"),
+  ("def c(wîhowin): ᐑᐦᐅᐏᐣ = 1; f'\{wîhowin}'", "`ᐑᐦᐅᐏᐣ` and `wîhowin` are one name"),
+  ("def d(akihtâson): f'\{akihtâson}', count", "would have nothing to refer to"),
+  ("mâmawi = 0; sum += 1; f'\{mâmawi}'", "`sum` and `mâmawi` are one name"),
+  ("def mihcêt(): max\ndef f(ᒥᐦᒉᐟ): f'\{mihcêt}'", "wouldn't know `mihcêt`"),
+]
+
+test "of two errors, the kind decides which is reported" {
+  words = name_words + "\nxa-xb = min\nᒥᐦᒉᐟ = max"
+  for index, (winner, message) in rival_errors {
+    for (loser, other_message) in rival_errors[index..] {
+      expect python_of(words, "{winner}\n{loser}").contains(message)
+
+      // The first kind and the last share an error, which is at the earlier string.
+      is_shared = [message, other_message].all(each => each.starts_with("wouldn't know"))
+      expected = if is_shared { other_message } else { message }
+      expect python_of(words, "{loser}\n{winner}").contains(expected)
+    }
   }
 }

@@ -1,5 +1,6 @@
 // Finds the glossary words in f-strings that would miss the variable that they mean. Python would
 // go on to any other of the same word that stays in Cree, and show that one's value.
+import ./faults { Kind }
 import ./glossary { Glossary }
 import ./kept_words { Kept }
 import ./name_uses { Use }
@@ -7,8 +8,7 @@ import ./names { Names }
 import ./python { Mention }
 import ./reading { Item }
 
-// It's spelled alike if what it means is given a value under the same entry.
-pub data Miss { use: Use, is_spelled_alike: Bool }
+pub data Miss { use: Use, kind: Kind }
 
 // `names` is the program with every word translated, and `kept` has the items that won't be.
 pub fn missed(names: Names, items: [Item], kept: Kept, words: Glossary) -> List<Miss> {
@@ -24,17 +24,17 @@ pub fn missed(names: Names, items: [Item], kept: Kept, words: Glossary) -> List<
   apart = Set.of(kept.borrowed_that_hide.map(index => items[index].key())).difference(called)
 
   shown.filter_map(use => {
-    if variables.may_be_translated_at(use.mention) { return Miss { use, is_spelled_alike: true } }
+    if variables.may_be_translated_at(use.mention) { return Miss { use, kind: :unknown_word } }
     meant = names.variables.home_of(use.outside_string(words))
 
     // A keyword that's a name is never translated, nor is a variable made between the braces.
     if names.variables.home_of(use) is some(own) and own > (meant else -1) { return none }
 
-    scope = meant else return Miss { use, is_spelled_alike: false }
+    scope = meant else return Miss { use, kind: :missed_spelling }
     variable = Variable { key: use.mention.name, scope }
-    is_spelled_alike = variables.all.has(variable)
-    stays = if is_spelled_alike { variables.in_cree.has(variable) } else { apart.has(variable.key) }
-    if stays { none } else { Miss { use, is_spelled_alike } }
+    if variables.in_cree.has(variable) { return none }
+    if variables.all.has(variable) { return Miss { use, kind: :unknown_word } }
+    if apart.has(variable.key) { none } else { Miss { use, kind: :missed_spelling } }
   })
 }
 

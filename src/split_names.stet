@@ -2,6 +2,7 @@
 // parts from the other spellings that it would have been one name with.
 import ./clashes
 import ./family { Family }
+import ./faults { Fault }
 import ./glossary { Glossary }
 import ./makers { Makers }
 import ./kept_words { Kept, Reason }
@@ -10,13 +11,10 @@ import ./names { Names }
 import ./order { Reads }
 import ./python { Mention }
 import ./reading { Item }
-import ./remarks { Remark }
-
-pub data Split { error: Remark, has_two_values: Bool }
+import ./remarks
 
 // `names` is the program with every word translated, and `kept` has the items that won't be.
-// Returns the first split in which both spellings are given a value, or else the first of all.
-pub fn first(names: Names, items: [Item], kept: Kept, words: Glossary) -> Split? {
+pub fn first(names: Names, items: [Item], kept: Kept, words: Glossary) -> Fault? {
   parts = parts_of(names, items, kept, words)
   if parts.is_empty() { return none }
 
@@ -29,7 +27,7 @@ pub fn first(names: Names, items: [Item], kept: Kept, words: Glossary) -> Split?
   }
 
   renamed = clashes.renamed_members(names)
-  var splits = List<Split>()
+  var splits = List<Fault>()
   for (name, scope), group in groups {
     // A renamed member is another name than one that the glossary's word gives a value.
     is_apart = names.scopes.is_class(scope) and renamed.has(name) and gives_word_own_value(group)
@@ -40,7 +38,7 @@ pub fn first(names: Names, items: [Item], kept: Kept, words: Glossary) -> Split?
     if split_of(joined, items, words) is some(split) { splits.push(split) }
   }
 
-  splits.min_by(split => (not split.has_two_values, split.error.offset))
+  faults.first(splits)
 }
 
 // A use as it would be read outside any string, and the glossary's key for it if it stays in Cree.
@@ -103,7 +101,7 @@ fn is_replaced_import(part: Part, group: [Part], items: [Item]) -> Bool {
 fn Part.gives_value(self) -> Bool { @use.gives_value and @use.mention.action != :updates }
 
 // The parts are one name. Its error is at the first value of a spelling that isn't the f-string's.
-fn split_of(parts: [Part], items: [Item], words: Glossary) -> Split? {
+fn split_of(parts: [Part], items: [Item], words: Glossary) -> Fault? {
   if parts.any(part => part.would_hide) { return none }
 
   quoted = Set.of(parts.filter(part => part.use.mention.in_string).map(part => part.cree))
@@ -116,10 +114,11 @@ fn split_of(parts: [Part], items: [Item], words: Glossary) -> Split? {
   message =
     "`{spelling}` and `{word}` are one name, but `{word}` stays in Cree for an f-string, so "
       + "Python would take them for two. Spell them alike, or choose another name"
-  Split {
+  has_two_values =
+    other.gives_value() and parts.any(part => part.cree == shown.cree and part.gives_value())
+  Fault {
+    kind: if has_two_values { :split_values } else { :split_use },
     error: remarks.error(items[other.use.item].start, message),
-    has_two_values: other.gives_value()
-      and parts.any(part => part.cree == shown.cree and part.gives_value()),
   }
 }
 

@@ -5,7 +5,7 @@ import ./glossary { Glossary }
 import ./guesses
 import ./kept_words
 import ./marks
-import ./misreadings
+import ./misreadings { Losses }
 import ./python { Python }
 import ./reading
 import ./remarks { Refusal }
@@ -50,27 +50,29 @@ pub fn convert(source: Str, words: Glossary) -> Outcome {
     }
   }
 
-  tokens = Python.tokens(source)
-  items = reading.items_of(source, tokens.items, words)
-  program = Program { source, tokens, items, words }
+  program = Program.of(source, words)
   translated = Draft.translated(program)
   kept = kept_words.find(program, translated)
-  split = split_names.first(translated.names, translated.items, kept, words)
-  missed = shown_words.missed(translated.names, translated.items, kept, words)
-  var draft = translated.keeping(program, kept.items())
-  misreadings.check_strings(draft.names, draft.items, missed, words)
-  misreadings.check_phrases(draft.names, draft.items, words)
-  if split is some(found) and found.has_two_values { fail Refusal { remarks: [found.error] } }
+  losses = Losses.of(translated, kept, words)
+  draft = translated.keeping(program, kept.items())
+
+  fault = misreadings.first(draft, losses, words)
+  if fault is some(found) and not found.kind.is_last_resort { fail found.refusal() }
+  outcome = write_out(program, draft)
+  if fault is some(last_resort) { fail last_resort.refusal() }
+  outcome
+}
+
+// Gives each name its final spelling, and checks the Python that comes of that.
+fn write_out(program: Program, take draft: Draft) -> Outcome {
+  proved require draft.is_of(program)
+
   draft.rename_clashes()
-  spellings = marks.made_alike(draft.names, draft.items, draft.spellings, words)
-  python = Conversion.respelling(source, draft.items, spellings)
+  spellings = marks.made_alike(draft.names, draft.items, draft.spellings, program.words)
+  python = Conversion.respelling(program.source, draft.items, spellings)
   if python.syntax_error() is some(error) { fail Refusal { remarks: [error] + draft.notes } }
   python.check_literals(program.tokens)
-  stranded_words.check(draft.names, draft.items, draft.spellings, words)
-  guesses.check(draft.names, draft.items, draft.spellings, words)
-
-  // Any other split or miss is last, since a word with nothing to refer to is the plainer reason.
-  if split is some(found) { fail Refusal { remarks: [found.error] } }
-  if missed.first() is some(miss) { fail misreadings.unknown_in_string(miss.use, draft.items) }
+  stranded_words.check(draft.names, draft.items, draft.spellings, program.words)
+  guesses.check(draft.names, draft.items, draft.spellings, program.words)
   Outcome { conversion: python, notes: draft.notes.sorted_by(note => note.offset) }
 }
