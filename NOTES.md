@@ -65,7 +65,9 @@ None.
   a, e, i or o is read as a circumflex, even beside another accent. The glossary's own lines are
   compared in that way too. Any other name is compared as Python does, even if it's one word of a
   phrase.
-- A glossary word that stays in Cree has one set of marks for each variable. Its members and labels
+- A glossary word that stays in Cree is written with one set of marks for each variable: those of an
+  f-string, a field or an import that has it, or else the first that were typed. A program is refused if
+  two strings or imports disagree about them, as in `f"{wîhowin} {wīhowin}"`. The word's members and labels
   count as one variable. So do its parameters with them, if it's ever a label, and the module's
   variable, if a class's body both sets and reads it. A label that fills a `format` field takes the
   field's marks.
@@ -86,29 +88,38 @@ None.
 - Above the first value that a module or a class gives it, a built-in or imported name is still
   Python's, in either spelling. That includes a class's body, but not a loop that gives the value. An
   f-string there can't have the glossary's word for it.
-- For `import *`, a Python spelling is set or updated only where that reaches the same variable, so
-  another function's `color` doesn't count. A static method's first parameter is like any other.
 - A program is refused if a word would surely be left with nothing to refer to, though it would find a
   value if its name had one spelling. So once `akihtâson` stays in Cree, `count` can't mean it.
 
 ### Words that stay in Cree
-- A function that stays in Cree may be a lambda that's assigned to the word. The entry in the other
-  script still means Python's. One that's named by a phrase can't stay, so the program is refused.
+- A function that stays in Cree may be a lambda that's assigned to the word. One that's named by a
+  phrase can't stay, so the program is refused.
 - A glossary word that's given a value and never called stays in Cree, if it's in an f-string or the
   program writes its built-in or imported name in Python. One that's called stays only where its value
   would hide that name, and if one parameter stays, they all do. A program is refused if that value is
   named by a phrase, or is a module's variable that's called from a function or a comprehension.
+- With an `import *`, a variable or a parameter stays in Cree for any Python spelling that it would hide
+  and that's never set or updated. That has to reach the same variable, so another function's `color`
+  doesn't count. A method's first parameter doesn't stay, unless the method is static, so that `niya`
+  and `self` are one name.
 
 ### F-strings
-- If a variable stays in Cree for an f-string, and a method of the same word is called, the word's
-  members are translated. So an f-string can't have one, unless each call is plainly a string's, a
-  collection's or an import's.
-- A call in an f-string keeps a variable or a parameter in Cree only where it would hide that name,
-  which may be one from `import *`. So `to-cree` refuses `def f(len): f"{len(x)}"`.
+- A variable stays in Cree for an f-string even if a method of the same word is called, as in
+  `akihtâson = xs.akihtâson(1)`. The word's members are then translated, so an f-string can't have one,
+  unless each call is plainly a string's, a collection's or an import's.
+- A built-in or imported name that's called in an f-string counts as written in Python, as with
+  `akihta = 3` and `f"{len(x)}"`. It keeps a variable or a parameter in Cree only where that would hide
+  the name, which may be one from `import *`. So `to-cree` refuses `def f(len): f"{len(x)}"`.
 - A name is split if, with no f-string, two of its spellings would be one variable, or one member of a
-  class or its heirs. It's refused even if the f-string shows another value of that word, or the program
-  would happen to work. If the other spelling is only updated or read, the error is there. If both are
-  in f-strings, the one that comes first in the program counts as the f-string's.
+  class or its heirs. So `f"{wîhowin}"` is refused after `wîhowin = "a"` and `ᐑᐦᐅᐏᐣ = "b"`. It's refused
+  even if the f-string shows another value of that word, or the program would happen to work. The error
+  is where the other spelling is first given a value, or else where it's updated or read. If both are in
+  f-strings, the one that comes first in the program counts as the f-string's. Separate variables, and
+  members of unrelated classes, may be spelled differently.
+- A glossary word in an f-string means the variable, parameter or function that it would mean at that
+  place outside the string. If that one is translated, the program is refused at the first such
+  f-string, even though another of the same word stays in Cree further out. So a `def mâmawi` that's
+  compared with `sum` can't show a total of its own that's also called `mâmawi`.
 - An f-string's word is also refused if it means a variable in the other script or in Python's spelling,
   unless it would look past that one outside the string too. An error of another kind comes before this
   one, such as a name that's split, or a word with nothing to refer to.
@@ -128,7 +139,8 @@ None.
   A class that inherits from an outside one, or is mixed with one, can't have a renamed method, and its
   `self.x` can't be told unless the program gives that class an `x`.
 - A label is for an outside function if `a` in `a(x=1)` or `a.b(x=1)` means a built-in or an import at
-  that place, whatever else the program calls `a`.
+  that place, whatever else the program calls `a`. Such a label takes Python's spelling, and so does one
+  for an outside base's method. So a subclass of `Thread` may get `super().__init__(name=name_1)`.
 - A label in a call through `super()` is for the next method that has such a parameter, in Python's
   order of bases, for the class and for each that inherits from it. If none of the program's has, it's
   an outside base's. It can't be told if an outside base may come first. A base that's a variable or an
@@ -138,16 +150,21 @@ None.
 - A label can't follow its parameter's new spelling if what's called has no name, as in `fs[0](x=1)`, or
   is given the function as its first argument, as in `partial(f, x=1)`. The program is refused, even if
   the label would find another parameter. That goes for a class's field too.
-- A label that stays as written for a field gets no note, unless it's the glossary's word for a keyword.
-  If it's a phrase or one of Python's keywords, the program has a syntax error.
+- Where `format` is called directly on a quoted string, a label that one of its fields names isn't
+  translated, in either direction, as in `"{akihta}".format(akihta=3)`. It gets no note, unless it's the
+  glossary's word for a keyword. If it's a phrase or one of Python's keywords, the program has a syntax
+  error.
 
 ### Explanations and hints
 - `explain` reads the glossary and the program first, so a syntax error is reported even if there's no
   converted file. What comes before the traceback needn't be UTF-8.
 - A traceback's message runs to the end of the report, less any blank lines there. Names are put back,
   and a hint is added, only on its first line. A traceback with no message counts as none.
-- A step quotes its line if the two differ only in the spaces around them. Marks that begin inside a
-  word count from the word's start.
+- Only the steps in a file with the converted file's name count. Each but the last is shown as
+  `note: called from here`, unless the next is at the same place. A step quotes its line if the two
+  differ only in the spaces around them. Marks that begin inside a word count from the word's start.
+- In a message, a name in single quotes or before `()` is written as the student has it in the part that
+  Python marked, or else in the one way that the program has it.
 - A message is left unchanged if its marked part has a `raise` anywhere, or if it comes from a `raise`
   in another file of the converted program's folder.
 - A name that Python looked up stays as it is if it may have come from a string: the marked part has
@@ -156,5 +173,10 @@ None.
 - Spellings of a glossary word that differ only in their marks are one way to write it. If the marked
   part doesn't have the word, a message shows the program's first. The words in an f-string count only
   where Python's marks are inside that string.
-- A word that's itself an entry gets no hint, even where it stayed in Cree. For a hint, `True`, `False`,
-  `None`, `match` and `case` are keywords, and a syllabic's dot isn't an accent. `to-cree` gives none.
+- A word is near an entry if it equals one of the entry's words, with capitals and accents ignored. It's
+  less near if it's one character off a word of three or more. The nearest entry wins, then a one-word
+  entry, then the first that's listed.
+- A syntax error from `check`, `to-python` or `explain` has its hint in a note, at the first word on its
+  line that's near an entry for a keyword. A word that's itself an entry gets no hint, even where it
+  stayed in Cree. For a hint, `True`, `False`, `None`, `match` and `case` are keywords, and a syllabic's
+  dot isn't an accent. `to-cree` gives none.
